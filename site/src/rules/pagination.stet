@@ -1,0 +1,127 @@
+// Breaks the body of a statement into pages, and carries its total from each page to the next.
+// Every height here is a number of lines.
+import ./flow { Part }
+import ./money { Money }
+
+// A part that has been measured. It's never split between pages. `repeat_height` is the height of
+// the heading that's repeated over it if it comes first on a page.
+pub data Block { part: Part, height: Size, repeat_height: Size = 0, amount: Money = 0 }
+
+// `first` and `later` are what's left of a page once its header and its foot are on it. Every page
+// but the last gives up `carried` of those lines, for the total that it carries forward.
+pub data Room { first: Int, later: Int, carried: Size }
+
+// `start` is the number of blocks on earlier pages.
+pub data Page { start: Size, blocks: List<Block>, brought: Money, carried: Money }
+
+// `part` fits on no page. If it's none, even an empty first page is too full.
+pub data NoRoom { part: Part? }
+
+pub fn Page.end(self) -> Int { @start + @blocks.size }
+
+pub fn Room.on_page(self, index: Int) -> Int {
+  if index == 0 { @first } else { @later }
+}
+
+pub spec fn height_of(blocks: [Block], start: Int, end: Int) -> Int {
+  if not (0 <= start < end <= blocks.size) { return 0 }
+  blocks[start].repeat_height + blocks[start..end].sum(block => block.height)
+}
+
+// Whether blocks[start..end] can be the page at `index`.
+pub spec fn can_be_page(blocks: [Block], room: Room, index: Int, start: Int, end: Int) -> Bool {
+  if not (0 <= start <= end <= blocks.size) { return false }
+  carried = if end < blocks.size { room.carried } else { 0 }
+  strands_heading = start < end < blocks.size and blocks[end - 1].part is :heading(_)
+  height_of(blocks, start, end) + carried <= room.on_page(index) and not strands_heading
+}
+
+// Whether the block at `start` can be printed at the top of a later page, by itself or with more.
+pub spec fn can_open_page(blocks: [Block], room: Room, start: Int) -> Bool {
+  any end in start + 1..=blocks.size { can_be_page(blocks, room, 1, start, end) }
+}
+
+pub fn paginate(blocks: [Block], room: Room, opening: Money) -> List<Page> {
+  // Every block is on exactly one page, and they stay in order.
+  claim if succeeds {
+    result.size > 0 and result.flat_map(page => page.blocks) == blocks
+  }
+
+  // The total starts at the opening balance, grows by what's on each page, and crosses each break.
+  claim if succeeds { result[0].brought == opening }
+  claim if succeeds {
+    every page in result {
+      page.carried == page.brought + page.blocks.sum(block => block.amount)
+    }
+  }
+
+  claim if succeeds {
+    every i in 1..result.size { result[i].brought == result[i - 1].carried }
+  }
+
+  claim if succeeds {
+    result[result.size - 1].carried == opening + blocks.sum(block => block.amount)
+  }
+
+  // No page overflows or ends with a heading, and none could have held more.
+  claim if succeeds {
+    every i in 0..result.size { is_fullest(blocks, room, i, result[i]) }
+  }
+
+  // It only gives up if something fits on no page.
+  claim if fails {
+    room.first < room.carried
+      or any start in 0..blocks.size { not can_open_page(blocks, room, start) }
+  }
+
+  var pages = List<Page>(), start = 0, total = opening
+  while pages.is_empty() or start < blocks.size {
+    // Only the first page may be empty, which it is if its header leaves too little room.
+    end = match page_end(blocks, room, pages.size, start) {
+      some(end) if end > start or pages.is_empty() => end
+      else => fail NoRoom { part: if pages.is_empty() { none } else { blocks[start].part } }
+    }
+
+    carried = total + blocks[start..end].sum(block => block.amount)
+    pages.push(Page { start, blocks: blocks[start..end], brought: total, carried })
+    (start, total) = (end, carried)
+  }
+
+  pages
+}
+
+pub spec fn is_fullest(blocks: [Block], room: Room, index: Int, page: Page) -> Bool {
+  end = page.start + page.blocks.size
+  can_be_page(blocks, room, index, page.start, end)
+    and page.blocks == blocks[page.start..end]
+    and every later in end + 1..=blocks.size {
+      not can_be_page(blocks, room, index, page.start, later)
+    }
+}
+
+// The last place at which the page can end, if there is one.
+fn page_end(blocks: [Block], room: Room, index: Int, start: Int) -> Int? {
+  require 0 <= start <= blocks.size
+  claim if result is some(end) { can_be_page(blocks, room, index, start, end) }
+  claim every end in start..=blocks.size {
+    if can_be_page(blocks, room, index, start, end) { result is some(last) and end <= last }
+  }
+
+  limit = room.on_page(index)
+  var best: Int? = none, used = 0
+  for at in start..blocks.size {
+    invariant used == height_of(blocks, start, at)
+    invariant if best is some(end) { can_be_page(blocks, room, index, start, end) }
+    invariant every end in start..at {
+      if can_be_page(blocks, room, index, start, end) { best is some(last) and end <= last }
+    }
+
+    if used > limit { return best }
+    is_after_heading = at > start and blocks[at - 1].part is :heading(_)
+    if used + room.carried <= limit and not is_after_heading { best = at }
+    if at == start { used += blocks[at].repeat_height }
+    used += blocks[at].height
+  }
+
+  if used <= limit { blocks.size } else { best }
+}
