@@ -1,0 +1,67 @@
+// Reads one line of a band.
+import ./template { BandKind, Content, Field, Line, Phrase, Style }
+
+// The caller knows which line this is about.
+pub data Mistake { message: Text }
+
+const markers: List<(Text, Style)> = [("^ ", :title), ("* ", :bold), ("! ", :bar)]
+
+pub fn parse_line(text: Str, kind: BandKind, column_count: Int) -> Line {
+  if text == "." { return Line {} }
+  if is_run_of(text, '-') { return Line { style: :rule } }
+  if is_run_of(text, '~') { return Line { style: :tear_off } }
+
+  for (marker, style) in markers {
+    rest = text.strip_prefix(marker) else continue
+    content = parse_content(rest, kind, column_count)
+    if style == :title and content is :in_columns(_) {
+      fail Mistake { message: "A title is too large to go in columns." }
+    }
+
+    return Line { style, content }
+  }
+
+  Line { content: parse_content(text, kind, column_count) }
+}
+
+fn is_run_of(text: Str, mark: u8) -> Bool {
+  text.size >= 3 and text.bytes.all(byte => byte == mark)
+}
+
+fn parse_content(text: Str, kind: BandKind, column_count: Int) -> Content {
+  if text.strip_prefix("|") is some(rest) {
+    cells = (rest.strip_suffix("|") else rest).split('|').list()
+    if cells.size > column_count {
+      wanted = cells.size.with_noun("cell", "cells")
+      found = column_count.with_noun("column", "columns")
+      fail Mistake { message: "This line has {wanted}, but [page] sets {found}." }
+    }
+
+    return :in_columns(cells.map(cell => parse_phrase(cell.trim(), kind)))
+  }
+
+  (left, right) = text.cut_text(">>")
+  :across(parse_phrase(left.trim_end(), kind), parse_phrase((right else "").trim(), kind))
+}
+
+fn parse_phrase(text: Str, kind: BandKind) -> Phrase {
+  var phrase: Phrase = [], rest = text
+  loop {
+    (words, opened) = rest.cut('{')
+    if not words.is_empty() { phrase.push(:words(words)) }
+    (name, after) = (opened else return phrase).cut('}')
+    rest = after else fail Mistake { message: "This field has no closing }." }
+    phrase.push(:field(parse_field(name.trim(), kind)))
+  }
+}
+
+fn parse_field(name: Str, kind: BandKind) -> Field {
+  field = Field.from_name(name) else fail Mistake { message: "There's no field called \{{name}}." }
+  if not kind.can_use(field) {
+    fail Mistake {
+      message: "\{{name}} belongs to a {field.scope.name}, so [{kind.label}] can't use it.",
+    }
+  }
+
+  field
+}

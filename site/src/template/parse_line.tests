@@ -1,0 +1,35 @@
+fn mistake_in(text: Str, kind: BandKind) -> Text {
+  _ = parse_line(text, kind, 2) catch mistake { return mistake.message }
+  "none"
+}
+
+test "a line has a style, words and fields, and a part that's set to the right" {
+  expect parse_line("* Dear \{customer}, >> \{ page }", :header, 0) == Line {
+    style: :bold,
+    content: :across([:words("Dear "), :field(:customer), :words(",")], [:field(:page)]),
+  }
+}
+
+test "cells are trimmed, and a closing bar is optional" {
+  expected = Line { content: :in_columns([[], [:field(:amount)]]) }
+  expect parse_line("| | \{amount}", :row, 2) == expected
+  expect parse_line("| | \{amount} |", :row, 2) == expected
+}
+
+test "rules and blank lines are whole lines" {
+  expect parse_line("-----", :footer, 0).style == :rule
+  expect parse_line("~~~", :footer, 0).style == :tear_off
+  expect parse_line(".", :footer, 0) == Line {}
+  expect parse_line("--- or not", :footer, 0).style == :plain
+}
+
+test "each mistake is explained" {
+  expect mistake_in("\{nmae}", :row) == "There's no field called \{nmae}."
+  expect mistake_in("\{amount", :row) == "This field has no closing }."
+  expect mistake_in("\{amount}", :subtotal)
+    == "\{amount} belongs to a row, so [subtotal] can't use it."
+  expect mistake_in("\{group}", :notice) == "\{group} belongs to a group, so [notice] can't use it."
+  expect mistake_in("| a | b | c", :row) == "This line has 3 cells, but [page] sets 2 columns."
+  expect mistake_in("^ | a", :row) == "A title is too large to go in columns."
+  expect mistake_in("\{group} \{customer}", :row) == "none"
+}
