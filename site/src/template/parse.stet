@@ -1,0 +1,94 @@
+// Reads a whole template. It goes on past a mistake, so that they can all be shown at once.
+import ./parse_line { parse_line }
+import ./parse_paper { Setting, parse_paper }
+import ./template { Band, BandKind, Field, Problem, Template }
+
+// The template is only fit to print if there are no problems.
+pub data Parsed { template: Template, problems: List<Problem> }
+
+// A line in brackets, and the numbered lines under it.
+data Section { name: Text, line: Size, body: List<(Size, Text)> = [] }
+
+// Without these, a row or a carried total would be laid out and never seen.
+const required: List<(BandKind, Field)> = [
+  (:row, :amount), (:brought, :balance), (:carried, :balance),
+]
+
+pub fn parse(source: Str) -> Parsed {
+  var problems = List<Problem>()
+  sections = split_sections(source, edit problems)
+  settings = sections.filter(section => section.name == "page").flat_map(settings_in)
+  var template = Template { paper: parse_paper(settings, edit problems) }
+  for section in sections {
+    if section.name != "page" { add_band(edit template, section, edit problems) }
+  }
+
+  // A misspelled band or field would otherwise be reported again as a missing one.
+  if problems.is_empty() { problems = missing_parts(template) }
+  Parsed { template, problems: problems.sorted_by(problem => problem.line else 0) }
+}
+
+fn split_sections(source: Str, edit problems: List<Problem>) -> List<Section> {
+  var sections = List<Section>()
+  for index, raw in source.replace("\t", " ").lines() {
+    (line, text) = (index + 1, raw.trim_end())
+    if text.starts_with("#") { continue }
+    if text.strip_prefix("[")?.strip_suffix("]") is some(name) {
+      sections.push(Section { name: name.trim().lower_ascii(), line })
+    } else if not sections.is_empty() {
+      sections[sections.size - 1].body.push((line, text))
+    } else if not text.is_empty() {
+      problems.push(Problem { line, message: "Put this under a band, such as [header]." })
+    }
+  }
+
+  // Blank lines at the end only keep the bands apart for whoever reads the template.
+  for edit section in sections {
+    section.body.truncate((section.body.find_last_where(((_, text)) => text != "") else -1) + 1)
+  }
+
+  sections
+}
+
+fn settings_in(section: Section) -> List<Setting> {
+  section.body.filter(((_, text)) => text != "").map(((line, text)) => {
+    (name, value) = text.cut('=')
+    Setting { line, name: name.trim(), value: (value else "").trim() }
+  })
+}
+
+fn add_band(edit template: Template, section: Section, edit problems: List<Problem>) {
+  kind = BandKind.all.first_where(kind => kind.label == section.name) else {
+    problems.push(Problem {
+      line: section.line,
+      message: "There's no band called [{section.name}].",
+    })
+
+    return
+  }
+
+  if not kind.is_notice() and template.bands.any(band => band.kind == kind) {
+    problems.push(Problem { line: section.line, message: "There's already a [{kind.label}] band." })
+  }
+
+  var band = Band { kind, first_line: section.line, last_line: section.line }
+  for (line, text) in section.body {
+    band.last_line = line
+    band.lines.push(parse_line(text, kind, template.paper.columns.size)) catch mistake {
+      problems.push(Problem { line, message: mistake.message })
+    }
+  }
+
+  template.bands.push(band)
+}
+
+fn missing_parts(template: Template) -> List<Problem> {
+  required.filter_map(((kind, field)) => {
+    band = template.bands.first_where(band => band.kind == kind)
+    if band?.uses(field) else false { return none }
+    some(Problem {
+      line: band?.first_line,
+      message: "A statement needs a [{kind.label}] band that prints \{{field.name}}.",
+    })
+  })
+}

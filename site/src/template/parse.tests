@@ -1,0 +1,58 @@
+const least = "[row]\n\{amount}\n[brought forward]\n\{balance}\n[carried forward]\n\{balance}\n"
+
+fn problems_in(source: Str) -> List<Text> {
+  parse(source).problems.map(problem => "{problem.line else 0}: {problem.message}")
+}
+
+test "a band keeps its inner blank lines, and knows where it's defined" {
+  parsed = parse("# A comment\n[Notice]\nOne\n\n# Another\nTwo\n.\n\n\n{least}")
+  expect parsed.problems == []
+  notice = parsed.template.bands[0]
+  expect (notice.kind, notice.first_line, notice.last_line) == (:notice, 2, 7)
+  expect notice.lines.size == 4
+}
+
+test "the page's settings can come in any order" {
+  paper =
+    parse("[page]\ncolumns = 6 * >9\n\nwidth=40\nlines = 20\nsides = 1\n{least}").template.paper
+  expect (paper.lines, paper.width, paper.sides) == (20, 40, :one)
+  expect paper.columns.map(it => (it.width, it.is_right_aligned))
+    == [(6, false), (23, false), (9, true)]
+}
+
+test "a bad setting is explained" {
+  expect problems_in("[page]\nlines = 9\nsides = two\nheight = 3\ncolumns = * *\n{least}") == [
+    "2: Set lines to a whole number from 10 to 120.",
+    "3: Set sides to a whole number from 1 to 2.",
+    "4: Set lines, width, sides or columns here, as in lines = 54.",
+    "5: Give each column a width from 2 to 64, or * for just one of them.",
+  ]
+}
+
+test "columns may fill the width, but not pass it" {
+  expect problems_in("[page]\ncolumns = 31 32\n{least}") == []
+  expect problems_in("[page]\ncolumns = {each("32 32", "62 *")}\n{least}")
+    == ["2: These columns don't fit in a width of 64."]
+}
+
+test "every mistake is reported, in the order of its line" {
+  expect problems_in("Hello\n[heder]\n[footer]\n\{oops}\n[footer]\n[notice]\n[notice]\n{least}")
+    == [
+      "1: Put this under a band, such as [header].",
+      "2: There's no band called [heder].",
+      "4: There's no field called \{oops}.",
+      "5: There's already a [footer] band.",
+    ]
+}
+
+test "a template has to print its rows and its carried totals" {
+  expect problems_in("[brought forward]\n\{opening}") == [
+    "0: A statement needs a [row] band that prints \{amount}.",
+    "0: A statement needs a [carried forward] band that prints \{balance}.",
+    "1: A statement needs a [brought forward] band that prints \{balance}.",
+  ]
+}
+
+test "any text can be read" (before: Text, within: Text) {
+  _ = parse("{before}\n[page]\ncolumns = {within}\n[notice]\n{within}")
+}

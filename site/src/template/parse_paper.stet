@@ -1,0 +1,64 @@
+// Reads the settings under [page].
+import ./parse_line { Mistake }
+import ./template { Column, Paper, Problem }
+
+pub data Setting { line: Size, name: Text, value: Text }
+
+// The widest characters take two places.
+const narrowest_column = 2
+
+pub fn parse_paper(settings: [Setting], edit problems: List<Problem>) -> Paper {
+  var paper = Paper {}
+
+  // The columns share out the width, so they're read after it.
+  for setting in settings.sorted_by(setting => setting.name == "columns") {
+    apply(edit paper, setting) catch mistake {
+      problems.push(Problem { line: setting.line, message: mistake.message })
+    }
+  }
+
+  paper
+}
+
+fn apply(edit paper: Paper, setting: Setting) {
+  match setting.name {
+    "lines" => paper.lines = number_in(setting, 10, 120)
+    "width" => paper.width = number_in(setting, 30, 132)
+    "sides" => paper.sides = if number_in(setting, 1, 2) == 1 { :one } else { :both }
+    "columns" => paper.columns = parse_columns(setting.value, paper.width)
+    else => fail Mistake { message: "Set lines, width, sides or columns here, as in lines = 54." }
+  }
+}
+
+fn number_in(setting: Setting, least: Int, most: Int) -> Int {
+  if setting.value.to_int() is some(number) and least <= number <= most { return number }
+  fail Mistake { message: "Set {setting.name} to a whole number from {least} to {most}." }
+}
+
+// Reads widths such as "6 * >10". The * gets what's left, with a space between each two columns.
+fn parse_columns(text: Str, page_width: Int) -> List<Column> {
+  var columns = List<Column>(), stretched: Int? = none
+  for word in text.words() {
+    size = word.strip_prefix(">") else word
+    var width = 0
+    if size == "*" and stretched is none {
+      stretched = columns.size
+    } else if size.to_int() is some(number) and narrowest_column <= number <= page_width {
+      width = number
+    } else {
+      fail Mistake {
+        message: "Give each column a width from {narrowest_column} to {page_width}, or * for just one of them.",
+      }
+    }
+
+    columns.push(Column { width, is_right_aligned: word.starts_with(">") })
+  }
+
+  spare = page_width + 1 - columns.sum(column => column.width + 1)
+  if stretched is some(at) { columns[at].width = spare }
+  if spare < 0 or columns.any(column => column.width < narrowest_column) {
+    fail Mistake { message: "These columns don't fit in a width of {page_width}." }
+  }
+
+  columns
+}
