@@ -2,12 +2,7 @@
 import ./statement { Row }
 
 // Rows are named by their positions in the statement, and notices by theirs in the template.
-pub type Part =
-  | heading(first_row: Int)
-  | row(Int)
-  | subtotal(first_row: Int, last_row: Int)
-  | notice(Int)
-  | footer
+pub type Part = heading(first_row: Int) | row(Int) | subtotal(last_row: Int) | notice(Int) | footer
 
 pub spec fn rows_of(part: Part) -> [Int] {
   if part is :row(row) { [row] } else { [] }
@@ -29,7 +24,7 @@ pub fn parts_of(rows: [Row], notices: [Int]) -> List<Part> {
     if at == first_row { parts.push(:heading(at)) }
     parts.push(:row(at))
     if at + 1 == rows.size or rows[at + 1].group != row.group {
-      parts.push(:subtotal(first_row, at))
+      parts.push(:subtotal(at))
       first_row = at + 1
     }
   }

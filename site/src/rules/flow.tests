@@ -5,8 +5,8 @@ fn row_in(group: Str) -> Row {
 test "each group has a heading, its rows and a subtotal" {
   rows = [row_in("Flour"), row_in("Flour"), row_in("Dairy")]
   expect parts_of(rows, [4]) == [
-    :heading(0), :row(0), :row(1), :subtotal(0, 1),
-    :heading(2), :row(2), :subtotal(2, 2),
+    :heading(0), :row(0), :row(1), :subtotal(1),
+    :heading(2), :row(2), :subtotal(2),
     :notice(4), :footer,
   ]
 }

@@ -1,0 +1,25 @@
+import ./rules/money { Money }
+import ./rules/statement { Customer, Row, Statement }
+import ./template/parse { parse }
+import ./template/template { Template }
+
+// The rows are described as "Item 1", "Item 2" and so on.
+pub fn statement_of(opening: Money, rows: [(Str, Money)]) -> Statement {
+  Statement {
+    customer: Customer { name: "Ada", street: "1 Mill Lane", town: "Leeds", account: "A-7" },
+    opening,
+    rows: List.filled_by(rows.size, at => Row {
+      group: rows[at].0,
+      date: "{at + 1} May",
+      reference: "R{at + 1}",
+      description: "Item {at + 1}",
+      amount: rows[at].1,
+    }),
+  }
+}
+
+pub fn template_of(lines: [Str]) -> Template {
+  parsed = parse(lines.join("\n"))
+  if parsed.problems.first() is some(problem) { panic("{problem.message}") }
+  parsed.template
+}

@@ -1,0 +1,47 @@
+import ../helpers { statement_of }
+import ./parse { parse }
+
+const sample = statement_of(10, [("Flour", 1), ("Dairy", 20), ("Dairy", 300), ("Flour", -4000)])
+
+fn set(line: Str, spot: Spot = Spot { balance: 31, row: 1 }) -> List<Text> {
+  template = parse("[page]\nwidth = 30\ncolumns = 5 * >10\n[row]\n{line}").template
+  typeset(template.bands[0], template.paper, sample, spot).map(printed => printed.text)
+}
+
+test "each field has its own value" {
+  expect set(`{customer}/{street}/{town}/{account}`) == ["Ada/1 Mill Lane/Leeds/A-7"]
+  expect set(`{opening} {balance} {closing}`) == ["£10.00 £31.00 -£3,669.00"]
+  expect set(`{date}/{reference}/{description}/{amount}`) == ["2 May/R2/Item 2/£20.00"]
+  expect set(`{page} of {pages}`, spot: Spot { balance: 0, page: 2, pages: 13 }) == ["2 of 13"]
+}
+
+test "a subtotal covers its whole group, and no other of the same name" {
+  totals = List.filled_by(4, row => set(`{group} {subtotal}`, spot: Spot { balance: 0, row })[0])
+  expect totals == ["Flour £1.00", "Dairy £320.00", "Dairy £320.00", "Flour -£4,000.00"]
+}
+
+test "a cell wraps within its column" {
+  expect set(`| {date} | Strong white bread flour | {amount}`)
+    == ["2 May Strong white      £20.00", "      bread flour"]
+}
+
+test "what follows >> is set to the right" {
+  expect set(`>> {amount}`) == ["                        £20.00"]
+  expect set(`Please pay all of this by Friday >> {amount}`)
+    == ["Please pay all of this  £20.00", "by Friday"]
+}
+
+test "a title has half the width and twice the height" {
+  expect set("^ Your monthly statement") == ["Your monthly", "statement"]
+  expect height_of([
+    PrintedLine { style: :title, text: "" },
+    PrintedLine { style: :rule, text: "" },
+  ]) == 3
+}
+
+test "page numbers and a carried total can't change a band's height" {
+  line = "{"x".repeat(each(0..45))} \{page}/\{pages} {each("", ">>")} \{balance}"
+  short = Spot { balance: 0, balance_width: 10 }
+  long = Spot { balance: -3669, balance_width: 10, page: 100, pages: 120 }
+  expect set(line, spot: short).size == set(line, spot: long).size
+}
