@@ -1,8 +1,22 @@
 // The order in which the body of a statement is printed, before it's broken into pages.
+import ./money { Money }
 import ./statement { Row }
 
 // Rows are named by their positions in the statement, and notices by theirs in the template.
 pub type Part = heading(first_row: Int) | row(Int) | subtotal(last_row: Int) | notice(Int) | footer
+
+// The row from which a part's fields are filled in.
+pub fn Part.row_at(self) -> Int? {
+  match self {
+    :heading(row) | :row(row) | :subtotal(row) => row
+    :notice(_) | :footer => none
+  }
+}
+
+// What a part adds to the running total.
+pub fn amount_of(part: Part, rows: [Row]) -> Money {
+  if part is :row(at) and 0 <= at < rows.size { rows[at].amount } else { 0 }
+}
 
 pub spec fn rows_of(part: Part) -> [Int] {
   if part is :row(row) { [row] } else { [] }
@@ -15,12 +29,26 @@ pub spec fn headings_lead_rows(parts: [Part]) -> Bool {
   }
 }
 
+pub spec fn opens_group(rows: [Row], row: Int) -> Bool {
+  row == 0 or (0 < row < rows.size and rows[row - 1].group != rows[row].group)
+}
+
 pub fn parts_of(rows: [Row], notices: [Int]) -> List<Part> {
   claim result.flat_map(rows_of) == range_list(0, rows.size)
+  claim result.sum(part => amount_of(part, rows)) == rows.sum(row => row.amount)
   claim headings_lead_rows(result)
+
+  // There's a heading wherever the group changes, and nowhere else.
+  claim every row in 0..rows.size { result.has(:heading(row)) == opens_group(rows, row) }
 
   var parts = List<Part>(), first_row = 0
   for at, row in rows {
+    invariant parts.sum(part => amount_of(part, rows)) == rows[..at].sum(it => it.amount)
+    invariant first_row <= at and (at == rows.size or (at == first_row) == opens_group(rows, at))
+    invariant every it in 0..rows.size {
+      parts.has(:heading(it)) == (it < at and opens_group(rows, it))
+    }
+
     if at == first_row { parts.push(:heading(at)) }
     parts.push(:row(at))
     if at + 1 == rows.size or rows[at + 1].group != row.group {
@@ -29,7 +57,12 @@ pub fn parts_of(rows: [Row], notices: [Int]) -> List<Part> {
     }
   }
 
-  for notice in notices { parts.push(:notice(notice)) }
+  for notice in notices {
+    invariant parts.sum(part => amount_of(part, rows)) == rows.sum(row => row.amount)
+
+    parts.push(:notice(notice))
+  }
+
   parts.push(:footer)
   parts
 }

@@ -84,7 +84,7 @@ fn add_band(edit template: Template, section: Section, edit problems: List<Probl
 
 fn missing_parts(template: Template) -> List<Problem> {
   required.filter_map(((kind, field)) => {
-    band = template.bands.first_where(band => band.kind == kind)
+    band: read Band? = template.bands.first_where(band => band.kind == kind)
     if band?.uses(field) else false { return none }
     some(Problem {
       line: band?.first_line,

@@ -1,0 +1,127 @@
+// Measures a statement with a template, and lays it onto pages.
+import ../template/template { BandKind, Template }
+import ../template/typeset { Spot, height_of }
+import ./flow { Part, amount_of, headings_lead_rows, parts_of, rows_of }
+import ./money { Money, pounds }
+import ./pagination { Block, Page, Room, paginate }
+import ./statement { Statement }
+
+pub data Layout { room: Room, pages: List<Page> }
+
+pub fn lay_out(template: Template, statement: Statement) -> Layout {
+  // Every row prints exactly once, and in order.
+  claim if succeeds {
+    result.pages.flat_map(page => page.blocks).map(block => block.part).flat_map(rows_of)
+      == range_list(0, statement.rows.size)
+  }
+
+  // The total carried forward equals the one brought onto the next page.
+  claim if succeeds {
+    every i in 1..result.pages.size { result.pages[i].brought == result.pages[i - 1].carried }
+  }
+
+  // Nobody is shown a wrong total. It starts at the opening balance, each page adds its own rows,
+  // and it ends at what the customer owes.
+  claim if succeeds { result.pages.first()?.brought == statement.opening }
+  claim if succeeds {
+    every page in result.pages {
+      page.carried == page.brought + page.blocks.sum(block => amount_of(block.part, statement.rows))
+    }
+  }
+
+  claim if succeeds {
+    result.pages[result.pages.size - 1].carried
+      == statement.opening + statement.rows.sum(row => row.amount)
+  }
+
+  // A group's heading has its first row straight after it, on the same page.
+  claim if succeeds {
+    every page in result.pages { headings_lead_rows(page.blocks.map(block => block.part)) }
+  }
+
+  frame = frame_spot(statement, statement.opening)
+  room = room_for(template, statement, frame)
+  parts = parts_of(statement.rows, notices_for(template, statement))
+  blocks = measure(parts, template, statement, frame)
+  Layout { room, pages: paginate(blocks, room, statement.opening) }
+}
+
+// The lines that are left empty on the page at `index`.
+pub fn Layout.spare_lines(self, index: Int) -> Int {
+  blocks = @pages[index].blocks
+  carried = if index + 1 < @pages.size { @room.carried } else { 0 }
+  repeated = blocks.first()?.repeat_height else 0
+  @room.on_page(index) - repeated - blocks.sum(block => block.height) - carried
+}
+
+// A spot for the bands that frame a page. They keep room for the widest balance that they may show.
+pub fn frame_spot(statement: Statement, balance: Money) -> Spot {
+  (lowest, highest) = statement.balance_range()
+  Spot { balance, balance_width: max(pounds(lowest).char_count(), pounds(highest).char_count()) }
+}
+
+// The position in the template of the band that prints `part`.
+pub fn band_of(part: Part, template: Template) -> Int? {
+  match part {
+    :heading(_) => template.band_for(:group)
+    :row(_) => template.band_for(:row)
+    :subtotal(_) => template.band_for(:subtotal)
+    :notice(band) => band
+    :footer => template.band_for(:footer)
+  }
+}
+
+fn notices_for(template: Template, statement: Statement) -> List<Int> {
+  var notices = List<Int>()
+  for at, band in template.bands {
+    if band.kind == :notice or (band.kind == :overdue_notice and statement.is_overdue) {
+      notices.push(at)
+    }
+  }
+
+  notices
+}
+
+fn room_for(template: Template, statement: Statement, frame: Spot) -> Room {
+  lines = template.paper.lines - kind_height(:page_footer, template, statement, frame)
+  brought = kind_height(:brought, template, statement, frame)
+  Room {
+    first: lines - kind_height(:first_header, template, statement, frame),
+    later: lines - kind_height(:header, template, statement, frame) - brought,
+    carried: kind_height(:carried, template, statement, frame),
+  }
+}
+
+fn measure(parts: [Part], template: Template, statement: Statement, frame: Spot) -> List<Block> {
+  claim result.map(block => block.part) == parts
+  claim every block in result { block.amount == amount_of(block.part, statement.rows) }
+
+  var blocks = List<Block>(), balance = statement.opening, repeat_height: Size = 0
+  for part in parts {
+    amount = amount_of(part, statement.rows)
+    balance += amount
+    if part is :heading(row) {
+      repeat_height = kind_height(:continued, template, statement, Spot { ..frame, row })
+    }
+
+    blocks.push(Block {
+      part,
+      amount,
+      height: band_height(band_of(part, template), template, statement, Spot {
+        balance,
+        row: part.row_at(),
+      }),
+      repeat_height: if part is :row(_) { repeat_height } else { 0 },
+    })
+  }
+
+  blocks
+}
+
+fn kind_height(kind: BandKind, template: Template, statement: Statement, spot: Spot) -> Size {
+  band_height(template.band_for(kind), template, statement, spot)
+}
+
+fn band_height(band: Int?, template: Template, statement: Statement, spot: Spot) -> Size {
+  height_of(typeset.typeset(template.bands[band else return 0], template.paper, statement, spot))
+}
