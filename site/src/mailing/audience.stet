@@ -1,0 +1,46 @@
+// How many of a mailing's customers each sample stands for.
+
+// Returns the number of customers who have each number of rows, from 0 to `longest`. As with real
+// accounts, most are near `commonest`, and a few are far longer.
+pub fn customers_by_length(customers: Size, commonest: Size, longest: Size) -> List<Int> {
+  claim result.size == longest + 1 and result.sum() == customers
+
+  share_out(customers, List.filled_by(longest + 1, length => likelihood(length, commonest)))
+}
+
+type Weight = Int where 1 <= it <= 1_000_000
+
+// A bell curve on a logarithmic scale.
+fn likelihood(length: Int, commonest: Int) -> Weight {
+  distance = (F64(length + 1) / F64(commonest + 1)).ln()
+  (1_000_000.0 * (-distance * distance).exp()).to_int_clamped(1, 1_000_000)
+}
+
+// What's lost in rounding one share is passed on to the next, so nobody is dropped.
+fn share_out(total: Size, weights: [Weight]) -> List<Int> {
+  require weights.size > 0
+  claim result.size == weights.size and result.sum() == total
+  claim every share in result { share >= 0 }
+
+  whole: Int = weights.sum(weight => Int(weight))
+  var shares = List<Int>(), remainder = 0
+  for at, weight in weights {
+    invariant 0 <= remainder < whole
+    invariant shares.sum() * whole + remainder == total * weights[..at].sum(it => Int(it))
+
+    due = total * weight + remainder
+    shares.push(due / whole)
+    remainder = due % whole
+  }
+
+  shares
+}
+
+expect share_out(10, [1, 1, 1]) == [3, 3, 4]
+expect share_out(100, [1, 3]) == [25, 75]
+
+test "the commonest length has the most customers" {
+  counts = customers_by_length(1_000_000, 20, 180)
+  expect counts.max() == counts[20]
+  expect counts[180] > 0
+}

@@ -1,0 +1,125 @@
+// Made-up statements from a wholesaler to the cafés and shops that it supplies.
+import random { Rng }
+import ../rules/money { Money }
+import ../rules/statement { Customer, Row, Statement }
+
+// There's a sample of every length from no rows up to this, so a sample is known by its length.
+pub const longest = 180
+
+data Department { name: Text, goods: List<Text> }
+
+// A few of the goods have long names, so that some rows wrap.
+const departments: List<Department> = [
+  Department {
+    name: "Bakery",
+    goods: [
+      "Sourdough loaves",
+      "Butter croissants",
+      "Seeded rye",
+      "Brioche buns",
+      "Crumpets",
+      "Cardamom knots, frozen, to bake on the day",
+    ],
+  },
+  Department {
+    name: "Dairy and eggs",
+    goods: [
+      "Whole milk, 12 x 2 l",
+      "Free-range eggs",
+      "Clotted cream",
+      "Salted butter",
+      "Mature Cheddar",
+      "Greek yoghurt",
+    ],
+  },
+  Department {
+    name: "Fruit and vegetables",
+    goods: [
+      "Unwaxed lemons",
+      "Bramley apples",
+      "Vine tomatoes",
+      "Wild rocket",
+      "Avocados",
+      "Forced Yorkshire rhubarb, first of the season",
+    ],
+  },
+  Department {
+    name: "Coffee and tea",
+    goods: [
+      "House espresso, 6 kg",
+      "Earl Grey, loose",
+      "Decaf beans",
+      "Drinking chocolate",
+      "Chai syrup",
+    ],
+  },
+  Department {
+    name: "Larder",
+    goods: [
+      "Strong white flour",
+      "Caster sugar",
+      "Olive oil, 5 l",
+      "Rolled oats",
+      "Sea salt",
+      "Seville orange marmalade in catering tubs",
+    ],
+  },
+  Department {
+    name: "Packaging",
+    goods: ["Paper cups, 8 oz", "Cake boxes", "Napkins", "Till rolls", "Greaseproof sheets"],
+  },
+]
+
+const names = [
+  "Blue Heron", "Copper Kettle", "Juniper", "Old Mill", "Larkspur", "Tin Roof", "Marigold",
+  "Lantern", "Okafor's", "Two Magpies", "Harbour", "Nakamura's", "Bramble",
+]
+
+const trades = ["Café", "Deli", "Tea Rooms", "Kitchen", "Bistro", "Bakehouse", "Canteen"]
+const streets = ["Market Place", "Bridge Street", "Quay Road", "Chapel Lane", "Castle Hill"]
+const towns = ["Aldermere AM4 2QT", "Brackwell BW1 7LD", "Dunhaven DH9 3PE", "Westerby WB2 8RN"]
+
+// The same seed always gives the same statements.
+pub fn make_samples(seed: Int) -> List<Statement> {
+  List.filled_by(longest + 1, length => {
+    var rng = random.stream(seed, length)
+    opening = Money.units(rng.below(2_000 * length + 30_000))
+    Statement {
+      customer: make_customer(edit rng, length),
+      opening,
+      rows: make_rows(edit rng, length),
+      is_overdue: rng.chance(0.1),
+    }
+  })
+}
+
+fn make_customer(edit rng: Rng, length: Int) -> Customer {
+  Customer {
+    name: "{pick(edit rng, names)} {pick(edit rng, trades)}",
+    street: "{1 + rng.below(90)} {pick(edit rng, streets)}",
+    town: pick(edit rng, towns),
+    account: "HF-{10 + rng.below(90)}{length.zero_pad(3)}",
+  }
+}
+
+// A longer statement draws on more departments. Its rows are in order of department, then of date.
+fn make_rows(edit rng: Rng, length: Size) -> List<Row> {
+  used = rng.sample(departments, min(departments.size, 2 + length / 15))
+  orders = List.filled_by(length, _ => (rng.below(used.size), 1 + rng.below(31)))
+  orders.sorted().map(((department, day)) => make_row(edit rng, used[department], day))
+}
+
+fn make_row(edit rng: Rng, department: Department, day: Int) -> Row {
+  goods = department.goods[rng.below(department.goods.size)]
+  price = Money.units(350 + rng.below(9_000))
+  is_return = rng.chance(0.04)
+  Row {
+    group: department.name,
+    date: "{day.zero_pad(2)} Mar",
+    reference: "{if is_return { "C" } else { "D" }}{4_000 + day * 100 + rng.below(100)}",
+    description: if is_return { "Return: {goods}" } else { goods },
+    amount: if is_return { -price } else { price },
+  }
+}
+
+fn pick(edit rng: Rng, choices: [Str]) -> Text { choices[rng.below(choices.size)] }
