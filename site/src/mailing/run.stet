@@ -1,0 +1,43 @@
+// A trial run, in which every sample is laid out with one template and put onto sheets.
+import ../rules/layout { Layout, band_of, lay_out }
+import ../rules/pagination { NoRoom }
+import ../rules/sheets { Sheet, print_run, sheets_of }
+import ../rules/statement { Statement }
+import ../template/template { Problem, Template }
+
+pub data Outcome { layout: Layout, sheets: List<Sheet> }
+
+// There's an outcome for each sample, in the same order.
+pub data Run { template: Template, outcomes: List<Outcome> }
+
+pub fn run_samples(template: Template, samples: [Statement]) -> Run {
+  layouts = samples.map(sample => lay_out(template, sample)) catch no_room {
+    fail explain(no_room, template)
+  }
+
+  printed = print_run(layouts.map(it => it.pages.size), template.paper.sides)
+  var outcomes = List<Outcome>()
+  for customer, laid_out in take layouts {
+    outcomes.push(Outcome { layout: laid_out, sheets: sheets_of(printed, customer) })
+  }
+
+  Run { template, outcomes }
+}
+
+fn explain(no_room: NoRoom, template: Template) -> Problem {
+  advice = "Shorten it, or give the page more lines."
+  if no_room.part is some(part) and band_of(part, template) is some(at) {
+    band = template.bands[at]
+    with_row = if part is :heading(_) { ", with its first row," } else { "" }
+    return Problem {
+      line: band.first_line,
+      message: "This [{band.kind.label}] band{with_row} doesn't fit under a page's header. {advice}",
+    }
+  }
+
+  header = template.band_for(if no_room.part is none { :first_header } else { :header })
+  Problem {
+    line: header.map(at => template.bands[at].first_line),
+    message: "What frames the page leaves no room for anything else. {advice}",
+  }
+}

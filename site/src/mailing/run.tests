@@ -1,0 +1,29 @@
+import ../helpers { plain_statement, small_source, template_of }
+
+fn sheet_counts(more: Str) -> List<Int> {
+  samples = [0, 6, 12, 5].map(rows => plain_statement(rows))
+  run_samples(template_of([small_source, more]), samples).outcomes.map(it => Int(it.sheets.size))
+}
+
+fn problem_with(source: Str) -> Text {
+  _ = run_samples(template_of([source]), [plain_statement(1)]) catch problem {
+    return "{problem.line else 0}: {problem.message.cut('.').0}"
+  }
+
+  "none"
+}
+
+test "each sample gets its own sheets" {
+  expect sheet_counts("[page]\nsides = 1") == [1, 2, 3, 1]
+  expect sheet_counts("[page]\nsides = 2") == [1, 1, 2, 1]
+}
+
+test "a band that fits on no page is named" {
+  expect problem_with("[notice]\n{".\n".repeat(6)}{small_source}") == "none"
+  expect problem_with("[notice]\n{".\n".repeat(7)}{small_source}")
+    == "1: This [notice] band doesn't fit under a page's header"
+  expect problem_with(small_source.replace("[group]\n", "[group]\n{".\n".repeat(6)}"))
+    == "8: This [group] band, with its first row, doesn't fit under a page's header"
+  expect problem_with("\n[first header]\n{".\n".repeat(9)}{small_source}")
+    == "2: What frames the page leaves no room for anything else"
+}
