@@ -1,0 +1,37 @@
+.sample-bar {
+  display: flex;
+  align-items: center;
+  gap: 0.375rem;
+  padding: 0.5rem 1rem;
+  border-block: 1px solid var(--border);
+}
+
+hgroup { flex: 1; min-width: 0; margin-inline-start: 0.375rem; gap: 0; }
+h2 { font-size: 0.95rem; }
+hgroup p { margin: 0; font-size: 0.8rem; color: var(--muted-foreground); }
+
+.desk {
+  flex: 1;
+  display: grid;
+  grid-template-columns: repeat(2, minmax(0, 40rem));
+  place-content: start center;
+  gap: 1.25rem 0.625rem;
+  padding: 0.75rem 1rem 1.5rem;
+  overflow: auto;
+  background: var(--desk);
+}
+
+figure { margin: 0; scroll-margin-block: 0.75rem; }
+
+figcaption {
+  display: flex;
+  align-items: center;
+  gap: 0.5rem;
+  height: 1.75rem;
+  margin: 0;
+  color: var(--foreground);
+  font-size: 0.75rem;
+  white-space: nowrap;
+}
+
+.spare { margin-inline-start: auto; }

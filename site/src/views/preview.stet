@@ -1,0 +1,65 @@
+// One sample statement, sheet by sheet.
+import icons { Icon }
+import ../mailing/samples { longest }
+import ../rules/sheets { Sheet }
+import ../workspace
+import ./paper { BlankSide, PrintedSide }
+
+pub view Preview() {
+  <SampleBar/>
+  <div class="desk" id="desk">
+    for index, sheet in workspace.outcome.sheets key index {
+      <SheetSides sheet={sheet} number={index + 1}/>
+    }
+  </div>
+}
+
+view SampleBar() {
+  live rows = workspace.sample.with_noun("row", "rows")
+  live pages = workspace.pages.size.with_noun("page", "pages")
+  live paper_used = workspace.outcome.sheets.size.with_noun("sheet", "sheets")
+
+  <header class="sample-bar">
+    <button
+      class="icon small"
+      aria-label="Shorter statement"
+      disabled={workspace.sample == 0}
+      on.click={workspace.show_sample(workspace.sample - 1)}
+    >
+      <Icon name={icons.chevron_left}/>
+    </button>
+    <button
+      class="icon small"
+      aria-label="Longer statement"
+      disabled={workspace.sample == longest}
+      on.click={workspace.show_sample(workspace.sample + 1)}
+    >
+      <Icon name={icons.chevron_right}/>
+    </button>
+    <hgroup>
+      <h2>{workspace.statement.customer.name}</h2>
+      <p id="sample-facts">"{@rows} · {@pages} · {@paper_used}"</p>
+    </hgroup>
+  </header>
+}
+
+view SheetSides(sheet: Sheet, number: Int) {
+  <PageFigure index={sheet.front.page} caption="Sheet {number}, front"/>
+  if sheet.back is some(back) {
+    <PageFigure index={back.page} caption="Sheet {number}, back"/>
+  } else if workspace.shown.template.paper.sides == :both {
+    <figure><figcaption><b>"Sheet {number}, back"</b></figcaption><BlankSide/></figure>
+  }
+}
+
+view PageFigure(index: Int, caption: Str) {
+  printed = workspace.pages.get(index) else return
+
+  <figure id="page-{index + 1}">
+    <figcaption>
+      <b>{caption}</b>
+      <span class="spare">"{printed.spare_lines.with_noun("line", "lines")} spare"</span>
+    </figcaption>
+    <PrintedSide printed={printed} paper={workspace.shown.template.paper}/>
+  </figure>
+}
