@@ -12,7 +12,7 @@
 .app { display: flex; flex-direction: column; height: 100dvh; }
 .app > main { flex: 1; min-height: 0; }
 
-.pane { display: flex; flex-direction: column; height: 100%; min-width: 0; }
+.work-area { display: flex; flex-direction: column; height: 100%; min-width: 0; }
 
 .top-bar {
   display: flex;
@@ -26,6 +26,7 @@
   display: flex;
   align-items: center;
   gap: 0.5rem;
+  margin: 0;
   color: var(--primary-text);
   font: 700 1.25rem Georgia, "Liberation Serif", serif;
   white-space: nowrap;

@@ -1,5 +1,12 @@
 import icons { Icon }
+import extra/panes { Pane, Panes }
+import ./views/editor { Editor }
 import ./views/preview { Preview }
+
+const layout = [
+  Pane { label: "Template", size: 430, least: 280 },
+  Pane { label: "Samples", least: 380 },
+]
 
 view Page() {
   <div class="app">
@@ -7,6 +14,14 @@ view Page() {
       <h1><Icon name={icons.mails}/>"Carried Forward"</h1>
       <p class="wide-only">"See what a line of wording costs before it's mailed."</p>
     </header>
-    <main><section class="pane"><Preview/></section></main>
+    <main>
+      <Panes panes={layout}>
+        view pane(index) {
+          <section class="work-area">
+            if index == 0 { <Editor/> } else { <Preview/> }
+          </section>
+        }
+      </Panes>
+    </main>
   </div>
 }

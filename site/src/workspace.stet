@@ -1,20 +1,13 @@
-// The page's state: the template, and the sample that's being looked at.
-import ./mailing/run { run_samples }
-import ./mailing/samples { make_samples }
+// The sample that's being looked at.
+import ./mailing/samples
 import ./rules/printing { print_pages }
-import ./template/parse { parse }
+import ./versions
 
-const starter: Str = embed "starter.txt"
-
-pub live statements = make_samples(1)
-
-pub live shown = run_samples(parse(starter).template, @statements) catch _ {
-  panic("the starter fits")
-}
+pub live shown = versions.draft_run
 
 // The sample's position, which is also its number of rows.
 pub var sample = 36
-pub live statement = @statements[@sample]
+pub live statement = versions.statements[@sample]
 pub live outcome = @shown.outcomes[@sample]
 pub live pages = print_pages(@shown.template, @statement, @outcome.layout)
 

@@ -123,5 +123,5 @@ fn kind_height(kind: BandKind, template: Template, statement: Statement, spot: S
 }
 
 fn band_height(band: Int?, template: Template, statement: Statement, spot: Spot) -> Size {
-  height_of(typeset.typeset(template.bands[band else return 0], template.paper, statement, spot))
+  height_of(template.bands[band else return 0], template.paper, statement, spot)
 }

@@ -48,7 +48,7 @@ test "what's printed keeps the rules" (rows: List<(Group, i32)>, lines: u8, padd
 
   var seen = 0, balance = statement.opening
   for index, page in pages {
-    used = page.bands.sum(band => typeset.height_of(band.lines))
+    used = page.bands.sum(band => band.lines.sum(line => line.style.scale))
     expect page.spare_lines >= 0 and used + page.spare_lines == template.paper.lines
     expect page.bands.count(band => band.kind == :brought) == min(index, 1)
     expect page.bands.count(band => band.kind == :carried) == min(pages.size - 1 - index, 1)

@@ -22,50 +22,57 @@ pub data Spot {
 const filler = "\u{e000}"
 const page_number_width = 3
 
+// Some text that has been wrapped to its column.
+data Cell { column: Column, lines: List<Text> }
+
 pub fn typeset(band: Band, paper: Paper, statement: Statement, spot: Spot) -> List<PrintedLine> {
   band.lines.flat_map(line => {
-    set_line(line, paper, statement, spot).map(text => PrintedLine { style: line.style, text })
+    cells = cells_of(line, paper, statement, spot)
+    List.filled_by(depth(cells), down => PrintedLine { style: line.style, text: join(cells, down) })
   })
 }
 
-pub fn height_of(lines: [PrintedLine]) -> Size { lines.sum(line => line.style.scale) }
+// The number of the page's lines that `typeset` would fill. This takes half the time, which matters
+// since every row of every sample is measured after each edit.
+pub fn height_of(band: Band, paper: Paper, statement: Statement, spot: Spot) -> Size {
+  band.lines.sum(line => depth(cells_of(line, paper, statement, spot)) * line.style.scale)
+}
 
-fn set_line(line: Line, paper: Paper, statement: Statement, spot: Spot) -> List<Text> {
+fn cells_of(line: Line, paper: Paper, statement: Statement, spot: Spot) -> List<Cell> {
   match line.content {
-    :in_columns(cells) => set_cells(cells.map(cell => fill(cell, statement, spot)), paper.columns)
+    :in_columns(phrases) => {
+      List.filled_by(
+        phrases.size,
+        at => Cell(fill(phrases[at], statement, spot), paper.columns[at]),
+      )
+    }
     :across(left, right) => {
       width = paper.width / line.style.scale
-      set_across(fill(left, statement, spot), fill(right, statement, spot), width)
+      cells_across(fill(left, statement, spot), fill(right, statement, spot), width)
     }
   }
 }
 
 // If the two sides don't fit together, the right one gets at most half of the line.
-fn set_across(left: Text, right: Text, width: Int) -> List<Text> {
-  if right.is_empty() { return set_cells([left], [Column { width }]) }
+fn cells_across(left: Str, right: Str, width: Int) -> List<Cell> {
+  if right.is_empty() { return [Cell(left, Column { width })] }
   if left.is_empty() {
-    return set_cells([right], [Column { width, is_right_aligned: true }])
+    return [Cell(right, Column { width, is_right_aligned: true })]
   }
 
   right_width = min(display_width(right), max(width / 2, width - 1 - display_width(left)))
-  set_cells(
-    [left, right],
-    [
-      Column { width: width - 1 - right_width },
-      Column { width: right_width, is_right_aligned: true },
-    ],
-  )
+  [
+    Cell(left, Column { width: width - 1 - right_width }),
+    Cell(right, Column { width: right_width, is_right_aligned: true }),
+  ]
 }
 
-// Each cell wraps within its own column.
-fn set_cells(cells: [Text], columns: [Column]) -> List<Text> {
-  wrapped = List.filled_by(cells.size, at => wrap(cells[at], columns[at].width))
-  depth = wrapped.map(cell => cell.size).max() else 1
-  List.filled_by(depth, down => {
-    var line = ""
-    for at, cell in wrapped { line.add(align(cell.get(down) else "", columns[at]) + " ") }
-    Text(line.trim_end())
-  })
+fn Cell.new(text: Str, column: Column) -> Cell { Cell { column, lines: wrap(text, column.width) } }
+
+fn depth(cells: [Cell]) -> Size { cells.map(cell => cell.lines.size).max() else 1 }
+
+fn join(cells: [Cell], down: Int) -> Text {
+  cells.map(cell => align(cell.lines.get(down) else "", cell.column)).join(" ").trim_end()
 }
 
 fn align(padded: Str, column: Column) -> Text {

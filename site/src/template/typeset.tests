@@ -33,10 +33,8 @@ test "what follows >> is set to the right" {
 
 test "a title has half the width and twice the height" {
   expect set("^ Your monthly statement") == ["Your monthly", "statement"]
-  expect height_of([
-    PrintedLine { style: :title, text: "" },
-    PrintedLine { style: :rule, text: "" },
-  ]) == 3
+  band = parse("[footer]\n^ Your monthly statement\n---").template.bands[0]
+  expect height_of(band, Paper { width: 30 }, sample, Spot { balance: 0 }) == 5
 }
 
 test "page numbers and a carried total can't change a band's height" {

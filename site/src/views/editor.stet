@@ -1,0 +1,75 @@
+// The template's text, and what's wrong with it.
+import extra/code_view { CodeField, Mark }
+import ../template/template { Problem }
+import ../versions
+
+pub view Editor() {
+  var typed = versions.draft
+  live marks = names_in(@typed)
+
+  // The draft can also be changed from elsewhere, such as another tab.
+  task follow_draft {
+    restart on versions.draft
+
+    @typed = versions.draft
+  }
+
+  <div class="source">
+    <div class="layers">
+      <CodeField
+        id="source"
+        aria-label="Template"
+        marks={@marks}
+        value={edit @typed}
+        on.input={versions.set_draft(@typed)}
+      />
+      for at, problem in versions.problems key at {
+        if problem.line is some(line) {
+          <div class="stripe wrong" style.--first={line} style.--last={line}></div>
+        }
+      }
+    </div>
+  </div>
+  if not versions.problems.is_empty() {
+    <div class="problems" role="alert">
+      <ul>
+        for at, problem in versions.problems key at { <ProblemItem problem={problem}/> }
+      </ul>
+      <small>"The pages and the counts are from the last template that worked."</small>
+    </div>
+  }
+}
+
+view ProblemItem(problem: Problem) {
+  <li>
+    if problem.line is some(line) {
+      <button class="link" on.click={go_to_line(line)}>"Line {line}"</button>
+      " "
+    }
+    {problem.message}
+  </li>
+}
+
+// The names of bands and fields, which are tinted to set them apart from the wording.
+fn names_in(source: Str) -> List<Mark> {
+  var marks = List<Mark>()
+  for index, text in source.lines() {
+    if text.starts_with("#") { continue }
+    is_band = text.starts_with("[") and text.trim_end().ends_with("]")
+    var opened: Size? = none
+    for at, byte in text.bytes {
+      if byte == '{' or (is_band and at == 0) { opened = at }
+      if (byte == '}' or (is_band and byte == ']')) and opened.take() is some(start) {
+        marks.push(Mark { line: index + 1, start, end: at + 1 })
+      }
+    }
+  }
+
+  marks
+}
+
+fn go_to_line(line: Size) {
+  lines = versions.draft.lines()
+  Window.place_caret("source", lines[..min(line, lines.size)].join("\n"))
+  Window.focus("source")
+}

@@ -1,0 +1,38 @@
+import test_tabs { css, wait }
+import ../helpers { small_source }
+import ../page_helpers { open_page, texts, write }
+
+with test_tabs
+
+test "what's typed is printed, and is still there after a reload" {
+  tab = open_page()
+  write(tab, "{small_source}\n[notice]\nClosed on Mon")
+  for key in ["d", "a", "y"] { tab.press(key) }
+  wait(1s)
+  expect texts(tab, "[data-kind=notice]") == ["Closed on Monday"]
+  tab.reload()
+  expect texts(tab, "[data-kind=notice]") == ["Closed on Monday"]
+}
+
+test "a mistake is reported, and the last good pages stay until it's mended" {
+  tab = open_page()
+  write(tab, "[notice]\nHello\n{small_source}")
+  write(tab, "[notice]\nHello \{nobody}\n{small_source}")
+  expect texts(tab, ".problems li") == ["Line 2 There's no field called \{nobody}."]
+  expect texts(tab, "[data-kind=notice]") == ["Hello"]
+  tab.click("Line 2")
+  expect tab.is_focused("Template")
+
+  write(tab, "[notice]\nHello again\n{small_source}")
+  expect texts(tab, ".problems li") == []
+  expect texts(tab, "[data-kind=notice]") == ["Hello again"]
+}
+
+test "two tabs follow each other's edits" {
+  (first, second) = (open_page(), open_page())
+  write(first, "[notice]\nOne\n{small_source}")
+  expect texts(second, "[data-kind=notice]") == ["One"]
+  write(second, "[notice]\nTwo\n{small_source}")
+  expect first.value("Template") == "[notice]\nTwo\n{small_source}"
+  expect texts(first, "[data-kind=notice]") == ["Two"]
+}
