@@ -6,6 +6,7 @@
   --radius: 6px;
   --font-print: ui-monospace, "SF Mono", Menlo, "DejaVu Sans Mono", "Liberation Mono", monospace;
   --ink: #17605a;
+  --selection: #3573e0;
   --desk: light-dark(#e7e3d9, #24221f);
 }
 

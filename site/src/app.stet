@@ -1,5 +1,6 @@
 import icons { Icon }
 import extra/panes { Pane, Panes }
+import widgets/tooltips
 import ./views/editor { Editor }
 import ./views/preview { Preview }
 
@@ -23,5 +24,6 @@ view Page() {
         }
       </Panes>
     </main>
+    <tooltips.Tooltips/>
   </div>
 }

@@ -1,6 +1,8 @@
-// The sample that's being looked at.
+// The sample and the band that are being looked at.
 import ./mailing/samples
 import ./rules/printing { print_pages }
+import ./template/parse { parse }
+import ./template/template { BandName, Template }
 import ./versions
 
 pub live shown = versions.draft_run
@@ -12,3 +14,31 @@ pub live outcome = @shown.outcomes[@sample]
 pub live pages = print_pages(@shown.template, @statement, @outcome.layout)
 
 pub fn show_sample(length: Int) { @sample = length.clamp(0, samples.longest) }
+
+// This is read from the text as it is now, which may be newer than the pages.
+live outline = parse(versions.draft).template
+
+pub var selected: BandName? = BandName { kind: :notice }
+
+// The first and last lines of the selected band's definition.
+pub live selected_lines = lines_of(@outline, @selected)
+
+fn lines_of(template: Template, name: BandName?) -> (Int, Int)? {
+  band = template.bands[try template.position_of(try name)]
+  (band.first_line, band.last_line)
+}
+
+pub fn select_line(line: Int) { @selected = @outline.band_at_line(line) }
+
+pub fn find_definition(name: BandName) {
+  @selected = name
+  (_, last_line) = @selected_lines else return
+  put_caret_on(last_line)
+  Window.scroll_into_view("selected-band")
+}
+
+pub fn put_caret_on(line: Int) {
+  lines = versions.draft.lines()
+  Window.place_caret("source", lines[..min(line, lines.size)].join("\n"))
+  Window.focus("source")
+}

@@ -1,12 +1,11 @@
 // Turns a layout into the lines that are printed on each page.
-import ../template/template { BandKind, Template }
+import ../template/template { BandName, Template }
 import ../template/typeset { PrintedLine, Spot }
 import ./layout { Layout, band_of, frame_spot }
 import ./pagination { Page }
 import ./statement { Statement }
 
-// `band` is the band's position in the template.
-pub data PrintedBand { band: Int, kind: BandKind, lines: List<PrintedLine> }
+pub data PrintedBand { name: BandName, lines: List<PrintedLine> }
 
 pub data PrintedPage { bands: List<PrintedBand>, spare_lines: Int }
 
@@ -63,7 +62,7 @@ fn below_body(page: Page, template: Template, top: Spot) -> List<Placed> {
 
 fn print_band(placed: Placed, template: Template, statement: Statement) -> PrintedBand? {
   at = try placed.band
-  band = template.bands[at]
-  lines = typeset.typeset(band, template.paper, statement, placed.spot)
-  PrintedBand { band: at, kind: band.kind, lines }
+  lines = typeset.typeset(template.bands[at], template.paper, statement, placed.spot)
+  if lines.is_empty() { return none }
+  PrintedBand { name: template.name_of(at), lines }
 }

@@ -50,18 +50,18 @@ test "what's printed keeps the rules" (rows: List<(Group, i32)>, lines: u8, padd
   for index, page in pages {
     used = page.bands.sum(band => band.lines.sum(line => line.style.scale))
     expect page.spare_lines >= 0 and used + page.spare_lines == template.paper.lines
-    expect page.bands.count(band => band.kind == :brought) == min(index, 1)
-    expect page.bands.count(band => band.kind == :carried) == min(pages.size - 1 - index, 1)
+    expect page.bands.count(band => band.name.kind == :brought) == min(index, 1)
+    expect page.bands.count(band => band.name.kind == :carried) == min(pages.size - 1 - index, 1)
 
     for at, band in page.bands {
-      if band.kind == :group { expect page.bands[at + 1].kind == :row }
-      if band.kind == :row {
+      if band.name.kind == :group { expect page.bands[at + 1].name.kind == :row }
+      if band.name.kind == :row {
         balance += statement.rows[seen].amount
         seen += 1
         expect band.words()[0] == "R{seen}"
       }
 
-      if band.kind is :row | :brought | :carried | :footer {
+      if band.name.kind is :row | :brought | :carried | :footer {
         expect band.words().last() == pounds(balance)
       }
     }

@@ -91,3 +91,23 @@ pub fn Template.band_for(self, kind: BandKind) -> Int? {
     else => none
   }
 }
+
+// Names a band in a way that outlasts edits to other bands. `nth` tells notices apart.
+pub data BandName { kind: BandKind, nth: Int = 0 }
+
+pub fn Template.name_of(self, position: Int) -> BandName {
+  kind = @bands[position].kind
+  BandName { kind, nth: @bands[..position].count(band => band.kind == kind) }
+}
+
+pub fn Template.position_of(self, name: BandName) -> Int? {
+  for position in 0..@bands.size {
+    if @name_of(position) == name { return position }
+  }
+
+  none
+}
+
+pub fn Template.band_at_line(self, line: Int) -> BandName? {
+  @name_of(try @bands.find_where(band => band.first_line <= line <= band.last_line))
+}

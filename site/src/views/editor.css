@@ -6,6 +6,7 @@
 .layers :global(.code-line) { min-height: var(--row); height: var(--row); }
 
 .stripe {
+  --tone: var(--selection);
   position: absolute;
   inset-inline: 0;
   top: calc(var(--inset) + (var(--first) - 1) * var(--row));
@@ -13,6 +14,7 @@
   height: calc((var(--last) - var(--first) + 1) * var(--row));
   border-inline-start: 3px solid var(--tone);
   background: color-mix(in oklab, var(--tone) 12%, transparent);
+  scroll-margin-block: 4rem;
   pointer-events: none;
 }
 

@@ -1,7 +1,9 @@
 // The template's text, and what's wrong with it.
+import browser
 import extra/code_view { CodeField, Mark }
 import ../template/template { Problem }
 import ../versions
+import ../workspace
 
 pub view Editor() {
   var typed = versions.draft
@@ -21,11 +23,24 @@ pub view Editor() {
         aria-label="Template"
         marks={@marks}
         value={edit @typed}
-        on.input={versions.set_draft(@typed)}
+        on.input={
+          versions.set_draft(@typed)
+          follow_caret()
+        }
+        on.click={follow_caret()}
+        on.keyup={follow_caret()}
       />
+      if workspace.selected_lines is some((first, last)) {
+        <div id="selected-band" class="stripe" style.--first={first} style.--last={last}></div>
+      }
       for at, problem in versions.problems key at {
         if problem.line is some(line) {
-          <div class="stripe wrong" style.--first={line} style.--last={line}></div>
+          <div
+            id="problem-{line}"
+            class="stripe wrong"
+            style.--first={line}
+            style.--last={line}
+          ></div>
         }
       }
     </div>
@@ -43,7 +58,7 @@ pub view Editor() {
 view ProblemItem(problem: Problem) {
   <li>
     if problem.line is some(line) {
-      <button class="link" on.click={go_to_line(line)}>"Line {line}"</button>
+      <button class="link" on.click={go_to_problem(line)}>"Line {line}"</button>
       " "
     }
     {problem.message}
@@ -68,8 +83,15 @@ fn names_in(source: Str) -> List<Mark> {
   marks
 }
 
-fn go_to_line(line: Size) {
-  lines = versions.draft.lines()
-  Window.place_caret("source", lines[..min(line, lines.size)].join("\n"))
-  Window.focus("source")
+// Selects the band that the caret is in. A click's event doesn't say where that is.
+fn follow_caret() {
+  field = document.get_element_by_id("source")?.as<HTMLTextAreaElement>() else return
+  before = String.slice(field.value, 0, field.selection_start)
+  workspace.select_line(before.bytes.count(byte => byte == '\n') + 1)
+}
+
+fn go_to_problem(line: Size) {
+  workspace.select_line(line)
+  workspace.put_caret_on(line)
+  Window.scroll_into_view("problem-{line}")
 }

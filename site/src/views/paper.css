@@ -32,7 +32,19 @@
   text-rendering: geometricPrecision;
 }
 
-.band { flex: none; }
+.band {
+  all: unset;
+  flex: none;
+  display: block;
+  cursor: pointer;
+}
+
+.band:is(:hover, :focus-visible) { z-index: 1; outline: 1.5px solid var(--selection); }
+
+.band.selected {
+  box-shadow: inset 0 0 0 100cqw color-mix(in oklab, var(--selection) 12%, transparent), -1.2ch 0 #fffefb, -1.8ch 0 var(--selection);
+}
+
 .band[data-kind="page_footer"] { margin-top: auto; color: #666b6e; }
 .band:is([data-kind="group"], [data-kind="continued"]) { color: var(--ink); }
 .band:is([data-kind="carried"], [data-kind="brought"]) { background: #e3f1ee; }

@@ -1,11 +1,16 @@
 // Draws one side of a sheet.
 import ../rules/printing { PrintedBand, PrintedPage }
-import ../template/template { Paper }
+import ../workspace
 
-pub view PrintedSide(printed: PrintedPage, paper: Paper) {
+pub view PrintedSide(printed: PrintedPage) {
+  paper = workspace.shown.template.paper
+
   <div class="paper">
     <div class="print" style.--lines={paper.lines} style.--width={paper.width}>
-      for at, band in printed.bands key at { <BandOnPaper band={band}/> }
+      for at, band in printed.bands key at {
+        // The Tab key stops at just the first of a run of rows.
+        <BandOnPaper band={band} is_tab_stop={printed.bands.get(at - 1)?.name != band.name}/>
+      }
     </div>
   </div>
 }
@@ -16,10 +21,17 @@ pub view BlankSide() {
   </div>
 }
 
-view BandOnPaper(band: PrintedBand) {
-  <div class="band" data-kind={band.kind.name}>
+view BandOnPaper(band: PrintedBand, is_tab_stop: Bool) {
+  <button
+    class="plain band"
+    data-kind={band.name.kind.name}
+    data-tip="Find [{band.name.kind.label}] in the template"
+    tabindex={if is_tab_stop { 0 } else { -1 }}
+    class.selected={workspace.selected == band.name}
+    on.click={workspace.find_definition(band.name)}
+  >
     for at, line in band.lines key at {
       <span class="line {line.style.name}-line">{line.text}</span>
     }
-  </div>
+  </button>
 }

@@ -60,6 +60,6 @@ view PageFigure(index: Int, caption: Str) {
       <b>{caption}</b>
       <span class="spare">"{printed.spare_lines.with_noun("line", "lines")} spare"</span>
     </figcaption>
-    <PrintedSide printed={printed} paper={workspace.shown.template.paper}/>
+    <PrintedSide printed={printed}/>
   </figure>
 }

@@ -1,0 +1,39 @@
+import test_tabs { BrowserTab, css, wait }
+import ../helpers { small_source }
+import ../page_helpers { open_page, texts, write }
+
+with test_tabs
+
+// Whether the stripe is on the screen, and starts at the line that has this text.
+fn is_stripe_at(tab: BrowserTab, text: Str) -> Bool {
+  stripe = tab.bounding_box(css("#selected-band"))
+  line = tab.bounding_box(css(".code-line", text: text))
+  (stripe.y - line.y).abs() < 1.0 and 0.0 < stripe.y and stripe.y + stripe.height < 900.0
+}
+
+test "clicking a band scrolls to its definition, where typing changes it" {
+  tab = open_page()
+  tab.click(css("[data-kind=footer]"))
+  expect is_stripe_at(tab, "[footer]")
+  tab.press("9")
+  wait(1s)
+  expect texts(tab, "[data-kind=footer]")[0].ends_with("005678909")
+}
+
+test "the right notice is found, even while the pages are out of date" {
+  tab = open_page()
+  notices = "[notice]\nFirst\n[NOTICE]\nSecond"
+  write(tab, "{small_source}\n{notices}")
+  write(tab, "[first header]\n\{oops}\n{small_source}\n{notices}")
+  tab.click(css(".band", text: "Second"))
+  expect is_stripe_at(tab, "[NOTICE]")
+}
+
+test "the band that the caret is in is picked out on the paper" {
+  tab = open_page()
+  write(tab, "{small_source}\n[notice]\n£££££ 😀\n[notice]\nSecond")
+  expect texts(tab, ".band.selected") == ["Second"]
+  tab.press("up")
+  tab.press("up")
+  expect texts(tab, ".band.selected") == ["£££££ 😀"]
+}
