@@ -15,6 +15,9 @@
 
 .work-area { display: flex; flex-direction: column; height: 100%; min-width: 0; }
 
+.findings { display: grid; align-content: start; gap: 1.25rem; padding: 0.625rem 1rem 1rem; }
+.findings h2 { margin: 0; font-size: 0.95rem; }
+
 .top-bar {
   display: flex;
   align-items: center;

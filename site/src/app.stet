@@ -3,10 +3,12 @@ import extra/panes { Pane, Panes }
 import widgets/tooltips
 import ./views/editor { Editor }
 import ./views/preview { Preview }
+import ./views/totals { MailingTotals }
 
 const layout = [
   Pane { label: "Template", size: 430, least: 280 },
   Pane { label: "Samples", least: 380 },
+  Pane { label: "Mailing", size: 320, least: 290 },
 ]
 
 view Page() {
@@ -18,9 +20,11 @@ view Page() {
     <main>
       <Panes panes={layout}>
         view pane(index) {
-          <section class="work-area">
-            if index == 0 { <Editor/> } else { <Preview/> }
-          </section>
+          match index {
+            0 => <section class="work-area"><Editor/></section>
+            1 => <section class="work-area"><Preview/></section>
+            else => <aside class="findings"><MailingTotals/></aside>
+          }
         }
       </Panes>
     </main>

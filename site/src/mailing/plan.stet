@@ -1,0 +1,18 @@
+// What's assumed about the mailing.
+import json { Json }
+import ./envelopes { Batch, Rates }
+import ./run { Run }
+
+pub type Customers = Int where 1 <= it <= 10_000_000, "Give a number from 1 to 10,000,000."
+pub type Length = Int where 0 <= it <= 180, "Give a number of rows from 0 to 180."
+
+pub data Plan { customers: Customers = 250_000, commonest: Length = 30, rates: Rates = Rates {} }
+pub Plan is Json
+
+// Each sample stands for the number of customers that's at its position in `audience`.
+pub fn batches_of(run: Run, audience: [Int]) -> List<Batch> {
+  List.filled_by(audience.size, at => Batch {
+    statements: audience[at],
+    sheets_each: run.outcomes[at].sheets.size,
+  })
+}

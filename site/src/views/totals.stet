@@ -1,0 +1,54 @@
+// The sheets and the cost of the whole mailing.
+import fields
+import icons { Icon }
+import extra/data_table
+import ../estimate
+import ../mailing/envelopes { Envelope }
+import ../rules/money { pounds }
+import ./plan_dialog { PlanDialog }
+
+data EnvelopeRow { size: Text, statements: Int, sheets: Int }
+EnvelopeRow is fields.Fields
+
+pub view MailingTotals() {
+  var is_planning = false
+  live overall = estimate.draft.overall()
+
+  <section class="totals">
+    <header>
+      <h2>"Mailing of {@overall.statements.with_commas()}"</h2>
+      <button class="ghost small" on.click={@is_planning = true}>
+        <Icon name={icons.sliders_horizontal}/>"Settings"
+      </button>
+    </header>
+    <dl>
+      <div><dt>"Sheets"</dt><dd id="sheets">{@overall.sheets.with_commas()}</dd></div>
+      <div><dt>"Paper and postage"</dt><dd id="cost">{pounds(@overall.cost)}</dd></div>
+    </dl>
+    <EnvelopeTable/>
+  </section>
+  if @is_planning { <PlanDialog on.close={@is_planning = false}/> }
+}
+
+view EnvelopeTable() {
+  live rows = Envelope.all.map(envelope => {
+    counted = estimate.draft.of(envelope)
+    EnvelopeRow { size: envelope.label, statements: counted.statements, sheets: counted.sheets }
+  })
+
+  live table = data_table.table(@rows, row => row.size, [
+    data_table.column("size", "Size", sortable: false),
+    data_table.column("statements", "Envelopes", sortable: false),
+    data_table.column("sheets", "Sheets", sortable: false),
+  ])
+
+  <data_table.Table id="envelopes" table={@table} label="Sheets by envelope size" cards={false}>
+    view cell(row, field) {
+      match field {
+        "size" => <b>{row.size}</b>
+        "statements" => "{row.statements.with_commas()}"
+        else => "{row.sheets.with_commas()}"
+      }
+    }
+  </data_table.Table>
+}

@@ -1,0 +1,41 @@
+import test_tabs
+import ../page_helpers { flat_source, open_page, open_small_mailing, texts, write }
+
+with test_tabs
+
+test "the sheets are counted by envelope size" {
+  tab = open_small_mailing()
+  expect texts(tab, "#sheets, #cost") == ["71", "£13.43"]
+  expect texts(tab, "#envelopes td") == ["DL", "1", "2", "C5", "4", "17", "C4", "5", "52"]
+
+  write(tab, "{flat_source}\n[page]\nsides = 1")
+  expect texts(tab, "#sheets") == ["138"]
+}
+
+test "each price counts toward the cost, and is kept after a reload" {
+  tab = open_small_mailing()
+  tab.click("Settings")
+  tab.type("DL postage (£)", "1")
+  tab.type("C5 postage (£)", "10")
+  tab.type("C4 postage (£)", "100")
+  tab.type("Each printed sheet (£)", "0.01")
+  tab.click("Save")
+  tab.reload()
+  expect texts(tab, "#cost") == ["£541.71"]
+}
+
+test "a setting that's out of range or blank isn't saved, and Cancel forgets the rest" {
+  tab = open_page()
+  tab.click("Settings")
+  tab.type("Customers", "7")
+  for mistake in ["181", ""] {
+    tab.type("Commonest row count", mistake)
+    tab.click("Save")
+    expect tab.is_visible("Cancel")
+  }
+
+  tab.click("Cancel")
+  expect tab.is_visible("Mailing of 250,000")
+  tab.click("Settings")
+  expect tab.value("Customers") == "250000"
+}
