@@ -7,6 +7,8 @@
   --font-print: ui-monospace, "SF Mono", Menlo, "DejaVu Sans Mono", "Liberation Mono", monospace;
   --ink: #17605a;
   --selection: #3573e0;
+  --worse: light-dark(#b93d0c, #ff9a68);
+  --better: light-dark(#2b59c3, #8fb3ff);
   --desk: light-dark(#e7e3d9, #24221f);
 }
 
@@ -14,6 +16,8 @@
 .app > main { flex: 1; min-height: 0; }
 
 .work-area { display: flex; flex-direction: column; height: 100%; min-width: 0; }
+.area-tabs { flex: none; padding-inline: 1rem; }
+.area-panel { flex: 1; display: flex; flex-direction: column; gap: 0; min-height: 0; margin: 0; padding: 0; }
 
 .findings { display: grid; align-content: start; gap: 1.25rem; padding: 0.625rem 1rem 1rem; }
 .findings h2 { margin: 0; font-size: 0.95rem; }

@@ -1,8 +1,10 @@
 import icons { Icon }
 import extra/panes { Pane, Panes }
+import widgets/toasts
 import widgets/tooltips
-import ./views/editor { Editor }
+import ./views/impact { Impact }
 import ./views/preview { Preview }
+import ./views/source { Source }
 import ./views/totals { MailingTotals }
 
 const layout = [
@@ -21,13 +23,14 @@ view Page() {
       <Panes panes={layout}>
         view pane(index) {
           match index {
-            0 => <section class="work-area"><Editor/></section>
+            0 => <section class="work-area"><Source/></section>
             1 => <section class="work-area"><Preview/></section>
-            else => <aside class="findings"><MailingTotals/></aside>
+            else => <aside class="findings"><Impact/><MailingTotals/></aside>
           }
         }
       </Panes>
     </main>
+    <toasts.ToastList/>
     <tooltips.Tooltips/>
   </div>
 }

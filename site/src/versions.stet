@@ -1,4 +1,5 @@
-// The template that's being edited, and its trial run.
+// The two versions of the template: the draft that's being edited, and the approved one that it's
+// compared with.
 import storage
 import ./mailing/run { Run }
 import ./mailing/samples { make_samples }
@@ -7,13 +8,26 @@ import ./template/template { Problem }
 
 const starter: Str = embed "starter.txt"
 
+// A first visit opens with one line already added, to show what the page is for.
+const first_draft =
+  starter.replace("the day before.\n", "the day before.\nThank you for your continued custom.\n")
+
 pub live statements = make_samples(1)
 
-live saved_draft = storage.slot("draft", Text(starter), on.outside_change: try_draft_soon())
+live saved_draft = storage.slot("draft", first_draft, on.outside_change: try_draft_soon())
+live saved_approved = storage.slot("approved", Text(starter))
+
 pub live draft = @saved_draft.value
 
+// Only a template that runs is ever approved, but what's saved may have been changed by hand.
+live working_approved =
+  with_run(@saved_approved.value) else with_run(starter) else panic("the starter runs")
+
+pub live approved = @working_approved.0
+pub live approved_run = @working_approved.1
+
 // While the draft has problems, this is the last run that had none.
-pub var draft_run = run_of(starter)
+pub var draft_run = @approved_run
 pub var problems = List<Problem>()
 
 task try_saved_draft { try_draft() }
@@ -21,6 +35,18 @@ task try_saved_draft { try_draft() }
 pub fn set_draft(source: Text) {
   @saved_draft.set(source)
   try_draft_soon()
+}
+
+// Returns false if the draft has problems, which may not have been shown yet.
+pub fn approve_draft() -> Bool {
+  try_draft()
+  if @problems.is_empty() { @saved_approved.set(@draft) }
+  @problems.is_empty()
+}
+
+pub fn discard_draft() {
+  @saved_draft.set(@approved)
+  try_draft()
 }
 
 // A run is slow enough to be felt between keys, so it waits for a pause in the typing.
@@ -38,7 +64,7 @@ fn try_draft() {
   }
 }
 
-fn run_of(source: Str) -> Run {
-  :ran(run) = try_source(source, @statements) else panic("the starter has no problems")
-  run
+fn with_run(source: Str) -> (Text, Run)? {
+  :ran(run) = try_source(source, @statements) else return none
+  (source, run)
 }

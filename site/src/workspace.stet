@@ -1,11 +1,19 @@
-// The sample and the band that are being looked at.
+// The version, the sample and the band that are being looked at.
 import ./mailing/samples
 import ./rules/printing { print_pages }
 import ./template/parse { parse }
 import ./template/template { BandName, Template }
 import ./versions
 
-pub live shown = versions.draft_run
+pub table Version | label: Str {
+  draft           | "Draft"
+  approved        | "Approved"
+}
+
+pub var version = Version.draft
+pub live shown = if @version == :draft { versions.draft_run } else { versions.approved_run }
+
+pub fn show_version(chosen: Version) { @version = chosen }
 
 // The sample's position, which is also its number of rows.
 pub var sample = 36
@@ -16,7 +24,7 @@ pub live pages = print_pages(@shown.template, @statement, @outcome.layout)
 pub fn show_sample(length: Int) { @sample = length.clamp(0, samples.longest) }
 
 // This is read from the text as it is now, which may be newer than the pages.
-live outline = parse(versions.draft).template
+live outline = parse(if @version == :draft { versions.draft } else { versions.approved }).template
 
 pub var selected: BandName? = BandName { kind: :notice }
 
@@ -32,9 +40,13 @@ pub fn select_line(line: Int) { @selected = @outline.band_at_line(line) }
 
 pub fn find_definition(name: BandName) {
   @selected = name
-  (_, last_line) = @selected_lines else return
-  put_caret_on(last_line)
-  Window.scroll_into_view("selected-band")
+  (first_line, last_line) = @selected_lines else return
+  if @version == :approved {
+    Window.scroll_to_row("approved-source", "{first_line}", -80.0)
+  } else {
+    put_caret_on(last_line)
+    Window.scroll_into_view("selected-band")
+  }
 }
 
 pub fn put_caret_on(line: Int) {

@@ -5,14 +5,18 @@ import extra/data_table
 import ../estimate
 import ../mailing/envelopes { Envelope }
 import ../rules/money { pounds }
+import ../workspace
 import ./plan_dialog { PlanDialog }
+import ./signed { signed_number }
 
-data EnvelopeRow { size: Text, statements: Int, sheets: Int }
+data EnvelopeRow { size: Text, statements: Int, change: Int, sheets: Int }
 EnvelopeRow is fields.Fields
+
+live shown = if workspace.version == :draft { estimate.draft } else { estimate.approved }
 
 pub view MailingTotals() {
   var is_planning = false
-  live overall = estimate.draft.overall()
+  live overall = @shown.overall()
 
   <section class="totals">
     <header>
@@ -32,13 +36,19 @@ pub view MailingTotals() {
 
 view EnvelopeTable() {
   live rows = Envelope.all.map(envelope => {
-    counted = estimate.draft.of(envelope)
-    EnvelopeRow { size: envelope.label, statements: counted.statements, sheets: counted.sheets }
+    counted = @shown.of(envelope)
+    EnvelopeRow {
+      size: envelope.label,
+      statements: counted.statements,
+      change: counted.statements - estimate.approved.of(envelope).statements,
+      sheets: counted.sheets,
+    }
   })
 
   live table = data_table.table(@rows, row => row.size, [
     data_table.column("size", "Size", sortable: false),
     data_table.column("statements", "Envelopes", sortable: false),
+    data_table.column("change", "Change", sortable: false),
     data_table.column("sheets", "Sheets", sortable: false),
   ])
 
@@ -47,6 +57,11 @@ view EnvelopeTable() {
       match field {
         "size" => <b>{row.size}</b>
         "statements" => "{row.statements.with_commas()}"
+        "change" => if row.change == 0 {
+          <span class="muted">"–"</span>
+        } else {
+          <b>{signed_number(row.change)}</b>
+        }
         else => "{row.sheets.with_commas()}"
       }
     }

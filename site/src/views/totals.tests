@@ -3,10 +3,11 @@ import ../page_helpers { flat_source, open_page, open_small_mailing, texts, writ
 
 with test_tabs
 
+// With the approved template, only the longest statement takes more than two sheets.
 test "the sheets are counted by envelope size" {
   tab = open_small_mailing()
   expect texts(tab, "#sheets, #cost") == ["71", "£13.43"]
-  expect texts(tab, "#envelopes td") == ["DL", "1", "2", "C5", "4", "17", "C4", "5", "52"]
+  expect texts(tab, "#envelopes td").join(" ") == "DL 1 −8 2 C5 4 +3 17 C4 5 +5 52"
 
   write(tab, "{flat_source}\n[page]\nsides = 1")
   expect texts(tab, "#sheets") == ["138"]

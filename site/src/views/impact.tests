@@ -1,0 +1,64 @@
+import test_tabs { BrowserTab, css }
+import ../page_helpers { flat_source, open_page, open_small_mailing, texts, write }
+
+with test_tabs
+
+const with_notice = "{flat_source}\n[notice]\nOne\nTwo"
+
+fn review(tab: BrowserTab, decision: Str) {
+  tab.click("Review the change")
+  tab.click(decision)
+}
+
+// The statements of 19, 69 and 180 rows gain a sheet. The one of 85 just fills its blank side.
+test "a notice adds sheets, and taking it out again saves them" {
+  tab = open_small_mailing()
+  review(tab, "Approve")
+  expect tab.is_visible("No changes yet")
+
+  write(tab, with_notice)
+  expect texts(tab, ".impact :is(.headline, li)") == [
+    "+3 sheets",
+    "Paper and postage +£0.23",
+    "Statements with more sheets 3",
+    "In a larger envelope 1",
+  ]
+  expect texts(tab, "#envelopes td").join(" ") == "DL 0 −1 0 C5 5 +1 20 C4 5 – 54"
+  tab.click("Approved")
+  expect texts(tab, "#sheets") == ["71"]
+
+  review(tab, "Approve")
+  tab.reload()
+  write(tab, flat_source)
+  expect texts(tab, ".impact :is(.headline, li)")
+    == ["−3 sheets", "Paper and postage −£0.23", "Statements with fewer sheets 3"]
+}
+
+test "the approved template has its own pages, and discarding the draft goes back to it" {
+  tab = open_page()
+  expect texts(tab, "[data-kind=notice]")[0].ends_with("continued custom.")
+  tab.click("Approved")
+  expect texts(tab, "[data-kind=notice]")[0].ends_with("the day before.")
+  tab.click(css("[data-kind=footer]"))
+  expect texts(tab, ".code-line[aria-current=true]")[0] == "[footer]"
+
+  tab.click("Draft")
+  review(tab, "Discard the draft")
+  expect texts(tab, "[data-kind=notice]")[0].ends_with("the day before.")
+  expect not tab.value("Template").contains("continued custom")
+}
+
+test "a mistake can't be approved, even before it has been reported" {
+  tab = open_page()
+  tab.type("Template", "oops")
+  review(tab, "Approve")
+  expect tab.is_disabled("Approve") and tab.stored(:local, "approved") is none
+}
+
+test "a saved template that doesn't run gives way to the starter" {
+  tab = open_page()
+  tab.store(:local, "approved", `"oops"`)
+  tab.reload()
+  tab.click("Approved")
+  expect texts(tab, "[data-kind=notice]")[0].ends_with("the day before.")
+}

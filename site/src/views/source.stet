@@ -1,0 +1,33 @@
+// The draft or the approved template. The pages on show are those of the same version.
+import extra/code_view
+import widgets/tabs
+import ../versions
+import ../workspace { Version }
+import ./editor { Editor }
+
+pub view Source() {
+  <tabs.Tabs
+    id="versions"
+    class="area-tabs"
+    aria-label="Version"
+    items={Version.all}
+    selected={workspace.version}
+    on.select={workspace.show_version(value)}
+  >
+    view label(version) { {version.label} }
+  </tabs.Tabs>
+  <tabs.Panel id="versions" class="area-panel">
+    // The editor is only hidden, so that it keeps its undo history.
+    <div class="editor" hidden={workspace.version != :draft}><Editor/></div>
+    if workspace.version == :approved {
+      <div class="read-only">
+        <code_view.Lines
+          id="approved-source"
+          title="Approved template"
+          text={versions.approved}
+          marked={workspace.selected_lines}
+        />
+      </div>
+    }
+  </tabs.Panel>
+}
