@@ -1,5 +1,7 @@
 // The version, the sample and the band that are being looked at.
+import ./estimate
 import ./mailing/samples
+import ./mailing/summary { summarize }
 import ./rules/printing { print_pages }
 import ./template/parse { parse }
 import ./template/template { BandName, Template }
@@ -12,6 +14,9 @@ pub table Version | label: Str {
 
 pub var version = Version.draft
 pub live shown = if @version == :draft { versions.draft_run } else { versions.approved_run }
+
+pub live summaries =
+  summarize(@shown, versions.approved_run, estimate.customers, estimate.assumed.rates)
 
 pub fn show_version(chosen: Version) { @version = chosen }
 

@@ -3,9 +3,12 @@ import icons { Icon }
 import ../mailing/samples { longest }
 import ../rules/sheets { Sheet }
 import ../workspace
+import ./chart { Chart }
 import ./paper { BlankSide, PrintedSide }
+import ./signed { signed_sheets }
 
 pub view Preview() {
+  <Chart/>
   <SampleBar/>
   <div class="desk" id="desk">
     for index, sheet in workspace.outcome.sheets key index {
@@ -15,10 +18,6 @@ pub view Preview() {
 }
 
 view SampleBar() {
-  live rows = workspace.sample.with_noun("row", "rows")
-  live pages = workspace.pages.size.with_noun("page", "pages")
-  live paper_used = workspace.outcome.sheets.size.with_noun("sheet", "sheets")
-
   <header class="sample-bar">
     <button
       class="icon small"
@@ -36,11 +35,28 @@ view SampleBar() {
     >
       <Icon name={icons.chevron_right}/>
     </button>
-    <hgroup>
-      <h2>{workspace.statement.customer.name}</h2>
-      <p id="sample-facts">"{@rows} · {@pages} · {@paper_used}"</p>
-    </hgroup>
+    <SampleFacts/>
   </header>
+}
+
+view SampleFacts() {
+  sample = workspace.summaries[workspace.sample]
+  facts = [
+    sample.rows.with_noun("row", "rows"),
+    sample.pages.with_noun("page", "pages"),
+    "{sample.sheets.with_noun("sheet", "sheets")} in a {sample.envelope.label}",
+    "stands for {sample.customers.with_noun("customer", "customers")}",
+  ]
+
+  <hgroup>
+    <h2>
+      "{workspace.statement.customer.name} "
+      if sample.change != 0 {
+        <span class="badge" class.danger={sample.change > 0}>{signed_sheets(sample.change)}</span>
+      }
+    </h2>
+    <p id="sample-facts">{facts.join(" · ")}</p>
+  </hgroup>
 }
 
 view SheetSides(sheet: Sheet, number: Int) {

@@ -1,0 +1,38 @@
+import test_tabs { css }
+import ../page_helpers { flat_source, open_page, open_small_mailing, texts, write }
+
+with test_tabs
+
+test "the bars show who gets which envelope, and who gains a sheet" {
+  tab = open_small_mailing()
+  tab.click("Review the change")
+  tab.click("Approve")
+
+  // Four pages hold up to 20 rows, and ten hold up to 50.
+  expect ["dl", "c5", "c4"].map(size => tab.count(css("g.in-{size}"))) == [21, 30, 130]
+  heights = [18, 19, 20].map(rows => tab.attribute(css(".bar[x='{rows}']"), "height") else "")
+  expect heights == ["0", "100", "0"]
+
+  // One line tips over a full last page, which is on a back at 10, 20, 30 rows and so on.
+  write(tab, "{flat_source}\n[notice]\nOne")
+  expect tab.count(css("g.gains")) == 18 and tab.count(css("g.loses")) == 0
+  expect tab.count(css("g.gains .glow[x$='0']")) == 18
+
+  tab.type("Rows in the sample", "20")
+  expect texts(tab, "#sample-facts")
+    == ["20 rows · 5 pages · 3 sheets in a C5 · stands for 0 customers"]
+  expect texts(tab, ".sample-bar .badge") == ["+1 sheet"]
+}
+
+test "a click picks the bar that's under it" {
+  tab = open_page()
+  width = tab.bounding_box(css(".plot svg")).width
+  for rows in [0, 7, 150, 180] {
+    tab.point_at("Rows in the sample", (F64(rows) + 0.5) * width / 181.0, 20.0)
+    tab.pointer_down()
+    tab.pointer_up()
+    expect tab.count(css("[data-kind=row]")) == rows
+  }
+
+  expect tab.is_disabled("Longer statement")
+}
