@@ -9,6 +9,7 @@
   --selection: #3573e0;
   --worse: light-dark(#b93d0c, #ff9a68);
   --better: light-dark(#2b59c3, #8fb3ff);
+  --flag: light-dark(#fdeab4, #574413);
   --desk: light-dark(#e7e3d9, #24221f);
 }
 

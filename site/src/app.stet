@@ -2,6 +2,7 @@ import icons { Icon }
 import extra/panes { Pane, Panes }
 import widgets/toasts
 import widgets/tooltips
+import ./views/cases { AwkwardCases }
 import ./views/impact { Impact }
 import ./views/preview { Preview }
 import ./views/source { Source }
@@ -25,7 +26,7 @@ view Page() {
           match index {
             0 => <section class="work-area"><Source/></section>
             1 => <section class="work-area"><Preview/></section>
-            else => <aside class="findings"><Impact/><MailingTotals/></aside>
+            else => <aside class="findings"><Impact/><MailingTotals/><AwkwardCases/></aside>
           }
         }
       </Panes>

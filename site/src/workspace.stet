@@ -1,5 +1,6 @@
 // The version, the sample and the band that are being looked at.
 import ./estimate
+import ./mailing/awkward { Case, find_awkward, next_finding }
 import ./mailing/samples
 import ./mailing/summary { summarize }
 import ./rules/printing { print_pages }
@@ -27,6 +28,14 @@ pub live outcome = @shown.outcomes[@sample]
 pub live pages = print_pages(@shown.template, @statement, @outcome.layout)
 
 pub fn show_sample(length: Int) { @sample = length.clamp(0, samples.longest) }
+
+pub live findings = find_awkward(@shown, versions.approved_run)
+
+pub fn jump_to(case: Case) {
+  finding = next_finding(@findings, case, @sample) else return
+  @sample = finding.sample
+  Window.scroll_into_view("page-{finding.page + 1}")
+}
 
 // This is read from the text as it is now, which may be newer than the pages.
 live outline = parse(if @version == :draft { versions.draft } else { versions.approved }).template

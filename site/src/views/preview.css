@@ -34,4 +34,13 @@ figcaption {
   white-space: nowrap;
 }
 
-.spare { margin-inline-start: auto; }
+.spare { opacity: 0.8; }
+
+.flag {
+  display: inline-block;
+  margin: 0.5rem 0.25rem 0 0;
+  padding: 0.0625rem 0.5rem;
+  border-radius: 1rem;
+  background: var(--flag);
+  font-size: 0.75rem;
+}

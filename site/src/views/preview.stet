@@ -77,5 +77,11 @@ view PageFigure(index: Int, caption: Str) {
       <span class="spare">"{printed.spare_lines.with_noun("line", "lines")} spare"</span>
     </figcaption>
     <PrintedSide printed={printed}/>
+    for finding in workspace.findings.filter(
+      it => it.sample == workspace.sample and it.page == index
+    )
+        key finding.case {
+      <span class="flag">{finding.case.label}</span>
+    }
   </figure>
 }
