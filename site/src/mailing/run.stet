@@ -3,7 +3,7 @@ import ../rules/layout { Layout, band_of, lay_out }
 import ../rules/pagination { NoRoom }
 import ../rules/sheets { Sheet, print_run, sheets_of }
 import ../rules/statement { Statement }
-import ../template/template { Problem, Template }
+import ../template/template { Line, Problem, Template }
 
 pub data Outcome { layout: Layout, sheets: List<Sheet> }
 
@@ -22,6 +22,13 @@ pub fn run_samples(template: Template, samples: [Statement]) -> Run {
   }
 
   Run { template, outcomes }
+}
+
+// The same run with a blank line added to one band, or none if that band would no longer fit.
+pub fn Run.with_extra_line(self, band: Int, samples: [Statement]) -> Run? {
+  var longer = copy @template
+  longer.bands[band].lines.push(Line {})
+  run_samples(longer, samples) catch Problem(_) { return none }
 }
 
 fn explain(no_room: NoRoom, template: Template) -> Problem {

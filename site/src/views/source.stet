@@ -4,6 +4,7 @@ import widgets/tabs
 import ../versions
 import ../workspace { Version }
 import ./editor { Editor }
+import ./line_price { LinePrice }
 
 pub view Source() {
   <tabs.Tabs
@@ -30,4 +31,5 @@ pub view Source() {
       </div>
     }
   </tabs.Panel>
+  <LinePrice/>
 }

@@ -1,0 +1,31 @@
+import test_tabs { css, wait }
+import ../page_helpers { flat_source, open_page, open_small_mailing, texts, write }
+
+with test_tabs
+
+// A line in the footer adds a page at 85 rows, which has a side to spare, and a sheet at 180.
+test "the price of a line follows the band and the settings" {
+  tab = open_small_mailing()
+  tab.click(css("[data-kind=footer]"))
+  wait(1s)
+  expect texts(tab, "#line-price") == ["One more line in [footer] +1 sheet, +£0.04"]
+
+  tab.click("Settings")
+  tab.type("Each printed sheet (£)", "0.5")
+  tab.click("Save")
+  wait(1s)
+  expect texts(tab, "#line-price b") == ["+1 sheet, +£0.50"]
+}
+
+test "the forecast for the approved notice is what the draft's extra line costs" {
+  tab = open_page()
+  tab.click("Approved")
+  wait(1s)
+  expect texts(tab, "#line-price b")[0].starts_with("{texts(tab, ".headline")[0]}, +£")
+}
+
+test "a band that already fills a page has no room for a line" {
+  tab = open_page()
+  write(tab, "{flat_source}\n[notice]\n1\n2\n3\n4\n5")
+  expect texts(tab, "#line-price b") == ["Wouldn't fit on the page"]
+}
