@@ -32,6 +32,7 @@
 }
 
 .top-bar h1 {
+  flex: 1;
   display: flex;
   align-items: center;
   gap: 0.5rem;
@@ -41,4 +42,4 @@
   white-space: nowrap;
 }
 
-.top-bar p { margin: 0 0.75rem; color: var(--muted-foreground); }
+.top-bar p { flex: 100; margin: 0 0.75rem; color: var(--muted-foreground); }

@@ -1,8 +1,11 @@
 import icons { Icon }
 import extra/panes { Pane, Panes }
+import widgets/shortcuts
 import widgets/toasts
 import widgets/tooltips
+import ./commands
 import ./views/cases { AwkwardCases }
+import ./views/guide { Guide }
 import ./views/impact { Impact }
 import ./views/preview { Preview }
 import ./views/source { Source }
@@ -15,10 +18,20 @@ const layout = [
 ]
 
 view Page() {
-  <div class="app">
+  var listener = shortcuts.Listener()
+
+  <div
+    class="app"
+    on.keydown={
+      if @listener.press(event, commands.all) is some(chosen) { commands.perform(chosen) }
+    }
+  >
     <header class="top-bar">
       <h1><Icon name={icons.mails}/>"Carried Forward"</h1>
       <p class="wide-only">"See what a line of wording costs before it's mailed."</p>
+      <button class="ghost" on.click={commands.perform(:guide)}>
+        <Icon name={icons.book_open}/>"Guide"
+      </button>
     </header>
     <main>
       <Panes panes={layout}>
@@ -31,6 +44,7 @@ view Page() {
         }
       </Panes>
     </main>
+    if commands.is_guide_open { <Guide on.close={commands.close_guide()}/> }
     <toasts.ToastList/>
     <tooltips.Tooltips/>
   </div>

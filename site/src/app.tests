@@ -15,3 +15,37 @@ test "a longer statement has one more row" {
   tab.click("Longer statement")
   expect tab.count(css("[data-kind=row]")) == rows + 1
 }
+
+test "the first visit shows a statement that one extra line has spilled onto another sheet" {
+  tab = open_tab("/")
+  expect tab.texts(css("figcaption b"))
+    == ["Sheet 1, front", "Sheet 1, back", "Sheet 2, front", "Sheet 2, back"]
+  expect tab.count(css(".paper.blank")) == 1
+
+  // Of its 54 lines, the header has 3, the total 1, the footer 6 and the page's footer 2.
+  expect tab.texts(css("#page-3 .spare")) == ["42 lines spare"]
+  tab.press("v")
+  expect tab.texts(css("figcaption b")) == ["Sheet 1, front", "Sheet 1, back"]
+}
+
+test "the keys work outside the editor, and are only letters inside it" {
+  tab = open_tab("/")
+  for key in ["j", "j", "k"] { tab.press(key) }
+  expect tab.value("Rows in the sample") == "57"
+
+  small = tab.bounding_box(css("#page-1")).width
+  tab.press("z")
+  expect tab.bounding_box(css("#page-1")).width > 1.9 * small
+
+  tab.press_in("Template", "j")
+  expect tab.value("Rows in the sample") == "57"
+}
+
+test "the guide lists the bands and the fields" {
+  tab = open_tab("/")
+  tab.click("Guide")
+  terms = tab.texts(css(".terms dt"))
+  expect terms.has("[group continued]") and terms.has("\{balance}")
+  tab.click("Close")
+  expect tab.count(css(".terms")) == 0
+}

@@ -21,13 +21,18 @@ pub live summaries =
 
 pub fn show_version(chosen: Version) { @version = chosen }
 
-// The sample's position, which is also its number of rows.
-pub var sample = 36
+// The sample's position, which is also its number of rows. The first to be shown is one that
+// the first draft's extra line spills onto another sheet.
+pub var sample = 56
 pub live statement = versions.statements[@sample]
 pub live outcome = @shown.outcomes[@sample]
 pub live pages = print_pages(@shown.template, @statement, @outcome.layout)
 
 pub fn show_sample(length: Int) { @sample = length.clamp(0, samples.longest) }
+
+pub var is_enlarged = false
+
+pub fn toggle_enlarged() { @is_enlarged = not @is_enlarged }
 
 pub live findings = find_awkward(@shown, versions.approved_run)
 

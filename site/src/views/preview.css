@@ -21,6 +21,8 @@ hgroup p { margin: 0; font-size: 0.8rem; color: var(--muted-foreground); }
   background: var(--desk);
 }
 
+.enlarged { grid-template-columns: minmax(0, 60rem); }
+
 figure { margin: 0; scroll-margin-block: 0.75rem; }
 
 figcaption {

@@ -10,7 +10,7 @@ import ./signed { signed_sheets }
 pub view Preview() {
   <Chart/>
   <SampleBar/>
-  <div class="desk" id="desk">
+  <div class="desk" class.enlarged={workspace.is_enlarged}>
     for index, sheet in workspace.outcome.sheets key index {
       <SheetSides sheet={sheet} number={index + 1}/>
     }
@@ -36,6 +36,13 @@ view SampleBar() {
       <Icon name={icons.chevron_right}/>
     </button>
     <SampleFacts/>
+    <button
+      class="ghost small wide-only"
+      aria-pressed={workspace.is_enlarged}
+      on.click={workspace.toggle_enlarged()}
+    >
+      <Icon name={icons.zoom_in}/>"Enlarge"
+    </button>
   </header>
 }
 

@@ -1,0 +1,28 @@
+// The keyboard's shortcuts.
+import widgets/shortcuts { Command }
+import ./workspace
+
+pub type Action = shorter | longer | other_version | enlarge | guide
+
+pub const all: List<Command<Action>> = [
+  Command { id: Action.shorter, label: "A shorter statement", keys: "k" },
+  Command { id: Action.longer, label: "A longer statement", keys: "j" },
+  Command { id: Action.other_version, label: "Flip between draft and approved", keys: "v" },
+  Command { id: Action.enlarge, label: "Larger or smaller pages", keys: "z" },
+  Command { id: Action.guide, label: "This guide", keys: "?" },
+]
+
+pub var is_guide_open = false
+
+pub fn close_guide() { @is_guide_open = false }
+
+pub fn perform(chosen: Action) {
+  match chosen {
+    :shorter => workspace.show_sample(workspace.sample - 1)
+    :longer => workspace.show_sample(workspace.sample + 1)
+    :other_version =>
+      workspace.show_version(if workspace.version == :draft { :approved } else { :draft })
+    :enlarge => workspace.toggle_enlarged()
+    :guide => @is_guide_open = true
+  }
+}
