@@ -1,10 +1,12 @@
 import icons { Icon }
 import extra/panes { Pane, Panes }
+import widgets/dialog
 import widgets/shortcuts
 import widgets/toasts
 import widgets/tooltips
 import ./commands
 import ./views/cases { AwkwardCases }
+import ./views/file_buttons { FileButtons }
 import ./views/guide { Guide }
 import ./views/impact { Impact }
 import ./views/preview { Preview }
@@ -29,6 +31,7 @@ view Page() {
     <header class="top-bar">
       <h1><Icon name={icons.mails}/>"Carried Forward"</h1>
       <p class="wide-only">"See what a line of wording costs before it's mailed."</p>
+      <FileButtons/>
       <button class="ghost" on.click={commands.perform(:guide)}>
         <Icon name={icons.book_open}/>"Guide"
       </button>
@@ -45,6 +48,7 @@ view Page() {
       </Panes>
     </main>
     if commands.is_guide_open { <Guide on.close={commands.close_guide()}/> }
+    <dialog.ConfirmDialog/>
     <toasts.ToastList/>
     <tooltips.Tooltips/>
   </div>

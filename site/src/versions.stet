@@ -49,6 +49,12 @@ pub fn discard_draft() {
   try_draft()
 }
 
+pub fn start_over() {
+  @saved_approved.set(starter)
+  @saved_draft.set(first_draft)
+  try_draft()
+}
+
 // A run is slow enough to be felt between keys, so it waits for a pause in the typing.
 action try_draft_soon() {
   restart if running

@@ -14,6 +14,7 @@ pub table Version | label: Str {
 }
 
 pub var version = Version.draft
+pub live source = if @version == :draft { versions.draft } else { versions.approved }
 pub live shown = if @version == :draft { versions.draft_run } else { versions.approved_run }
 
 pub live summaries =
@@ -43,7 +44,7 @@ pub fn jump_to(case: Case) {
 }
 
 // This is read from the text as it is now, which may be newer than the pages.
-live outline = parse(if @version == :draft { versions.draft } else { versions.approved }).template
+live outline = parse(@source).template
 
 pub var selected: BandName? = BandName { kind: :notice }
 

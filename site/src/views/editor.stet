@@ -16,6 +16,8 @@ pub view Editor() {
     @typed = versions.draft
   }
 
+  task watch_caret { document.on_selectionchange(_ => follow_caret()) }
+
   <div class="source">
     <div class="layers">
       <CodeField
@@ -27,8 +29,6 @@ pub view Editor() {
           versions.set_draft(@typed)
           follow_caret()
         }
-        on.click={follow_caret()}
-        on.keyup={follow_caret()}
       />
       if workspace.selected_lines is some((first, last)) {
         <div id="selected-band" class="stripe" style.--first={first} style.--last={last}></div>
@@ -83,9 +83,9 @@ fn names_in(source: Str) -> List<Mark> {
   marks
 }
 
-// Selects the band that the caret is in. A click's event doesn't say where that is.
+// Selects the band that the caret is in, if the editor has the focus.
 fn follow_caret() {
-  field = document.get_element_by_id("source")?.as<HTMLTextAreaElement>() else return
+  field = document.active_element?.as<HTMLTextAreaElement>() else return
   before = String.slice(field.value, 0, field.selection_start)
   workspace.select_line(before.bytes.count(byte => byte == '\n') + 1)
 }

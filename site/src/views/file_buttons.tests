@@ -1,0 +1,47 @@
+import test_tabs { BrowserTab, css, wait }
+import ../page_helpers { flat_source, open_page, texts }
+
+with test_tabs
+
+fn choose(tab: BrowserTab, contents: [u8]) {
+  tab.add_file("mine.txt", "text/plain", contents)
+  tab.type(css("input[type=file]"), "mine.txt")
+  wait(1s)
+}
+
+test "a file replaces the draft, once that's been confirmed" {
+  tab = open_page()
+  example = tab.value("Template")
+  choose(tab, flat_source)
+  tab.click("Cancel")
+  expect tab.value("Template") == example
+
+  choose(tab, flat_source.replace("\n", "\r\n"))
+  tab.click("Replace")
+  wait(1s)
+  expect tab.value("Template") == flat_source and tab.count(css(".print")) == 12
+
+  tab.click("Download")
+  expect tab.downloads().map(file => (file.name, file.body.utf8_lossy()))
+    == [("statement-draft.txt", flat_source)]
+}
+
+test "a file that isn't text, or is too large, is refused" {
+  tab = open_page()
+  choose(tab, List.filled(3, u8(0xff)))
+  choose(tab, "a".repeat(50_001))
+  expect tab.is_visible("A template is a text file of up to 50 KB.")
+  expect not tab.is_visible("Replace")
+}
+
+test "starting over brings back both versions of the example" {
+  tab = open_page()
+  headline = texts(tab, ".headline")
+  tab.click("Review the change")
+  tab.click("Approve")
+  tab.type("Template", "oops")
+  tab.click("Start over")
+  tab.click("Go back")
+  wait(1s)
+  expect texts(tab, ".headline") == headline
+}
