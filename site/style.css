@@ -43,3 +43,19 @@
 }
 
 .top-bar p { flex: 100; margin: 0 0.75rem; color: var(--muted-foreground); }
+
+/* A narrow window has the panes one above another, with the draft's cost first. */
+@media (width < 1000px) {
+  .app { height: auto; }
+  .top-bar p { display: none; }
+  .top-bar button { padding-inline: 0.45rem; }
+
+  .app .panes { display: grid; grid-template-columns: minmax(0, 1fr); height: auto; }
+  .app .pane, .findings { display: contents; }
+  .app .panes-divider { display: none; }
+
+  .work-area { height: auto; }
+  .area-panel { flex: none; height: 45dvh; }
+  .findings > section { margin: 0.75rem 1rem; }
+  .findings > :first-child { order: -1; }
+}

@@ -28,28 +28,36 @@ view Page() {
       if @listener.press(event, commands.all) is some(chosen) { commands.perform(chosen) }
     }
   >
-    <header class="top-bar">
-      <h1><Icon name={icons.mails}/>"Carried Forward"</h1>
-      <p class="wide-only">"See what a line of wording costs before it's mailed."</p>
-      <FileButtons/>
-      <button class="ghost" on.click={commands.perform(:guide)}>
-        <Icon name={icons.book_open}/>"Guide"
-      </button>
-    </header>
-    <main>
-      <Panes panes={layout}>
-        view pane(index) {
-          match index {
-            0 => <section class="work-area"><Source/></section>
-            1 => <section class="work-area"><Preview/></section>
-            else => <aside class="findings"><Impact/><MailingTotals/><AwkwardCases/></aside>
-          }
-        }
-      </Panes>
-    </main>
+    <TopBar/>
+    <WorkAreas/>
     if commands.is_guide_open { <Guide on.close={commands.close_guide()}/> }
     <dialog.ConfirmDialog/>
     <toasts.ToastList/>
     <tooltips.Tooltips/>
   </div>
+}
+
+view TopBar() {
+  <header class="top-bar">
+    <h1><Icon name={icons.mails}/>"Carried Forward"</h1>
+    <p>"See what a line of wording costs before it's mailed."</p>
+    <FileButtons/>
+    <button class="ghost" aria-label="Guide" on.click={commands.perform(:guide)}>
+      <Icon name={icons.book_open}/><span class="wide-only">"Guide"</span>
+    </button>
+  </header>
+}
+
+view WorkAreas() {
+  <main>
+    <Panes panes={layout}>
+      view pane(index) {
+        match index {
+          0 => <section class="work-area"><Source/></section>
+          1 => <section class="work-area"><Preview/></section>
+          else => <aside class="findings"><Impact/><MailingTotals/><AwkwardCases/></aside>
+        }
+      }
+    </Panes>
+  </main>
 }

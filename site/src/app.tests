@@ -49,3 +49,13 @@ test "the guide lists the bands and the fields" {
   tab.click("Close")
   expect tab.count(css(".terms")) == 0
 }
+
+test "the page fits a phone, a tablet and a small laptop" {
+  tab = open_tab("/")
+  for width in [360, 820, 1100] {
+    tab.resize(width, 800)
+    expect not tab.overflows_horizontally(css("html"))
+    cases = tab.bounding_box(css("#cases"))
+    expect cases.x + cases.width <= F64(width)
+  }
+}

@@ -46,3 +46,7 @@ figcaption {
   background: var(--flag);
   font-size: 0.75rem;
 }
+
+@media (width < 600px) {
+  .desk { grid-template-columns: minmax(0, 1fr); }
+}
