@@ -59,3 +59,8 @@ test "the page fits a phone, a tablet and a small laptop" {
     expect cases.x + cases.width <= F64(width)
   }
 }
+
+test "clicking and typing at random breaks nothing" {
+  set_time_limit(120s)
+  open_tab("/").run_random_steps(40)
+}

@@ -56,7 +56,12 @@ fn lines_of(template: Template, name: BandName?) -> (Int, Int)? {
   (band.first_line, band.last_line)
 }
 
-pub fn select_line(line: Int) { @selected = @outline.band_at_line(line) }
+// A blank line counts as part of the band above it, since that's where a new line is typed.
+pub fn select_line(line: Int) {
+  lines = @source.lines()
+  written = lines[..min(line, lines.size)].find_last_where(text => not text.is_blank()) else 0
+  @selected = @outline.band_at_line(written + 1)
+}
 
 pub fn find_definition(name: BandName) {
   @selected = name

@@ -2,9 +2,10 @@
 import json { Json }
 import ./envelopes { Batch, Rates }
 import ./run { Run }
+import ./samples { longest }
 
 pub type Customers = Int where 1 <= it <= 10_000_000, "Give a number from 1 to 10,000,000."
-pub type Length = Int where 0 <= it <= 180, "Give a number of rows from 0 to 180."
+pub type Length = Int where 0 <= it <= longest, "Give a number of rows from 0 to 180."
 
 pub data Plan { customers: Customers = 250_000, commonest: Length = 30, rates: Rates = Rates {} }
 pub Plan is Json

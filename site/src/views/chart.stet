@@ -31,7 +31,10 @@ pub view Chart() {
       </div>
     </div>
     <div class="axis" aria-hidden="true">
-      for rows in 0..=longest by 30 { <span style.--at={rows}>{rows}</span> }
+      for rows in 0..=longest by 30 {
+        // A label that's near the pin would be half hidden by it.
+        if (rows - workspace.sample).abs() > 10 { <span style.--at={rows}>{rows}</span> }
+      }
     </div>
   </section>
 }

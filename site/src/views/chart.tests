@@ -19,8 +19,7 @@ test "the bars show who gets which envelope, and who gains a sheet" {
   expect tab.count(css("g.gains .glow[x$='0']")) == 18
 
   tab.type("Rows in the sample", "20")
-  expect texts(tab, "#sample-facts")
-    == ["20 rows · 5 pages · 3 sheets in a C5 · stands for 0 customers"]
+  expect texts(tab, "#sample-facts") == ["20 rows · 5 pages · 3 sheets in a C5 · 0 customers"]
   expect texts(tab, ".sample-bar .badge") == ["+1 sheet"]
 }
 

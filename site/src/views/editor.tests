@@ -36,3 +36,10 @@ test "two tabs follow each other's edits" {
   expect first.value("Template") == "[notice]\nTwo\n{small_source}"
   expect texts(first, "[data-kind=notice]") == ["Two"]
 }
+
+test "editing goes on when the browser can't save" {
+  tab = open_page()
+  tab.set_storage_full(true)
+  write(tab, "[notice]\nUnsaved\n{small_source}")
+  expect texts(tab, "[data-kind=notice]") == ["Unsaved"]
+}

@@ -33,6 +33,9 @@ test "the band that the caret is in is picked out on the paper" {
   tab = open_page()
   write(tab, "{small_source}\n[notice]\n£££££ 😀\n[notice]\nSecond")
   expect texts(tab, ".band.selected") == ["Second"]
+  tab.press("enter")
+  expect texts(tab, ".band.selected") == ["Second"]
+  tab.press("up")
   tab.press("up")
   tab.press("up")
   expect texts(tab, ".band.selected") == ["£££££ 😀"]

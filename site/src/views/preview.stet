@@ -52,7 +52,7 @@ view SampleFacts() {
     sample.rows.with_noun("row", "rows"),
     sample.pages.with_noun("page", "pages"),
     "{sample.sheets.with_noun("sheet", "sheets")} in a {sample.envelope.label}",
-    "stands for {sample.customers.with_noun("customer", "customers")}",
+    "{sample.customers.with_noun("customer", "customers")}",
   ]
 
   <hgroup>
