@@ -1,7 +1,7 @@
 // A trial run, in which every sample is laid out with one template and put onto sheets.
 import ../rules/layout { Layout, band_of, lay_out }
 import ../rules/pagination { NoRoom }
-import ../rules/sheets { Sheet, print_run, sheets_of }
+import ../rules/sheets { Sheet, Sides, print_run, sheets_for, sheets_of }
 import ../rules/statement { Statement }
 import ../template/template { Line, Problem, Template }
 
@@ -15,13 +15,23 @@ pub fn run_samples(template: Template, samples: [Statement]) -> Run {
     fail explain(no_room, template)
   }
 
-  printed = print_run(layouts.map(it => it.pages.size), template.paper.sides)
+  Run { template, outcomes: onto_sheets(layouts, template.paper.sides) }
+}
+
+fn onto_sheets(layouts: [Layout], sides: Sides) -> List<Outcome> {
+  // Each customer's envelope has their own pages, and nothing of anyone else's.
+  claim result.size == layouts.size
+  claim every customer in 0..result.size {
+    result[customer].sheets == sheets_for(customer, layouts[customer].pages.size, sides)
+  }
+
+  printed = print_run(layouts.map(it => it.pages.size), sides)
   var outcomes = List<Outcome>()
-  for customer, laid_out in take layouts {
+  for customer, laid_out in layouts {
     outcomes.push(Outcome { layout: laid_out, sheets: sheets_of(printed, customer) })
   }
 
-  Run { template, outcomes }
+  outcomes
 }
 
 // The same run with a blank line added to one band, or none if that band would no longer fit.
