@@ -12,12 +12,11 @@
   top: calc(var(--inset) + (var(--first) - 1) * var(--row));
   z-index: 2;
   height: calc((var(--last) - var(--first) + 1) * var(--row));
-  border-inline-start: 3px solid var(--tone);
   background: color-mix(in oklab, var(--tone) 12%, transparent);
-  scroll-margin-block: 4rem;
   pointer-events: none;
 }
 
+.edge { width: 3px; height: 100%; background: var(--tone); scroll-margin-block: 4rem; }
 .wrong { --tone: var(--destructive); }
 
 .problems {

@@ -31,16 +31,11 @@ pub view Editor() {
         }
       />
       if workspace.selected_lines is some((first, last)) {
-        <div id="selected-band" class="stripe" style.--first={first} style.--last={last}></div>
+        <Stripe id="selected-band" first={first} last={last}/>
       }
       for at, problem in versions.problems key at {
         if problem.line is some(line) {
-          <div
-            id="problem-{line}"
-            class="stripe wrong"
-            style.--first={line}
-            style.--last={line}
-          ></div>
+          <Stripe id="problem-{line}" first={line} last={line} is_wrong={true}/>
         }
       }
     </div>
@@ -53,6 +48,13 @@ pub view Editor() {
       <small>"The pages and the counts are from the last template that worked."</small>
     </div>
   }
+}
+
+// Tints some lines. The id is on its left edge, so that scrolling to it shows where they start.
+view Stripe(id: HtmlName, first: Int, last: Int, is_wrong: Bool = false) {
+  <div class="stripe" class.wrong={is_wrong} style.--first={first} style.--last={last}>
+    <div id={id} class="edge"></div>
+  </div>
 }
 
 view ProblemItem(problem: Problem) {

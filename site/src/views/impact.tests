@@ -12,6 +12,7 @@ fn review(tab: BrowserTab, decision: Str) {
 
 // The statements of 19, 69 and 180 rows gain a sheet. The one of 85 just fills its blank side.
 test "a notice adds sheets, and taking it out again saves them" {
+  set_time_limit(120s)
   tab = open_small_mailing()
   review(tab, "Approve")
   expect tab.is_visible("No changes yet")

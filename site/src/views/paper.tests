@@ -20,6 +20,17 @@ test "clicking a band scrolls to its definition, where typing changes it" {
   expect texts(tab, "[data-kind=footer]")[0].ends_with("005678909")
 }
 
+test "a definition is found even after a long line has scrolled the editor sideways" {
+  tab = open_page()
+  tab.click(css("[data-kind=notice]"))
+  tab.paste("Template", " and more".repeat(20))
+  tab.press(".")
+  wait(1s)
+  expect tab.bounding_box("Template").x < 0.0
+  tab.click(css("#page-2 [data-kind=brought]"))
+  expect is_stripe_at(tab, "[brought forward]") and tab.bounding_box("Template").x >= 0.0
+}
+
 test "the right notice is found, even while the pages are out of date" {
   tab = open_page()
   notices = "[notice]\nFirst\n[NOTICE]\nSecond"
