@@ -111,6 +111,8 @@ fn page_end(blocks: [Block], room: Room, index: Int, start: Int) -> Int? {
   var best: Int? = none, used = 0
   for at in start..blocks.size {
     invariant used == height_of(blocks, start, at)
+
+    // `best` is the last of the places so far at which the page can end.
     invariant if best is some(end) { can_be_page(blocks, room, index, start, end) }
     invariant every end in start..at {
       if can_be_page(blocks, room, index, start, end) { best is some(last) and end <= last }

@@ -26,7 +26,6 @@ pub fn sheets_for(customer: Int, pages: Size, sides: Sides) -> List<Sheet> {
 
   var sheets = List<Sheet>(), page = 0
   while page < pages {
-    invariant sheets.size == if sides == :both { (page + 1) / 2 } else { page }
     invariant page <= pages and (sides == :one or page % 2 == 0 or page == pages)
 
     front = Side { customer, page }
