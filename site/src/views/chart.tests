@@ -35,3 +35,12 @@ test "a click picks the bar that's under it" {
 
   expect tab.is_disabled("Longer statement")
 }
+
+// On the bell curve, 60 rows are exp(-ln(61 / 31)²) times as common as 30, which is 63%.
+test "each bar stands on the axis, and is as tall as its share of the customers" {
+  tab = open_page()
+  tallest = tab.bounding_box(css(".bar[x='30']"))
+  other = tab.bounding_box(css(".bar[x='60']"))
+  expect (100.0 * other.height / tallest.height).round() == 63.0
+  expect (other.y + other.height - tallest.y - tallest.height).abs() < 0.1
+}
