@@ -27,7 +27,7 @@ These are proved of the layout, for every statement and every template that it c
 |-|-|
 | Every row is placed exactly once, and in order. | `lay_out` |
 | The total carried forward equals the one brought onto the next page. It starts at the opening balance, grows by each page's own rows, and ends at the opening balance plus all the rows. | `lay_out` |
-| Every group has a heading, which has its first row straight after it on the same page. | `parts_of`, `lay_out` |
+| Every group has a heading, which has its first row straight after it on the same page. | `lay_out` |
 | Two customers never share the sides of one sheet. Each gets all their own pages, in order, on no more sheets than those need. | `print_run`, `sheets_for`, `onto_sheets` |
 | Going by the measured heights, no page overflows and none could have held more. A statement is only refused if something fits on no later page, or the first has no room to carry a total. | `paginate` |
 | The envelope chosen for a number of sheets is the smallest that holds them. | `envelope_for` |

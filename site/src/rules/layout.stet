@@ -1,7 +1,7 @@
 // Measures a statement with a template, and lays it onto pages.
 import ../template/template { BandKind, Template }
 import ../template/typeset { Spot, height_of }
-import ./flow { Part, amount_of, headings_lead_rows, parts_of, rows_of }
+import ./flow { Part, amount_of, headings_lead_rows, opens_group, parts_of, rows_of }
 import ./money { Money, pounds }
 import ./pagination { Block, Page, Room, paginate }
 import ./statement { Statement }
@@ -34,7 +34,14 @@ pub fn lay_out(template: Template, statement: Statement) -> Layout {
       == statement.opening + statement.rows.sum(row => row.amount)
   }
 
-  // A group's heading has its first row straight after it, on the same page.
+  // Every group has a heading, which has its first row straight after it on the same page.
+  claim if succeeds {
+    placed = result.pages.flat_map(page => page.blocks).map(block => block.part)
+    every row in 0..statement.rows.size {
+      placed.has(:heading(row)) == opens_group(statement.rows, row)
+    }
+  }
+
   claim if succeeds {
     every page in result.pages { headings_lead_rows(page.blocks.map(block => block.part)) }
   }
