@@ -9,6 +9,12 @@ test "the total at the foot of one page is at the top of the next" {
   expect carried.contains("£") and carried.replace("Carried", "Brought") == brought
 }
 
+test "a subtotal of over a thousand pounds prints on one line" {
+  tab = open_tab("/")
+  tab.click("Shorter statement")
+  expect tab.texts(css("#page-2 [data-kind=subtotal] .line")).has("Larder total £1,066.97")
+}
+
 test "a longer statement has one more row" {
   tab = open_tab("/")
   rows = tab.count(css("[data-kind=row]"))
