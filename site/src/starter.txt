@@ -16,7 +16,7 @@ If you have already paid, thank you.
 lines = 54
 width = 64
 sides = 2
-columns = 6 5 * >8 >10
+columns = 6 5 * >9 >10
 
 [first header]
 ^ Harrow & Finch >> Statement

@@ -1,8 +1,9 @@
 // A trial run, in which every sample is laid out with one template and put onto sheets.
-import ../rules/layout { Layout, band_of, lay_out }
+import ../rules/layout { Layout, TooNarrow, band_of, lay_out }
 import ../rules/pagination { NoRoom }
 import ../rules/sheets { Sheet, Sides, print_run, sheets_for, sheets_of }
 import ../rules/statement { Statement }
+import ../template/misfit { Misfit, worst_on_each_line }
 import ../template/template { Line, Problem, Template }
 
 pub data Outcome { layout: Layout, sheets: List<Sheet> }
@@ -10,9 +11,23 @@ pub data Outcome { layout: Layout, sheets: List<Sheet> }
 // There's an outcome for each sample, in the same order.
 pub data Run { template: Template, outcomes: List<Outcome> }
 
+pub data Refusal { problems: List<Problem> }
+
+// A band that fits on no page ends the run. A figure that doesn't fit lets it go on, since a later
+// sample may have a wider one, or one on another line.
 pub fn run_samples(template: Template, samples: [Statement]) -> Run {
-  layouts = samples.map(sample => lay_out(template, sample)) catch no_room {
-    fail explain(no_room, template)
+  var layouts = List<Layout>(), misfits = List<Misfit>()
+  for sample in samples {
+    layouts.push(lay_out(template, sample)) catch failure {
+      match failure {
+        NoRoom(no_room) => fail Refusal { problems: [explain(no_room, template)] }
+        TooNarrow(found) => misfits = worst_on_each_line(misfits + found.misfits)
+      }
+    }
+  }
+
+  if not misfits.is_empty() {
+    fail Refusal { problems: misfits.sorted_by(it => it.line).map(it => it.problem()) }
   }
 
   Run { template, outcomes: onto_sheets(layouts, template.paper.sides) }
@@ -38,7 +53,7 @@ fn onto_sheets(layouts: [Layout], sides: Sides) -> List<Outcome> {
 pub fn Run.with_extra_line(self, band: Int, samples: [Statement]) -> Run? {
   var longer = copy @template
   longer.bands[band].lines.push(Line {})
-  run_samples(longer, samples) catch Problem(_) { return none }
+  run_samples(longer, samples) catch Refusal(_) { return none }
 }
 
 fn explain(no_room: NoRoom, template: Template) -> Problem {

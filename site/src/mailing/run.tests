@@ -6,7 +6,8 @@ fn sheet_counts(more: Str) -> List<Int> {
 }
 
 fn problem_with(source: Str) -> Text {
-  _ = run_samples(template_of([source]), [plain_statement(1)]) catch problem {
+  _ = run_samples(template_of([source]), [plain_statement(1)]) catch refusal {
+    [problem] = refusal.problems else panic("a band that doesn't fit is reported alone")
     return "{problem.line else 0}: {problem.message.cut('.').0}"
   }
 

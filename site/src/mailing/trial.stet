@@ -9,5 +9,5 @@ pub type Trial = ran(Run) | refused(List<Problem>)
 pub fn try_source(source: Str, samples: [Statement]) -> Trial {
   parsed = parse(source)
   if not parsed.problems.is_empty() { return :refused(parsed.problems) }
-  :ran(run_samples(parsed.template, samples) catch problem { return :refused([problem]) })
+  :ran(run_samples(parsed.template, samples) catch refusal { return :refused(refusal.problems) })
 }

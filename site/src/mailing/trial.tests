@@ -2,6 +2,7 @@ import ../helpers { statement_of }
 import ../rules/money { Money, pounds }
 import ../rules/printing { print_pages }
 import ../template/template { BandKind, Field }
+import ./samples { make_samples }
 
 // Their figures are from 5 to 13 characters wide, and all but the first run over a page break.
 fn varied_samples() -> List<Statement> {
@@ -101,4 +102,67 @@ test "a template that runs prints every figure whole" (line: FigureLine, width: 
     // Every other place has room for the widest figure.
     :refused(_) => expect line.place is :cell | :title_left | :title_right
   }
+}
+
+const example: Str = embed "../starter.txt"
+const least = "[row]\n\{amount}\n[brought forward]\n\{balance}\n[carried forward]\n\{balance}"
+
+fn mistakes_in(source: Str) -> List<Text> {
+  :refused(problems) = try_source(source, make_samples(1)) else return []
+  problems.map(problem => "{problem.line else 0}: {problem.message.cut('.').0}")
+}
+
+// What the sample of `rows` rows prints for the bands of one kind.
+fn printed_lines(source: Str, rows: Int, kind: BandKind) -> List<Text> {
+  samples = make_samples(1)
+  :ran(run) = try_source(source, samples) else panic("the template has a mistake")
+  print_pages(run.template, samples[rows], run.outcomes[rows].layout)
+    .flat_map(page => page.bands.filter(band => band.name.kind == kind))
+    .flat_map(band => band.lines.map(line => line.text))
+}
+
+test "each line that's too narrow is listed once, in order, with its widest figure" {
+  expect mistakes_in(example) == []
+  expect mistakes_in(example.replace(">9 >10", ">5 >5")) == [
+    `30: {opening} needs 9 characters and has 5`,
+    `38: {balance} needs 10 characters and has 5`,
+    `49: {balance} needs 10 characters and has 5`,
+    `52: {subtotal} needs 9 characters and has 5`,
+    `56: {balance} needs 10 characters and has 5`,
+  ]
+}
+
+test "a title's figure needs room on every sample" {
+  source = "[page]\nwidth = 33\n{least}\n[footer]\n# The slip\n^ To pay >> \{closing}"
+  expect mistakes_in(source) == [`11: {closing} needs 10 characters and has 9`]
+  expect printed_lines(source.replace("33", "34"), 167, :footer) == ["To pay £11,348.45"]
+}
+
+// Of the title's 15 characters, "Bakery" leaves 8, and a longer name leaves 7.
+test "a figure to the left of >> is reported with the least room that it gets" {
+  expect mistakes_in("[subtotal]\n^ \{closing} >> \{group}\n[page]\nwidth = 30\n{least}")
+    == [`2: {closing} needs 10 characters and has 7`]
+}
+
+test "a narrow column isn't mistaken for a band that's too tall" {
+  source = "[page]\nlines = 10\ncolumns = 2\n{least.replace("\{", "| \{")}"
+  expect mistakes_in(source) == [
+    `5: {amount} needs 7 characters and has 2`,
+    `7: {balance} needs 10 characters and has 2`,
+    `9: {balance} needs 10 characters and has 2`,
+  ]
+}
+
+test "a figure moves whole to the next line, and other words still split" {
+  added = "{"x".repeat(60)} \{closing}\n{"x".repeat(70)}\n"
+  source = example.replace("the day before.\n", "the day before.\n{added}")
+  expect printed_lines(source, 56, :notice)[4..]
+    == ["x".repeat(60), "£2,126.31", "x".repeat(64), "x".repeat(6)]
+}
+
+// The room that's kept for the widest balance runs on to a blank line.
+test "the first header's balance only has to fit as the opening one" {
+  source = "[page]\ncolumns = 9 12\n[first header]\n| \{balance} | b/f\{balance}\n{least}"
+  opening = pounds(make_samples(1)[167].opening)
+  expect printed_lines(source, 167, :first_header) == ["{opening} b/f{opening}", ""]
 }

@@ -1,4 +1,5 @@
 // Measures a statement with a template, and lays it onto pages.
+import ../template/misfit { Misfit }
 import ../template/template { BandKind, Template }
 import ../template/typeset { Spot, height_of }
 import ./flow { Part, amount_of, headings_lead_rows, opens_group, parts_of, rows_of }
@@ -7,6 +8,9 @@ import ./pagination { Block, Page, Room, paginate }
 import ./statement { Statement }
 
 pub data Layout { room: Room, pages: List<Page> }
+
+// Some of a statement's figures can't be printed whole.
+pub data TooNarrow { misfits: List<Misfit> }
 
 pub fn lay_out(template: Template, statement: Statement) -> Layout {
   // Every row prints exactly once, and in order.
@@ -46,11 +50,14 @@ pub fn lay_out(template: Template, statement: Statement) -> Layout {
     every page in result.pages { headings_lead_rows(page.blocks.map(block => block.part)) }
   }
 
+  var misfits = List<Misfit>()
   frame = frame_spot(statement, statement.opening)
-  room = room_for(template, statement, frame)
+  room = room_for(template, statement, frame, edit misfits)
   parts = parts_of(statement.rows, notices_for(template, statement))
-  blocks = measure(parts, template, statement, frame)
-  Layout { room, pages: paginate(blocks, room, statement.opening) }
+  blocks = measure(parts, template, statement, frame, edit misfits)
+  pages = paginate(blocks, room, statement.opening)
+  if not misfits.is_empty() { fail TooNarrow { misfits } }
+  Layout { room, pages }
 }
 
 // The lines that are left empty on the page at `index`.
@@ -89,17 +96,29 @@ fn notices_for(template: Template, statement: Statement) -> List<Int> {
   notices
 }
 
-fn room_for(template: Template, statement: Statement, frame: Spot) -> Room {
-  lines = template.paper.lines - kind_height(:page_footer, template, statement, frame)
-  brought = kind_height(:brought, template, statement, frame)
+fn room_for(
+  template: Template,
+  statement: Statement,
+  frame: Spot,
+  edit misfits: List<Misfit>,
+) -> Room {
+  lines = template.paper.lines - kind_height(:page_footer, template, statement, frame, edit misfits)
+  brought = kind_height(:brought, template, statement, frame, edit misfits)
+  first_spot = Spot { ..frame, is_first_header: true }
   Room {
-    first: lines - kind_height(:first_header, template, statement, frame),
-    later: lines - kind_height(:header, template, statement, frame) - brought,
-    carried: kind_height(:carried, template, statement, frame),
+    first: lines - kind_height(:first_header, template, statement, first_spot, edit misfits),
+    later: lines - kind_height(:header, template, statement, frame, edit misfits) - brought,
+    carried: kind_height(:carried, template, statement, frame, edit misfits),
   }
 }
 
-fn measure(parts: [Part], template: Template, statement: Statement, frame: Spot) -> List<Block> {
+fn measure(
+  parts: [Part],
+  template: Template,
+  statement: Statement,
+  frame: Spot,
+  edit misfits: List<Misfit>,
+) -> List<Block> {
   claim result.map(block => block.part) == parts
   claim every block in result { block.amount == amount_of(block.part, statement.rows) }
 
@@ -108,16 +127,15 @@ fn measure(parts: [Part], template: Template, statement: Statement, frame: Spot)
     amount = amount_of(part, statement.rows)
     balance += amount
     if part is :heading(row) {
-      repeat_height = kind_height(:continued, template, statement, Spot { ..frame, row })
+      repeat_height =
+        kind_height(:continued, template, statement, Spot { ..frame, row }, edit misfits)
     }
 
+    spot = Spot { balance, row: part.row_at() }
     blocks.push(Block {
       part,
       amount,
-      height: band_height(band_of(part, template), template, statement, Spot {
-        balance,
-        row: part.row_at(),
-      }),
+      height: band_height(band_of(part, template), template, statement, spot, edit misfits),
       repeat_height: if part is :row(_) { repeat_height } else { 0 },
     })
   }
@@ -125,10 +143,22 @@ fn measure(parts: [Part], template: Template, statement: Statement, frame: Spot)
   blocks
 }
 
-fn kind_height(kind: BandKind, template: Template, statement: Statement, spot: Spot) -> Size {
-  band_height(template.band_for(kind), template, statement, spot)
+fn kind_height(
+  kind: BandKind,
+  template: Template,
+  statement: Statement,
+  spot: Spot,
+  edit misfits: List<Misfit>,
+) -> Size {
+  band_height(template.band_for(kind), template, statement, spot, edit misfits)
 }
 
-fn band_height(band: Int?, template: Template, statement: Statement, spot: Spot) -> Size {
-  height_of(template.bands[band else return 0], template.paper, statement, spot)
+fn band_height(
+  band: Int?,
+  template: Template,
+  statement: Statement,
+  spot: Spot,
+  edit misfits: List<Misfit>,
+) -> Size {
+  height_of(template.bands[band else return 0], template.paper, statement, spot, edit misfits)
 }

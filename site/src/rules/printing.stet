@@ -28,7 +28,8 @@ pub fn print_pages(template: Template, statement: Statement, layout: Layout) -> 
 
 fn above_body(page: Page, template: Template, spot: Spot) -> List<Placed> {
   if spot.page == 1 {
-    return [Placed { band: template.band_for(:first_header), spot }]
+    first_spot = Spot { ..spot, is_first_header: true }
+    return [Placed { band: template.band_for(:first_header), spot: first_spot }]
   }
 
   var placed: List<Placed> = [

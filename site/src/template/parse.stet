@@ -1,7 +1,7 @@
 // Reads a whole template. It goes on past a mistake, so that they can all be shown at once.
 import ./parse_line { parse_line }
 import ./parse_paper { Setting, parse_paper }
-import ./template { Band, BandKind, Field, Problem, Template }
+import ./template { Band, BandKind, Field, Line, Problem, Template }
 
 // The template is only fit to print if there are no problems.
 pub data Parsed { template: Template, problems: List<Problem> }
@@ -74,9 +74,12 @@ fn add_band(edit template: Template, section: Section, edit problems: List<Probl
   var band = Band { kind, first_line: section.line, last_line: section.line }
   for (line, text) in section.body {
     band.last_line = line
-    band.lines.push(parse_line(text, kind, template.paper.columns.size)) catch mistake {
+    parsed = parse_line(text, kind, template.paper.columns.size) catch mistake {
       problems.push(Problem { line, message: mistake.message })
+      continue
     }
+
+    band.lines.push(Line { ..parsed, number: line })
   }
 
   template.bands.push(band)

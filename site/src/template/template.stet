@@ -51,7 +51,9 @@ pub type Piece = words(Text) | field(Field)
 pub type Phrase = List<Piece>
 
 pub type Content = across(left: Phrase, right: Phrase) | in_columns(List<Phrase>)
-pub data Line { style: Style = :plain, content: Content = :across([], []) }
+
+// `number` says where the line is in the template's text, and counts from 1.
+pub data Line { style: Style = :plain, content: Content = :across([], []), number: Size = 0 }
 
 // `first_line` and `last_line` say where the band is defined, and count from 1.
 pub data Band { kind: BandKind, first_line: Size, last_line: Size, lines: List<Line> = [] }
@@ -74,6 +76,11 @@ pub data Problem { line: Size?, message: Text }
 pub fn BandKind.is_notice(self) -> Bool { self is :notice | :overdue_notice }
 
 pub fn BandKind.can_use(self, field: Field) -> Bool { Int(field.scope) <= Int(@scope) }
+
+// A figure is a sum of money, which is never broken between lines.
+pub fn Field.is_figure(self) -> Bool {
+  self is :amount | :balance | :subtotal | :opening | :closing
+}
 
 pub fn Band.uses(self, field: Field) -> Bool {
   @lines.any(line => match line.content {

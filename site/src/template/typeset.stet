@@ -2,16 +2,19 @@
 import unicode { display_width }
 import ../rules/money { Money, pounds }
 import ../rules/statement { Row, Statement }
+import ./misfit { Misfit }
 import ./template { Band, Column, Field, Line, Paper, Phrase, Style }
-import ./wrap { wrap }
+import ./wrap { Figure, wrap }
 
 pub data PrintedLine { style: Style, text: Text }
 
 // Where in a statement a band is printed. `balance_width` is the room to keep for the balance, for
-// a band that's measured before its balance is known.
+// a band that's measured before its balance is known. That room counts as part of the figure,
+// except in the first page's header, whose balance can only be the opening one.
 pub data Spot {
   balance: Money,
   balance_width: Int = 0,
+  is_first_header: Bool = false,
   row: Int? = none,
   page: Int = 1,
   pages: Int = 1,
@@ -22,8 +25,11 @@ pub data Spot {
 const filler = "\u{e000}"
 const page_number_width = 3
 
+// A phrase whose fields have been filled in.
+data Filled { text: Text = "", figures: List<Figure> = [] }
+
 // Some text that has been wrapped to its column.
-data Cell { column: Column, lines: List<Text> }
+data Cell { column: Column, lines: List<Text>, figures: List<Figure> }
 
 pub fn typeset(band: Band, paper: Paper, statement: Statement, spot: Spot) -> List<PrintedLine> {
   band.lines.flat_map(line => {
@@ -33,9 +39,23 @@ pub fn typeset(band: Band, paper: Paper, statement: Statement, spot: Spot) -> Li
 }
 
 // The number of the page's lines that `typeset` would fill. This takes half the time, which matters
-// since every row of every sample is measured after each edit.
-pub fn height_of(band: Band, paper: Paper, statement: Statement, spot: Spot) -> Size {
-  band.lines.sum(line => depth(cells_of(line, paper, statement, spot)) * line.style.scale)
+// since every row of every sample is measured after each edit. Each figure that's too wide for its
+// place is added to `misfits`.
+pub fn height_of(
+  band: Band,
+  paper: Paper,
+  statement: Statement,
+  spot: Spot,
+  edit misfits: List<Misfit>,
+) -> Size {
+  var height: Size = 0
+  for line in band.lines {
+    cells = cells_of(line, paper, statement, spot)
+    for cell in cells { cell.find_misfits(line, edit misfits) }
+    height += depth(cells) * line.style.scale
+  }
+
+  height
 }
 
 fn cells_of(line: Line, paper: Paper, statement: Statement, spot: Spot) -> List<Cell> {
@@ -54,20 +74,32 @@ fn cells_of(line: Line, paper: Paper, statement: Statement, spot: Spot) -> List<
 }
 
 // If the two sides don't fit together, the right one gets at most half of the line.
-fn cells_across(left: Str, right: Str, width: Int) -> List<Cell> {
-  if right.is_empty() { return [Cell(left, Column { width })] }
-  if left.is_empty() {
+fn cells_across(take left: Filled, take right: Filled, width: Int) -> List<Cell> {
+  if right.text.is_empty() { return [Cell(left, Column { width })] }
+  if left.text.is_empty() {
     return [Cell(right, Column { width, is_right_aligned: true })]
   }
 
-  right_width = min(display_width(right), max(width / 2, width - 1 - display_width(left)))
+  right_width = min(display_width(right.text), max(width / 2, width - 1 - display_width(left.text)))
   [
     Cell(left, Column { width: width - 1 - right_width }),
     Cell(right, Column { width: right_width, is_right_aligned: true }),
   ]
 }
 
-fn Cell.new(text: Str, column: Column) -> Cell { Cell { column, lines: wrap(text, column.width) } }
+fn Cell.new(take filled: Filled, column: Column) -> Cell {
+  Filled { text, figures } = take filled
+  Cell { column, lines: wrap(text, column.width, figures: figures), figures }
+}
+
+fn Cell.find_misfits(self, line: Line, edit misfits: List<Misfit>) {
+  for figure in @figures {
+    (needs, has) = (figure.width, @column.width)
+    if needs > has {
+      misfits.push(Misfit { line: line.number, field: figure.field, needs, has })
+    }
+  }
+}
 
 fn depth(cells: [Cell]) -> Size { cells.map(cell => cell.lines.size).max() else 1 }
 
@@ -81,16 +113,30 @@ fn align(padded: Str, column: Column) -> Text {
   if column.is_right_aligned { gap + text } else { text + gap }
 }
 
-fn fill(phrase: Phrase, statement: Statement, spot: Spot) -> Text {
-  var text = ""
+fn fill(phrase: Phrase, statement: Statement, spot: Spot) -> Filled {
+  var filled = Filled {}
   for piece in phrase {
     match piece {
-      :words(words) => text.add(words)
-      :field(field) => text.add(value_of(field, statement, spot))
+      :words(words) => filled.text.add(words)
+      :field(field) => filled.add_field(field, value_of(field, statement, spot), spot)
     }
   }
 
-  text
+  filled
+}
+
+fn Filled.add_field(edit self, field: Field, value: Str, spot: Spot) {
+  if field.is_figure() {
+    figure = if spot.is_first_header { value.cut_text(filler).0 } else { value }
+    @figures.push(Figure {
+      field,
+      start: @text.size,
+      end: @text.size + figure.size,
+      width: figure.char_count(),
+    })
+  }
+
+  @text.add(value)
 }
 
 fn value_of(field: Field, statement: Statement, spot: Spot) -> Text {

@@ -34,7 +34,8 @@ test "what follows >> is set to the right" {
 test "a title has half the width and twice the height" {
   expect set("^ Your monthly statement") == ["Your monthly", "statement"]
   band = parse("[footer]\n^ Your monthly statement\n---").template.bands[0]
-  expect height_of(band, Paper { width: 30 }, sample, Spot { balance: 0 }) == 5
+  var misfits = List<Misfit>()
+  expect height_of(band, Paper { width: 30 }, sample, Spot { balance: 0 }, edit misfits) == 5
 }
 
 test "page numbers and a carried total can't change a band's height" {
@@ -42,4 +43,19 @@ test "page numbers and a carried total can't change a band's height" {
   short = Spot { balance: 0, balance_width: 10 }
   long = Spot { balance: -3669, balance_width: 10, page: 100, pages: 120 }
   expect set(line, spot: short).size == set(line, spot: long).size
+}
+
+test "nor can a carried total that's part of a longer word" {
+  line = "{"x".repeat(each(15..35))}\{balance} {"x".repeat(each(15..31))}"
+  short = Spot { balance: 0, balance_width: 10 }
+  long = Spot { balance: -3669, balance_width: 10 }
+  expect set(line, spot: short).size == set(line, spot: long).size
+}
+
+test "a long word is split around its figures, and anywhere else as before" {
+  pad = "x".repeat(29)
+  expect set("{pad}\{closing}.") == [pad, "-£3,669.00."]
+  expect set("{pad}£5.00") == ["{pad}£", "5.00"]
+  expect set(`| | | {closing}.`).map(it => Text(it.trim())) == ["-£3,669.00", "."]
+  expect set(`| | | {opening}{amount}`).map(it => Text(it.trim())) == ["£10.00", "£20.00"]
 }

@@ -28,6 +28,23 @@ test "a mistake is reported, and the last good pages stay until it's mended" {
   expect texts(tab, "[data-kind=notice]") == ["Hello again"]
 }
 
+test "a figure that any sample has no room for is a mistake, which can't be counted or approved" {
+  tab = open_page()
+  example = tab.value("Template")
+  advice = "Give it more room, since a figure can't be broken between lines."
+  write(tab, example.replace(">9 >10", ">9 >9"))
+  expect tab.value("Rows in the sample") == "56"
+  expect texts(tab, ".problems li")
+    .has("Line 50 \{balance} needs 10 characters and has 9. {advice}")
+
+  write(tab, example.replace(">9 >10", ">8 >10"))
+  expect texts(tab, ".problems li")
+    == ["Line 53 \{subtotal} needs 9 characters and has 8. {advice}"]
+  expect tab.is_visible("The draft can't be counted")
+  tab.click("Review the change")
+  expect tab.is_disabled("Approve")
+}
+
 test "two tabs follow each other's edits" {
   (first, second) = (open_page(), open_page())
   write(first, "[notice]\nOne\n{small_source}")

@@ -40,3 +40,11 @@ test "a setting that's out of range or blank isn't saved, and Cancel forgets the
   tab.click("Settings")
   expect tab.value("Customers") == "250000"
 }
+
+test "the first visit's draft is counted with every figure on one line" {
+  tab = open_page()
+  expect texts(tab, "#sheets, #cost") == ["370,786", "£203,697.45"]
+  expect texts(tab, "#envelopes td:nth-child(2)") == ["141,613", "95,988", "12,399"]
+  expect texts(tab, ".impact :is(.headline, li)")[..2]
+    == ["+6,174 sheets", "Paper and postage +£1,320.75"]
+}
