@@ -30,10 +30,19 @@ These are proved of the layout, for every statement and every template that it c
 | Every group has a heading, which has its first row straight after it on the same page. | `lay_out` |
 | Two customers never share the sides of one sheet. Each gets all their own pages, in order, on no more sheets than those need. | `print_run`, `sheets_for`, `onto_sheets` |
 | Going by the measured heights, no page overflows and none could have held more. A statement is only refused if something fits on no later page, or the first has no room to carry a total. | `paginate` |
+| Of the figures that were found too wide, each line's widest is kept, and no line is kept twice. | `worst_on_each_line` |
 | The envelope chosen for a number of sheets is the smallest that holds them. | `envelope_for` |
 | The samples' shares add up to the number of customers, and the envelopes' counts add up to all the statements and all the sheets. | `customers_by_length`, `tally` |
 
-The rest is only tested: reading a template, wrapping and measuring its text, turning a layout into printed lines, repeating headings, the count under each size of envelope, costs, comparing versions, finding awkward cases, and all that the page draws. A test with generated statements reads the first three rules back from the printed text, and page tests compare the figures with a mailing that was worked out by hand.
+The rest is only tested: reading a template, wrapping and measuring its text, keeping figures whole and finding those that are too wide, turning a layout into printed lines, repeating headings, the count under each size of envelope, costs, comparing versions, finding awkward cases, and all that the page draws. A test with generated statements reads the first three rules back from the printed text, one with generated templates reads back every figure, and page tests compare the counts with a mailing that was worked out by hand.
+
+## Sums of money
+
+A figure is the value of `{amount}`, `{balance}`, `{subtotal}`, `{opening}` or `{closing}`, with its sign and its £.
+
+- A figure prints whole on one line, wherever it stands, and may move whole to the next. A word that's too long for a line is split around the figures in it. A sum that's typed into the wording is an ordinary word.
+- A template that leaves a figure too little room on any sample has a mistake, so it can't be counted or approved. Each such line is listed once, with its widest figure's field, the characters that it needs, and those that it has.
+- The bands at a page break are judged on every sample, wherever its breaks fall, and their `{balance}` at the statement's widest. So adding a line elsewhere never brings on this mistake.
 
 ## What it assumes
 
@@ -41,7 +50,7 @@ The rest is only tested: reading a template, wrapping and measuring its text, tu
 - The statements, the prices and the envelopes' capacities are made up. Money is in pounds.
 - Type is monospaced, as on a line printer, and a page is a number of lines. Text wraps and is never cut off.
 - Page numbers are measured as three digits wide, and a carried total as the statement's widest balance, so that a page break can't change the height of a band.
-- A band is never split between pages. One that fits on no page is reported as a mistake.
+- A band is never split between pages. One that fits on no page is reported as a mistake, before any figure is.
 - A template has to print `{amount}` in `[row]`, and `{balance}` in `[carried forward]` and `[brought forward]`.
 - While a draft has mistakes, the pages and the counts stay as they last were. After a reload they're the approved template's.
 

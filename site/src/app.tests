@@ -47,11 +47,16 @@ test "the keys work outside the editor, and are only letters inside it" {
   expect tab.value("Rows in the sample") == "57"
 }
 
-test "the guide lists the bands and the fields" {
+test "the guide lists the bands and the fields, and gives the rule for figures" {
   tab = open_tab("/")
   tab.click("Guide")
   terms = tab.texts(css(".terms dt"))
   expect terms.has("[group continued]") and terms.has("\{balance}")
+  expect tab.has_text(css("#figure-rule"), "prints whole on one line")
+  expect tab.has_text(
+    css("#figure-rule"),
+    `: {opening}, {closing}, {balance}, {subtotal}, {amount}.`,
+  )
   tab.click("Close")
   expect tab.count(css(".terms")) == 0
 }

@@ -54,6 +54,7 @@ pub view Guide(on.close) {
         }
       </Terms>
     }
+    <FigureRule/>
     <Terms title="Settings, under [page]">
       for (setting, meaning) in settings key setting { <Term name={setting} meaning={meaning}/> }
     </Terms>
@@ -62,6 +63,22 @@ pub view Guide(on.close) {
       <shortcuts.Sheet commands={commands.all}/>
     </section>
   </dialog.Sheet>
+}
+
+view FigureRule() {
+  names = Field.all.filter(it => it.is_figure()).map(it => "\{{it.name}}")
+
+  <section id="figure-rule">
+    <h3>"Sums of money"</h3>
+    <p>
+      "A figure prints whole on one line, with its sign and its £, and may move whole to the next. "
+      "These fields are figures: {names.join(", ")}."
+    </p>
+    <p>
+      "It's a mistake to leave one too little room on any sample, whether in a cell, beside >> or in a title. "
+      "A carried total needs room for its statement's widest balance."
+    </p>
+  </section>
 }
 
 view Terms(title: Str, children: view()) {
