@@ -1,0 +1,35 @@
+import json
+import test_tabs { BrowserTab, css, wait }
+import ./page_helpers { open_page, texts, write }
+
+with test_tabs
+
+const mended = starter.replace("Harrow & Finch", "Acme")
+const too_narrow = mended.replace(">9 >10", ">8 >10")
+
+fn open_saved(draft: Str, approved: Str) -> BrowserTab {
+  tab = open_page()
+  tab.store(:local, "draft", json.encode(Text(draft)))
+  tab.store(:local, "approved", json.encode(Text(approved)))
+  tab.reload()
+  tab
+}
+
+fn is_warned(tab: BrowserTab) -> Bool { tab.is_visible("The approved template has a mistake") }
+
+test "a saved template that breaks a figure is kept, with a warning until it's mended" {
+  set_time_limit(120s)
+  tab = open_saved(too_narrow, too_narrow)
+  expect tab.value("Template") == too_narrow
+  expect texts(tab, ".problems li")[0]
+    .starts_with(`Line 52 {subtotal} needs 9 characters and has 8.`)
+  expect is_warned(tab) and tab.is_visible("The draft can't be counted")
+
+  write(tab, mended)
+  expect is_warned(tab) and tab.is_visible("The draft, against the example")
+  tab.click("Review the change")
+  tab.click("Approve")
+  expect not is_warned(tab) and tab.is_visible("No changes yet")
+  tab.reload()
+  expect not is_warned(tab) and tab.value("Template") == mended
+}
