@@ -33,3 +33,21 @@ test "a saved template that breaks a figure is kept, with a warning until it's m
   tab.reload()
   expect not is_warned(tab) and tab.value("Template") == mended
 }
+
+test "whatever its mistake, each way to the approved text gives what was saved" {
+  set_time_limit(120s)
+  saved = each(too_narrow, "{mended}\{oops}", "{mended}[notice]\n{".\n".repeat(60)}")
+  tab = open_saved(mended, saved)
+  expect is_warned(tab)
+
+  tab.click("Approved")
+  expect tab.has_text(css("#approved-source"), "Acme")
+  tab.click("Download")
+  expect tab.downloads().map(file => file.body.utf8_lossy()) == [saved]
+
+  tab.click("Draft")
+  tab.click("Review the change")
+  tab.click("Discard the draft")
+  tab.reload()
+  expect tab.value("Template") == saved and is_warned(tab)
+}
