@@ -5,6 +5,7 @@ import widgets/shortcuts
 import widgets/toasts
 import widgets/tooltips
 import ./commands
+import ./views/approved_warning { ApprovedWarning }
 import ./views/cases { AwkwardCases }
 import ./views/file_buttons { FileButtons }
 import ./views/guide { Guide }
@@ -29,6 +30,7 @@ view Page() {
     }
   >
     <TopBar/>
+    <ApprovedWarning/>
     <WorkAreas/>
     if commands.is_guide_open { <Guide on.close={commands.close_guide()}/> }
     <dialog.ConfirmDialog/>

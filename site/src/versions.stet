@@ -18,13 +18,20 @@ live saved_draft = storage.slot("draft", first_draft, on.outside_change: try_dra
 live saved_approved = storage.slot("approved", Text(starter))
 
 pub live draft = @saved_draft.value
+pub live approved = @saved_approved.value
 
-// Only a template that runs is ever approved, but what's saved may have been changed by hand.
-live working_approved =
-  with_run(@saved_approved.value) else with_run(starter) else panic("the starter runs")
+// Only a template that runs is ever approved, but what's saved may be older than one of the rules,
+// or have been changed by hand. Its text is then kept, and the example's run stands in for its own.
+live approved_trial = try_source(@approved, @statements)
 
-pub live approved = @working_approved.0
-pub live approved_run = @working_approved.1
+pub live approved_problems: List<Problem> = if @approved_trial is :refused(found) {
+  found
+} else {
+  []
+}
+
+pub live is_example_standing_in = @approved_trial is :refused(_)
+pub live approved_run = if @approved_trial is :ran(run) { run } else { example_run() }
 
 // While the draft has problems, this is the last run that had none.
 pub var draft_run = @approved_run
@@ -70,7 +77,7 @@ fn try_draft() {
   }
 }
 
-fn with_run(source: Str) -> (Text, Run)? {
-  :ran(run) = try_source(source, @statements) else return none
-  (source, run)
+fn example_run() -> Run {
+  :ran(run) = try_source(starter, @statements) else panic("the starter runs")
+  run
 }

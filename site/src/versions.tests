@@ -27,7 +27,10 @@ test "a saved template that breaks a figure is kept, with a warning until it's m
 
   write(tab, mended)
   expect is_warned(tab) and tab.is_visible("The draft, against the example")
+  expect texts(tab, "#approved-warning p")[0].starts_with(`Line 52: {subtotal} needs 9`)
+  expect tab.has_text(css("#approved-warning"), "the draft is compared with the example")
   tab.click("Review the change")
+  expect tab.has_text(css(".review"), "counted against the example")
   tab.click("Approve")
   expect not is_warned(tab) and tab.is_visible("No changes yet")
   tab.reload()
@@ -50,4 +53,28 @@ test "whatever its mistake, each way to the approved text gives what was saved" 
   tab.click("Discard the draft")
   tab.reload()
   expect tab.value("Template") == saved and is_warned(tab)
+}
+
+test "the approved text can be mended as the draft, once that's been confirmed" {
+  set_time_limit(120s)
+  tab = open_saved(first_draft, too_narrow)
+  expect texts(tab, ".headline") == ["+6,174 sheets"]
+  tab.click("Mend it as the draft")
+  tab.click("Cancel")
+  expect tab.value("Template") == first_draft
+
+  tab.click("Mend it as the draft")
+  tab.click("Replace")
+  wait(1s)
+  expect tab.value("Template") == too_narrow and tab.is_visible("Line 52")
+  expect tab.is_visible("The draft has the same text, so mend it there.")
+}
+
+test "the warning goes when another tab approves a mended template" {
+  set_time_limit(120s)
+  (first, second) = (open_saved(mended, too_narrow), open_page())
+  expect is_warned(second)
+  first.click("Review the change")
+  first.click("Approve")
+  expect not is_warned(second)
 }

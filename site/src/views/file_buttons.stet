@@ -37,6 +37,11 @@ action open(file: File) {
     return
   }
 
+  await replace_draft(text.replace("\r\n", "\n"))
+}
+
+// Asks first, if that would lose any changes.
+pub fn replace_draft(source: Text) {
   if versions.draft != versions.approved {
     detail = "Its changes haven't been approved, and will be lost."
     if not await dialog.confirm(
@@ -49,7 +54,7 @@ action open(file: File) {
     }
   }
 
-  versions.set_draft(text.replace("\r\n", "\n"))
+  versions.set_draft(source)
   workspace.show_version(:draft)
 }
 

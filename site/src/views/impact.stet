@@ -12,14 +12,15 @@ pub view Impact() {
 
   <section class="impact" class.worse={@change.sheets > 0} class.better={@change.sheets < 0}>
     <div role="status">
-      if versions.draft == versions.approved {
-        <h2>"No changes yet"</h2>
-        <p>"Edit the draft to see what it would do to the mailing."</p>
-      } else if not versions.problems.is_empty() {
+      if not versions.problems.is_empty() {
         <h2>"The draft can't be counted"</h2>
         <p>"Mend what's listed under it first."</p>
+      } else if versions.draft == versions.approved {
+        <h2>"No changes yet"</h2>
+        <p>"Edit the draft to see what it would do to the mailing."</p>
       } else {
-        <h2>"The draft, against the approved template"</h2>
+        baseline = if versions.is_example_standing_in { "example" } else { "approved template" }
+        <h2>"The draft, against the {baseline}"</h2>
         <Summary/>
       }
     </div>
@@ -70,6 +71,11 @@ view ReviewDialog(on.close) {
       after={versions.draft}
       layout={:inline}
     />
+    if versions.is_example_standing_in {
+      <p class="alert warning">
+        "The approved template has a mistake, so the draft is counted against the example. Approving replaces the approved text."
+      </p>
+    }
     if versions.problems.is_empty() {
       <Summary/>
     } else {

@@ -56,7 +56,7 @@ test "a mistake can't be approved, even before it has been reported" {
   expect tab.is_disabled("Approve") and tab.stored(:local, "approved") is none
 }
 
-test "a saved template that doesn't run gives way to the starter" {
+test "a saved template that doesn't run is shown with the starter's pages" {
   tab = open_page()
   tab.store(:local, "approved", `"oops"`)
   tab.reload()
