@@ -1,4 +1,4 @@
-import test_tabs { css }
+import test_tabs { BrowserTab, css }
 import ../page_helpers { open_page, texts }
 
 with test_tabs
@@ -11,4 +11,45 @@ test "too many customers are refused with words that give the limit" {
   expect tab.has_text(css("dialog form"), "from 1 to 10,000,000")
   tab.click("Cancel")
   expect texts(tab, ".totals h2") == ["Mailing of 250,000"]
+}
+
+// `below` and `above` are just outside the range.
+data Limited { label: Text, range: Text, below: Text, above: Text }
+
+const limited: List<Limited> = [
+  Limited { label: "Customers", range: "from 1 to 10,000,000", below: "0", above: "10000001" },
+  Limited { label: "Commonest row count", range: "from 0 to 180", below: "-1", above: "181" },
+  Limited { label: "Most sheets in a DL", range: "from 1 to 99", below: "0", above: "100" },
+  Limited { label: "Most sheets in a C5", range: "from 1 to 99", below: "0", above: "100" },
+  Limited { label: "DL postage (£)", range: "from 0 to 100", below: "-0.01", above: "100.01" },
+  Limited { label: "C5 postage (£)", range: "from 0 to 100", below: "-0.01", above: "100.01" },
+  Limited { label: "C4 postage (£)", range: "from 0 to 100", below: "-0.01", above: "100.01" },
+  Limited { label: "Each printed sheet (£)", range: "from 0 to 100", below: "-1", above: "100.01" },
+]
+
+// The words on the screen that belong to a field.
+fn said_of(tab: BrowserTab, label: Str) -> Text {
+  ids = (tab.attribute(label, "aria-describedby") else "").words().list()
+  ids.flat_map(id => texts(tab, "[id='{id}']")).join(" ")
+}
+
+test "every field that refuses a value says what it accepts" {
+  set_time_limit(120s)
+  tab = open_page()
+  tab.click("Settings")
+  expect tab.count(css("dialog input")) == limited.size
+
+  for wrong in 0..5 {
+    for field in limited {
+      tab.type(field.label, [field.below, field.above, "", "lots", "0.125"][wrong])
+    }
+
+    tab.click("Save")
+    for field in limited {
+      expect said_of(tab, field.label).contains(field.range)
+      expect tab.attribute(field.label, "aria-invalid") == "true"
+    }
+  }
+
+  expect tab.stored(:local, "plan") is none
 }
