@@ -17,7 +17,7 @@ It opens on a draft that has one more line than the approved template, and on a 
 - **Click a band on the paper** to find its definition. The bar under the editor says what one more line in it would cost.
 - **Drag across the chart** to see statements of 0 to 180 rows. An orange bar has gained a sheet, and a blue one has lost one.
 - **Click an awkward case,** such as a last page with only a footer, to jump to each sample that has it.
-- **Review the change** to approve or discard the draft. **Settings** has the size of the mailing, its envelopes and its prices.
+- **Review the change** to approve or discard the draft. **Settings** has the size of the mailing, its envelopes and its prices, and each field says what it accepts.
 
 ## The rules
 

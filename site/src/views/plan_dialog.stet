@@ -1,38 +1,31 @@
 // The form for the size of the mailing, its envelopes and its prices.
 import widgets/dialog
 import ../estimate
-import ../mailing/envelopes { Capacity, Price }
+import ../mailing/plan { Plan }
+
+// A type's own message is only shown for a number that's out of range, and not for a blank or a
+// word.
+table Entry | keyboard: Literal | accepts: Str {
+  customers | "numeric"         | "From 1 to 10,000,000"
+  rows      | "numeric"         | "From 0 to 180"
+  sheets    | "numeric"         | "From 1 to 99"
+  price     | "decimal"         | "From 0 to 100"
+}
 
 pub view PlanDialog(on.close) {
-  var plan = estimate.assumed
-
-  fn save() {
-    estimate.assume(@plan)
+  fn save(plan: Plan) {
+    estimate.assume(plan)
     on.close()
   }
 
   <dialog.Dialog aria-label="Mailing settings" on.close={on.close()}>
-    <form on.submit={save()}>
+    // allow(unchecked-edit): A browser has one plan, and fields that aren't typed in follow it.
+    <form on.submit={save(form)}>
       <h2>"Mailing settings"</h2>
       <p class="muted">
         "The counts are estimates. Each sample stands for all the customers who have that many rows."
       </p>
-      <div class="pairs">
-        <label>
-          "Customers" <input inputmode="numeric" required value={edit @plan.customers}/>
-        </label>
-        <label>
-          "Commonest row count"
-          <input inputmode="numeric" required value={edit @plan.commonest}/>
-        </label>
-        <CapacityField label="Most sheets in a DL" sheets={edit @plan.rates.dl_sheets}/>
-        <PriceField label="DL postage" price={edit @plan.rates.dl_postage}/>
-        <CapacityField label="Most sheets in a C5" sheets={edit @plan.rates.c5_sheets}/>
-        <PriceField label="C5 postage" price={edit @plan.rates.c5_postage}/>
-        <p class="muted">"Anything thicker goes in a C4."</p>
-        <PriceField label="C4 postage" price={edit @plan.rates.c4_postage}/>
-        <PriceField label="Each printed sheet" price={edit @plan.rates.sheet_cost}/>
-      </div>
+      <PlanFields plan={estimate.assumed}/>
       <footer>
         <button type="button" on.click={on.close()}>"Cancel"</button>
         <button class="primary">"Save"</button>
@@ -41,10 +34,64 @@ pub view PlanDialog(on.close) {
   </dialog.Dialog>
 }
 
-view CapacityField(label: Str, edit sheets: Capacity) {
-  <label>{label} <input inputmode="numeric" required value={edit @sheets}/></label>
+view PlanFields(plan: Plan) {
+  rates = plan.rates
+
+  <div class="pairs">
+    <Field label="Customers" name="customers" entry={:customers} value="{plan.customers}"/>
+    <Field label="Commonest row count" name="commonest" entry={:rows} value="{plan.commonest}"/>
+    <Field
+      label="Most sheets in a DL"
+      name="rates.dl_sheets"
+      entry={:sheets}
+      value="{rates.dl_sheets}"
+    />
+    <Field
+      label="DL postage (£)"
+      name="rates.dl_postage"
+      entry={:price}
+      value="{rates.dl_postage}"
+    />
+    <Field
+      label="Most sheets in a C5"
+      name="rates.c5_sheets"
+      entry={:sheets}
+      value="{rates.c5_sheets}"
+    />
+    <Field
+      label="C5 postage (£)"
+      name="rates.c5_postage"
+      entry={:price}
+      value="{rates.c5_postage}"
+    />
+    <p class="muted">"Anything thicker goes in a C4."</p>
+    <Field
+      label="C4 postage (£)"
+      name="rates.c4_postage"
+      entry={:price}
+      value="{rates.c4_postage}"
+    />
+    <Field
+      label="Each printed sheet (£)"
+      name="rates.sheet_cost"
+      entry={:price}
+      value="{rates.sheet_cost}"
+    />
+  </div>
 }
 
-view PriceField(label: Str, edit price: Price) {
-  <label>"{label} (£)" <input inputmode="decimal" required value={edit @price}/></label>
+view Field(label: Str, name: HtmlName, entry: Entry, value: Str) {
+  <div class="setting">
+    <label>
+      {label}
+      <input
+        name={name}
+        inputmode={entry.keyboard}
+        aria-describedby="accepts-{name}"
+        required
+        value={value}
+      />
+    </label>
+    <small id="accepts-{name}" class="muted">{entry.accepts}</small>
+  </div>
 }

@@ -30,7 +30,7 @@ const limited: List<Limited> = [
 // The words on the screen that belong to a field.
 fn said_of(tab: BrowserTab, label: Str) -> Text {
   ids = (tab.attribute(label, "aria-describedby") else "").words().list()
-  ids.flat_map(id => texts(tab, "[id='{id}']")).join(" ")
+  ids.flat_map(id => texts(tab, "[id='{id}']")).join(" ").lower_ascii()
 }
 
 test "every field that refuses a value says what it accepts" {
@@ -52,4 +52,31 @@ test "every field that refuses a value says what it accepts" {
   }
 
   expect tab.stored(:local, "plan") is none
+}
+
+test "both ends of each range are accepted, and are there when Settings is next opened" {
+  set_time_limit(120s)
+  tab = open_page()
+  tab.click("Settings")
+  lowest: List<Text> = ["1", "0", "1", "1", "0.00", "0.00", "0.00", "0.00"]
+  highest: List<Text> = ["10000000", "180", "99", "99", "100.00", "100.00", "100.00", "100.00"]
+  for ends in [lowest, highest] {
+    for at, field in limited { tab.type(field.label, ends[at]) }
+    tab.click("Save")
+    tab.click("Settings")
+    expect limited.map(field => tab.value(field.label)) == ends
+  }
+}
+
+test "saving one setting doesn't undo another tab's change to another" {
+  set_time_limit(120s)
+  (first, second) = (open_page(), open_page())
+  first.click("Settings")
+  first.type("Commonest row count", "5")
+  second.click("Settings")
+  second.type("Customers", "7")
+  second.click("Save")
+  first.click("Save")
+  second.click("Settings")
+  expect (second.value("Customers"), second.value("Commonest row count")) == ("7", "5")
 }
