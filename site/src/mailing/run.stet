@@ -21,7 +21,7 @@ pub fn run_samples(template: Template, samples: [Statement]) -> Run {
     layouts.push(lay_out(template, sample)) catch failure {
       match failure {
         NoRoom(no_room) => fail Refusal { problems: [explain(no_room, template)] }
-        TooNarrow(found) => misfits = worst_on_each_line(misfits + found.misfits)
+        TooNarrow(found) => misfits = worst_on_each_line(misfits + found.misfits).values()
       }
     }
   }

@@ -4,25 +4,20 @@ import ./template { Field, Problem }
 // `line` is the template's line that prints the figure. `needs` and `has` count characters.
 pub data Misfit { line: Size, field: Field, needs: Int, has: Int }
 
-pub fn worst_on_each_line(misfits: [Misfit]) -> List<Misfit> {
+// Maps each line's number to its worst misfit.
+pub fn worst_on_each_line(misfits: [Misfit]) -> Map<Size, Misfit> {
   // No line is listed twice, or for something that was never found.
-  claim every later in 0..result.size {
-    every earlier in 0..later { result[earlier].line != result[later].line }
-  }
-
-  claim every listed in result { misfits.has(listed) }
+  claim every line, listed in result { listed.line == line and misfits.has(listed) }
 
   // Every line that has a misfit is listed, with its widest.
   claim every misfit in misfits {
-    any listed in result { listed.line == misfit.line and listed.needs >= misfit.needs }
+    result.get(misfit.line) is some(listed) and listed.needs >= misfit.needs
   }
 
-  var worst = List<Misfit>()
+  var worst = Map<Size, Misfit>()
   for misfit in misfits {
-    match worst.find_where(it => it.line == misfit.line) {
-      some(at) => if misfit.is_worse_than(worst[at]) { worst[at] = misfit }
-      none => worst.push(misfit)
-    }
+    if worst.get(misfit.line) is some(listed) and not misfit.is_worse_than(listed) { continue }
+    worst[misfit.line] = misfit
   }
 
   worst

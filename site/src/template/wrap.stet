@@ -7,7 +7,7 @@ pub data Figure { field: Field, start: Int, end: Int, width: Int }
 
 // Unlike unicode/wrapping, this keeps the runs of spaces that a designer lines things up with, and
 // splits a word that's wider than a line, so that nothing runs off the page. It never splits one of
-// the `figures`, so the caller has to refuse any that's wider than a line.
+// the `figures`, which are in order, so the caller has to refuse any that's wider than a line.
 pub fn wrap(text: Str, width: Int, figures: [Figure] = []) -> List<Text> {
   if display_width(text) <= width { return [text] }
 
@@ -41,9 +41,9 @@ fn add_long_word(
 ) -> Int {
   var used = 0, at = start
   for letter in word.chars {
-    is_full = match figures.first_where(it => it.start <= at < it.end) {
-      some(figure) => at == figure.start and used + figure.width > width
-      none => used + char_width(letter) > width
+    is_full = match figures.get(figures.partition_point(it => it.end <= at)) {
+      some(figure) if figure.start <= at => at == figure.start and used + figure.width > width
+      else => used + char_width(letter) > width
     }
 
     if used > 0 and is_full {
