@@ -29,7 +29,7 @@ These are proved of the layout, for every statement and every template that it c
 | The total carried forward equals the one brought onto the next page. It starts at the opening balance, grows by each page's own rows, and ends at the opening balance plus all the rows. | `lay_out` |
 | Every group has a heading, which has its first row straight after it on the same page. | `lay_out` |
 | Two customers never share the sides of one sheet. Each gets all their own pages, in order, on no more sheets than those need. | `print_run`, `sheets_for`, `onto_sheets` |
-| Going by the measured heights, no page overflows and none could have held more. A statement is only refused if something fits on no later page, or the first has no room to carry a total. | `paginate` |
+| Going by the measured heights, no page overflows and none could have held more. Breaking a statement into pages only fails if something fits on no later page, or the first has no room to carry a total. | `paginate` |
 | Of the figures that were found too wide, each line's widest is kept, and no line is kept twice. | `worst_on_each_line` |
 | The envelope chosen for a number of sheets is the smallest that holds them. | `envelope_for` |
 | The samples' shares add up to the number of customers, and the envelopes' counts add up to all the statements and all the sheets. | `customers_by_length`, `tally` |
