@@ -33,6 +33,50 @@ pub spec fn opens_group(rows: [Row], row: Int) -> Bool {
   row == 0 or (0 < row < rows.size and rows[row - 1].group != rows[row].group)
 }
 
+pub spec fn closes_group(rows: [Row], row: Int) -> Bool {
+  row + 1 == rows.size or opens_group(rows, row + 1)
+}
+
+// Whether a statement with these rows and notices should have `part`.
+pub spec fn is_due(part: Part, rows: [Row], notices: [Int]) -> Bool {
+  match part {
+    :heading(row) => 0 <= row < rows.size and opens_group(rows, row)
+    :row(row) => 0 <= row < rows.size
+    :subtotal(row) => 0 <= row < rows.size and closes_group(rows, row)
+    :notice(band) => notices.has(band)
+    :footer => true
+  }
+}
+
+// Each row comes between its heading and its subtotal. Then come the notices, and last the footer.
+pub spec fn comes_before(earlier: Part, later: Part) -> Bool {
+  (a, b) = (rank(earlier), rank(later))
+  a.0 < b.0 or (a.0 == b.0 and a.1 < b.1)
+}
+
+pub spec fn rank(part: Part) -> (Int, Int) {
+  match part {
+    :heading(row) => (0, 3 * row)
+    :row(row) => (0, 3 * row + 1)
+    :subtotal(row) => (0, 3 * row + 2)
+    :notice(band) => (1, band)
+    :footer => (2, 0)
+  }
+}
+
+// No part comes before itself, so this also says that none is there twice.
+pub spec fn are_in_order(parts: [Part]) -> Bool {
+  every later in 0..parts.size {
+    every earlier in 0..later { comes_before(parts[earlier], parts[later]) }
+  }
+}
+
+pub spec fn ascends(positions: [Int]) -> Bool {
+  every later in 0..positions.size {
+    every earlier in 0..later { positions[earlier] < positions[later] }
+  }
+}
+
 pub fn parts_of(rows: [Row], notices: [Int]) -> List<Part> {
   claim result.flat_map(rows_of) == range_list(0, rows.size)
   claim result.sum(part => amount_of(part, rows)) == rows.sum(row => row.amount)
@@ -41,12 +85,17 @@ pub fn parts_of(rows: [Row], notices: [Int]) -> List<Part> {
   // There's a heading wherever the group changes, and nowhere else.
   claim every row in 0..rows.size { result.has(:heading(row)) == opens_group(rows, row) }
 
+  claim every part: Part { result.has(part) == is_due(part, rows, notices) }
+  claim if ascends(notices) { are_in_order(result) }
+  claim result.last() == :footer
+
   var parts = List<Part>(), first_row = 0
   for at, row in rows {
+    invariant are_in_order(parts)
     invariant parts.sum(part => amount_of(part, rows)) == rows[..at].sum(it => it.amount)
     invariant first_row <= at and (at == rows.size or (at == first_row) == opens_group(rows, at))
-    invariant every it in 0..rows.size {
-      parts.has(:heading(it)) == (it < at and opens_group(rows, it))
+    invariant every part: Part {
+      parts.has(part) == (is_due(part, rows, []) and comes_before(part, :heading(at)))
     }
 
     if at == first_row { parts.push(:heading(at)) }
@@ -57,7 +106,12 @@ pub fn parts_of(rows: [Row], notices: [Int]) -> List<Part> {
     }
   }
 
-  for notice in notices {
+  for at, notice in notices {
+    invariant if ascends(notices) { are_in_order(parts) }
+    invariant every part: Part {
+      parts.has(part) == (is_due(part, rows, notices[..at]) and part != :footer)
+    }
+
     invariant parts.sum(part => amount_of(part, rows)) == rows.sum(row => row.amount)
 
     parts.push(:notice(notice))

@@ -2,7 +2,10 @@
 import ../template/misfit { Misfit }
 import ../template/template { BandKind, Template }
 import ../template/typeset { Spot, height_of }
-import ./flow { Part, amount_of, headings_lead_rows, opens_group, parts_of, rows_of }
+import ./flow {
+  Part, amount_of, are_in_order, ascends, closes_group, headings_lead_rows, opens_group, parts_of,
+  rows_of,
+}
 import ./money { Money, pounds }
 import ./pagination { Block, Page, Room, paginate }
 import ./statement { Statement }
@@ -12,11 +15,24 @@ pub data Layout { room: Room, pages: List<Page> }
 // Some of a statement's figures can't be printed whole.
 pub data TooNarrow { misfits: List<Misfit> }
 
+// All that's placed, from the first page to the last.
+pub spec fn Layout.parts(self) -> [Part] {
+  @pages.flat_map(page => page.blocks).map(block => block.part)
+}
+
+pub spec fn is_notice_for(band: Int, template: Template, statement: Statement) -> Bool {
+  if not (0 <= band < template.bands.size) { return false }
+  match template.bands[band].kind {
+    :notice => true
+    :overdue_notice => statement.is_overdue
+    else => false
+  }
+}
+
 pub fn lay_out(template: Template, statement: Statement) -> Layout {
   // Every row prints exactly once, and in order.
   claim if succeeds {
-    result.pages.flat_map(page => page.blocks).map(block => block.part).flat_map(rows_of)
-      == range_list(0, statement.rows.size)
+    result.parts().flat_map(rows_of) == range_list(0, statement.rows.size)
   }
 
   // The total carried forward equals the one brought onto the next page.
@@ -40,14 +56,39 @@ pub fn lay_out(template: Template, statement: Statement) -> Layout {
 
   // Every group has a heading, which has its first row straight after it on the same page.
   claim if succeeds {
-    placed = result.pages.flat_map(page => page.blocks).map(block => block.part)
     every row in 0..statement.rows.size {
-      placed.has(:heading(row)) == opens_group(statement.rows, row)
+      result.parts().has(:heading(row)) == opens_group(statement.rows, row)
     }
   }
 
   claim if succeeds {
     every page in result.pages { headings_lead_rows(page.blocks.map(block => block.part)) }
+  }
+
+  // Every group has a subtotal, and each customer gets just the notices that are meant for them.
+  claim if succeeds {
+    every row: Int {
+      result.parts().has(:subtotal(row))
+        == (0 <= row < statement.rows.size and closes_group(statement.rows, row))
+    }
+  }
+
+  claim if succeeds {
+    every band: Int {
+      result.parts().has(:notice(band)) == is_notice_for(band, template, statement)
+    }
+  }
+
+  // Nothing is placed twice or out of its order, and the footer comes last.
+  claim if succeeds {
+    are_in_order(result.parts()) and result.parts().last() == :footer
+  }
+
+  // Nobody who has paid on time is told that they're overdue.
+  claim if succeeds and not statement.is_overdue {
+    every part in result.parts() {
+      if band_of(part, template) is some(at) { template.bands.get(at)?.kind != :overdue_notice }
+    }
   }
 
   var misfits = List<Misfit>()
@@ -86,8 +127,15 @@ pub fn band_of(part: Part, template: Template) -> Int? {
 }
 
 fn notices_for(template: Template, statement: Statement) -> List<Int> {
+  claim every band: Int { result.has(band) == is_notice_for(band, template, statement) }
+  claim ascends(result)
+
   var notices = List<Int>()
   for at, band in template.bands {
+    invariant every it: Int {
+      notices.has(it) == (it < at and is_notice_for(it, template, statement))
+    }
+
     if band.kind == :notice or (band.kind == :overdue_notice and statement.is_overdue) {
       notices.push(at)
     }
