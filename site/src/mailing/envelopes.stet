@@ -41,6 +41,14 @@ pub spec fn Rates.holds(self, envelope: Envelope, sheets: Int) -> Bool {
   }
 }
 
+pub spec fn Rates.is_smallest(self, envelope: Envelope, sheets: Int) -> Bool {
+  match envelope {
+    :dl => @holds(:dl, sheets)
+    :c5 => @holds(:c5, sheets) and not @holds(:dl, sheets)
+    :c4 => not @holds(:c5, sheets) and not @holds(:dl, sheets)
+  }
+}
+
 fn Rates.postage(self, envelope: Envelope) -> Money {
   match envelope {
     :dl => @dl_postage
@@ -54,6 +62,10 @@ pub data Batch { statements: Int, sheets_each: Int }
 
 pub data Totals { statements: Int = 0, sheets: Int = 0, cost: Money = 0 }
 
+pub spec fn Totals.is_priced_at(self, postage: Money, sheet_cost: Money) -> Bool {
+  @cost == postage * @statements + sheet_cost * @sheets
+}
+
 pub data Tally { dl: Totals = Totals {}, c5: Totals = Totals {}, c4: Totals = Totals {} }
 
 pub fn Tally.of(self, envelope: Envelope) -> edit Totals {
@@ -65,6 +77,11 @@ pub fn Tally.of(self, envelope: Envelope) -> edit Totals {
 }
 
 pub fn Tally.overall(self) -> Totals {
+  spec sizes = [@dl, @c5, @c4]
+  claim result.statements == sizes.sum(size => size.statements)
+  claim result.sheets == sizes.sum(size => size.sheets)
+  claim result.cost == sizes.sum(size => size.cost)
+
   Totals {
     statements: @dl.statements + @c5.statements + @c4.statements,
     sheets: @dl.sheets + @c5.sheets + @c4.sheets,
@@ -78,6 +95,18 @@ pub fn tally(batches: [Batch], rates: Rates) -> Tally {
     == batches.sum(batch => batch.statements)
   claim result.dl.sheets + result.c5.sheets + result.c4.sheets
     == batches.sum(batch => batch.statements * batch.sheets_each)
+
+  // Each is counted under the smallest envelope that holds it.
+  claim every envelope: Envelope {
+    inside = batches.filter(batch => rates.is_smallest(envelope, batch.sheets_each))
+    result.of(envelope).statements == inside.sum(batch => batch.statements)
+      and result.of(envelope).sheets == inside.sum(batch => batch.statements * batch.sheets_each)
+  }
+
+  // Each size costs its own postage for every statement, and the price of every sheet.
+  claim result.dl.is_priced_at(rates.dl_postage, rates.sheet_cost)
+  claim result.c5.is_priced_at(rates.c5_postage, rates.sheet_cost)
+  claim result.c4.is_priced_at(rates.c4_postage, rates.sheet_cost)
 
   var counted = Tally {}
   for batch in batches {

@@ -12,6 +12,11 @@ pub Plan is Json
 
 // Each sample stands for the number of customers that's at its position in `audience`.
 pub fn batches_of(run: Run, audience: [Int]) -> List<Batch> {
+  claim result.map(batch => batch.statements) == audience
+  claim every at, batch in result {
+    run.outcomes.get(at) is some(outcome) and batch.sheets_each == outcome.sheets.size
+  }
+
   List.filled_by(audience.size, at => Batch {
     statements: audience[at],
     sheets_each: run.outcomes[at].sheets.size,
