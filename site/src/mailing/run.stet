@@ -8,16 +8,41 @@ import ../template/template { Line, Problem, Template }
 
 pub data Outcome { layout: Layout, sheets: List<Sheet> }
 
-// There's an outcome for each sample, in the same order.
 pub data Run { template: Template, outcomes: List<Outcome> }
+
+// There's an outcome for each sample, in the same order, with that sample's own pages and sheets.
+pub spec fn Run.is_of(self, samples: [Statement]) -> Bool {
+  @outcomes.size == samples.size and every at, outcome in @outcomes {
+    lay_out(@template, samples[at]) returns laid_out
+      and outcome.layout == laid_out
+      and outcome.sheets == sheets_for(at, laid_out.pages.size, @template.paper.sides)
+  }
+}
 
 pub data Refusal { problems: List<Problem> }
 
 // A band that fits on no page ends the run. A figure that doesn't fit lets it go on, since a later
 // sample may have a wider one, or one on another line.
 pub fn run_samples(template: Template, samples: [Statement]) -> Run {
+  claim if succeeds { result.template == template and result.is_of(samples) }
+
+  // A template is only refused if some sample can't be laid out with it.
+  claim if fails {
+    any sample in samples { lay_out(template, sample) fails _ }
+  }
+
+  claim if fails Refusal(refusal) { not refusal.problems.is_empty() }
+
   var layouts = List<Layout>(), misfits = List<Misfit>()
-  for sample in samples {
+  for at, sample in samples {
+    invariant if misfits.is_empty() {
+      layouts.size == at and every it in 0..at {
+        lay_out(template, samples[it]) returns laid_out and layouts[it] == laid_out
+      }
+    } else {
+      any it in samples { lay_out(template, it) fails _ }
+    }
+
     layouts.push(lay_out(template, sample)) catch failure {
       match failure {
         NoRoom(no_room) => fail Refusal { problems: [explain(no_room, template)] }
@@ -36,6 +61,7 @@ pub fn run_samples(template: Template, samples: [Statement]) -> Run {
 fn onto_sheets(layouts: [Layout], sides: Sides) -> List<Outcome> {
   // Each customer's envelope has their own pages, and nothing of anyone else's.
   claim result.size == layouts.size
+  claim result.map(outcome => outcome.layout) == layouts
   claim every customer in 0..result.size {
     result[customer].sheets == sheets_for(customer, layouts[customer].pages.size, sides)
   }

@@ -28,3 +28,11 @@ test "a band that fits on no page is named" {
   expect problem_with("\n[first header]\n{".\n".repeat(9)}{small_source}")
     == "2: What frames the page leaves no room for anything else"
 }
+
+test "one sample's wide figure refuses the run, wherever that sample comes" {
+  template = template_of([small_source, "[page]\ncolumns = 5\n[notice]\n| \{closing}"])
+  var samples = List.filled(3, plain_statement(9))
+  expect run_samples(template, samples).outcomes.size == 3
+  samples[each(0..3)] = plain_statement(10)
+  expect run_samples(template, samples) fails Refusal { .. }
+}

@@ -91,6 +91,9 @@ pub fn lay_out(template: Template, statement: Statement) -> Layout {
     }
   }
 
+  // A run goes on past this failure, and only knows of it afterward by its misfits.
+  claim if fails TooNarrow(found) { not found.misfits.is_empty() }
+
   var misfits = List<Misfit>()
   frame = frame_spot(statement, statement.opening)
   room = room_for(template, statement, frame, edit misfits)
