@@ -5,56 +5,73 @@ import ./template { Field }
 // A sum of money, which takes the bytes `start..end` of some text, and `width` places on a line.
 pub data Figure { field: Field, start: Int, end: Int, width: Int }
 
+// The bytes `start..end` of some text.
+data Span { start: Int, end: Int }
+
 // Unlike unicode/wrapping, this keeps the runs of spaces that a designer lines things up with, and
 // splits a word that's wider than a line, so that nothing runs off the page. It never splits one of
 // the `figures`, which are in order, so the caller has to refuse any that's wider than a line.
 pub fn wrap(text: Str, width: Int, figures: [Figure] = []) -> List<Text> {
-  if display_width(text) <= width { return [text] }
+  line_spans(text, width, figures).map(line => Text(text[line.start..line.end]))
+}
 
-  var lines: List<Text> = [""], used = 0, gap = -1, next_start = 0
-  for word in text.split(' ') {
-    start = next_start
-    next_start += word.size + 1
-    gap += 1
-    if word.is_empty() { continue }
-    if used + gap + display_width(word) <= width {
-      lines[lines.size - 1].add(" ".repeat(gap) + word)
-      used += gap + display_width(word)
+fn line_spans(text: Str, width: Int, figures: [Figure]) -> List<Span> {
+  if fits(text, 0, text.size, width) { return [Span { start: 0, end: text.size }] }
+
+  var lines = List<Span>(), line = Span { start: 0, end: 0 }, next_start = 0
+  for letters in text.split(' ') {
+    word = Span { start: next_start, end: next_start + letters.size }
+    next_start = word.end + 1
+    if letters.is_empty() { continue }
+    if fits(text, line.start, word.end, width) {
+      line.end = word.end
     } else {
-      if used > 0 { lines.push("") }
-      used = add_long_word(edit lines, word, start, figures, width)
+      if line.start < line.end { lines.push(line) }
+      line = split_word(edit lines, text, word, width, figures)
     }
-
-    gap = 0
   }
 
+  lines.push(line)
   lines
 }
 
-// Starts on the last line, which is empty. Returns how much of the line that it ends on is used.
-fn add_long_word(
-  edit lines: List<Text>,
-  word: Str,
-  start: Int,
-  figures: [Figure],
+// Starts `word` on a new line. Adds the lines that it fills, and returns the one that it ends on.
+fn split_word(
+  edit lines: List<Span>,
+  text: Str,
+  word: Span,
   width: Int,
-) -> Int {
-  var used = 0, at = start
-  for letter in word.chars {
-    is_full = match figures.get(figures.partition_point(it => it.end <= at)) {
-      some(figure) if figure.start <= at => at == figure.start and used + figure.width > width
-      else => used + char_width(letter) > width
+  figures: [Figure],
+) -> Span {
+  if fits(text, word.start, word.end, width) { return word }
+
+  var line = Span { start: word.start, end: word.start }
+  for at in word.start + 1..word.end + 1 {
+    if at < word.end and not can_split(text, at, figures) { continue }
+    if line.start < line.end and not fits(text, line.start, at, width) {
+      lines.push(line)
+      line.start = line.end
     }
 
-    if used > 0 and is_full {
-      lines.push("")
-      used = 0
-    }
-
-    lines[lines.size - 1].push_char(letter)
-    used += char_width(letter)
-    at += letter.utf8_size()
+    line.end = at
   }
 
-  used
+  line
+}
+
+// A line is measured whole, since an emoji's width isn't the sum of its characters' widths. That's
+// seldom needed, since no text takes more places than it has bytes.
+fn fits(text: Str, start: Int, end: Int, width: Int) -> Bool {
+  end - start <= width or display_width(text[start..end]) <= width
+}
+
+// A character that takes no room, such as an accent, stays with the one before it.
+fn can_split(text: Str, at: Int, figures: [Figure]) -> Bool {
+  var rest = text.slice(at, text.size) else return false
+  letter = rest.next_char() else return false
+  char_width(letter) > 0 and not is_in_figure(at, figures)
+}
+
+fn is_in_figure(at: Int, figures: [Figure]) -> Bool {
+  figures.get(figures.partition_point(it => it.end <= at)) is some(figure) and figure.start < at
 }
