@@ -4,7 +4,7 @@ import ../rules/money { Money, pounds }
 import ../rules/statement { Row, Statement }
 import ./misfit { Misfit }
 import ./template { Band, Column, Field, Line, Paper, Phrase, Style }
-import ./wrap { Figure, wrap }
+import ./wrap { Figure, are_figures_of, wrap }
 
 pub data PrintedLine { style: Style, text: Text }
 
@@ -26,7 +26,8 @@ const filler = "\u{e000}"
 const page_number_width = 3
 
 // A phrase whose fields have been filled in.
-data Filled { text: Text = "", figures: List<Figure> = [] }
+type Filled { text: Text = "", figures: List<Figure> = [] }
+  claim are_figures_of(@figures, @text)
 
 // Some text that has been wrapped to its column.
 data Cell { column: Column, lines: List<Text>, figures: List<Figure> }
@@ -126,6 +127,8 @@ fn fill(phrase: Phrase, statement: Statement, spot: Spot) -> Filled {
 }
 
 fn Filled.add_field(edit self, field: Field, value: Str, spot: Spot) {
+  proved require not (field.is_figure() and value.has(' '))
+
   if field.is_figure() {
     figure = if spot.is_first_header { value.cut_text(filler).0 } else { value }
     @figures.push(Figure {
@@ -140,6 +143,8 @@ fn Filled.add_field(edit self, field: Field, value: Str, spot: Spot) {
 }
 
 fn value_of(field: Field, statement: Statement, spot: Spot) -> Text {
+  claim if field.is_figure() { not result.has(' ') }
+
   match field {
     :customer => statement.customer.name
     :street => statement.customer.street
