@@ -1,3 +1,4 @@
+import ./mailing/run { Run, run_samples }
 import ./rules/money { Money }
 import ./rules/statement { Customer, Row, Statement }
 import ./template/parse { parse }
@@ -42,4 +43,50 @@ pub const small_source = [
 // A statement with one group, in which each row is for £1.
 pub fn plain_statement(rows: Size) -> Statement {
   statement_of(0, List.filled(rows, ("Flour", Money.units(100))))
+}
+
+// Where some wording stands on a line of a template.
+pub type Place = running | cell | left | right | title | title_left | title_right
+
+// `other` goes in the cell before it, or on the other side of the >>.
+pub fn Place.line(self, own: Str, other: Str) -> Text {
+  match self {
+    :running => own
+    :cell => "| {other} | {own}"
+    :left => "{own} >> {other}"
+    :right => "{other} >> {own}"
+    :title => "^ {own}"
+    :title_left => "^ {own} >> {other}"
+    :title_right => "^ {other} >> {own}"
+  }
+}
+
+// The balance before each row, and then after the last.
+pub fn balances_of(statement: Statement) -> List<Money> {
+  var balances: List<Money> = [statement.opening]
+  for at, row in statement.rows { balances.push(balances[at] + row.amount) }
+  balances
+}
+
+// The positions of each group's first and last rows.
+pub fn groups_of(statement: Statement) -> List<(Int, Int)> {
+  var groups = List<(Int, Int)>()
+  for at, row in statement.rows {
+    if at == 0 or statement.rows[at - 1].group != row.group { groups.push((at, at)) }
+    groups[groups.size - 1].1 = at
+  }
+
+  groups
+}
+
+// A generated band may fit on no page, so this lengthens the page until it does.
+pub fn run_on_tall_enough_pages(take template: Template, samples: [Statement]) -> Run {
+  loop {
+    return run_samples(template, samples) catch refusal {
+      is_too_tall = refusal.problems[0].message.ends_with("give the page more lines.")
+      if not is_too_tall or template.paper.lines > 1000 { fail refusal }
+      template.paper.lines += template.paper.lines / 4
+      continue
+    }
+  }
 }

@@ -1,4 +1,7 @@
-import ../helpers { statement_of }
+import unicode { display_width }
+import ../helpers {
+  Place, balances_of, groups_of, run_on_tall_enough_pages, statement_of, template_of,
+}
 import ../rules/money { Money, pounds }
 import ../rules/printing { print_pages }
 import ../template/template { BandKind, Field }
@@ -18,7 +21,6 @@ fn varied_samples() -> List<Statement> {
 type Sum = amount | balance | subtotal | opening | closing
 type Wording = letters(u8) | wide_letter | space | figure(Sum)
 type Wordings = List<Wording> where it.size <= 3
-type Place = running | cell | left | right | title | title_left | title_right
 
 // A line that prints a figure. The wording may touch it, and `beside` goes in the other cell or
 // side.
@@ -45,18 +47,9 @@ fn written(wordings: [Wording], kind: BandKind) -> Text {
     .join("")
 }
 
-fn FigureLine.text(self) -> Text {
-  (own, other) = (written(@before + [:figure(@sum)] + @after, @kind), written(@beside, @kind))
-  match @place {
-    :running => own
-    :cell => "| {other} | {own}"
-    :left => "{own} >> {other}"
-    :right => "{other} >> {own}"
-    :title => "^ {own}"
-    :title_left => "^ {own} >> {other}"
-    :title_right => "^ {other} >> {own}"
-  }
-}
+fn FigureLine.own(self) -> Text { written(@before + [:figure(@sum)] + @after, @kind) }
+
+fn FigureLine.text(self) -> Text { @place.line(@own(), written(@beside, @kind)) }
 
 fn source_with(line: FigureLine, width: Int, column: Int) -> Text {
   var source = "[page]\nlines = 40\nwidth = {width}\ncolumns = * >{column}\n"
@@ -91,17 +84,124 @@ fn printed_figures(run: Run, samples: [Statement]) -> List<Text> {
   figures
 }
 
-test "a template that runs prints every figure whole" (line: FigureLine, width: u8, column: u8) {
-  samples = varied_samples()
-  match try_source(source_with(line, 30 + width % 30, 2 + column % 15), samples) {
-    :ran(run) => {
-      figures = printed_figures(run, samples)
-      expect figures.size > 180 and figures.filter(it => not is_whole(it)) == []
+// The sums that a band shows at one place in a statement. `balance_room` is kept for its balance,
+// which is judged as `balance_needs` wide.
+data Sums {
+  opening: Money,
+  closing: Money,
+  balance_room: Int,
+  balance_needs: Int,
+  subtotal: Money = 0,
+  amount: Money = 0,
+}
+
+fn width_of(sum: Money) -> Int { pounds(sum).char_count() }
+
+fn Sums.at(self, balance: Money) -> Sums {
+  Sums { ..self, balance_room: width_of(balance), balance_needs: width_of(balance) }
+}
+
+// Every place at which README.md says that a band's figures are judged.
+fn judged_sums(kind: BandKind, sample: Statement) -> List<Sums> {
+  balances = balances_of(sample)
+  (opening, closing) = (balances[0], balances[sample.rows.size])
+  widest = balances.map(width_of).max() else 0
+  frame = Sums { opening, closing, balance_room: widest, balance_needs: widest }
+  if kind == :first_header { return [Sums { ..frame, balance_needs: width_of(opening) }] }
+  if kind is :header | :brought | :carried | :page_footer { return [frame] }
+  if kind is :notice | :overdue_notice | :footer { return [frame.at(closing)] }
+
+  groups_of(sample).flat_map(((first, last)) => {
+    group = Sums { ..frame, subtotal: balances[last + 1] - balances[first] }
+    sums: List<Sums> = match kind {
+      :continued => [group]
+      :group => [group.at(balances[first])]
+      :subtotal => [group.at(balances[last + 1])]
+      else => List.filled_by(last + 1 - first, nth => {
+        Sums { ..group.at(balances[first + nth + 1]), amount: sample.rows[first + nth].amount }
+      })
     }
 
-    // Every other place has room for the widest figure.
-    :refused(_) => expect line.place is :cell | :title_left | :title_right
+    sums
+  })
+}
+
+// Each field, with the characters that it needs and those that it takes.
+fn Sums.fields(self) -> List<(Text, Int, Int)> {
+  [
+    (`{opening}`, width_of(@opening), width_of(@opening)),
+    (`{closing}`, width_of(@closing), width_of(@closing)),
+    (`{subtotal}`, width_of(@subtotal), width_of(@subtotal)),
+    (`{amount}`, width_of(@amount), width_of(@amount)),
+    (`{balance}`, @balance_needs, @balance_room),
+  ]
+}
+
+fn Sums.needs(self, wording: Str) -> Int {
+  @fields().filter(field => wording.contains(field.0)).map(field => field.1).max() else 0
+}
+
+fn Sums.length(self, wording: Str) -> Int {
+  display_width(wording)
+    + @fields().sum(((name, _, takes)) => wording.count(name) * (takes - name.size))
+}
+
+// The room on each side of a >>. A side that needs less than its half leaves the rest to the other.
+fn shares(left: Int, right: Int, width: Int) -> (Int, Int) {
+  if left == 0 or right == 0 { return (width, width) }
+  (left_half, right_half) = ((width - 1) / 2, width / 2)
+  (width - 1 - min(right, right_half), width - 1 - min(left, left_half))
+}
+
+// What the widest figure in each cell or side needs, and what it has.
+fn FigureLine.rooms(self, sums: Sums, width: Int, column: Int) -> List<(Int, Int)> {
+  (own, other) = (@own(), written(@beside, @kind))
+  across = if @place is :title | :title_left | :title_right { width / 2 } else { width }
+  if @place is :running | :title { return [(sums.needs(own), across)] }
+  if @place == :cell {
+    return [(sums.needs(other), width - 1 - column), (sums.needs(own), column)]
   }
+
+  (left, right) = if @place is :left | :title_left { (own, other) } else { (other, own) }
+  has = shares(sums.length(left.trim_end()), sums.length(right.trim()), across)
+  [(sums.needs(left), has.0), (sums.needs(right), has.1)]
+}
+
+// How the line's mistake should be worded, if it has one.
+fn FigureLine.mistake(self, samples: [Statement], width: Int, column: Int) -> Text? {
+  rooms = samples.flat_map(it => judged_sums(@kind, it)).flat_map(it => @rooms(it, width, column))
+  (needs, has) = try rooms.filter(it => it.0 > it.1).max_by(it => (it.0, -it.1))
+  "needs {needs} characters and has {has}."
+}
+
+test "a figure prints whole if it has room, and is refused if not" (
+  line: FigureLine,
+  spare: u8,
+  size: u8,
+) {
+  (samples, width, column) = (varied_samples(), 30 + Int(spare) % 30, 2 + Int(size) % 15)
+  source = source_with(line, width, column)
+  expected = line.mistake(samples, width, column)
+  run = run_on_tall_enough_pages(template_of([source]), samples) catch refusal {
+    [problem] = refusal.problems else panic("only one line can be too narrow")
+    expect expected is some(mistake) and problem.message.contains(mistake)
+    expect problem.line is some(number) and source.lines()[number - 1] == line.text()
+    return
+  }
+
+  expect expected == none
+  expect run.template.paper.lines == 40 or line.place is :cell | :title_left | :title_right
+  figures = printed_figures(run, samples)
+  expect figures.size > 180 and figures.filter(it => not is_whole(it)) == []
+}
+
+test "a figure that has just enough room is accepted, and one with less isn't" {
+  (kind, place) = (each(BandKind.all), each(Place.cell, :title_left, :title_right))
+  line = FigureLine { kind, place, before: [], sum: :closing, after: [], beside: [:letters(3)] }
+  samples = varied_samples()
+  expect try_source(source_with(line, 32, 12), samples) is :ran(_)
+  expect try_source(source_with(line, 31, 11), samples) is :refused([problem])
+    and problem.message.starts_with(`{closing} needs 12 characters and has 11.`)
 }
 
 const example: Str = embed "../starter.txt"
