@@ -1,4 +1,9 @@
-import ../helpers { plain_statement, small_source, statement_of, template_of }
+import unicode { display_width }
+import ../helpers {
+  Place, balances_of, groups_of, plain_statement, run_on_tall_enough_pages, small_source,
+  statement_of, template_of,
+}
+import ../template/template { BandKind, Field }
 import ./money { Money, pounds }
 
 fn printed(template: Template, statement: Statement) -> List<PrintedPage> {
@@ -68,4 +73,211 @@ test "what's printed keeps the rules" (rows: List<(Group, i32)>, lines: u8, padd
   }
 
   expect seen == rows.size
+}
+
+type Wording = letters(u8) | space | wide_letter | heart | field(Field)
+type Wordings = List<Wording> where it.size <= 4
+
+// A band's first line lists its fields, and this is its second.
+data Design { place: Place, own: Wordings, other: Wordings }
+
+fn written(wordings: [Wording], kind: BandKind) -> Text {
+  wordings
+    .map(wording => match wording {
+      :letters(count) => "x".repeat(count % 32)
+      :space => " "
+      :wide_letter => "円"
+      :heart => "❤\u{fe0f}"
+      :field(field) => "\{{if kind.can_use(field) { field.name } else { "balance" }}}"
+    })
+    .join("")
+}
+
+fn Design.line(self, kind: BandKind) -> Text {
+  @place.line("o{written(@own, kind)}", written(@other, kind))
+}
+
+fn listed_fields(kind: BandKind) -> Text {
+  own = match kind.scope {
+    :statement => `{customer} {opening} {closing}`
+    :group => `{group} {subtotal}`
+    :row => `{reference} {amount}`
+  }
+
+  "{kind.name}: {own} \{balance} p\{page}/\{pages}"
+}
+
+fn designed_template(bands: [(BandKind, Design)], lines: Int, width: Int) -> Template {
+  var source: List<Text> = ["[page]\nlines = {lines}\nwidth = {width}\ncolumns = * >14"]
+  for at, (kind, design) in bands {
+    source.push("[{kind.label}]\n{at} {listed_fields(kind)}")
+    source.push(design.line(kind))
+  }
+
+  template_of([source.join("\n")])
+}
+
+// What a reader should find, worked out from the Guide. `band` is a position in the template.
+data Due { band: Int?, balance: Money, row: Int? = none }
+
+fn due_body(kinds: [BandKind], statement: Statement) -> List<Due> {
+  balances = balances_of(statement)
+  var due = List<Due>()
+  for (first, last) in groups_of(statement) {
+    due.push(Due { band: kinds.find(:group), balance: balances[first], row: first })
+    for row in first..=last {
+      due.push(Due { band: kinds.find(:row), balance: balances[row + 1], row })
+    }
+
+    due.push(Due { band: kinds.find(:subtotal), balance: balances[last + 1], row: last })
+  }
+
+  balance = balances[statement.rows.size]
+  for band, kind in kinds {
+    if kind == :notice or (kind == :overdue_notice and statement.is_overdue) {
+      due.push(Due { band, balance })
+    }
+  }
+
+  due.push(Due { band: kinds.find(:footer), balance })
+  due.filter(it => it.band is not none)
+}
+
+// The page that has `body[start..end]`, with all that frames it.
+fn due_page(
+  kinds: [BandKind],
+  statement: Statement,
+  start: Int,
+  end: Int,
+  page: Int,
+  pages: Int,
+) -> List<Due> {
+  all = due_body(kinds, statement)
+  (brought, carried) = (
+    all[..start].last()?.balance else statement.opening,
+    all[..end].last()?.balance else statement.opening,
+  )
+  header = if page == 1 and kinds.has(:first_header) { BandKind.first_header } else { :header }
+  var due: List<Due> = [Due { band: kinds.find(header), balance: brought }]
+  if page > 1 {
+    due.push(Due { band: kinds.find(:brought), balance: brought })
+  }
+
+  if start < end
+      and all[start].band == kinds.find(:row)
+      and not groups_of(statement).any(group => all[start].row == group.0) {
+    heading = if kinds.has(:continued) { BandKind.continued } else { :group }
+    due.push(Due { band: kinds.find(heading), balance: brought, row: all[start].row })
+  }
+
+  due.extend(all[start..end])
+  if page < pages {
+    due.push(Due { band: kinds.find(:carried), balance: carried })
+  }
+
+  due.push(Due { band: kinds.find(:page_footer), balance: carried })
+  due.filter(it => it.band is not none)
+}
+
+fn Due.values(self, statement: Statement) -> List<(Field, Text)> {
+  (customer, balances) = (statement.customer, balances_of(statement))
+  var values: List<(Field, Text)> = [
+    (:customer, customer.name),
+    (:street, customer.street),
+    (:town, customer.town),
+    (:account, customer.account),
+    (:opening, pounds(balances[0])),
+    (:balance, pounds(@balance)),
+    (:closing, pounds(balances[statement.rows.size])),
+  ]
+  at = @row else return values
+  row = statement.rows[at]
+  (first, last) = groups_of(statement).first_where(it => at <= it.1) else panic("a row has a group")
+  values.append([
+    (:group, row.group),
+    (:subtotal, pounds(balances[last + 1] - balances[first])),
+    (:date, row.date),
+    (:reference, row.reference),
+    (:description, row.description),
+    (:amount, pounds(row.amount)),
+  ])
+  values
+}
+
+fn Due.filled(self, wording: Str, statement: Statement, page: Int, pages: Int) -> Text {
+  var text = wording.replace(`{page}`, "{page}").replace(`{pages}`, "{pages}")
+  for (field, value) in @values(statement) { text = text.replace("\{{field.name}}", value) }
+  text.replace(" ", "")
+}
+
+// These are always there, and the rest of a template is drawn.
+const required: List<BandKind> = [:row, :brought, :carried]
+
+data Choices {
+  left_out: List<BandKind>,
+  more_notices: List<Bool>,
+  usual: Design,
+  unusual: List<(BandKind, Design)>,
+} where left_out.size <= 8 and more_notices.size <= 3
+
+fn Choices.bands(self) -> List<(BandKind, Design)> {
+  notices =
+    @more_notices.map(is_overdue => if is_overdue { BandKind.overdue_notice } else { :notice })
+  kinds = notices + BandKind.all.filter(kind => required.has(kind) or not @left_out.has(kind))
+  kinds.map(kind => (kind, @unusual.first_where(it => it.0 == kind)?.1 else @usual))
+}
+
+// Each is a few rows of the same group and amount.
+type Orders = List<(Group, i16, u8)> where it.size <= 8
+
+test "every page of any template reads as the Guide says" (
+  choices: Choices,
+  orders: Orders,
+  is_overdue: Bool,
+  lines: u8,
+  width: u8,
+) {
+  rows = orders.flat_map(
+    ((group, pence, count)) => List.filled(1 + count % 6, (group.name, Money.units(Int(pence) * 9)))
+  )
+  statement = Statement { ..statement_of(5, rows), is_overdue }
+  bands = choices.bands()
+  kinds = bands.map(band => band.0)
+  designed = designed_template(bands, 10 + Int(lines) % 50, 56 + Int(width) % 20)
+  run = run_on_tall_enough_pages(designed, [statement])
+  (paper, pages) =
+    (run.template.paper, print_pages(run.template, statement, run.outcomes[0].layout))
+
+  var start = 0
+  for index, page in pages {
+    all_lines = page.bands.flat_map(band => band.lines)
+    expect page.spare_lines >= 0
+    expect all_lines.sum(line => line.style.scale) + page.spare_lines == paper.lines
+    expect all_lines.filter(line => display_width(line.text) * line.style.scale > paper.width) == []
+
+    // Only the number of bands on a page is taken from what was printed.
+    var end = start, due = due_page(kinds, statement, start, start, index + 1, pages.size)
+    while due.size < page.bands.size {
+      end += 1
+      due = due_page(kinds, statement, start, end, index + 1, pages.size)
+    }
+
+    expect page.bands.map(band => run.template.position_of(band.name)) == due.map(it => it.band)
+    for at, band in page.bands {
+      position = due[at].band else panic("a band that's left out isn't due")
+      (kind, design) = bands[position]
+      fields = due[at].filled("{position} {listed_fields(kind)}", statement, index + 1, pages.size)
+      unmarked = design.line(kind).replace("|", "").replace(">>", "").replace("^", "")
+      wording = due[at].filled(unmarked, statement, index + 1, pages.size)
+      text = band.words().join("")
+      expect text.first_bytes(fields.size) == fields
+
+      // Cells that wrap side by side mix their letters.
+      expect text[fields.size..].char_list().sorted() == wording.char_list().sorted()
+    }
+
+    start = end
+  }
+
+  expect start == due_body(kinds, statement).size
 }
