@@ -1,5 +1,6 @@
 // Reads one line of a band.
 import ./template { BandKind, Content, Field, Line, Phrase, Style }
+import ./typeset { filler }
 
 // The caller knows which line this is about.
 pub data Mistake { message: Text }
@@ -45,6 +46,10 @@ fn parse_content(text: Str, kind: BandKind, column_count: Int) -> Content {
 }
 
 fn parse_phrase(text: Str, kind: BandKind) -> Phrase {
+  if text.contains(filler) {
+    fail Mistake { message: "The character U+E000 can't be printed, so take it out." }
+  }
+
   var phrase: Phrase = [], rest = text
   loop {
     (words, opened) = rest.cut('{')
@@ -52,6 +57,13 @@ fn parse_phrase(text: Str, kind: BandKind) -> Phrase {
     (name, after) = (opened else return phrase).cut('}')
     rest = after else fail Mistake { message: "This field has no closing }." }
     phrase.push(:field(parse_field(name.trim(), kind)))
+
+    // This would turn a last digit into an emoji, which is wider than the room that's kept for it.
+    if rest.starts_with("\u{fe0f}") {
+      fail Mistake {
+        message: "Part of an emoji, U+FE0F, is hidden after \{{name}}, so take it out.",
+      }
+    }
   }
 }
 

@@ -33,3 +33,11 @@ test "each mistake is explained" {
   expect mistake_in("^ | a", :row) == "A title is too large to go in columns."
   expect mistake_in("\{group} \{customer}", :row) == "none"
 }
+
+test "a character that would be lost, or would widen a field, is a mistake" {
+  expect mistake_in("a\u{e000}b", :notice)
+    == "The character U+E000 can't be printed, so take it out."
+  expect mistake_in("| | \{balance}\u{fe0f}\u{20e3}", :carried)
+    == "Part of an emoji, U+FE0F, is hidden after \{balance}, so take it out."
+  expect mistake_in("1\u{fe0f}\u{20e3} \{balance}❤\u{fe0f}", :carried) == "none"
+}

@@ -22,7 +22,7 @@ pub data Spot {
 
 // Page numbers and carried totals depend on where the pages break, so they mustn't change a band's
 // height. They're padded to a fixed width with this, which is taken out once the text is wrapped.
-const filler = "\u{e000}"
+pub const filler = "\u{e000}"
 const page_number_width = 3
 
 // A phrase whose fields have been filled in.
