@@ -1,10 +1,11 @@
 // A trial run, in which every sample is laid out with one template and put onto sheets.
-import ../rules/layout { Layout, TooNarrow, band_of, lay_out }
+import ../rules/layout { Layout, TooManyPages, TooNarrow, band_of, lay_out }
 import ../rules/pagination { NoRoom }
 import ../rules/sheets { Sheet, Sides, print_run, sheets_for, sheets_of }
 import ../rules/statement { Statement }
 import ../template/misfit { Misfit, worst_on_each_line }
 import ../template/template { Line, Problem, Template }
+import ../template/typeset { most_pages }
 
 pub data Outcome { layout: Layout, sheets: List<Sheet> }
 
@@ -20,6 +21,11 @@ pub spec fn Run.is_of(self, samples: [Statement]) -> Bool {
 }
 
 pub data Refusal { problems: List<Problem> }
+
+const too_many_pages = Problem {
+  line: none,
+  message: "A statement would have more than {most_pages} pages. Shorten the template, or lengthen the page.",
+}
 
 // A band that fits on no page ends the run. A figure that doesn't fit lets it go on, since a later
 // sample may have a wider one, or one on another line.
@@ -46,6 +52,7 @@ pub fn run_samples(template: Template, samples: [Statement]) -> Run {
     layouts.push(lay_out(template, sample)) catch failure {
       match failure {
         NoRoom(no_room) => fail Refusal { problems: [explain(no_room, template)] }
+        TooManyPages(_) => fail Refusal { problems: [too_many_pages] }
         TooNarrow(found) => misfits = worst_on_each_line(misfits + found.misfits).values()
       }
     }

@@ -36,3 +36,12 @@ test "one sample's wide figure refuses the run, wherever that sample comes" {
   samples[each(0..3)] = plain_statement(10)
   expect run_samples(template, samples) fails Refusal { .. }
 }
+
+// A fourth digit would wrap the page's foot, and push it off the paper.
+test "a statement can have 999 pages, and no more" {
+  source = small_source.replace(`Page {page} of {pages}`, "{"x".repeat(26)} \{pages}")
+  full_page = "\n[notice]\n.\n.\n.\n."
+  expect problem_with(source + full_page.repeat(999)) == "none"
+  expect problem_with(source + full_page.repeat(1000))
+    == "0: A statement would have more than 999 pages"
+}

@@ -1,7 +1,7 @@
 // Measures a statement with a template, and lays it onto pages.
 import ../template/misfit { Misfit }
 import ../template/template { BandKind, Template }
-import ../template/typeset { Spot, height_of }
+import ../template/typeset { Spot, height_of, most_pages }
 import ./flow {
   Part, amount_of, are_in_order, ascends, closes_group, headings_lead_rows, opens_group, parts_of,
   rows_of,
@@ -14,6 +14,9 @@ pub data Layout { room: Room, pages: List<Page> }
 
 // Some of a statement's figures can't be printed whole.
 pub data TooNarrow { misfits: List<Misfit> }
+
+// A statement's page numbers would be wider than they were measured.
+pub data TooManyPages {}
 
 // All that's placed, from the first page to the last.
 pub spec fn Layout.parts(self) -> [Part] {
@@ -100,6 +103,7 @@ pub fn lay_out(template: Template, statement: Statement) -> Layout {
   parts = parts_of(statement.rows, notices_for(template, statement))
   blocks = measure(parts, template, statement, frame, edit misfits)
   pages = paginate(blocks, room, statement.opening)
+  if pages.size > most_pages { fail TooManyPages {} }
   if not misfits.is_empty() { fail TooNarrow { misfits } }
   Layout { room, pages }
 }

@@ -24,6 +24,7 @@ pub data Spot {
 // height. They're padded to a fixed width with this, which is taken out once the text is wrapped.
 pub const filler = "\u{e000}"
 const page_number_width = 3
+pub const most_pages = 10.pow(page_number_width) - 1
 
 // A phrase whose fields have been filled in.
 type Filled { text: Text = "", figures: List<Figure> = [] }
