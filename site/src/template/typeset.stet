@@ -3,7 +3,7 @@ import unicode { display_width }
 import ../rules/money { Money, pounds }
 import ../rules/statement { Row, Statement }
 import ./misfit { Misfit }
-import ./template { Band, Column, Field, Line, Paper, Phrase, Style }
+import ./template { Band, Column, Field, Line, Paper, Phrase, Piece, Style }
 import ./wrap { Figure, are_figures_of, wrap }
 
 pub data PrintedLine { style: Style, text: Text }
@@ -34,10 +34,34 @@ type Filled { text: Text = "", figures: List<Figure> = [] }
 data Cell { column: Column, lines: List<Text>, figures: List<Figure> }
 
 pub fn typeset(band: Band, paper: Paper, statement: Statement, spot: Spot) -> List<PrintedLine> {
+  claim result.size >= band.lines.size
+  claim lines_filled(result) == measured_height(band.lines, paper, statement, spot)
+
   band.lines.flat_map(line => {
     cells = cells_of(line, paper, statement, spot)
     List.filled_by(depth(cells), down => PrintedLine { style: line.style, text: join(cells, down) })
   })
+}
+
+pub spec fn lines_filled(lines: [PrintedLine]) -> Int { lines.sum(line => line.style.scale) }
+
+pub spec fn measured_height(lines: [Line], paper: Paper, statement: Statement, spot: Spot) -> Int {
+  lines.sum(line => line_height(line, paper, statement, spot))
+}
+
+spec fn line_height(line: Line, paper: Paper, statement: Statement, spot: Spot) -> Int {
+  depth(cells_of(line, paper, statement, spot)) * line.style.scale
+}
+
+// Whether each figure is no wider than the cell or the side that it's in.
+spec fn has_room(lines: [Line], paper: Paper, statement: Statement, spot: Spot) -> Bool {
+  every line in lines {
+    cells_of(line, paper, statement, spot).all(cell => cell.has_room())
+  }
+}
+
+spec fn Cell.has_room(self) -> Bool {
+  every figure in @figures { figure.width <= @column.width }
 }
 
 // The number of the page's lines that `typeset` would fill. This takes half the time, which matters
@@ -50,10 +74,24 @@ pub fn height_of(
   spot: Spot,
   edit misfits: List<Misfit>,
 ) -> Size {
+  claim result == measured_height(band.lines, paper, statement, spot)
+  claim misfits.is_empty()
+    == ((old misfits).is_empty() and has_room(band.lines, paper, statement, spot))
+
   var height: Size = 0
-  for line in band.lines {
+  for at, line in band.lines {
+    invariant height == measured_height(band.lines[..at], paper, statement, spot)
+    invariant misfits.is_empty()
+      == ((old misfits).is_empty() and has_room(band.lines[..at], paper, statement, spot))
+
     cells = cells_of(line, paper, statement, spot)
-    for cell in cells { cell.find_misfits(line, edit misfits) }
+    spec had_room = misfits.is_empty()
+    for nth, cell in cells {
+      invariant misfits.is_empty() == (had_room and cells[..nth].all(it => it.has_room()))
+
+      cell.find_misfits(line, edit misfits)
+    }
+
     height += depth(cells) * line.style.scale
   }
 
@@ -77,6 +115,9 @@ fn cells_of(line: Line, paper: Paper, statement: Statement, spot: Spot) -> List<
 
 // If the two sides don't fit together, the right one gets at most half of the line.
 fn cells_across(take left: Filled, take right: Filled, width: Int) -> List<Cell> {
+  // With a space between them, the sides take the whole line and no more.
+  claim result.sum(cell => cell.column.width + 1) == width + 1
+
   if right.text.is_empty() { return [Cell(left, Column { width })] }
   if left.text.is_empty() {
     return [Cell(right, Column { width, is_right_aligned: true })]
@@ -95,6 +136,8 @@ fn Cell.new(take filled: Filled, column: Column) -> Cell {
 }
 
 fn Cell.find_misfits(self, line: Line, edit misfits: List<Misfit>) {
+  claim misfits.is_empty() == ((old misfits).is_empty() and @has_room())
+
   for figure in @figures {
     (needs, has) = (figure.width, @column.width)
     if needs > has {
@@ -116,8 +159,13 @@ fn align(padded: Str, column: Column) -> Text {
 }
 
 fn fill(phrase: Phrase, statement: Statement, spot: Spot) -> Filled {
+  // Every figure is marked, so none can be cut or be too wide unnoticed.
+  claim result.figures.map(figure => figure.field) == phrase.flat_map(figures_in)
+
   var filled = Filled {}
-  for piece in phrase {
+  for at, piece in phrase {
+    invariant filled.figures.map(figure => figure.field) == phrase[..at].flat_map(figures_in)
+
     match piece {
       :words(words) => filled.text.add(words)
       :field(field) => filled.add_field(field, value_of(field, statement, spot), spot)
@@ -125,6 +173,11 @@ fn fill(phrase: Phrase, statement: Statement, spot: Spot) -> Filled {
   }
 
   filled
+}
+
+spec fn figures_in(piece: Piece) -> [Field] {
+  :field(field) = piece else return []
+  if field is :amount | :balance | :subtotal | :opening | :closing { [field] } else { [] }
 }
 
 fn Filled.add_field(edit self, field: Field, value: Str, spot: Spot) {

@@ -16,6 +16,7 @@ pub fn wrap(text: Str, width: Int, figures: [Figure] = []) -> List<Text> {
 
   // Nothing but spaces is lost, and nothing is added or moved.
   claim result.flat_map(line => without_spaces(line)) == without_spaces(text)
+  claim result.size > 0
 
   // So what's claimed of the spans is true of the lines.
   claim result.map(line => line.bytes)
@@ -34,7 +35,7 @@ pub fn wrap(text: Str, width: Int, figures: [Figure] = []) -> List<Text> {
 
 fn line_spans(text: Str, width: Int, figures: [Figure]) -> List<Span> {
   proved require are_figures_of(figures, text)
-  claim ink(result, text) == without_spaces(text)
+  claim result.size > 0 and ink(result, text) == without_spaces(text)
   claim every line in result { line.is_narrow(text, width, figures) }
   claim every line in result { line.keeps_whole(figures) }
 
