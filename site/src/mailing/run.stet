@@ -14,9 +14,8 @@ pub data Run { template: Template, outcomes: List<Outcome> }
 // There's an outcome for each sample, in the same order, with that sample's own pages and sheets.
 pub spec fn Run.is_of(self, samples: [Statement]) -> Bool {
   @outcomes.size == samples.size and every at, outcome in @outcomes {
-    lay_out(@template, samples[at]) returns laid_out
-      and outcome.layout == laid_out
-      and outcome.sheets == sheets_for(at, laid_out.pages.size, @template.paper.sides)
+    outcome.layout.is_of(@template, samples[at])
+      and outcome.sheets == sheets_for(at, outcome.layout.pages.size, @template.paper.sides)
   }
 }
 
@@ -42,9 +41,7 @@ pub fn run_samples(template: Template, samples: [Statement]) -> Run {
   var layouts = List<Layout>(), misfits = List<Misfit>()
   for at, sample in samples {
     invariant if misfits.is_empty() {
-      layouts.size == at and every it in 0..at {
-        lay_out(template, samples[it]) returns laid_out and layouts[it] == laid_out
-      }
+      layouts.size == at and every it in 0..at { layouts[it].is_of(template, samples[it]) }
     } else {
       any it in samples { lay_out(template, it) fails _ }
     }

@@ -11,6 +11,8 @@ pub fn try_source(source: Str, samples: [Statement]) -> Trial {
     run.template == parse(source).template and run.is_of(samples)
   }
 
+  claim if result is :ran(run) { run.template.prints_its_sums() }
+
   // A draft with no problems can be approved, so a refusal always has one.
   claim if result is :refused(problems) { not problems.is_empty() }
 

@@ -23,6 +23,25 @@ pub spec fn Layout.parts(self) -> [Part] {
   @pages.flat_map(page => page.blocks).map(block => block.part)
 }
 
+pub spec fn Layout.is_of(self, template: Template, statement: Statement) -> Bool {
+  lay_out(template, statement) returns laid_out
+    and self == laid_out
+    and @is_printable(template, statement)
+}
+
+// What the claims about printing rely on.
+pub spec fn Layout.is_printable(self, template: Template, statement: Statement) -> Bool {
+  @parts().flat_map(rows_of) == range_list(0, statement.rows.size)
+    and (every i in 1..@pages.size { @pages[i].brought == @pages[i - 1].carried })
+    and every page in @pages { is_page_printable(page, template, statement) }
+}
+
+pub spec fn is_page_printable(page: Page, template: Template, statement: Statement) -> Bool {
+  headings_lead_rows(page.parts()) and every block in page.blocks {
+    if block.part is :notice(band) { is_notice_for(band, template, statement) }
+  }
+}
+
 pub spec fn is_notice_for(band: Int, template: Template, statement: Statement) -> Bool {
   if not (0 <= band < template.bands.size) { return false }
   match template.bands[band].kind {
@@ -65,7 +84,7 @@ pub fn lay_out(template: Template, statement: Statement) -> Layout {
   }
 
   claim if succeeds {
-    every page in result.pages { headings_lead_rows(page.blocks.map(block => block.part)) }
+    every page in result.pages { headings_lead_rows(page.parts()) }
   }
 
   // Every group has a subtotal, and each customer gets just the notices that are meant for them.
@@ -93,6 +112,8 @@ pub fn lay_out(template: Template, statement: Statement) -> Layout {
       if band_of(part, template) is some(at) { template.bands.get(at)?.kind != :overdue_notice }
     }
   }
+
+  claim if succeeds { result.is_printable(template, statement) }
 
   // A run goes on past this failure, and only knows of it afterward by its misfits.
   claim if fails TooNarrow(found) { not found.misfits.is_empty() }

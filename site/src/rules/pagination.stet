@@ -19,6 +19,8 @@ pub data NoRoom { part: Part? }
 
 pub fn Page.end(self) -> Int { @start + @blocks.size }
 
+pub spec fn Page.parts(self) -> [Part] { @blocks.map(block => block.part) }
+
 pub fn Room.on_page(self, index: Int) -> Int {
   if index == 0 { @first } else { @later }
 }

@@ -1,69 +1,254 @@
 // Turns a layout into the lines that are printed on each page.
-import ../template/template { BandName, Template }
+import ../template/template { BandKind, BandName, Template }
 import ../template/typeset { PrintedLine, Spot }
-import ./layout { Layout, band_of, frame_spot }
+import ./flow { rows_of }
+import ./layout { Layout, band_of, frame_spot, is_page_printable }
+import ./money { Money }
 import ./pagination { Page }
 import ./statement { Statement }
 
-pub data PrintedBand { name: BandName, lines: List<PrintedLine> }
+// `spot` has the row, the balance and the page number that its fields were filled in from.
+pub data PrintedBand { name: BandName, spot: Spot, lines: List<PrintedLine> }
 
 pub data PrintedPage { bands: List<PrintedBand>, spare_lines: Int }
 
-// `band` is none if the template has no band for this place.
-data Placed { band: Int?, spot: Spot }
-
 pub fn print_pages(template: Template, statement: Statement, layout: Layout) -> List<PrintedPage> {
-  count = layout.pages.size
-  List.filled_by(count, index => {
-    page = layout.pages[index]
-    top = Spot { ..frame_spot(statement, page.brought), page: index + 1, pages: count }
-    placed =
-      above_body(page, template, top) + body(page, template, top) + below_body(page, template, top)
-    PrintedPage {
-      bands: placed.filter_map(it => print_band(it, template, statement)),
-      spare_lines: layout.spare_lines(index),
+  spec is_sound = template.prints_its_sums() and layout.is_printable(template, statement)
+  claim result.size == layout.pages.size
+
+  // Every row prints exactly once and in order, on the page that it was given.
+  claim if is_sound {
+    result.flat_map(page => rows_in(page.bands)) == range_list(0, statement.rows.size)
+  }
+
+  claim if is_sound {
+    every i, page in result {
+      rows_in(page.bands) == layout.pages[i].parts().flat_map(rows_of)
     }
-  })
-}
-
-fn above_body(page: Page, template: Template, spot: Spot) -> List<Placed> {
-  if spot.page == 1 {
-    first_spot = Spot { ..spot, is_first_header: true }
-    return [Placed { band: template.band_for(:first_header), spot: first_spot }]
   }
 
-  var placed: List<Placed> = [
-    Placed { band: template.band_for(:header), spot },
-    Placed { band: template.band_for(:brought), spot },
-  ]
-  if page.blocks.first()?.part is some(:row(row)) {
-    placed.push(Placed { band: template.band_for(:continued), spot: Spot { ..spot, row } })
+  // Each break has one total on either side of it, and they're the same.
+  claim if is_sound {
+    every i in 1..result.size {
+      balances_in(result[i - 1].bands, :carried) == [layout.pages[i].brought]
+        and balances_in(result[i].bands, :brought) == [layout.pages[i].brought]
+    }
   }
 
-  placed
+  // A heading is never the last of its group on a page, even one that's repeated.
+  claim if is_sound {
+    every page in result { headings_have_rows(page.bands) }
+  }
+
+  claim every page in result {
+    every band in page.bands { band.is_set_from(template, statement) }
+  }
+
+  var pages = List<PrintedPage>()
+  for index, page in layout.pages {
+    invariant pages.size == index
+    invariant if is_sound {
+      every i, it in pages { shows(it.bands, layout.pages[i], i, layout.pages.size) }
+    }
+
+    invariant if is_sound {
+      pages.flat_map(it => rows_in(it.bands))
+        == layout.pages[..index]
+          .flat_map(it => it.blocks)
+          .map(block => block.part)
+          .flat_map(rows_of)
+    }
+
+    pages.push(print_page(template, statement, layout, index))
+  }
+
+  pages
 }
 
-fn body(page: Page, template: Template, top: Spot) -> List<Placed> {
-  var placed = List<Placed>(), balance = page.brought
-  for block in page.blocks {
+fn print_page(template: Template, statement: Statement, layout: Layout, index: Int) -> PrintedPage {
+  require 0 <= index < layout.pages.size
+  claim if template.prints_its_sums()
+      and is_page_printable(layout.pages[index], template, statement) {
+    shows(result.bands, layout.pages[index], index, layout.pages.size)
+  }
+
+  claim every band in result.bands { band.is_set_from(template, statement) }
+
+  page = layout.pages[index]
+  top = Spot { ..frame_spot(statement, page.brought), page: index + 1, pages: layout.pages.size }
+  bands = above_body(page, template, statement, top)
+    + body(page, template, statement, top)
+    + below_body(page, template, statement, top)
+  PrintedPage { bands, spare_lines: layout.spare_lines(index) }
+}
+
+fn above_body(
+  page: Page,
+  template: Template,
+  statement: Statement,
+  top: Spot,
+) -> List<PrintedBand> {
+  claim rows_in(result) == [] and balances_in(result, :carried) == []
+  claim if template.prints_its_sums() {
+    balances_in(result, :brought) == if top.page == 1 { [] } else { [top.balance] }
+  }
+
+  claim every at, band in result {
+    if band.is_heading() {
+      at + 1 == result.size and page.parts().first() is some(:row(row)) and band.spot.row == row
+    }
+  }
+
+  claim every band in result { band.is_set_from(template, statement) }
+
+  if top.page == 1 {
+    return print_kind(:first_header, template, statement, Spot { ..top, is_first_header: true })
+  }
+
+  bands =
+    print_kind(:header, template, statement, top) + print_kind(:brought, template, statement, top)
+  some(:row(row)) = page.blocks.first()?.part else return bands
+  bands + print_kind(:continued, template, statement, Spot { ..top, row })
+}
+
+fn body(page: Page, template: Template, statement: Statement, top: Spot) -> List<PrintedBand> {
+  spec is_sound = template.prints_its_sums() and is_page_printable(page, template, statement)
+  claim if is_sound {
+    rows_in(result) == page.parts().flat_map(rows_of) and headings_have_rows(result)
+  }
+
+  claim if is_sound {
+    balances_in(result, :brought) == [] and balances_in(result, :carried) == []
+  }
+
+  claim if is_sound and page.parts().first() is some(:row(row)) {
+    result.size > 0 and result[0].is_row(row)
+  }
+
+  claim every band in result { band.is_set_from(template, statement) }
+
+  var bands = List<PrintedBand>(), balance = page.brought
+  for at, block in page.blocks {
+    invariant if is_sound { rows_in(bands) == page.parts()[..at].flat_map(rows_of) }
+    invariant if is_sound {
+      balances_in(bands, :brought) == [] and balances_in(bands, :carried) == []
+    }
+
+    invariant if at == 0 { bands.size == 0 }
+    invariant if is_sound and at > 0 and page.parts()[0] is :row(row) {
+      bands.size > 0 and bands[0].is_row(row)
+    }
+
+    invariant if is_sound {
+      every i, band in bands {
+        if band.is_heading() {
+          band.spot.row is some(row)
+            and if i + 1 < bands.size {
+              bands[i + 1].is_row(row)
+            } else {
+              page.parts().get(at) == :row(row)
+            }
+        }
+      }
+    }
+
     balance += block.amount
     spot = Spot { balance, row: block.part.row_at(), page: top.page, pages: top.pages }
-    placed.push(Placed { band: band_of(block.part, template), spot })
+    prove page.parts()[at] == block.part
+    bands += print_band(band_of(block.part, template), template, statement, spot)
   }
 
-  placed
+  bands
 }
 
-fn below_body(page: Page, template: Template, top: Spot) -> List<Placed> {
+fn below_body(
+  page: Page,
+  template: Template,
+  statement: Statement,
+  top: Spot,
+) -> List<PrintedBand> {
+  claim rows_in(result) == [] and balances_in(result, :brought) == []
+  claim if template.prints_its_sums() {
+    balances_in(result, :carried) == if top.page == top.pages { [] } else { [page.carried] }
+  }
+
+  claim every band in result {
+    band.is_set_from(template, statement) and not band.is_heading()
+  }
+
   spot = Spot { ..top, balance: page.carried }
-  foot = Placed { band: template.band_for(:page_footer), spot }
-  if spot.page == spot.pages { return [foot] }
-  [Placed { band: template.band_for(:carried), spot }, foot]
+  foot = print_kind(:page_footer, template, statement, spot)
+  if spot.page == spot.pages { return foot }
+  print_kind(:carried, template, statement, spot) + foot
 }
 
-fn print_band(placed: Placed, template: Template, statement: Statement) -> PrintedBand? {
-  at = try placed.band
-  lines = typeset.typeset(template.bands[at], template.paper, statement, placed.spot)
-  if lines.is_empty() { return none }
-  PrintedBand { name: template.name_of(at), lines }
+fn print_kind(
+  kind: BandKind,
+  template: Template,
+  statement: Statement,
+  spot: Spot,
+) -> List<PrintedBand> {
+  print_band(template.band_for(kind), template, statement, spot)
+}
+
+// This is empty if the template has no such band, or the band has no lines.
+fn print_band(
+  band: Int?,
+  template: Template,
+  statement: Statement,
+  spot: Spot,
+) -> List<PrintedBand> {
+  claim if band is some(at) { 0 <= at < template.bands.size }
+  claim if band is some(at) and template.bands[at].lines.size > 0 {
+    result.size == 1
+      and result[0].name.kind == template.bands[at].kind
+      and result[0].spot == spot
+      and result[0].is_set_from(template, statement)
+  } else {
+    result.size == 0
+  }
+
+  at = band else return []
+  lines = typeset.typeset(template.bands[at], template.paper, statement, spot)
+  if lines.is_empty() { return [] }
+  [PrintedBand { name: template.name_of(at), spot, lines }]
+}
+
+// Its lines are those of a band of its kind, filled in from its spot.
+spec fn PrintedBand.is_set_from(self, template: Template, statement: Statement) -> Bool {
+  opaque
+  any band in template.bands {
+    band.kind == @name.kind and @lines == typeset.typeset(band, template.paper, statement, @spot)
+  }
+}
+
+spec fn PrintedBand.is_heading(self) -> Bool { @name.kind is :group | :continued }
+
+spec fn PrintedBand.is_row(self, row: Int) -> Bool {
+  @name.kind == :row and @spot.row is some(own) and own == row
+}
+
+spec fn rows_in(bands: [PrintedBand]) -> [Int] {
+  bands.flat_map(band => if band.name.kind == :row { [band.spot.row else -1] } else { [] })
+}
+
+spec fn balances_in(bands: [PrintedBand], kind: BandKind) -> [Money] {
+  bands.flat_map(band => if band.name.kind == kind { [band.spot.balance] } else { [] })
+}
+
+// Each heading has the row that it was filled in from straight under it.
+spec fn headings_have_rows(bands: [PrintedBand]) -> Bool {
+  every at, band in bands {
+    if band.is_heading() {
+      at + 1 < bands.size and band.spot.row is some(row) and bands[at + 1].is_row(row)
+    }
+  }
+}
+
+// Whether `bands` show the rows and totals of the page at `index`, of `count`.
+spec fn shows(bands: [PrintedBand], page: Page, index: Int, count: Int) -> Bool {
+  rows_in(bands) == page.parts().flat_map(rows_of)
+    and balances_in(bands, :brought) == (if index == 0 { [] } else { [page.brought] })
+    and balances_in(bands, :carried) == (if index + 1 == count { [] } else { [page.carried] })
+    and headings_have_rows(bands)
 }

@@ -15,6 +15,8 @@ const required: List<(BandKind, Field)> = [
 ]
 
 pub fn parse(source: Str) -> Parsed {
+  claim if result.problems.is_empty() { result.template.prints_its_sums() }
+
   var problems = List<Problem>()
   sections = split_sections(source, edit problems)
   settings = sections.filter(section => section.name == "page").flat_map(settings_in)
@@ -86,6 +88,8 @@ fn add_band(edit template: Template, section: Section, edit problems: List<Probl
 }
 
 fn missing_parts(template: Template) -> List<Problem> {
+  claim result.is_empty() == template.prints_its_sums()
+
   required.filter_map(((kind, field)) => {
     band: read Band? = template.bands.first_where(band => band.kind == kind)
     if band?.uses(field) else false { return none }

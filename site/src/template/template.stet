@@ -83,6 +83,8 @@ pub fn Field.is_figure(self) -> Bool {
 }
 
 pub fn Band.uses(self, field: Field) -> Bool {
+  claim if result { @lines.size > 0 }
+
   @lines.any(line => match line.content {
     :across(left, right) => left.has(:field(field)) or right.has(:field(field))
     :in_columns(cells) => cells.any(cell => cell.has(:field(field)))
@@ -97,6 +99,15 @@ pub fn Template.band_for(self, kind: BandKind) -> Int? {
     :continued => @bands.find_where(band => band.kind == :group)
     else => none
   }
+}
+
+// Whether a row's amount and a carried total will be seen.
+pub spec fn Template.prints_its_sums(self) -> Bool {
+  @prints(:row, :amount) and @prints(:brought, :balance) and @prints(:carried, :balance)
+}
+
+spec fn Template.prints(self, kind: BandKind, field: Field) -> Bool {
+  @band_for(kind) is some(at) and @bands[at].uses(field)
 }
 
 // Names a band in a way that outlasts edits to other bands. `nth` tells notices apart.
