@@ -33,6 +33,25 @@ pub spec fn opens_group(rows: [Row], row: Int) -> Bool {
   row == 0 or (0 < row < rows.size and rows[row - 1].group != rows[row].group)
 }
 
+// The first row of the group that `row` is in.
+pub spec fn group_start(rows: [Row], row: Int) -> Int {
+  claim 0 <= result <= max(row, 0)
+
+  if row <= 0 { 0 } else if opens_group(rows, row) { row } else { group_start(rows, row - 1) }
+}
+
+// The row that the last of the headings in `parts` stands over.
+pub spec fn last_heading(parts: [Part]) -> Int {
+  last = parts.last() else return -1
+  if last is :heading(row) { row } else { last_heading(parts[..parts.size - 1]) }
+}
+
+pub spec fn rows_follow_headings(parts: [Part], rows: [Row]) -> Bool {
+  every at, part in parts {
+    if part is :row(row) { last_heading(parts[..at]) == group_start(rows, row) }
+  }
+}
+
 pub spec fn closes_group(rows: [Row], row: Int) -> Bool {
   row + 1 == rows.size or opens_group(rows, row + 1)
 }
@@ -81,6 +100,7 @@ pub fn parts_of(rows: [Row], notices: [Int]) -> List<Part> {
   claim result.flat_map(rows_of) == range_list(0, rows.size)
   claim result.sum(part => amount_of(part, rows)) == rows.sum(row => row.amount)
   claim headings_lead_rows(result)
+  claim rows_follow_headings(result, rows)
 
   // There's a heading wherever the group changes, and nowhere else.
   claim every row in 0..rows.size { result.has(:heading(row)) == opens_group(rows, row) }
@@ -92,6 +112,8 @@ pub fn parts_of(rows: [Row], notices: [Int]) -> List<Part> {
   var parts = List<Part>(), first_row = 0
   for at, row in rows {
     invariant are_in_order(parts)
+    invariant rows_follow_headings(parts, rows)
+    invariant at == 0 or last_heading(parts) == group_start(rows, at - 1)
     invariant parts.sum(part => amount_of(part, rows)) == rows[..at].sum(it => it.amount)
     invariant first_row <= at and (at == rows.size or (at == first_row) == opens_group(rows, at))
     invariant every part: Part {
@@ -107,6 +129,7 @@ pub fn parts_of(rows: [Row], notices: [Int]) -> List<Part> {
   }
 
   for at, notice in notices {
+    invariant rows_follow_headings(parts, rows)
     invariant if ascends(notices) { are_in_order(parts) }
     invariant every part: Part {
       parts.has(part) == (is_due(part, rows, notices[..at]) and part != :footer)

@@ -3,8 +3,11 @@ import ../template/misfit { Misfit }
 import ../template/template { BandKind, Template }
 import ../template/typeset { Spot, height_of, most_pages }
 import ./flow {
-  Part, amount_of, are_in_order, ascends, closes_group, headings_lead_rows, opens_group, parts_of,
-  rows_of,
+  Part, amount_of, are_in_order, ascends, closes_group, last_heading, rows_follow_headings,
+  headings_lead_rows, opens_group, parts_of, rows_of,
+}
+import ./measured {
+  are_measured, height_at, is_measured, is_room_for, pages_are_measured, repeated_height,
 }
 import ./money { Money, pounds }
 import ./pagination { Block, Page, Room, paginate }
@@ -27,6 +30,7 @@ pub spec fn Layout.is_of(self, template: Template, statement: Statement) -> Bool
   lay_out(template, statement) returns laid_out
     and self == laid_out
     and @is_printable(template, statement)
+    and is_measured(self, template, statement)
 }
 
 // What the claims about printing rely on.
@@ -114,6 +118,7 @@ pub fn lay_out(template: Template, statement: Statement) -> Layout {
   }
 
   claim if succeeds { result.is_printable(template, statement) }
+  claim if succeeds { is_measured(result, template, statement) }
 
   // A run goes on past this failure, and only knows of it afterward by its misfits.
   claim if fails TooNarrow(found) { not found.misfits.is_empty() }
@@ -126,7 +131,11 @@ pub fn lay_out(template: Template, statement: Statement) -> Layout {
   pages = paginate(blocks, room, statement.opening)
   if pages.size > most_pages { fail TooManyPages {} }
   if not misfits.is_empty() { fail TooNarrow { misfits } }
-  Layout { room, pages }
+  layout = Layout { room, pages }
+  prove blocks.sum(block => block.amount) == statement.rows.sum(row => row.amount)
+  prove not (parts[0] is :row(_))
+  proof pages_are_measured(layout, blocks, template, statement, frame)
+  layout
 }
 
 // The lines that are left empty on the page at `index`.
@@ -139,6 +148,8 @@ pub fn Layout.spare_lines(self, index: Int) -> Int {
 
 // A spot for the bands that frame a page. They keep room for the widest balance that they may show.
 pub fn frame_spot(statement: Statement, balance: Money) -> Spot {
+  claim result.balance_width > 0
+
   (lowest, highest) = statement.balance_range()
   Spot { balance, balance_width: max(pounds(lowest).char_count(), pounds(highest).char_count()) }
 }
@@ -178,6 +189,8 @@ fn room_for(
   frame: Spot,
   edit misfits: List<Misfit>,
 ) -> Room {
+  claim is_room_for(result, template, statement, frame)
+
   lines = template.paper.lines - kind_height(:page_footer, template, statement, frame, edit misfits)
   brought = kind_height(:brought, template, statement, frame, edit misfits)
   first_spot = Spot { ..frame, is_first_header: true }
@@ -195,11 +208,25 @@ fn measure(
   frame: Spot,
   edit misfits: List<Misfit>,
 ) -> List<Block> {
+  proved require rows_follow_headings(parts, statement.rows)
   claim result.map(block => block.part) == parts
   claim every block in result { block.amount == amount_of(block.part, statement.rows) }
+  claim are_measured(result, statement.opening, template, statement)
+  claim every block in result {
+    block.repeat_height == repeated_height(block.part, template, statement, frame)
+  }
 
   var blocks = List<Block>(), balance = statement.opening, repeat_height: Size = 0
-  for part in parts {
+  for at, part in parts {
+    invariant balance == statement.opening + blocks.sum(block => block.amount)
+    invariant are_measured(blocks, statement.opening, template, statement)
+    invariant every row: Int {
+      if row >= 0 and row == last_heading(parts[..at]) {
+        repeat_height
+          == height_at(template.band_for(:continued), template, statement, Spot { ..frame, row })
+      }
+    }
+
     amount = amount_of(part, statement.rows)
     balance += amount
     if part is :heading(row) {
@@ -236,5 +263,7 @@ fn band_height(
   spot: Spot,
   edit misfits: List<Misfit>,
 ) -> Size {
+  claim result == height_at(band, template, statement, spot)
+
   height_of(template.bands[band else return 0], template.paper, statement, spot, edit misfits)
 }

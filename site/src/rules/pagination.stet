@@ -65,6 +65,21 @@ pub fn paginate(blocks: [Block], room: Room, opening: Money) -> List<Page> {
     result[result.size - 1].carried == opening + blocks.sum(block => block.amount)
   }
 
+  claim if succeeds {
+    every page in result {
+      page.start <= blocks.size
+        and page.brought == opening + blocks[..page.start].sum(block => block.amount)
+    }
+  }
+
+  // The first page starts at the first block, and only the last page reaches the last.
+  claim if succeeds { result[0].start == 0 }
+  claim if succeeds {
+    every i, page in result {
+      (page.start + page.blocks.size < blocks.size) == (i + 1 < result.size)
+    }
+  }
+
   // No page overflows or ends with a heading, and none could have held more.
   claim if succeeds {
     every i in 0..result.size { is_fullest(blocks, room, i, result[i]) }
@@ -78,6 +93,15 @@ pub fn paginate(blocks: [Block], room: Room, opening: Money) -> List<Page> {
 
   var pages = List<Page>(), start = 0, total = opening
   while pages.is_empty() or start < blocks.size {
+    // The proof is found without this, but only by a long search.
+    invariant every i, page in pages {
+      if i + 1 < pages.size {
+        page.start + page.blocks.size < blocks.size
+      } else {
+        page.start + page.blocks.size == start
+      }
+    }
+
     // Only the first page may be empty, which it is if its header leaves too little room.
     end = match page_end(blocks, room, pages.size, start) {
       some(end) if end > start or pages.is_empty() => end

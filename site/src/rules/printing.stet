@@ -1,14 +1,16 @@
 // Turns a layout into the lines that are printed on each page.
 import ../template/template { BandKind, BandName, Template }
 import ../template/typeset { PrintedLine, Spot }
-import ./flow { rows_of }
+import ./flow { group_start, rows_of }
 import ./layout { Layout, band_of, frame_spot, is_page_printable }
+import ./measured { height_at, is_measured, is_page_measured, repeated_height }
 import ./money { Money }
 import ./pagination { Page }
 import ./statement { Statement }
 
-// `spot` has the row, the balance and the page number that its fields were filled in from.
-pub data PrintedBand { name: BandName, spot: Spot, lines: List<PrintedLine> }
+// `position` is its place in the template. `spot` has the row, the balance and the page number that
+// its fields were filled in from.
+pub data PrintedBand { name: BandName, position: Int, spot: Spot, lines: List<PrintedLine> }
 
 pub data PrintedPage { bands: List<PrintedBand>, spare_lines: Int }
 
@@ -44,6 +46,15 @@ pub fn print_pages(template: Template, statement: Statement, layout: Layout) -> 
     every band in page.bands { band.is_set_from(template, statement) }
   }
 
+  // No page overflows, and its spare lines are just those that its bands leave.
+  claim if is_measured(layout, template, statement) {
+    every page in result {
+      page.spare_lines >= 0
+        and planned_height(page.bands, template, statement) + page.spare_lines
+          == template.paper.lines
+    }
+  }
+
   var pages = List<PrintedPage>()
   for index, page in layout.pages {
     invariant pages.size == index
@@ -70,6 +81,12 @@ fn print_page(template: Template, statement: Statement, layout: Layout, index: I
   claim if template.prints_its_sums()
       and is_page_printable(layout.pages[index], template, statement) {
     shows(result.bands, layout.pages[index], index, layout.pages.size)
+  }
+
+  claim if is_measured(layout, template, statement) {
+    result.spare_lines >= 0
+      and planned_height(result.bands, template, statement) + result.spare_lines
+        == template.paper.lines
   }
 
   claim every band in result.bands { band.is_set_from(template, statement) }
@@ -100,6 +117,20 @@ fn above_body(
   }
 
   claim every band in result { band.is_set_from(template, statement) }
+  spec frame = as_measured(top, statement)
+  claim if top.balance_width > 0 {
+    planned_height(result, template, statement)
+      == if top.page == 1 {
+        height_at(template.band_for(:first_header), template, statement, Spot {
+          ..frame,
+          is_first_header: true,
+        })
+      } else {
+        height_at(template.band_for(:header), template, statement, frame)
+          + height_at(template.band_for(:brought), template, statement, frame)
+          + repeated_height(page.parts().first() else :footer, template, statement, frame)
+      }
+  }
 
   if top.page == 1 {
     return print_kind(:first_header, template, statement, Spot { ..top, is_first_header: true })
@@ -126,12 +157,20 @@ fn body(page: Page, template: Template, statement: Statement, top: Spot) -> List
   }
 
   claim every band in result { band.is_set_from(template, statement) }
+  claim if is_page_measured(page, template, statement) {
+    planned_height(result, template, statement) == page.blocks.sum(block => block.height)
+  }
 
   var bands = List<PrintedBand>(), balance = page.brought
   for at, block in page.blocks {
     invariant if is_sound { rows_in(bands) == page.parts()[..at].flat_map(rows_of) }
     invariant if is_sound {
       balances_in(bands, :brought) == [] and balances_in(bands, :carried) == []
+    }
+
+    invariant balance == page.brought + page.blocks[..at].sum(it => it.amount)
+    invariant if is_page_measured(page, template, statement) {
+      planned_height(bands, template, statement) == page.blocks[..at].sum(it => it.height)
     }
 
     invariant if at == 0 { bands.size == 0 }
@@ -176,6 +215,17 @@ fn below_body(
     band.is_set_from(template, statement) and not band.is_heading()
   }
 
+  spec frame = as_measured(top, statement)
+  claim if top.balance_width > 0 {
+    planned_height(result, template, statement)
+      == height_at(template.band_for(:page_footer), template, statement, frame)
+        + if top.page == top.pages {
+          0
+        } else {
+          height_at(template.band_for(:carried), template, statement, frame)
+        }
+  }
+
   spot = Spot { ..top, balance: page.carried }
   foot = print_kind(:page_footer, template, statement, spot)
   if spot.page == spot.pages { return foot }
@@ -208,18 +258,36 @@ fn print_band(
     result.size == 0
   }
 
+  claim planned_height(result, template, statement)
+    == height_at(band, template, statement, as_measured(spot, statement))
+
   at = band else return []
   lines = typeset.typeset(template.bands[at], template.paper, statement, spot)
   if lines.is_empty() { return [] }
-  [PrintedBand { name: template.name_of(at), spot, lines }]
+  [PrintedBand { name: template.name_of(at), position: at, spot, lines }]
 }
 
-// Its lines are those of a band of its kind, filled in from its spot.
+// Its lines are those of its band in the template, filled in from its spot.
 spec fn PrintedBand.is_set_from(self, template: Template, statement: Statement) -> Bool {
   opaque
-  any band in template.bands {
-    band.kind == @name.kind and @lines == typeset.typeset(band, template.paper, statement, @spot)
-  }
+  template.bands.get(@position) is some(band)
+    and band.kind == @name.kind
+    and @lines == typeset.typeset(band, template.paper, statement, @spot)
+}
+
+// The lines that these bands would fill with the page numbers and carried totals that they were
+// measured with. That those make no difference is only tested.
+spec fn planned_height(bands: [PrintedBand], template: Template, statement: Statement) -> Int {
+  bands.sum(
+    band => height_at(band.position, template, statement, as_measured(band.spot, statement))
+  )
+}
+
+spec fn as_measured(spot: Spot, statement: Statement) -> Spot {
+  unnumbered = Spot { ..spot, page: 1, pages: 1 }
+  if spot.balance_width == 0 { return unnumbered }
+  row: Int? = if spot.row is some(row) { group_start(statement.rows, row) } else { none }
+  Spot { ..unnumbered, balance: statement.opening, row }
 }
 
 spec fn PrintedBand.is_heading(self) -> Bool { @name.kind is :group | :continued }
