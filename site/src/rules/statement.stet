@@ -10,8 +10,23 @@ pub data Statement { customer: Customer, opening: Money, rows: List<Row>, is_ove
 
 pub fn Statement.closing(self) -> Money { @opening + @rows.sum(row => row.amount) }
 
+// Whether rows[start..end] is the whole of one group.
+pub spec fn Statement.is_group(self, start: Int, end: Int) -> Bool {
+  if not (0 <= start < end <= @rows.size) { return false }
+  group = @rows[start].group
+  @rows.get(start - 1)?.group != group
+    and @rows.get(end)?.group != group
+    and every at in start..end { @rows[at].group == group }
+}
+
 // The sum of the group that the row at `at` is in.
 pub fn Statement.group_total(self, at: Int) -> Money {
+  claim every start in 0..=at {
+    every end in at + 1..=@rows.size {
+      if @is_group(start, end) { result == @rows[start..end].sum(row => row.amount) }
+    }
+  }
+
   group = @rows[at].group
   start = (@rows[..at].find_last_where(row => row.group != group) else -1) + 1
   count = @rows[start..].find_where(row => row.group != group) else (@rows.size - start)
@@ -20,8 +35,18 @@ pub fn Statement.group_total(self, at: Int) -> Money {
 
 // The lowest and the highest that the running balance gets.
 pub fn Statement.balance_range(self) -> (Money, Money) {
+  // Wherever a page breaks, the total that's carried is within it.
+  claim every end in 0..=@rows.size {
+    result.0 <= @opening + @rows[..end].sum(row => row.amount) <= result.1
+  }
+
   var balance = @opening, lowest = @opening, highest = @opening
-  for row in @rows {
+  for at, row in @rows {
+    invariant balance == @opening + @rows[..at].sum(it => it.amount)
+    invariant every end in 0..=at {
+      lowest <= @opening + @rows[..end].sum(it => it.amount) <= highest
+    }
+
     balance += row.amount
     (lowest, highest) = (min(lowest, balance), max(highest, balance))
   }
