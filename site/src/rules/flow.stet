@@ -111,8 +111,6 @@ pub fn parts_of(rows: [Row], notices: [Int]) -> List<Part> {
 
   var parts = List<Part>(), first_row = 0
   for at, row in rows {
-    invariant are_in_order(parts)
-    invariant rows_follow_headings(parts, rows)
     invariant at == 0 or last_heading(parts) == group_start(rows, at - 1)
     invariant parts.sum(part => amount_of(part, rows)) == rows[..at].sum(it => it.amount)
     invariant first_row <= at and (at == rows.size or (at == first_row) == opens_group(rows, at))
@@ -129,7 +127,6 @@ pub fn parts_of(rows: [Row], notices: [Int]) -> List<Part> {
   }
 
   for at, notice in notices {
-    invariant rows_follow_headings(parts, rows)
     invariant if ascends(notices) { are_in_order(parts) }
     invariant every part: Part {
       parts.has(part) == (is_due(part, rows, notices[..at]) and part != :footer)

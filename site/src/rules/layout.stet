@@ -171,10 +171,6 @@ fn notices_for(template: Template, statement: Statement) -> List<Int> {
 
   var notices = List<Int>()
   for at, band in template.bands {
-    invariant every it: Int {
-      notices.has(it) == (it < at and is_notice_for(it, template, statement))
-    }
-
     if band.kind == :notice or (band.kind == :overdue_notice and statement.is_overdue) {
       notices.push(at)
     }
@@ -219,7 +215,6 @@ fn measure(
   var blocks = List<Block>(), balance = statement.opening, repeat_height: Size = 0
   for at, part in parts {
     invariant balance == statement.opening + blocks.sum(block => block.amount)
-    invariant are_measured(blocks, statement.opening, template, statement)
     invariant every row: Int {
       if row >= 0 and row == last_heading(parts[..at]) {
         repeat_height

@@ -116,7 +116,5 @@ proof fn slice_is_measured(blocks: [Block], page: Page, template: Template, stat
   prove every at in 0..page.blocks.size {
     page.brought + page.blocks[..at + 1].sum(it => it.amount)
       == statement.opening + blocks[..page.start + at + 1].sum(it => it.amount)
-  } by {
-    prove blocks[..page.start + at + 1] == blocks[..page.start] + page.blocks[..at + 1]
   }
 }

@@ -140,6 +140,8 @@ fn page_end(blocks: [Block], room: Room, index: Int, start: Int) -> Int? {
 
     // `best` is the last of the places so far at which the page can end.
     invariant if best is some(end) { can_be_page(blocks, room, index, start, end) }
+
+    // So no place that has been passed would do better.
     invariant every end in start..at {
       if can_be_page(blocks, room, index, start, end) { best is some(last) and end <= last }
     }

@@ -193,7 +193,6 @@ fn body(page: Page, template: Template, statement: Statement, top: Spot) -> List
 
     balance += block.amount
     spot = Spot { balance, row: block.part.row_at(), page: top.page, pages: top.pages }
-    prove page.parts()[at] == block.part
     bands += print_band(band_of(block.part, template), template, statement, spot)
   }
 

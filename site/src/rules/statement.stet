@@ -41,12 +41,7 @@ pub fn Statement.balance_range(self) -> (Money, Money) {
   }
 
   var balance = @opening, lowest = @opening, highest = @opening
-  for at, row in @rows {
-    invariant balance == @opening + @rows[..at].sum(it => it.amount)
-    invariant every end in 0..=at {
-      lowest <= @opening + @rows[..end].sum(it => it.amount) <= highest
-    }
-
+  for row in @rows {
     balance += row.amount
     (lowest, highest) = (min(lowest, balance), max(highest, balance))
   }

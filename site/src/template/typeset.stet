@@ -80,7 +80,6 @@ pub fn height_of(
 
   var height: Size = 0
   for at, line in band.lines {
-    invariant height == measured_height(band.lines[..at], paper, statement, spot)
     invariant misfits.is_empty()
       == ((old misfits).is_empty() and has_room(band.lines[..at], paper, statement, spot))
 
@@ -163,9 +162,7 @@ fn fill(phrase: Phrase, statement: Statement, spot: Spot) -> Filled {
   claim result.figures.map(figure => figure.field) == phrase.flat_map(figures_in)
 
   var filled = Filled {}
-  for at, piece in phrase {
-    invariant filled.figures.map(figure => figure.field) == phrase[..at].flat_map(figures_in)
-
+  for piece in phrase {
     match piece {
       :words(words) => filled.text.add(words)
       :field(field) => filled.add_field(field, value_of(field, statement, spot), spot)

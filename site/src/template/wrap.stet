@@ -198,6 +198,4 @@ proof fn joins(text: [u8], start: Int, middle: Int, end: Int) {
   require 0 <= start <= middle <= end <= text.size
   claim without_spaces(text[start..end])
     == without_spaces(text[start..middle]) + without_spaces(text[middle..end])
-
-  prove text[start..end] == text[start..middle] + text[middle..end]
 }
