@@ -1,4 +1,4 @@
-import ../helpers { statement_of }
+import ../helpers { Place, statement_of }
 import ./parse { parse }
 
 const sample = statement_of(10, [("Flour", 1), ("Dairy", 20), ("Dairy", 300), ("Flour", -4000)])
@@ -31,6 +31,10 @@ test "what follows >> is set to the right" {
     == ["Please pay all of this  £20.00", "by Friday"]
 }
 
+test "of two sides that both wrap, the right one gets the odd place" {
+  expect set("{"l".repeat(20)} >> {"r".repeat(20)}")[0] == "{"l".repeat(14)} {"r".repeat(15)}"
+}
+
 test "a title has half the width and twice the height" {
   expect set("^ Your monthly statement") == ["Your monthly", "statement"]
   band = parse("[footer]\n^ Your monthly statement\n---").template.bands[0]
@@ -49,6 +53,16 @@ test "nor can a carried total that's part of a longer word" {
   line = "{"x".repeat(each(15..35))}\{balance} {"x".repeat(each(15..31))}"
   short = Spot { balance: 0, balance_width: 10 }
   long = Spot { balance: -3669, balance_width: 10 }
+  expect set(line, spot: short).size == set(line, spot: long).size
+}
+
+// The proof that no printed page overflows stops at this.
+test "nor can either of them in any other place on a line" {
+  (field, gap) = (each(`{page}`, `{pages}`, `{balance}`), each("", " ", "円"))
+  own = "{"x".repeat(each(0..31))}{gap}{field}{gap}x"
+  line = each(Place.all).line(own, each("", "x x x x x"))
+  short = Spot { balance: 0, balance_width: 10 }
+  long = Spot { balance: -3669, balance_width: 10, page: most_pages, pages: most_pages }
   expect set(line, spot: short).size == set(line, spot: long).size
 }
 
