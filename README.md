@@ -21,20 +21,37 @@ It opens on a draft that has one more line than the approved template, and on a 
 
 ## The rules
 
-These are proved of the layout, for every statement and every template that it can be laid out with.
+These are proved for every statement, and every template that's accepted. Each holds of a call that returns: none of the code is proved never to panic or always to end.
 
-| Rule | Where |
-|-|-|
-| Every row is placed exactly once, and in order. | `lay_out` |
-| The total carried forward equals the one brought onto the next page. It starts at the opening balance, grows by each page's own rows, and ends at the opening balance plus all the rows. | `lay_out` |
-| Every group has a heading, which has its first row straight after it on the same page. | `lay_out` |
-| Two customers never share the sides of one sheet. Each gets all their own pages, in order, on no more sheets than those need. | `print_run`, `sheets_for`, `onto_sheets` |
-| Going by the measured heights, no page overflows and none could have held more. Breaking a statement into pages only fails if something fits on no later page, or the first has no room to carry a total. | `paginate` |
-| Of the figures that were found too wide, each line's widest is kept, and no line is kept twice. | `worst_on_each_line` |
-| The envelope chosen for a number of sheets is the smallest that holds them. | `envelope_for` |
-| The samples' shares add up to the number of customers, and the envelopes' counts add up to all the statements and all the sheets. | `customers_by_length`, `tally` |
+| Proved | Where | Where the proof stops |
+|-|-|-|
+| **The layout** | | |
+| Every row, every group's heading and subtotal, each notice and the footer is placed exactly once and in order, with the footer last. An overdue notice goes to all who are overdue, and to nobody else. | `lay_out` | That each heading, subtotal, notice and footer is then printed once is only tested. |
+| The running total starts at the opening balance, grows by each page's own rows, crosses each break unchanged, and ends at the opening balance plus all the rows. A subtotal is the sum of its whole group. | `lay_out`, `group_total` | Writing a sum as pounds is only tested. |
+| Going by the measured heights, no page overflows and none could have held more. Breaking a statement into pages only fails if something fits on no later page, or the first has no room to carry a total. | `paginate` | A figure that's too wide, or a thousandth page, refuses a layout too. |
+| **The printed pages** | | |
+| The row band prints exactly once for every row, in order. | `print_pages` | It's proved which row and which total each band is filled in from. Putting each field's value in its text is only tested. |
+| Each break has one carried band before it and one brought band after it, both with the layout's total at that break. Their bands have `{balance}`, and a row's has `{amount}`. | `print_pages`, `parse` | The same. |
+| Every heading that's printed, even a repeated one, has its row straight under it on the same page. | `print_pages` | That a group which runs on gets its heading again is only tested. |
+| A band is set at the height that was measured. A page's bands and its spare lines add up to the paper's lines, so none overflows. | `typeset`, `height_of`, `print_pages` | This goes by the page numbers, the carried total and the row of a repeated heading that the bands were measured with. That the real ones give the same heights is only tested. |
+| **Wrapping** | | |
+| Nothing but spaces is lost, and nothing else is added or moved. | `wrap` | Which spaces are kept, filling each line as far as it goes, and joining cells into printed lines are only tested. |
+| A line is within its width, unless it's just one letter or one figure. | `wrap`, `line_spans` | A line with no more bytes than its width counts as fitting. That, and where a letter starts, are only tested. |
+| Each figure in a phrase is marked, and no line breaks inside a mark. Measuring a band finds a misfit if any mark is wider than its cell or side, and not otherwise. Of those found, each line's widest is kept, once. | `fill`, `line_spans`, `height_of`, `worst_on_each_line` | A mark's place and width, handing the marks to `wrap`, and each side's share of a `>>` line are only tested. |
+| **The mailing** | | |
+| A run has one outcome for each sample, in order, with that sample's own pages and sheets. It's refused just when some sample can't be laid out, and a refusal always has a problem to show. | `run_samples`, `try_source` | The problem's line and wording are only tested. |
+| Two customers never share the sides of one sheet. Each gets all their own pages, in order, on no more sheets than those need. | `print_run`, `sheets_for`, `onto_sheets` | Drawing those sides is only tested. |
+| The samples' shares add up to the number of customers, and each share is counted with its own sample's sheets. | `customers_by_length`, `batches_of` | The size of each share is only tested. |
+| Each statement and its sheets are counted once, under the smallest envelope that holds them. Each size costs its own postage for every statement, plus every sheet's price, and the grand totals are the sums of the three. | `tally`, `Tally.overall` | Comparing two versions is only tested. |
 
-The rest is only tested: reading a template, wrapping and measuring its text, keeping figures whole and finding those that are too wide, turning a layout into printed lines, repeating headings, the count under each size of envelope, costs, comparing versions, finding awkward cases, and all that the page draws. A test with generated statements reads the first three rules back from the printed text, one with generated templates reads back every figure, and page tests compare the counts with a mailing that was worked out by hand.
+The rest is only tested too: reading a template, making the samples, finding awkward cases, saving and approving, and all that the page draws. No rule is left to a check at run time, though an index or a sum that isn't proved safe has Stet's usual guard.
+
+These tests cover the places where the proofs stop:
+
+- rules/printing.tests prints generated statements with generated templates, which have any of the bands, with columns, `>>` and titles. It reads every band and field back against a plain model, and checks each page's height and each line's width.
+- mailing/trial.tests works out the room for a generated line's figures. It expects them to print whole if they have it, and that very mistake if they don't.
+- template/wrap.tests compares wrapping with a plain model, and template/typeset.tests tries the narrowest and widest page numbers and totals at each place on a line.
+- Page tests compare the counts with a mailing that was worked out by hand.
 
 ## Sums of money
 
@@ -49,7 +66,9 @@ A figure is the value of `{amount}`, `{balance}`, `{subtotal}`, `{opening}` or `
 - The counts are estimates. There's one sample of each length, which stands for all the customers who have that many rows. So a line may cost thousands of sheets, and the next one none.
 - The statements, the prices and the envelopes' capacities are made up. Money is in pounds.
 - Type is monospaced, as on a line printer, and a page is a number of lines. Text wraps and is never cut off.
-- Page numbers are measured as three digits wide, and a carried total as the statement's widest balance, so that a page break can't change the height of a band.
+- Page numbers are measured as three digits wide, and a carried total as the statement's widest balance, so that a page break can't change the height of a band. So it's a mistake to take a statement past 999 pages.
+- If the two sides of a `>>` don't fit together, each gets half of the line, and one that needs less leaves the rest to the other.
+- Two hidden characters are mistakes: U+E000, which fields are padded with, and U+FE0F straight after a field, which would widen its last digit.
 - A band is never split between pages. One that fits on no page is reported as a mistake, before any figure is.
 - A template has to print `{amount}` in `[row]`, and `{balance}` in `[carried forward]` and `[brought forward]`.
 - While a draft has mistakes, the pages and the counts stay as they last were. After a reload they're the approved template's.
