@@ -44,7 +44,7 @@ These are proved for every statement, and every template that's accepted. Each h
 | The samples' shares add up to the number of customers, and each share is counted with its own sample's sheets. | `customers_by_length`, `batches_of` | The size of each share is only tested. |
 | Each statement and its sheets are counted once, under the smallest envelope that holds them. Each size costs its own postage for every statement, plus every sheet's price, and the grand totals are the sums of the three. | `tally`, `Tally.overall` | Comparing two versions is only tested. |
 
-The rest is only tested too: reading a template, making the samples, finding awkward cases, saving and approving, and all that the page draws. No rule is left to a check at run time, though an index or a sum that isn't proved safe has Stet's usual guard.
+The rest is only tested too: reading a template, making the samples, finding awkward cases, saving and approving, handing `print_pages` the shown sample with its own layout, and all that the page draws. No rule is left to a check at run time, though an index or a sum that isn't proved safe has Stet's usual guard.
 
 These tests cover the places where the proofs stop:
 
