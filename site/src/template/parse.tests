@@ -56,3 +56,8 @@ test "a template has to print its rows and its carried totals" {
 test "any text can be read" (before: Text, within: Text) {
   _ = parse("{before}\n[page]\ncolumns = {within}\n[notice]\n{within}")
 }
+
+test "an indented [overdue notice] doesn't join the notice that everyone gets" {
+  expect problems_in("[notice]\n  Thank you\n  [overdue notice]\n  Pay up\n{least}")
+    == ["3: Write [overdue notice] on a line of its own, with nothing before or after it."]
+}
