@@ -61,3 +61,19 @@ test "an indented [overdue notice] doesn't join the notice that everyone gets" {
   expect problems_in("[notice]\n  Thank you\n  [overdue notice]\n  Pay up\n{least}")
     == ["3: Write [overdue notice] on a line of its own, with nothing before or after it."]
 }
+
+test "a slip around a band's name never gives its lines to the band above" {
+  name = each(BandKind.all.map(kind => Text(kind.label)) + ["page", "Overdue Notice"])
+  opening = each("[", "[ ", " [", "\t[", "\u{a0}[", "\u{200b}[", "\u{feff}[", "")
+  closing = each("]", " ]", "] ", "]\u{a0}", "]\u{200b}", "] # late", "]:", "] Pay up", "}", "")
+  if opening == "" and closing == "" { return }  // That's only wording.
+
+  parsed = parse("[notice]\nThank you\n{opening}{name}{closing}\nlines = 20\n{least}")
+  expect parsed.template.bands[0].lines.size == 1
+}
+
+test "other wording in brackets is printed" {
+  wording = each(` [Page {page}]`, "[See over] for more", "See [notice]", "* [Notice]", "Notice")
+  parsed = parse("[notice]\n{wording}\n{least}")
+  expect parsed.problems == [] and parsed.template.bands[0].lines.size == 1
+}
