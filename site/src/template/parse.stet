@@ -1,4 +1,5 @@
 // Reads a whole template. It goes on past a mistake, so that they can all be shown at once.
+import unicode
 import ./parse_line { parse_line }
 import ./parse_paper { Setting, parse_paper }
 import ./template { Band, BandKind, Field, Line, Problem, Template }
@@ -37,6 +38,10 @@ fn split_sections(source: Str, edit problems: List<Problem>) -> List<Section> {
     if text.starts_with("#") { continue }
     if text.strip_prefix("[")?.strip_suffix("]") is some(name) {
       sections.push(Section { name: name.trim().lower_ascii(), line })
+    } else if mistyped_name(text) is some(name) {
+      message = "Write [{name}] on a line of its own, with nothing before or after it."
+      problems.push(Problem { line, message })
+      sections.push(Section { name, line })
     } else if not sections.is_empty() {
       sections[sections.size - 1].body.push((line, text))
     } else if not text.is_empty() {
@@ -50,6 +55,19 @@ fn split_sections(source: Str, edit problems: List<Problem>) -> List<Section> {
   }
 
   sections
+}
+
+// The section that `text` was surely meant to start. As wording, it would join the band above.
+fn mistyped_name(text: Str) -> Text? {
+  seen = unicode.trim_where(text, it => it.is_space() or unicode.is_default_ignorable(it))
+  (words, rest) = unicode.split_prefix_where(
+    seen.strip_prefix("[") else seen,
+    it => it == ' ' or unicode.is_letter(it),
+  )
+  is_bracketed = rest.starts_with("]") or rest == "}" or (rest == "" and seen.starts_with("["))
+  name = words.trim().lower_ascii()
+  is_known = name == "page" or BandKind.all.any(kind => kind.label == name)
+  if is_bracketed and is_known { name } else { none }
 }
 
 fn settings_in(section: Section) -> List<Setting> {
