@@ -1,6 +1,6 @@
 import unicode { display_width }
 import ../helpers {
-  Place, balances_of, groups_of, run_on_tall_enough_pages, statement_of, template_of,
+  Place, balances_of, groups_of, run_on_tall_enough_pages, small_source, statement_of, template_of,
 }
 import ../rules/money { Money, pounds }
 import ../rules/printing { print_pages }
@@ -258,6 +258,21 @@ test "a figure moves whole to the next line, and other words still split" {
   source = example.replace("the day before.\n", "the day before.\n{added}")
   expect printed_lines(source, 56, :notice)[4..]
     == ["x".repeat(60), "£2,126.31", "x".repeat(64), "x".repeat(6)]
+}
+
+// It takes no room after a digit, and two places after the padding of a narrower balance.
+test "a skin tone straight after a carried total can't overfill a page" {
+  source = small_source.replace(`Carried {balance}`, "{"x".repeat(22)} \{balance}🏽")
+  falling = statement_of(10, List.filled(9, ("Flour", Money.units(-100))))
+  trial = try_source(source, [falling])
+  :ran(run) = trial else {
+    expect trial is :refused([problem]) and problem.line == 17
+    return
+  }
+
+  for page in print_pages(run.template, falling, run.outcomes[0].layout) {
+    expect page.bands.sum(band => band.lines.size) <= 10
+  }
 }
 
 // The room that's kept for the widest balance runs on to a blank line.
