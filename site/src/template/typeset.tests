@@ -1,5 +1,6 @@
 import ../helpers { Place, statement_of }
 import ./parse { parse }
+import ./parse_line { parse_line }
 
 const sample = statement_of(10, [("Flour", 1), ("Dairy", 20), ("Dairy", 300), ("Flour", -4000)])
 
@@ -64,6 +65,22 @@ test "nor can either of them in any other place on a line" {
   short = Spot { balance: 0, balance_width: 10 }
   long = Spot { balance: -3669, balance_width: 10, page: most_pages, pages: most_pages }
   expect set(line, spot: short).size == set(line, spot: long).size
+}
+
+test "nor can they beside any character that's accepted there" {
+  set_time_limit(120s)
+  short = Spot { balance: 0, balance_width: 10 }
+  long = Spot { balance: -3669, balance_width: 10, page: most_pages }
+  for code in 0..0x11_0000 {
+    mark = Char.of(code) else continue
+    line = parse_line("{mark}\{page}{mark} {mark}\{balance}{mark}", :carried, 0) catch _ {
+      continue
+    }
+
+    :across(phrase, _) = line.content else panic("there are no columns")
+    expect display_width(fill(phrase, sample, short).text)
+      == display_width(fill(phrase, sample, long).text)
+  }
 }
 
 test "a long word is split around its figures, and anywhere else as before" {
