@@ -1,4 +1,5 @@
 // Reads one line of a band.
+import unicode { display_width }
 import ./template { BandKind, Content, Field, Line, Phrase, Style }
 import ./typeset { filler }
 
@@ -57,15 +58,19 @@ fn parse_phrase(text: Str, kind: BandKind) -> Phrase {
     (name, after) = (opened else return phrase).cut('}')
     rest = after else fail Mistake { message: "This field has no closing }." }
     phrase.push(:field(parse_field(name.trim(), kind)))
-
-    // This would turn a last digit into an emoji, which is wider than the room that's kept for it.
-    if rest.starts_with("\u{fe0f}") {
+    if rest.first_bytes(4).char_list().first() is some(next) and joins_digit(next) {
       fail Mistake {
-        message: "Part of an emoji, U+FE0F, is hidden after \{{name}}, so take it out.",
+        message: "Part of an emoji, {code_of(next)}, is hidden after \{{name}}, so take it out.",
       }
     }
   }
 }
+
+// Such a character makes an emoji of a field's last digit, but not of the filler that may follow
+// that. So the line's width would depend on the field's value.
+fn joins_digit(next: Char) -> Bool { display_width("0{next}") != 1 + display_width("{next}") }
+
+fn code_of(hidden: Char) -> Text { "U+{Int(hidden).hex(4).upper_ascii()}" }
 
 fn parse_field(name: Str, kind: BandKind) -> Field {
   field = Field.from_name(name) else fail Mistake { message: "There's no field called \{{name}}." }
