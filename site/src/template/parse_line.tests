@@ -41,3 +41,10 @@ test "a character that would be lost, or would widen a field, is a mistake" {
     == "Part of an emoji, U+FE0F, is hidden after \{balance}, so take it out."
   expect mistake_in("1\u{fe0f}\u{20e3} \{balance}❤\u{fe0f}", :carried) == "none"
 }
+
+test "a character that would print a sum backward, or push it off the line, is a mistake" {
+  expect mistake_in("Pay \u{202e}\{closing}", :footer)
+    == "The character U+202E can't be printed, so take it out."
+  expect mistake_in("To\u{b}pay >> \{closing}", :footer)
+    == "The character U+000B can't be printed, so take it out."
+}

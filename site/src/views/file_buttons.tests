@@ -26,6 +26,14 @@ test "a file replaces the draft, once that's been confirmed" {
     == [("statement-draft.txt", flat_source)]
 }
 
+test "a line that the editor shows as ended by a lone CR is counted as a line" {
+  tab = open_page()
+  choose(tab, "{flat_source}\n[notice]\nOne\rTwo\r\nThree")
+  tab.click("Replace")
+  wait(1s)
+  expect texts(tab, "[data-kind=notice] .line") == ["One", "Two", "Three"]
+}
+
 test "a file that isn't text, or is too large, is refused" {
   tab = open_page()
   choose(tab, List.filled(3, u8(0xff)))
