@@ -1,3 +1,6 @@
+import unicode
+import ../helpers { Place }
+
 fn mistake_in(text: Str, kind: BandKind) -> Text {
   _ = parse_line(text, kind, 2) catch mistake { return mistake.message }
   "none"
@@ -47,4 +50,23 @@ test "a character that would print a sum backward, or push it off the line, is a
     == "The character U+202E can't be printed, so take it out."
   expect mistake_in("To\u{b}pay >> \{closing}", :footer)
     == "The character U+000B can't be printed, so take it out."
+}
+
+const left_to_right_mark = '\u{200e}'
+
+test "no control, line separator or change of direction is accepted anywhere on a line" {
+  kind = each("Control", "Line_Separator", "Paragraph_Separator", "Bidi_Control")
+  place = each(Place.all)
+  for range in (unicode.property_ranges(kind) else panic("Unicode has these")).chunks(2) {
+    for code in range[0]..=range[1] {
+      hidden = Char.of(u32(code)) else panic("none is a surrogate")
+      for line in [place.line("a{hidden}b", "c"), place.line("\{closing}{hidden}\{page}", "c")] {
+        expect (mistake_in(line, :footer) == "none") == (hidden == left_to_right_mark)
+      }
+    }
+  }
+}
+
+test "the hidden characters that ordinary wording needs are accepted" {
+  expect mistake_in("1\u{a0}May 👩\u{200d}👧 co\u{ad}op می\u{200c}شود", :notice) == "none"
 }
