@@ -47,8 +47,8 @@ fn parse_content(text: Str, kind: BandKind, column_count: Int) -> Content {
 }
 
 fn parse_phrase(text: Str, kind: BandKind) -> Phrase {
-  if text.contains(filler) {
-    fail Mistake { message: "The character U+E000 can't be printed, so take it out." }
+  if text.char_list().first_where(is_unprintable) is some(hidden) {
+    fail Mistake { message: "The character {code_of(hidden)} can't be printed, so take it out." }
   }
 
   var phrase: Phrase = [], rest = text
@@ -64,6 +64,12 @@ fn parse_phrase(text: Str, kind: BandKind) -> Phrase {
       }
     }
   }
+}
+
+// The filler would vanish, a control is drawn wider than it measures, and a change of direction can
+// turn a figure around. A left-to-right mark does no harm.
+fn is_unprintable(letter: Char) -> Bool {
+  "{letter}" == filler or (letter.is_unsafe_to_print() and letter != '\u{200e}')
 }
 
 // Such a character makes an emoji of a field's last digit, but not of the filler that may follow

@@ -37,7 +37,7 @@ action open(file: File) {
     return
   }
 
-  await replace_draft(text.replace("\r\n", "\n"))
+  await replace_draft(text.replace("\r\n", "\n").replace("\r", "\n"))
 }
 
 // Asks first, if that would lose any changes.
