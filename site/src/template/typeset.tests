@@ -1,3 +1,4 @@
+import unicode
 import ../helpers { Place, statement_of }
 import ./parse { parse }
 import ./parse_line { parse_line }
@@ -89,4 +90,15 @@ test "a long word is split around its figures, and anywhere else as before" {
   expect set("{pad}£5.00") == ["{pad}£", "5.00"]
   expect set(`| | | {closing}.`).map(it => Text(it.trim())) == ["-£3,669.00", "."]
   expect set(`| | | {opening}{amount}`).map(it => Text(it.trim())) == ["£10.00", "£20.00"]
+}
+
+// A browser sets a number in the direction of the last letter or direction mark before it, and
+// with it all that's between them.
+fn what_directs_figure(line: Str) -> Char? {
+  line.cut_text("£").0.char_list().last_where(it => unicode.is_letter(it) or it == '\u{200e}')
+}
+
+test "a Hebrew word doesn't pull the figure after it out of its column" {
+  expect what_directs_figure(set(`| | item | {amount}`)[0]) == 'm'
+  expect what_directs_figure(set("| | \u{5d0} | \{amount}")[0]) != '\u{5d0}'
 }
