@@ -102,3 +102,14 @@ test "a Hebrew word doesn't pull the figure after it out of its column" {
   expect what_directs_figure(set(`| | item | {amount}`)[0]) == 'm'
   expect what_directs_figure(set("| | \u{5d0} | \{amount}")[0]) != '\u{5d0}'
 }
+
+test "no right-to-left letter directs a figure in another cell or side" {
+  script = each("Hebrew", "Arabic", "Syriac", "Thaana", "Nko", "Hanifi_Rohingya", "Adlam")
+  place = each(Place.cell, :right, :title_right)
+  for range in (unicode.property_ranges(script) else panic("Unicode has these")).chunks(2) {
+    for code in range[0]..=range[1] {
+      letter = Char.of(u32(code)) else panic("none is a surrogate")
+      expect what_directs_figure(set(place.line(`{amount}`, "a{letter}."))[0]) != letter
+    }
+  }
+}
