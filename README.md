@@ -66,6 +66,7 @@ A figure is the value of `{amount}`, `{balance}`, `{subtotal}`, `{opening}` or `
 - The counts are estimates. There's one sample of each length, which stands for all the customers who have that many rows. So a line may cost thousands of sheets, and the next one none.
 - The statements, the prices and the envelopes' capacities are made up. Money is in pounds.
 - Type is monospaced, as on a line printer, and a page is a number of lines. Text wraps and is never cut off.
+- Columns and the sides of a `>>` always run from left to right. Right-to-left wording is turned around only within its own cell or side.
 - Page numbers are measured as three digits wide, and a carried total as the statement's widest balance, so that a page break can't change the height of a band. So it's a mistake to take a statement past 999 pages.
 - If the two sides of a `>>` don't fit together, each gets half of the line, and one that needs less leaves the rest to the other.
 - Some hidden characters are mistakes: controls other than a tab, line separators, changes of direction other than a left-to-right mark, U+E000, which fields are padded with, and U+FE0F or a skin tone straight after a field, which would make an emoji of its last digit.

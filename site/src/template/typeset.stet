@@ -152,9 +152,18 @@ fn join(cells: [Cell], down: Int) -> Text {
 }
 
 fn align(padded: Str, column: Column) -> Text {
-  text = padded.replace(filler, "")
+  var text = padded.replace(filler, "")
+
+  // Without this left-to-right mark, a browser would turn the cells that follow around too.
+  if text.char_list().any(is_right_to_left) { text.add("\u{200e}") }
   gap = " ".repeat(max(0, column.width - display_width(text)))
   if column.is_right_aligned { gap + text } else { text + gap }
+}
+
+// These are the blocks that Unicode keeps for such scripts.
+fn is_right_to_left(letter: Char) -> Bool {
+  Int(letter) is 0x590..=0x8ff | 0xfb1d..=0xfdff | 0xfe70..=0xfefc | 0x10800..=0x10fff
+    | 0x1e800..=0x1efff
 }
 
 fn fill(phrase: Phrase, statement: Statement, spot: Spot) -> Filled {

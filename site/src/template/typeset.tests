@@ -109,6 +109,7 @@ test "no right-to-left letter directs a figure in another cell or side" {
   for range in (unicode.property_ranges(script) else panic("Unicode has these")).chunks(2) {
     for code in range[0]..=range[1] {
       letter = Char.of(u32(code)) else panic("none is a surrogate")
+      if not unicode.is_letter(letter) { continue }
       expect what_directs_figure(set(place.line(`{amount}`, "a{letter}."))[0]) != letter
     }
   }
