@@ -29,6 +29,12 @@ test "a band that fits on no page is named" {
     == "2: What frames the page leaves no room for anything else"
 }
 
+test "a header that's too tall isn't blamed on a notice of one line" {
+  tall = small_source.replace("[header]\n", "[header]\n{".\n".repeat(10)}")
+  expect problem_with("{tall}\n[first header]\n{".\n".repeat(5)}[notice]\n.")
+    == "4: What frames the page leaves no room for anything else"
+}
+
 test "one sample's wide figure refuses the run, wherever that sample comes" {
   template = template_of([small_source, "[page]\ncolumns = 5\n[notice]\n| \{closing}"])
   var samples = List.filled(3, plain_statement(9))
