@@ -253,6 +253,14 @@ test "a narrow column isn't mistaken for a band that's too tall" {
   ]
 }
 
+test "whichever band is made too tall is the one that's pointed to" {
+  heading = "[{each(BandKind.all).label}]"
+  source = example.replace(heading, heading + "\n.".repeat(each(48, 54, 200)))
+  expect try_source(source, make_samples(1)) is :refused([problem])
+    and problem.line is some(line)
+    and source.lines()[line - 1] == heading
+}
+
 test "a figure moves whole to the next line, and other words still split" {
   added = "{"x".repeat(60)} \{closing}\n{"x".repeat(70)}\n"
   source = example.replace("the day before.\n", "the day before.\n{added}")
