@@ -70,7 +70,7 @@ A figure is the value of `{amount}`, `{balance}`, `{subtotal}`, `{opening}` or `
 - Page numbers are measured as three digits wide, and a carried total as the statement's widest balance, so that a page break can't change the height of a band. So it's a mistake to take a statement past 999 pages.
 - If the two sides of a `>>` don't fit together, each gets half of the line, and one that needs less leaves the rest to the other.
 - Some hidden characters are mistakes: controls other than a tab, line separators, changes of direction other than a left-to-right mark, U+E000, which fields are padded with, and U+FE0F or a skin tone straight after a field, which would make an emoji of its last digit.
-- A band is never split between pages. One that fits on no page is reported as a mistake, before any figure is.
+- A band is never split between pages. One that fits on no page is reported as a mistake, before any figure is. The mistake points to the tallest band on the page that's too full.
 - A band's name that's indented, has lost a bracket or has more after it is a mistake, and isn't printed as wording.
 - A template has to print `{amount}` in `[row]`, and `{balance}` in `[carried forward]` and `[brought forward]`.
 - While a draft has mistakes, the pages and the counts stay as they last were. After a reload they're the approved template's.

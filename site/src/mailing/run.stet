@@ -1,11 +1,12 @@
 // A trial run, in which every sample is laid out with one template and put onto sheets.
-import ../rules/layout { Layout, TooManyPages, TooNarrow, band_of, lay_out }
+import ../rules/layout { Layout, TooManyPages, TooNarrow, lay_out }
 import ../rules/pagination { NoRoom }
 import ../rules/sheets { Sheet, Sides, print_run, sheets_for, sheets_of }
 import ../rules/statement { Statement }
 import ../template/misfit { Misfit, worst_on_each_line }
 import ../template/template { Line, Problem, Template }
 import ../template/typeset { most_pages }
+import ./too_tall { explain }
 
 pub data Outcome { layout: Layout, sheets: List<Sheet> }
 
@@ -48,7 +49,7 @@ pub fn run_samples(template: Template, samples: [Statement]) -> Run {
 
     layouts.push(lay_out(template, sample)) catch failure {
       match failure {
-        NoRoom(no_room) => fail Refusal { problems: [explain(no_room, template)] }
+        NoRoom(no_room) => fail Refusal { problems: [explain(no_room, template, sample)] }
         TooManyPages(_) => fail Refusal { problems: [too_many_pages] }
         TooNarrow(found) => misfits = worst_on_each_line(misfits + found.misfits).values()
       }
@@ -84,22 +85,4 @@ pub fn Run.with_extra_line(self, band: Int, samples: [Statement]) -> Run? {
   var longer = copy @template
   longer.bands[band].lines.push(Line {})
   run_samples(longer, samples) catch Refusal(_) { return none }
-}
-
-fn explain(no_room: NoRoom, template: Template) -> Problem {
-  advice = "Shorten it, or give the page more lines."
-  if no_room.part is some(part) and band_of(part, template) is some(at) {
-    band = template.bands[at]
-    with_row = if part is :heading(_) { ", with its first row," } else { "" }
-    return Problem {
-      line: band.first_line,
-      message: "This [{band.kind.label}] band{with_row} doesn't fit under a page's header. {advice}",
-    }
-  }
-
-  header = template.band_for(if no_room.part is none { :first_header } else { :header })
-  Problem {
-    line: header.map(at => template.bands[at].first_line),
-    message: "What frames the page leaves no room for anything else. {advice}",
-  }
 }
