@@ -51,3 +51,11 @@ test "the band that the caret is in is picked out on the paper" {
   tab.press("up")
   expect texts(tab, ".band.selected") == ["£££££ 😀"]
 }
+
+test "on a phone, clicking an approved band brings its definition onto the screen" {
+  tab = open_page()
+  tab.resize(390, 800)
+  tab.click("Approved")
+  tab.click(css("[data-kind=footer]"))
+  expect 0.0 < tab.bounding_box(css("#approved-source .code-line", text: "[footer]")).y < 780.0
+}
