@@ -1,6 +1,7 @@
 import test_tabs { BrowserTab, css, wait }
 import ../helpers { small_source }
 import ../page_helpers { open_page, texts, write }
+import ../template/template { BandKind }
 
 with test_tabs
 
@@ -58,4 +59,21 @@ test "on a phone, clicking an approved band brings its definition onto the scree
   tab.click("Approved")
   tab.click(css("[data-kind=footer]"))
   expect 0.0 < tab.bounding_box(css("#approved-source .code-line", text: "[footer]")).y < 780.0
+}
+
+test "a definition comes into sight in either version, whether the panes are stacked or not" {
+  set_time_limit(120s)
+  (version, box) = each(("Draft", ".source"), ("Approved", ".read-only"))
+  tab = open_page()
+  tab.click(version)
+  for (width, height) in [(1440, 900), (820, 600)] {
+    tab.resize(width, height)
+    for kind in [BandKind.page_footer, :notice, :brought] {
+      tab.click(css("#page-2 [data-kind={kind.name}]"))
+      frame = tab.bounding_box(css(box))
+      line = tab.bounding_box(css("{box} .code-line", text: "[{kind.label}]"))
+      expect line.y >= max(0.0, frame.y)
+      expect line.y + line.height <= min(F64(height), frame.y + frame.height)
+    }
+  }
 }
