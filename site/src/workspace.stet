@@ -68,6 +68,7 @@ pub fn find_definition(name: BandName) {
   (first_line, last_line) = @selected_lines else return
   if @version == :approved {
     Window.scroll_to_row("approved-source", "{first_line}", -80.0)
+    Window.scroll_into_view("approved-frame")
   } else {
     put_caret_on(last_line)
     Window.scroll_into_view("selected-band")

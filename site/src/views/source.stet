@@ -21,7 +21,7 @@ pub view Source() {
     // The editor is only hidden, so that it keeps its undo history.
     <div class="editor" hidden={workspace.version != :draft}><Editor/></div>
     if workspace.version == :approved {
-      <div class="read-only">
+      <div id="approved-frame" class="read-only">
         <code_view.Lines
           id="approved-source"
           title="Approved template"
