@@ -41,6 +41,17 @@ test "the right notice is found, even while the pages are out of date" {
   expect is_stripe_at(tab, "[NOTICE]")
 }
 
+test "and even if the draft with the mistake has a new notice before it" {
+  tab = open_page()
+  notices = "[notice]\nFirst\n[NOTICE]\nSecond"
+  write(tab, "{small_source}\n{notices}")
+  write(tab, "{small_source}\n[notice]\n\{oops}\n{notices}")
+  expect texts(tab, ".band.selected") == ["Second"]
+  tab.click(css("[data-kind=footer]"))
+  tab.click(css(".band", text: "Second"))
+  expect is_stripe_at(tab, "[NOTICE]") and texts(tab, ".band.selected") == ["Second"]
+}
+
 test "the band that the caret is in is picked out on the paper" {
   tab = open_page()
   write(tab, "{small_source}\n[notice]\n£££££ 😀\n[notice]\nSecond")
