@@ -52,6 +52,32 @@ test "and even if the draft with the mistake has a new notice before it" {
   expect is_stripe_at(tab, "[NOTICE]") and texts(tab, ".band.selected") == ["Second"]
 }
 
+// Each word is a notice. A # in it stands for a line's end.
+fn with_notices(words: Str) -> Text {
+  small_source + words.words().list().map(it => "\n[notice]\n.\n{it.replace("#", "\n")}").join("")
+}
+
+test "however the notices have been edited since, a click finds its own or none" {
+  set_time_limit(120s)
+  tab = open_page()
+  tab.type("Rows in the sample", "0")
+  write(tab, with_notices("A B C"))
+  for now in ["New A B C", "C A B", "B C", "A C", `New A B#{oops} C`, "C#More B A"] {
+    source = "{with_notices(now)}\n[oops]"
+    write(tab, source)
+    for wording in ["A", "B", "C"] {
+      tab.click(css(".band", text: wording))
+      if source.lines().find(wording) is some(index) {
+        heading = tab.bounding_boxes(css(".code-line"))[index - 2]
+        expect (tab.bounding_box(css("#selected-band")).y - heading.y).abs() < 1.0
+        expect texts(tab, ".band.selected") == [wording]
+      } else {
+        expect tab.count(css("#selected-band")) == 0
+      }
+    }
+  }
+}
+
 test "the band that the caret is in is picked out on the paper" {
   tab = open_page()
   write(tab, "{small_source}\n[notice]\n£££££ 😀\n[notice]\nSecond")
