@@ -4,6 +4,7 @@ import ./mailing/awkward { Case, find_awkward, next_finding }
 import ./mailing/samples
 import ./mailing/summary { summarize }
 import ./rules/printing { print_pages }
+import ./template/counterpart { counterpart }
 import ./template/parse { parse }
 import ./template/template { BandName, Template }
 import ./versions
@@ -46,7 +47,10 @@ pub fn jump_to(case: Case) {
 // This is read from the text as it is now, which may be newer than the pages.
 live outline = parse(@source).template
 
-pub var selected: BandName? = BandName { kind: :notice }
+// The selected band, by its name in the text and by its name on the pages.
+var selected: BandName? = BandName { kind: :notice }
+pub live selected_on_paper: BandName? =
+  if @selected is some(name) { counterpart(name, @outline, @shown.template) } else { none }
 
 // The first and last lines of the selected band's definition.
 pub live selected_lines = lines_of(@outline, @selected)
@@ -64,7 +68,7 @@ pub fn select_line(line: Int) {
 }
 
 pub fn find_definition(name: BandName) {
-  @selected = name
+  @selected = counterpart(name, @shown.template, @outline)
   (first_line, last_line) = @selected_lines else return
   if @version == :approved {
     Window.scroll_to_row("approved-source", "{first_line}", -80.0)

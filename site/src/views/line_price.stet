@@ -10,7 +10,7 @@ type Forecast = counting | too_tall | costs(Difference)
 
 pub view LinePrice() {
   <p id="line-price">
-    if workspace.selected is some(name)
+    if workspace.selected_on_paper is some(name)
         and workspace.shown.template.position_of(name) is some(band) {
       <span>"One more line in " <code>"[{name.kind.label}]"</code> " "</span>
       <Price band={band}/>

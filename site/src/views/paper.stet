@@ -27,7 +27,7 @@ view BandOnPaper(band: PrintedBand, is_tab_stop: Bool) {
     data-kind={band.name.kind.name}
     data-tip="Find [{band.name.kind.label}] in the template"
     tabindex={if is_tab_stop { 0 } else { -1 }}
-    class.selected={workspace.selected == band.name}
+    class.selected={workspace.selected_on_paper == band.name}
     on.click={workspace.find_definition(band.name)}
   >
     for at, line in band.lines key at {
