@@ -78,3 +78,12 @@ test "the warning goes when another tab approves a mended template" {
   first.click("Approve")
   expect not is_warned(second)
 }
+
+test "saved text that's been cut short is shown, and isn't swapped for the example" {
+  set_time_limit(120s)
+  damaged = json.encode(Text(mended)).first_bytes(600)
+  tab = open_page()
+  tab.store(:local, "draft", damaged)
+  tab.reload()
+  expect tab.value("Template") == damaged and tab.is_visible("The draft can't be counted")
+}
