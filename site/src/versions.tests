@@ -87,3 +87,14 @@ test "saved text that's been cut short is shown, and isn't swapped for the examp
   tab.reload()
   expect tab.value("Template") == damaged and tab.is_visible("The draft can't be counted")
 }
+
+test "whatever form it's saved in, neither version is swapped for the example without a word" {
+  set_time_limit(120s)
+  tab = open_page()
+  for saved in ["[notice]\nAcme", `"Acme`, `["Acme"]`, `{"text":"Acme"}`] {
+    for key in ["draft", "approved"] { tab.store(:local, key, saved) }
+    tab.reload()
+    expect is_warned(tab) and tab.value("Template") == saved
+    expect tab.is_visible("The draft has the same text, so mend it there.")
+  }
+}
