@@ -74,6 +74,7 @@ A figure is the value of `{amount}`, `{balance}`, `{subtotal}`, `{opening}` or `
 - A band's name that's indented, has lost a bracket or has more after it is a mistake, and isn't printed as wording.
 - A template has to print `{amount}` in `[row]`, and `{balance}` in `[carried forward]` and `[brought forward]`.
 - While a draft has mistakes, the pages and the counts stay as they last were. After a reload they're the approved template's. A notice on those pages is found in the draft by its wording, and failing that by its place.
+- Saved text that has been damaged is shown as it stands, with its mistakes.
 - If the saved approved template has a mistake, a warning says so until another is approved. Its text is kept: the **Approved** tab shows it, and **Mend it as the draft** copies it to the editor. Meanwhile the example's pages and counts stand in for its own, and the draft is counted against those.
 
 ## The code

@@ -1,5 +1,6 @@
 // The two versions of the template: the draft that's being edited, and the approved one that it's
 // compared with.
+import json
 import storage
 import ./mailing/run { Run }
 import ./mailing/samples { make_samples }
@@ -14,8 +15,13 @@ const first_draft =
 
 pub live statements = make_samples(1)
 
-live saved_draft = storage.slot("draft", first_draft, on.outside_change: try_draft_soon())
-live saved_approved = storage.slot("approved", Text(starter))
+live saved_draft =
+  storage.slot("draft", first_draft, from_text: read_saved, on.outside_change: try_draft_soon())
+
+live saved_approved = storage.slot("approved", Text(starter), from_text: read_saved)
+
+// What can't be decoded is taken as it stands, so that it can be seen and mended.
+fn read_saved(saved: Str) -> Text? { some(json.try_decode<Text>(saved) else Text(saved)) }
 
 pub live draft = @saved_draft.value
 pub live approved = @saved_approved.value
