@@ -28,10 +28,10 @@ These are proved for every statement, and every template that's accepted. Each h
 | **The layout** | | |
 | Every row, every group's heading and subtotal, each notice and the footer is placed exactly once and in order, with the footer last. An overdue notice goes to all who are overdue, and to nobody else. | `lay_out` | That each heading, subtotal, notice and footer is then printed once is only tested. |
 | The running total starts at the opening balance, grows by each page's own rows, crosses each break unchanged, and ends at the opening balance plus all the rows. A subtotal is the sum of its whole group. | `lay_out`, `group_total` | Writing a sum as pounds is only tested. |
-| Going by the measured heights, no page overflows and none could have held more. Breaking a statement into pages only fails if something fits on no later page, or the first has no room to carry a total. | `paginate` | A figure that's too wide, or a thousandth page, refuses a layout too. |
+| Going by the measured heights, no page overflows and none could have held more. Breaking a statement into pages only fails if something fits on no later page, or the first has no room to carry a total. No layout has over 999 pages. | `paginate`, `lay_out` | That a figure that's too wide refuses a layout, and that a layout is refused for nothing but these three reasons, are only tested. |
 | **The printed pages** | | |
-| The row band prints exactly once for every row, in order. | `print_pages` | It's proved which row and which total each band is filled in from. Putting each field's value in its text is only tested. |
-| Each break has one carried band before it and one brought band after it, both with the layout's total at that break. Their bands have `{balance}`, and a row's has `{amount}`. | `print_pages`, `parse` | The same. |
+| The row band prints exactly once for every row, in order. Every band is given its own page's number, and the number of pages. | `print_pages` | Putting each field's value in its text is only tested. |
+| Each break has one carried band before it and one brought band after it, both with the layout's total at that break. Their bands have `{balance}`, and a row's has `{amount}`. | `print_pages`, `parse` | Which balance any other band is given is only tested, and so is looking for a field in a band. |
 | Every heading that's printed, even a repeated one, has its row straight under it on the same page. | `print_pages` | That a group which runs on gets its heading again is only tested. |
 | A band is set at the height that was measured. A page's bands and its spare lines add up to the paper's lines, so none overflows. | `typeset`, `height_of`, `print_pages` | This goes by the page numbers, the carried total and the row of a repeated heading that the bands were measured with. That the real ones give the same heights is only tested. |
 | **Wrapping** | | |
@@ -44,7 +44,7 @@ These are proved for every statement, and every template that's accepted. Each h
 | The samples' shares add up to the number of customers, and each share is counted with its own sample's sheets. | `customers_by_length`, `batches_of` | The size of each share is only tested. |
 | Each statement and its sheets are counted once, under the smallest envelope that holds them. Each size costs its own postage for every statement, plus every sheet's price, and the grand totals are the sums of the three. | `tally`, `Tally.overall` | Comparing two versions is only tested. |
 
-The rest is only tested too: reading a template, making the samples, finding awkward cases, saving and approving, handing `print_pages` the shown sample with its own layout, and all that the page draws. No rule is left to a check at run time, though an index or a sum that isn't proved safe has Stet's usual guard.
+The rest is only tested too: reading a template, making the samples, finding awkward cases, saving and approving, finding a band's definition, handing `print_pages` the shown sample with its own layout, and all that the page draws. No rule is left to a check at run time, though an index or a sum that isn't proved safe has Stet's usual guard.
 
 These tests cover the places where the proofs stop:
 

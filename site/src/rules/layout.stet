@@ -120,6 +120,9 @@ pub fn lay_out(template: Template, statement: Statement) -> Layout {
   claim if succeeds { result.is_printable(template, statement) }
   claim if succeeds { is_measured(result, template, statement) }
 
+  // No page number is wider than the three digits that it was measured as.
+  claim if succeeds { result.pages.size <= 999 }
+
   // A run goes on past this failure, and only knows of it afterward by its misfits.
   claim if fails TooNarrow(found) { not found.misfits.is_empty() }
 

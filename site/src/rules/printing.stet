@@ -46,6 +46,9 @@ pub fn print_pages(template: Template, statement: Statement, layout: Layout) -> 
     every band in page.bands { band.is_set_from(template, statement) }
   }
 
+  // Every band is given the number of the page that it's on, and the number of pages.
+  claim every i, page in result { are_numbered(page.bands, i + 1, layout.pages.size) }
+
   // No page overflows, and its spare lines are just those that its bands leave.
   claim if is_measured(layout, template, statement) {
     every page in result {
@@ -90,6 +93,7 @@ fn print_page(template: Template, statement: Statement, layout: Layout, index: I
   }
 
   claim every band in result.bands { band.is_set_from(template, statement) }
+  claim are_numbered(result.bands, index + 1, layout.pages.size)
 
   page = layout.pages[index]
   top = Spot { ..frame_spot(statement, page.brought), page: index + 1, pages: layout.pages.size }
@@ -105,6 +109,7 @@ fn above_body(
   statement: Statement,
   top: Spot,
 ) -> List<PrintedBand> {
+  claim are_numbered(result, top.page, top.pages)
   claim rows_in(result) == [] and balances_in(result, :carried) == []
   claim if template.prints_its_sums() {
     balances_in(result, :brought) == if top.page == 1 { [] } else { [top.balance] }
@@ -157,6 +162,7 @@ fn body(page: Page, template: Template, statement: Statement, top: Spot) -> List
   }
 
   claim every band in result { band.is_set_from(template, statement) }
+  claim are_numbered(result, top.page, top.pages)
   claim if is_page_measured(page, template, statement) {
     planned_height(result, template, statement) == page.blocks.sum(block => block.height)
   }
@@ -205,6 +211,7 @@ fn below_body(
   statement: Statement,
   top: Spot,
 ) -> List<PrintedBand> {
+  claim are_numbered(result, top.page, top.pages)
   claim rows_in(result) == [] and balances_in(result, :brought) == []
   claim if template.prints_its_sums() {
     balances_in(result, :carried) == if top.page == top.pages { [] } else { [page.carried] }
@@ -293,6 +300,10 @@ spec fn PrintedBand.is_heading(self) -> Bool { @name.kind is :group | :continued
 
 spec fn PrintedBand.is_row(self, row: Int) -> Bool {
   @name.kind == :row and @spot.row is some(own) and own == row
+}
+
+spec fn are_numbered(bands: [PrintedBand], page: Int, pages: Int) -> Bool {
+  every band in bands { band.spot.page == page and band.spot.pages == pages }
 }
 
 spec fn rows_in(bands: [PrintedBand]) -> [Int] {
