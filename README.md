@@ -50,7 +50,7 @@ These tests cover the places where the proofs stop:
 
 - rules/printing.tests prints generated statements with generated templates, which have any of the bands, with columns, `>>` and titles. It reads every band and field back against a plain model, and checks each page's height and each line's width.
 - mailing/trial.tests works out the room for a generated line's figures. It expects them to print whole if they have it, and that very mistake if they don't.
-- template/wrap.tests compares wrapping with a plain model, and template/typeset.tests tries the narrowest and widest page numbers and totals at each place on a line.
+- template/wrap.tests compares wrapping with a plain model, and template/typeset.tests tries the narrowest and widest page numbers and totals at each place on a line, and beside every character.
 - Page tests compare the counts with a mailing that was worked out by hand.
 
 ## Sums of money

@@ -1,3 +1,4 @@
+import unicode
 import ./mailing/run { Run, run_samples }
 import ./rules/money { Money }
 import ./rules/statement { Customer, Row, Statement }
@@ -89,4 +90,16 @@ pub fn run_on_tall_enough_pages(take template: Template, samples: [Statement]) -
       continue
     }
   }
+}
+
+// Every character of one of Unicode's categories, scripts or properties.
+pub fn characters_of(property: Str) -> List<Char> {
+  var found = List<Char>()
+  for range in (unicode.property_ranges(property) else panic("Unicode has this")).chunks(2) {
+    for code in range[0]..=range[1] {
+      found.push(Char.of(u32(code)) else panic("none is a surrogate"))
+    }
+  }
+
+  found
 }

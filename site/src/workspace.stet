@@ -49,8 +49,12 @@ live outline = parse(@source).template
 
 // The selected band, by its name in the text and by its name on the pages.
 var selected: BandName? = BandName { kind: :notice }
-pub live selected_on_paper: BandName? =
-  if @selected is some(name) { counterpart(name, @outline, @shown.template) } else { none }
+
+pub live selected_on_paper: BandName? = if @selected is some(name) {
+  counterpart(name, @outline, @shown.template)
+} else {
+  none
+}
 
 // The first and last lines of the selected band's definition.
 pub live selected_lines = lines_of(@outline, @selected)

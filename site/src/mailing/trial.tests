@@ -272,15 +272,9 @@ test "a figure moves whole to the next line, and other words still split" {
 test "a skin tone straight after a carried total can't overfill a page" {
   source = small_source.replace(`Carried {balance}`, "{"x".repeat(22)} \{balance}🏽")
   falling = statement_of(10, List.filled(9, ("Flour", Money.units(-100))))
-  trial = try_source(source, [falling])
-  :ran(run) = trial else {
-    expect trial is :refused([problem]) and problem.line == 17
-    return
-  }
-
-  for page in print_pages(run.template, falling, run.outcomes[0].layout) {
-    expect page.bands.sum(band => band.lines.size) <= 10
-  }
+  expect try_source(source, [falling]) is :refused([problem])
+    and problem.line == 17
+    and problem.message.contains("U+1F3FD")
 }
 
 // The room that's kept for the widest balance runs on to a blank line.

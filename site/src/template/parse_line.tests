@@ -1,5 +1,4 @@
-import unicode
-import ../helpers { Place }
+import ../helpers { Place, characters_of }
 
 fn mistake_in(text: Str, kind: BandKind) -> Text {
   _ = parse_line(text, kind, 2) catch mistake { return mistake.message }
@@ -57,12 +56,9 @@ const left_to_right_mark = '\u{200e}'
 test "no control, line separator or change of direction is accepted anywhere on a line" {
   kind = each("Control", "Line_Separator", "Paragraph_Separator", "Bidi_Control")
   place = each(Place.all)
-  for range in (unicode.property_ranges(kind) else panic("Unicode has these")).chunks(2) {
-    for code in range[0]..=range[1] {
-      hidden = Char.of(u32(code)) else panic("none is a surrogate")
-      for line in [place.line("a{hidden}b", "c"), place.line("\{closing}{hidden}\{page}", "c")] {
-        expect (mistake_in(line, :footer) == "none") == (hidden == left_to_right_mark)
-      }
+  for hidden in characters_of(kind) {
+    for line in [place.line("a{hidden}b", "c"), place.line("\{closing}{hidden}\{page}", "c")] {
+      expect (mistake_in(line, :footer) == "none") == (hidden == left_to_right_mark)
     }
   }
 }

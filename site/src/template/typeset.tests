@@ -1,5 +1,5 @@
 import unicode
-import ../helpers { Place, statement_of }
+import ../helpers { Place, characters_of, statement_of }
 import ./parse { parse }
 import ./parse_line { parse_line }
 
@@ -106,11 +106,7 @@ test "a Hebrew word doesn't pull the figure after it out of its column" {
 test "no right-to-left letter directs a figure in another cell or side" {
   script = each("Hebrew", "Arabic", "Syriac", "Thaana", "Nko", "Hanifi_Rohingya", "Adlam")
   place = each(Place.cell, :right, :title_right)
-  for range in (unicode.property_ranges(script) else panic("Unicode has these")).chunks(2) {
-    for code in range[0]..=range[1] {
-      letter = Char.of(u32(code)) else panic("none is a surrogate")
-      if not unicode.is_letter(letter) { continue }
-      expect what_directs_figure(set(place.line(`{amount}`, "a{letter}."))[0]) != letter
-    }
+  for letter in characters_of(script).filter(unicode.is_letter) {
+    expect what_directs_figure(set(place.line(`{amount}`, "a{letter}."))[0]) != letter
   }
 }

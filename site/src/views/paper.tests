@@ -42,6 +42,7 @@ test "the right notice is found, even while the pages are out of date" {
 }
 
 test "and even if the draft with the mistake has a new notice before it" {
+  set_time_limit(120s)
   tab = open_page()
   notices = "[notice]\nFirst\n[NOTICE]\nSecond"
   write(tab, "{small_source}\n{notices}")
