@@ -9,6 +9,15 @@ It's written in Stet, whose pages are experimental, and has only been tried in C
     stet prove          # proves the claims
     stet release        # writes the site to site/dist
 
+## Questions for the owner
+
+1. **Should there be several samples of each length?** There's one, so the cost of a line depends on the luck of the draw. The example's extra line costs 6,174 sheets, but from 0 to 8,579 with ten seeds for the samples, and nothing at all with three of them. More samples would steady that, but would change today's counts, and take longer after each edit.
+2. **Should a page number be measured at its real width?** It's measured as three digits, so "Page 1 of 2" takes 15 characters. A page footer of 63 characters then wraps on the example's line of 64, and adds 11,381 sheets. The alternative is to measure with one digit, and lay out again any statement that reaches 10 pages. The room that's kept for a `{balance}` can add a line in the same way.
+3. **Should a small mailing's shares be rounded to the nearest?** They're rounded toward the longer statements, so every mailing has a customer with 180 rows, even a mailing of one.
+4. **Should a word that's too long be split only between whole letters?** Today the split can fall inside a flag, or before a Hindi or Thai vowel sign. Keeping those whole would change how such wording wraps.
+5. **Should saved work outlast a crash of the browser?** It's in local storage, where a browser that's killed can lose the last minute. Stet's `:unsent` area would keep it, but what's already saved would have to be moved there.
+6. **Should Open take a file of over 50 KB?** The editor has no limit, so a longer draft can be downloaded, but only brought back by pasting it.
+
 ## Using it
 
 It opens on a draft that has one more line than the approved template, and on a statement which that line spills onto a second sheet.
