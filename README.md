@@ -9,24 +9,23 @@ It's written in Stet, whose pages are experimental, and has only been tried in C
     stet prove          # proves the claims
     stet release        # writes the site to site/dist
 
-## Questions for the owner
-
-1. **Should there be several samples of each length?** There's one, so the cost of a line depends on the luck of the draw. The example's extra line costs 6,174 sheets, but from 0 to 8,579 with ten seeds for the samples, and nothing at all with three of them. More samples would steady that, but would change today's counts, and take longer after each edit.
-2. **Should a page number be measured at its real width?** It's measured as three digits, so "Page 1 of 2" takes 15 characters. A page footer of 63 characters then wraps on the example's line of 64, and adds 11,381 sheets. The alternative is to measure with one digit, and lay out again any statement that reaches 10 pages. The room that's kept for a `{balance}` can add a line in the same way.
-3. **Should a small mailing's shares be rounded to the nearest?** They're rounded toward the longer statements, so every mailing has a customer with 180 rows, even a mailing of one.
-4. **Should a word that's too long be split only between whole letters?** Today the split can fall inside a flag, or before a Hindi or Thai vowel sign. Keeping those whole would change how such wording wraps.
-5. **Should saved work outlast a crash of the browser?** It's in local storage, where a browser that's killed can lose the last minute. Stet's `:unsent` area would keep it, but what's already saved would have to be moved there.
-6. **Should Open take a file of over 50 KB?** The editor has no limit, so a longer draft can be downloaded, but only brought back by pasting it.
-
 ## Using it
 
 It opens on a draft that has one more line than the approved template, and on a statement which that line spills onto a second sheet.
 
 - **Type bands on the left,** such as `[header]`, `[row]`, `[subtotal]`, `[notice]` and `[footer]`. **Guide** lists them all, with their fields and the keyboard's shortcuts.
 - **Click a band on the paper** to find its definition. The bar under the editor says what one more line in it would cost.
-- **Drag across the chart** to see statements of 0 to 180 rows. An orange bar has gained a sheet, and a blue one has lost one.
-- **Click an awkward case,** such as a last page with only a footer, to jump to each sample that has it.
+- **Drag across the chart** to see statements of 0 to 180 rows. Each bar is coloured in proportion to its customers: orange for those who gain sheets, blue for those who lose them, and the rest by envelope.
+- **Step through a length's twenty samples** with the arrows over the paper. Picking another length shows its number 1.
+- **Click an awkward case,** such as a last page with only a footer, to jump to each sample that has it, in order of length and then of number.
 - **Review the change** to approve or discard the draft. **Settings** has the size of the mailing, its envelopes and its prices, and each field says what it accepts.
+
+## Counting
+
+- There are twenty samples of each length, and sample k is the one that `make_samples(k)` makes. Sheets, envelopes, costs, the price of a line, awkward cases and mistakes all go by every sample, even one that stands for nobody.
+- A length's customers are shared equally among its twenty, and any left over go one each to the lowest numbers. So every customer is counted exactly once, on a sample that can be looked at.
+- The statement on show follows the typing, and the counts follow later. Counting never holds up typing.
+- A count is marked as out of date unless it belongs to the text and the settings on screen. A draft can't be approved until every sample has passed.
 
 ## The rules
 
@@ -72,7 +71,7 @@ A figure is the value of `{amount}`, `{balance}`, `{subtotal}`, `{opening}` or `
 
 ## What it assumes
 
-- The counts are estimates. There's one sample of each length, which stands for all the customers who have that many rows. So a line may cost thousands of sheets, and the next one none.
+- The counts are estimates, since a few made-up samples stand for all the customers.
 - The statements, the prices and the envelopes' capacities are made up. Money is in pounds.
 - Type is monospaced, as on a line printer, and a page is a number of lines. Text wraps and is never cut off.
 - Columns and the sides of a `>>` always run from left to right. Right-to-left wording is turned around only within its own cell or side.
@@ -85,6 +84,12 @@ A figure is the value of `{amount}`, `{balance}`, `{subtotal}`, `{opening}` or `
 - While a draft has mistakes, the pages and the counts stay as they last were. After a reload they're the approved template's. A notice on those pages is found in the draft by its wording, and failing that by its place.
 - Saved text that has been damaged is shown as it stands, with its mistakes.
 - If the saved approved template has a mistake, a warning says so until another is approved. Its text is kept: the **Approved** tab shows it, and **Mend it as the draft** copies it to the editor. Meanwhile the example's pages and counts stand in for its own, and the draft is counted against those.
+
+## Limits
+
+- A word that's too long for a line can be split inside a flag, or before a Hindi or Thai vowel sign.
+- Work is kept in local storage, where a browser that's killed can lose the last minute.
+- Open takes a file of up to 50 KB. A longer draft can be downloaded, but only brought back by pasting it.
 
 ## The code
 
