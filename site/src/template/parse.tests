@@ -77,3 +77,18 @@ test "other wording in brackets is printed" {
   parsed = parse("[notice]\n{wording}\n{least}")
   expect parsed.problems == [] and parsed.template.bands[0].lines.size == 1
 }
+
+const example: Str = embed "../starter.txt"
+
+// The first visit's draft has one more line than the example, above its settings.
+fn lines_blamed(source: Str) -> List<Int> {
+  parse("\n{source}").problems.map(problem => Int(problem.line else 0))
+}
+
+test "a typo in the columns is one mistake, and not one for each line that has cells" {
+  typo = example.replace(">9 >10", ">9 >1o")
+  expect lines_blamed(typo) == [20]
+  expect lines_blamed(typo.replace(`{date}`, `{dat}`)) == [20, 50]
+  expect lines_blamed(example.replace("columns = 6 5 * >9 >10\n", ""))
+    == [29, 30, 35, 38, 49, 52, 56]
+}
