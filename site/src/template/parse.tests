@@ -92,3 +92,45 @@ test "a typo in the columns is one mistake, and not one for each line that has c
   expect lines_blamed(example.replace("columns = 6 5 * >9 >10\n", ""))
     == [29, 30, 35, 38, 49, 52, 56]
 }
+
+const bad_columns = [
+  "columns = 6 >1o", "columns = * *", "columns = 1 6", "columns = 40 40", "columns = 62 *",
+  "colums = 6 6", "Columns = 6 6", "cloumns = 6 6", "columns 6 6", "columns: 6 6",
+]
+
+type Cell = empty | words | field | unknown_field | unclosed_field | hidden_character
+type Cells = List<Cell> where it.size <= 6
+type CellLines = List<(Cells, Bool)> where it.size <= 6
+
+table written(cell: Cell) -> Str {
+  :empty            => ""
+  :words            => "Flour"
+  :field            => `{closing}`
+  :unknown_field    => `{oops}`
+  :unclosed_field   => `{closing`
+  :hidden_character => "\u{202e}"
+}
+
+test "while the columns have a mistake, other lines have just those that they'd have with room" (
+  lines: CellLines,
+) {
+  notice = lines
+    .map(
+      ((cells, is_title)) => "{if is_title { "^ " } else { "" }}| {cells.map(written).join(" | ")}"
+    )
+    .join("\n")
+  with_room = problems_in("[page]\n\ncolumns = 2 2 2 2 2 2\n[notice]\n{notice}\n{least}")
+  for earlier in ["", "columns = 6"] {
+    for setting in bad_columns {
+      found = problems_in("[page]\n{earlier}\n{setting}\n[notice]\n{notice}\n{least}")
+      expect found[0].starts_with("3: ") and found[1..] == with_room
+    }
+  }
+}
+
+test "a mistake in another setting doesn't excuse a line with too many cells" {
+  setting = each("lines = 9", "width = 6o", "sides = 3", "height = 3", "colour = red")
+  columns = each("", "columns = 6")
+  found = problems_in("[page]\n{setting}\n{columns}\n[notice]\n| a | b\n{least}")
+  expect found.size == 2 and found[1].starts_with("5: This line has 2 cells")
+}
