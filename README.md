@@ -80,6 +80,7 @@ A figure is the value of `{amount}`, `{balance}`, `{subtotal}`, `{opening}` or `
 - Some hidden characters are mistakes: controls other than a tab, line separators, changes of direction other than a left-to-right mark, U+E000, which fields are padded with, and U+FE0F or a skin tone straight after a field, which would make an emoji of its last digit.
 - A band is never split between pages. One that fits on no page is reported as a mistake, before any figure is. The mistake points to the tallest band on the page that's too full.
 - A band's name that's indented, has lost a bracket or has more after it is a mistake, and isn't printed as wording.
+- While the `columns` setting has a mistake, even in the spelling of its name, no other line is blamed for its number of cells. Its other mistakes are still listed.
 - A template has to print `{amount}` in `[row]`, and `{balance}` in `[carried forward]` and `[brought forward]`.
 - While a draft has mistakes, the pages and the counts stay as they last were. After a reload they're the approved template's. A notice on those pages is found in the draft by its wording, and failing that by its place.
 - Saved text that has been damaged is shown as it stands, with its mistakes.

@@ -21,9 +21,10 @@ pub fn parse(source: Str) -> Parsed {
   var problems = List<Problem>()
   sections = split_sections(source, edit problems)
   settings = sections.filter(section => section.name == "page").flat_map(settings_in)
-  var template = Template { paper: parse_paper(settings, edit problems) }
+  (paper, most_cells) = parse_paper(settings, edit problems)
+  var template = Template { paper }
   for section in sections {
-    if section.name != "page" { add_band(edit template, section, edit problems) }
+    if section.name != "page" { add_band(edit template, section, most_cells, edit problems) }
   }
 
   // A misspelled band or field would otherwise be reported again as a missing one.
@@ -77,7 +78,12 @@ fn settings_in(section: Section) -> List<Setting> {
   })
 }
 
-fn add_band(edit template: Template, section: Section, edit problems: List<Problem>) {
+fn add_band(
+  edit template: Template,
+  section: Section,
+  most_cells: Int?,
+  edit problems: List<Problem>,
+) {
   kind = BandKind.all.first_where(kind => kind.label == section.name) else {
     problems.push(Problem {
       line: section.line,
@@ -94,7 +100,7 @@ fn add_band(edit template: Template, section: Section, edit problems: List<Probl
   var band = Band { kind, first_line: section.line, last_line: section.line }
   for (line, text) in section.body {
     band.last_line = line
-    parsed = parse_line(text, kind, template.paper.columns.size) catch mistake {
+    parsed = parse_line(text, kind, most_cells) catch mistake {
       problems.push(Problem { line, message: mistake.message })
       continue
     }

@@ -8,14 +8,14 @@ pub data Mistake { message: Text }
 
 const markers: List<(Text, Style)> = [("^ ", :title), ("* ", :bold), ("! ", :bar)]
 
-pub fn parse_line(text: Str, kind: BandKind, column_count: Int) -> Line {
+pub fn parse_line(text: Str, kind: BandKind, most_cells: Int?) -> Line {
   if text == "." { return Line {} }
   if is_run_of(text, '-') { return Line { style: :rule } }
   if is_run_of(text, '~') { return Line { style: :tear_off } }
 
   for (marker, style) in markers {
     rest = text.strip_prefix(marker) else continue
-    content = parse_content(rest, kind, column_count)
+    content = parse_content(rest, kind, most_cells)
     if style == :title and content is :in_columns(_) {
       fail Mistake { message: "A title is too large to go in columns." }
     }
@@ -23,19 +23,19 @@ pub fn parse_line(text: Str, kind: BandKind, column_count: Int) -> Line {
     return Line { style, content }
   }
 
-  Line { content: parse_content(text, kind, column_count) }
+  Line { content: parse_content(text, kind, most_cells) }
 }
 
 fn is_run_of(text: Str, mark: u8) -> Bool {
   text.size >= 3 and text.bytes.all(byte => byte == mark)
 }
 
-fn parse_content(text: Str, kind: BandKind, column_count: Int) -> Content {
+fn parse_content(text: Str, kind: BandKind, most_cells: Int?) -> Content {
   if text.strip_prefix("|") is some(rest) {
     cells = (rest.strip_suffix("|") else rest).split('|').list()
-    if cells.size > column_count {
+    if most_cells is some(most) and cells.size > most {
       wanted = cells.size.with_noun("cell", "cells")
-      found = column_count.with_noun("column", "columns")
+      found = most.with_noun("column", "columns")
       fail Mistake { message: "This line has {wanted}, but [page] sets {found}." }
     }
 

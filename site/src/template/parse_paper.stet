@@ -7,17 +7,26 @@ pub data Setting { line: Size, name: Text, value: Text }
 // The widest characters take two places.
 const narrowest_column = 2
 
-pub fn parse_paper(settings: [Setting], edit problems: List<Problem>) -> Paper {
-  var paper = Paper {}
+// Also gives the most cells that a line may have, which isn't known if the columns have a mistake.
+pub fn parse_paper(settings: [Setting], edit problems: List<Problem>) -> (Paper, Int?) {
+  var paper = Paper {}, are_columns_known = true
 
   // The columns share out the width, so they're read after it.
   for setting in settings.sorted_by(setting => setting.name == "columns") {
     apply(edit paper, setting) catch mistake {
       problems.push(Problem { line: setting.line, message: mistake.message })
+      if is_like_columns(setting.name) { are_columns_known = false }
     }
   }
 
-  paper
+  most_cells: Int? = if are_columns_known { paper.columns.size } else { none }
+  (paper, most_cells)
+}
+
+// The mistake may be in the setting's name, or in the = after it.
+fn is_like_columns(name: Str) -> Bool {
+  word = name.cut(' ').0.lower_ascii()
+  "columns".bytes.count(letter => word.bytes.has(letter)) >= 5
 }
 
 fn apply(edit paper: Paper, setting: Setting) {
