@@ -22,6 +22,11 @@ fn share_out(total: Size, weights: [Weight]) -> List<Int> {
   claim result.size == weights.size and result.sum() == total
   claim every share in result { share >= 0 }
 
+  // Each running total is the nearest whole number to its exact share, so neither end is favored.
+  claim every end in 0..=weights.size {
+    is_nearest(result[..end].sum(), total * weight_of(weights[..end]), weight_of(weights))
+  }
+
   whole: Int = weights.sum(weight => Int(weight))
   var shares = List<Int>(), remainder = 0
   for at, weight in weights {
@@ -34,6 +39,13 @@ fn share_out(total: Size, weights: [Weight]) -> List<Int> {
   }
 
   shares
+}
+
+spec fn weight_of(weights: [Weight]) -> Int { weights.sum(weight => Int(weight)) }
+
+// Whether `rounded` is the nearest whole number to the fraction, with halves going up.
+spec fn is_nearest(rounded: Int, numerator: Int, denominator: Int) -> Bool {
+  -denominator <= 2 * (numerator - rounded * denominator) < denominator
 }
 
 expect share_out(10, [1, 1, 1]) == [3, 3, 4]
