@@ -23,6 +23,7 @@ It opens on a draft that has one more line than the approved template, and on a 
 ## Counting
 
 - There are twenty samples of each length, and sample k is the one that `make_samples(k)` makes. Sheets, envelopes, costs, the price of a line, awkward cases and mistakes all go by every sample, even one that stands for nobody.
+- For each length, the number of customers who have that many rows or fewer is rounded to the nearest whole number, with halves going up.
 - A length's customers are shared equally among its twenty, and any left over go one each to the lowest numbers. So every customer is counted exactly once, on a sample that can be looked at.
 - The statement on show follows the typing, and the counts follow later. Counting never holds up typing.
 - A count is marked as out of date unless it belongs to the text and the settings on screen. A draft can't be approved until every sample has passed.

@@ -29,19 +29,19 @@ pub const flat_source = [
 
 // A mailing that's small enough to work out by hand. A statement of n rows, from 6 up, takes
 // 2 + (n - 6) / 5 pages, and the remainder is the number of rows on the last. A DL envelope holds
-// two sheets and a C5 holds five. The ten customers have:
+// two sheets and a C5 holds four. The ten customers have:
 //
-//     rows     19  27  33  41  48  58  69  85  111  180
-//     pages     4   6   7   9  10  12  14  17   23   36
-//     on last   3   1   2   0   2   2   3   4    0    4
-//     sheets    2   3   4   5   5   6   7   9   12   18
+//     rows     15  23  30  37  44  53  63  77  96  134
+//     pages     3   5   6   8   9  11  13  16  20   27
+//     on last   4   2   4   1   3   2   2   1   0    3
+//     sheets    2   3   3   4   5   6   7   8  10   14
 pub fn open_small_mailing() -> BrowserTab {
   tab = open_page()
   write(tab, flat_source)
   tab.click("Settings")
   tab.type("Customers", "10")
   tab.type("Most sheets in a DL", "2")
-  tab.type("Most sheets in a C5", "5")
+  tab.type("Most sheets in a C5", "4")
   tab.click("Save")
   tab
 }

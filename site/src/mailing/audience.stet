@@ -28,10 +28,12 @@ fn share_out(total: Size, weights: [Weight]) -> List<Int> {
   }
 
   whole: Int = weights.sum(weight => Int(weight))
-  var shares = List<Int>(), remainder = 0
+
+  // Starting with half a customer in hand turns rounding down into rounding to the nearest.
+  var shares = List<Int>(), remainder = whole / 2
   for at, weight in weights {
     invariant 0 <= remainder < whole
-    invariant shares.sum() * whole + remainder == total * weights[..at].sum(it => Int(it))
+    invariant shares.sum() * whole + remainder == total * weight_of(weights[..at]) + whole / 2
 
     due = total * weight + remainder
     shares.push(due / whole)
@@ -48,7 +50,7 @@ spec fn is_nearest(rounded: Int, numerator: Int, denominator: Int) -> Bool {
   -denominator <= 2 * (numerator - rounded * denominator) < denominator
 }
 
-expect share_out(10, [1, 1, 1]) == [3, 3, 4]
+expect share_out(10, [1, 1, 1]) == [3, 4, 3]
 expect share_out(100, [1, 3]) == [25, 75]
 
 test "the commonest length has the most customers" {

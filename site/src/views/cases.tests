@@ -5,7 +5,7 @@ with test_tabs
 
 test "each case says how many customers have it" {
   tab = open_small_mailing()
-  expect texts(tab, "#cases b") == ["10", "2", "none", "1", "none", "none", "none", "0"]
+  expect texts(tab, "#cases b") == ["10", "1", "none", "1", "none", "none", "none", "0"]
   expect tab.is_disabled(css("[data-case=lone_row]"))
 }
 

@@ -8,9 +8,9 @@ test "the bars show who gets which envelope, and who gains a sheet" {
   tab.click("Review the change")
   tab.click("Approve")
 
-  // Four pages hold up to 20 rows, and ten hold up to 50.
-  expect ["dl", "c5", "c4"].map(size => tab.count(css("g.in-{size}"))) == [21, 30, 130]
-  heights = [18, 19, 20].map(rows => tab.attribute(css(".bar[x='{rows}']"), "height") else "")
+  // Four pages hold up to 20 rows, and eight hold up to 40.
+  expect ["dl", "c5", "c4"].map(size => tab.count(css("g.in-{size}"))) == [21, 20, 140]
+  heights = [14, 15, 16].map(rows => tab.attribute(css(".bar[x='{rows}']"), "height") else "")
   expect heights == ["0", "100", "0"]
 
   // One line tips over a full last page, which is on a back at 10, 20, 30 rows and so on.

@@ -3,14 +3,14 @@ import ../page_helpers { flat_source, open_page, open_small_mailing, texts, writ
 
 with test_tabs
 
-const with_notice = "{flat_source}\n[notice]\nOne\nTwo"
+const with_notice = "{flat_source}\n[notice]\nOne\nTwo\nThree\nFour"
 
 fn review(tab: BrowserTab, decision: Str) {
   tab.click("Review the change")
   tab.click(decision)
 }
 
-// The statements of 19, 69 and 180 rows gain a sheet. The one of 85 just fills its blank side.
+// The statements of 30, 37 and 77 rows gain a sheet. Those with a blank side just fill it.
 test "a notice adds sheets, and taking it out again saves them" {
   set_time_limit(120s)
   tab = open_small_mailing()
@@ -20,19 +20,19 @@ test "a notice adds sheets, and taking it out again saves them" {
   write(tab, with_notice)
   expect texts(tab, ".impact :is(.headline, li)") == [
     "+3 sheets",
-    "Paper and postage +£0.23",
+    "Paper and postage +£0.68",
     "Statements with more sheets 3",
     "In a larger envelope 1",
   ]
-  expect texts(tab, "#envelopes td").join(" ") == "DL 0 −1 0 C5 5 +1 20 C4 5 – 54"
+  expect texts(tab, "#envelopes td").join(" ") == "DL 1 – 2 C5 2 −1 7 C4 7 +1 56"
   tab.click("Approved")
-  expect texts(tab, "#sheets") == ["71"]
+  expect texts(tab, "#sheets") == ["62"]
 
   review(tab, "Approve")
   tab.reload()
   write(tab, flat_source)
   expect texts(tab, ".impact :is(.headline, li)")
-    == ["−3 sheets", "Paper and postage −£0.23", "Statements with fewer sheets 3"]
+    == ["−3 sheets", "Paper and postage −£0.68", "Statements with fewer sheets 3"]
 }
 
 test "the approved template has its own pages, and discarding the draft goes back to it" {

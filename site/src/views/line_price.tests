@@ -3,7 +3,7 @@ import ../page_helpers { flat_source, open_page, open_small_mailing, texts, writ
 
 with test_tabs
 
-// A line in the footer adds a page at 85 rows, which has a side to spare, and a sheet at 180.
+// A line in the footer adds a page at 15 rows, which has a side to spare, and a sheet at 30.
 test "the price of a line follows the band and the settings" {
   tab = open_small_mailing()
   tab.click(css("[data-kind=footer]"))

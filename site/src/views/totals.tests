@@ -3,14 +3,14 @@ import ../page_helpers { flat_source, open_page, open_small_mailing, texts, writ
 
 with test_tabs
 
-// With the approved template, only the longest statement takes more than two sheets.
+// With the approved template, no statement takes more than two sheets.
 test "the sheets are counted by envelope size" {
   tab = open_small_mailing()
-  expect texts(tab, "#sheets, #cost") == ["71", "£13.43"]
-  expect texts(tab, "#envelopes td").join(" ") == "DL 1 −8 2 C5 4 +3 17 C4 5 +5 52"
+  expect texts(tab, "#sheets, #cost") == ["62", "£13.63"]
+  expect texts(tab, "#envelopes td").join(" ") == "DL 1 −9 2 C5 3 +3 10 C4 6 +6 50"
 
   write(tab, "{flat_source}\n[page]\nsides = 1")
-  expect texts(tab, "#sheets") == ["138"]
+  expect texts(tab, "#sheets") == ["118"]
 }
 
 test "each price counts toward the cost, and is kept after a reload" {
@@ -22,7 +22,7 @@ test "each price counts toward the cost, and is kept after a reload" {
   tab.type("Each printed sheet (£)", "0.01")
   tab.click("Save")
   tab.reload()
-  expect texts(tab, "#cost") == ["£541.71"]
+  expect texts(tab, "#cost") == ["£631.62"]
 }
 
 test "a setting that's out of range or blank isn't saved, and Cancel forgets the rest" {
@@ -43,8 +43,8 @@ test "a setting that's out of range or blank isn't saved, and Cancel forgets the
 
 test "the first visit's draft is counted with every figure on one line" {
   tab = open_page()
-  expect texts(tab, "#sheets, #cost") == ["370,786", "£203,697.45"]
-  expect texts(tab, "#envelopes td:nth-child(2)") == ["141,613", "95,988", "12,399"]
+  expect texts(tab, "#sheets, #cost") == ["370,787", "£203,698.05"]
+  expect texts(tab, "#envelopes td:nth-child(2)") == ["141,613", "95,987", "12,400"]
   expect texts(tab, ".impact :is(.headline, li)")[..2]
     == ["+6,174 sheets", "Paper and postage +£1,320.75"]
 }
