@@ -283,3 +283,20 @@ test "the first header's balance only has to fit as the opening one" {
   opening = pounds(make_samples(1)[167].opening)
   expect printed_lines(source, 167, :first_header) == ["{opening} b/f{opening}", ""]
 }
+
+test "a page footer of 63 characters fits on a line of 64" {
+  wording = "Harrow & Finch Ltd, registered in England, 01234567"
+  source = example.replace("Harrow & Finch Ltd", wording)
+  expect printed_lines(source, 56, :page_footer)
+    == ["", "{wording}  Page 1 of 2", "", "{wording}  Page 2 of 2"]
+}
+
+test "page numbers take a second digit's room only in a statement of over nine pages" {
+  foot = `Harrow & Finch Ltd >> Page {page} of {pages}`
+  source = "[page]\nlines = 10\nwidth = 30\n{least}\n[page footer]\n{foot}"
+  expect printed_lines(source, 65, :page_footer)
+    == List.filled_by(9, at => "Harrow & Finch Ltd Page {at + 1} of 9")
+
+  wrapped = printed_lines(source, 66, :page_footer)
+  expect wrapped.size == 22 and wrapped.chunks(2).all(lines => lines[1] == "Ltd")
+}
