@@ -37,9 +37,9 @@ These are proved for every statement, and every template that's accepted. Each h
 | **The layout** | | |
 | Every row, every group's heading and subtotal, each notice and the footer is placed exactly once and in order, with the footer last. An overdue notice goes to all who are overdue, and to nobody else. | `lay_out` | That each heading, subtotal, notice and footer is then printed once is only tested. |
 | The running total starts at the opening balance, grows by each page's own rows, crosses each break unchanged, and ends at the opening balance plus all the rows. A subtotal is the sum of its whole group. | `lay_out`, `group_total` | Writing a sum as pounds is only tested. |
-| Going by the measured heights, no page overflows and none could have held more. Breaking a statement into pages only fails if something fits on no later page, or the first has no room to carry a total. No layout has over 999 pages. | `paginate`, `lay_out` | That a figure that's too wide refuses a layout, and that a layout is refused for nothing but these three reasons, are only tested. |
+| Going by the measured heights, no page overflows and none could have held more. Breaking a statement into pages only fails if something fits on no later page, or the first has no room to carry a total. No layout has over 999 pages, or a page number with more digits than were measured. | `paginate`, `lay_out` | That a figure that's too wide refuses a layout, that a layout is refused for nothing but these three reasons, and that no more digits are measured than the rule asks for, are only tested. |
 | **The printed pages** | | |
-| The row band prints exactly once for every row, in order. Every band is given its own page's number, and the number of pages. | `print_pages` | Putting each field's value in its text is only tested. |
+| The row band prints exactly once for every row, in order. Every band is given its own page's number, the number of pages, and the room that those were measured with. | `print_pages` | Putting each field's value in its text is only tested. |
 | Each break has one carried band before it and one brought band after it, both with the layout's total at that break. Their bands have `{balance}`, and a row's has `{amount}`. | `print_pages`, `parse` | Which balance any other band is given is only tested, and so is looking for a field in a band. |
 | Every heading that's printed, even a repeated one, has its row straight under it on the same page. | `print_pages` | That a group which runs on gets its heading again is only tested. |
 | A band is set at the height that was measured. A page's bands and its spare lines add up to the paper's lines, so none overflows. | `typeset`, `height_of`, `print_pages` | This goes by the page numbers, the carried total and the row of a repeated heading that the bands were measured with. That the real ones give the same heights is only tested. |
@@ -59,6 +59,7 @@ These tests cover the places where the proofs stop:
 
 - rules/printing.tests prints generated statements with generated templates, which have any of the bands, with columns, `>>` and titles. It reads every band and field back against a plain model, and checks each page's height and each line's width.
 - mailing/trial.tests works out the room for a generated line's figures. It expects them to print whole if they have it, and that very mistake if they don't.
+- rules/layout.tests puts page numbers in any band and place, and expects the layout that typed digits would give, on either side of 9 pages and of 99.
 - template/wrap.tests compares wrapping with a plain model, and template/typeset.tests tries the narrowest and widest page numbers and totals at each place on a line, and beside every character.
 - Page tests compare the counts with a mailing that was worked out by hand.
 
@@ -68,7 +69,7 @@ A figure is the value of `{amount}`, `{balance}`, `{subtotal}`, `{opening}` or `
 
 - A figure prints whole on one line, wherever it stands, and may move whole to the next. A word that's too long for a line is split around the figures in it. A sum that's typed into the wording is an ordinary word.
 - A template that leaves a figure too little room on any sample has a mistake, so it can't be counted or approved. Each such line is listed once, with its widest figure's field, the characters that it needs, and those that it has.
-- The bands at a page break are judged on every sample, wherever its breaks fall, and their `{balance}` at the statement's widest. So adding a line elsewhere never brings on this mistake.
+- The bands at a page break are judged on every sample, wherever its breaks fall, and their `{balance}` at the statement's widest. A figure beside a page number is judged at the width that the number ends up with. So adding a line elsewhere only brings on this mistake if it gives the page numbers another digit.
 
 ## What it assumes
 
@@ -76,7 +77,8 @@ A figure is the value of `{amount}`, `{balance}`, `{subtotal}`, `{opening}` or `
 - The statements, the prices and the envelopes' capacities are made up. Money is in pounds.
 - Type is monospaced, as on a line printer, and a page is a number of lines. Text wraps and is never cut off.
 - Columns and the sides of a `>>` always run from left to right. Right-to-left wording is turned around only within its own cell or side.
-- Page numbers are measured as three digits wide, and a carried total as the statement's widest balance, so that a page break can't change the height of a band. So it's a mistake to take a statement past 999 pages.
+- A statement's page numbers are measured as one digit wide. If it then has over 9 pages they're measured as two, and if it then has over 99, as three. It's a mistake to take a statement past 999 pages.
+- A carried total is measured as the statement's widest balance, so that a page break can't change the height of a band.
 - If the two sides of a `>>` don't fit together, each gets half of the line, and one that needs less leaves the rest to the other.
 - Some hidden characters are mistakes: controls other than a tab, line separators, changes of direction other than a left-to-right mark, U+E000, which fields are padded with, and U+FE0F or a skin tone straight after a field, which would make an emoji of its last digit.
 - A band is never split between pages. One that fits on no page is reported as a mistake, before any figure is. The mistake points to the tallest band on the page that's too full.

@@ -1,11 +1,9 @@
 // A trial run, in which every sample is laid out with one template and put onto sheets.
-import ../rules/layout { Layout, TooManyPages, TooNarrow, lay_out }
-import ../rules/pagination { NoRoom }
+import ../rules/layout { Layout, TooManyPages, TooNarrow, TooTall, lay_out, most_pages }
 import ../rules/sheets { Sheet, Sides, print_run, sheets_for, sheets_of }
 import ../rules/statement { Statement }
 import ../template/misfit { Misfit, worst_on_each_line }
 import ../template/template { Line, Problem, Template }
-import ../template/typeset { most_pages }
 import ./too_tall { explain }
 
 pub data Outcome { layout: Layout, sheets: List<Sheet> }
@@ -49,7 +47,7 @@ pub fn run_samples(template: Template, samples: [Statement]) -> Run {
 
     layouts.push(lay_out(template, sample)) catch failure {
       match failure {
-        NoRoom(no_room) => fail Refusal { problems: [explain(no_room, template, sample)] }
+        TooTall(found) => fail Refusal { problems: [explain(found, template, sample)] }
         TooManyPages(_) => fail Refusal { problems: [too_many_pages] }
         TooNarrow(found) => misfits = worst_on_each_line(misfits + found.misfits).values()
       }

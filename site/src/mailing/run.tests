@@ -51,3 +51,13 @@ test "a statement can have 999 pages, and no more" {
   expect problem_with(source + full_page.repeat(1000))
     == "0: A statement would have more than 999 pages"
 }
+
+// With two digits, each of the page footer's three lines wraps, and it's taller than the notice.
+test "a band that only a second digit makes too tall is the one that's named" {
+  foot = "{"x".repeat(28)} \{pages}\n".repeat(3)
+  source = small_source.replace(`Page {page} of {pages}`, foot)
+  full_page = "\n[notice]\n.\n.\n.\n."
+  expect problem_with(source + full_page.repeat(8)) == "none"
+  expect problem_with(source + full_page.repeat(9))
+    == "20: What frames the page leaves no room for anything else"
+}

@@ -1,7 +1,7 @@
 // Measures a statement with a template, and lays it onto pages.
 import ../template/misfit { Misfit }
 import ../template/template { BandKind, Template }
-import ../template/typeset { Spot, height_of, most_pages }
+import ../template/typeset { Spot, height_of }
 import ./flow {
   Part, amount_of, are_in_order, ascends, closes_group, last_heading, rows_follow_headings,
   headings_lead_rows, opens_group, parts_of, rows_of,
@@ -10,15 +10,24 @@ import ./measured {
   are_measured, height_at, is_measured, is_room_for, pages_are_measured, repeated_height,
 }
 import ./money { Money, pounds }
-import ./pagination { Block, Page, Room, paginate }
+import ./pagination { Block, NoRoom, Page, Room, paginate }
 import ./statement { Statement }
 
-pub data Layout { room: Room, pages: List<Page> }
+// `page_digits` is the room that was kept for each page number.
+pub data Layout { room: Room, pages: List<Page>, page_digits: Int }
+
+pub const most_pages = 999
+
+// The narrowest come first. Each is a number of digits, and the most pages that those can number.
+const page_number_widths = [(1, 9), (2, 99), (3, most_pages)]
+
+// `part` fits on no page, with this much room kept for page numbers.
+pub data TooTall { part: Part?, page_digits: Int }
 
 // Some of a statement's figures can't be printed whole.
 pub data TooNarrow { misfits: List<Misfit> }
 
-// A statement's page numbers would be wider than they were measured.
+// A statement would have over `most_pages`.
 pub data TooManyPages {}
 
 // All that's placed, from the first page to the last.
@@ -120,25 +129,37 @@ pub fn lay_out(template: Template, statement: Statement) -> Layout {
   claim if succeeds { result.is_printable(template, statement) }
   claim if succeeds { is_measured(result, template, statement) }
 
-  // No page number is wider than the three digits that it was measured as.
+  // No page number is wider than it was measured.
   claim if succeeds { result.pages.size <= 999 }
+  claim if succeeds { digits_in(result.pages.size) <= result.page_digits <= 3 }
 
   // A run goes on past this failure, and only knows of it afterward by its misfits.
   claim if fails TooNarrow(found) { not found.misfits.is_empty() }
 
-  var misfits = List<Misfit>()
-  frame = frame_spot(statement, statement.opening)
-  room = room_for(template, statement, frame, edit misfits)
   parts = parts_of(statement.rows, notices_for(template, statement))
-  blocks = measure(parts, template, statement, frame, edit misfits)
-  pages = paginate(blocks, room, statement.opening)
-  if pages.size > most_pages { fail TooManyPages {} }
-  if not misfits.is_empty() { fail TooNarrow { misfits } }
-  layout = Layout { room, pages }
-  prove blocks.sum(block => block.amount) == statement.rows.sum(row => row.amount)
-  prove not (parts[0] is :row(_))
-  proof pages_are_measured(layout, blocks, template, statement, frame)
-  layout
+  for (page_digits, most) in page_number_widths {
+    var misfits = List<Misfit>()
+    frame = frame_spot(statement, statement.opening, page_digits)
+    room = room_for(template, statement, frame, edit misfits)
+    blocks = measure(parts, template, statement, frame, edit misfits)
+    pages = paginate(blocks, room, statement.opening) catch NoRoom(no_room) {
+      fail TooTall { part: no_room.part, page_digits }
+    }
+
+    if pages.size > most { continue }
+    if not misfits.is_empty() { fail TooNarrow { misfits } }
+    layout = Layout { room, pages, page_digits }
+    prove blocks.sum(block => block.amount) == statement.rows.sum(row => row.amount)
+    prove not (parts[0] is :row(_))
+    proof pages_are_measured(layout, blocks, template, statement, frame)
+    return layout
+  }
+
+  fail TooManyPages {}
+}
+
+pub spec fn digits_in(number: Int) -> Int {
+  if number < 10 { 1 } else if number < 100 { 2 } else if number < 1000 { 3 } else { 4 }
 }
 
 // The lines that are left empty on the page at `index`.
@@ -150,11 +171,12 @@ pub fn Layout.spare_lines(self, index: Int) -> Int {
 }
 
 // A spot for the bands that frame a page. They keep room for the widest balance that they may show.
-pub fn frame_spot(statement: Statement, balance: Money) -> Spot {
+pub fn frame_spot(statement: Statement, balance: Money, page_digits: Int) -> Spot {
   claim result.balance_width > 0
 
   (lowest, highest) = statement.balance_range()
-  Spot { balance, balance_width: max(pounds(lowest).char_count(), pounds(highest).char_count()) }
+  balance_width = max(pounds(lowest).char_count(), pounds(highest).char_count())
+  Spot { balance, balance_width, page_digits }
 }
 
 // The position in the template of the band that prints `part`.
@@ -210,7 +232,7 @@ fn measure(
   proved require rows_follow_headings(parts, statement.rows)
   claim result.map(block => block.part) == parts
   claim every block in result { block.amount == amount_of(block.part, statement.rows) }
-  claim are_measured(result, statement.opening, template, statement)
+  claim are_measured(result, statement.opening, template, statement, frame.page_digits)
   claim every block in result {
     block.repeat_height == repeated_height(block.part, template, statement, frame)
   }
@@ -232,7 +254,7 @@ fn measure(
         kind_height(:continued, template, statement, Spot { ..frame, row }, edit misfits)
     }
 
-    spot = Spot { balance, row: part.row_at() }
+    spot = Spot { balance, row: part.row_at(), page_digits: frame.page_digits }
     blocks.push(Block {
       part,
       amount,

@@ -58,7 +58,7 @@ fn with_digits(source: Str, digits: Size) -> Text {
 
 // A figure that's too wide has no part in this.
 fn page_count(source: Str, statement: Statement) -> Int {
-  (template, frame) = (template_of([source]), frame_spot(statement, statement.opening))
+  (template, frame) = (template_of([source]), frame_spot(statement, statement.opening, 1))
   var misfits = List<Misfit>()
   parts = parts_of(statement.rows, notices_for(template, statement))
   blocks = measure(parts, template, statement, frame, edit misfits)

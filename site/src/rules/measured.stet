@@ -10,11 +10,11 @@ import ./statement { Statement }
 // Each height in the layout is that of the band that will be printed there, and they fit.
 pub spec fn is_measured(layout: Layout, template: Template, statement: Statement) -> Bool {
   opaque
-  frame = frame_spot(statement, statement.opening)
+  frame = frame_spot(statement, statement.opening, layout.page_digits)
   is_room_for(layout.room, template, statement, frame) and every index, page in layout.pages {
     repeated = page.blocks.first()?.repeat_height else 0
     carried = if index + 1 < layout.pages.size { layout.room.carried } else { 0 }
-    is_page_measured(page, template, statement)
+    is_page_measured(page, template, statement, layout.page_digits)
       and repeated
         == (if index == 0 {
           0
@@ -25,8 +25,13 @@ pub spec fn is_measured(layout: Layout, template: Template, statement: Statement
   }
 }
 
-pub spec fn is_page_measured(page: Page, template: Template, statement: Statement) -> Bool {
-  are_measured(page.blocks, page.brought, template, statement)
+pub spec fn is_page_measured(
+  page: Page,
+  template: Template,
+  statement: Statement,
+  page_digits: Int,
+) -> Bool {
+  are_measured(page.blocks, page.brought, template, statement, page_digits)
 }
 
 pub spec fn are_measured(
@@ -34,6 +39,7 @@ pub spec fn are_measured(
   brought: Money,
   template: Template,
   statement: Statement,
+  page_digits: Int,
 ) -> Bool {
   every at, block in blocks {
     every balance: Money {
@@ -41,6 +47,7 @@ pub spec fn are_measured(
         block.height == height_at(band_of(block.part, template), template, statement, Spot {
           balance,
           row: block.part.row_at(),
+          page_digits,
         })
       }
     }
@@ -84,9 +91,9 @@ pub proof fn pages_are_measured(
   statement: Statement,
   frame: Spot,
 ) {
-  require frame == frame_spot(statement, statement.opening)
+  require frame == frame_spot(statement, statement.opening, layout.page_digits)
   require is_room_for(layout.room, template, statement, frame)
-  require are_measured(blocks, statement.opening, template, statement)
+  require are_measured(blocks, statement.opening, template, statement, layout.page_digits)
   require every block in blocks {
     block.repeat_height == repeated_height(block.part, template, statement, frame)
   }
@@ -101,17 +108,25 @@ pub proof fn pages_are_measured(
 
   claim is_measured(layout, template, statement)
 
-  prove every page in layout.pages { is_page_measured(page, template, statement) } by {
-    slice_is_measured(blocks, page, template, statement)
+  prove every page in layout.pages {
+    is_page_measured(page, template, statement, layout.page_digits)
+  } by {
+    slice_is_measured(blocks, page, template, statement, layout.page_digits)
   }
 }
 
-proof fn slice_is_measured(blocks: [Block], page: Page, template: Template, statement: Statement) {
-  require are_measured(blocks, statement.opening, template, statement)
+proof fn slice_is_measured(
+  blocks: [Block],
+  page: Page,
+  template: Template,
+  statement: Statement,
+  page_digits: Int,
+) {
+  require are_measured(blocks, statement.opening, template, statement, page_digits)
   require page.start + page.blocks.size <= blocks.size
     and page.blocks == blocks[page.start..page.start + page.blocks.size]
   require page.brought == statement.opening + blocks[..page.start].sum(block => block.amount)
-  claim is_page_measured(page, template, statement)
+  claim is_page_measured(page, template, statement, page_digits)
 
   prove every at in 0..page.blocks.size {
     page.brought + page.blocks[..at + 1].sum(it => it.amount)

@@ -46,8 +46,11 @@ pub fn print_pages(template: Template, statement: Statement, layout: Layout) -> 
     every band in page.bands { band.is_set_from(template, statement) }
   }
 
-  // Every band is given the number of the page that it's on, and the number of pages.
-  claim every i, page in result { are_numbered(page.bands, i + 1, layout.pages.size) }
+  // Every band is given the number of the page that it's on, the number of pages, and the room that
+  // they were measured with.
+  claim every i, page in result {
+    are_numbered(page.bands, i + 1, layout.pages.size, layout.page_digits)
+  }
 
   // No page overflows, and its spare lines are just those that its bands leave.
   claim if is_measured(layout, template, statement) {
@@ -93,10 +96,11 @@ fn print_page(template: Template, statement: Statement, layout: Layout, index: I
   }
 
   claim every band in result.bands { band.is_set_from(template, statement) }
-  claim are_numbered(result.bands, index + 1, layout.pages.size)
+  claim are_numbered(result.bands, index + 1, layout.pages.size, layout.page_digits)
 
   page = layout.pages[index]
-  top = Spot { ..frame_spot(statement, page.brought), page: index + 1, pages: layout.pages.size }
+  frame = frame_spot(statement, page.brought, layout.page_digits)
+  top = Spot { ..frame, page: index + 1, pages: layout.pages.size }
   bands = above_body(page, template, statement, top)
     + body(page, template, statement, top)
     + below_body(page, template, statement, top)
@@ -109,7 +113,7 @@ fn above_body(
   statement: Statement,
   top: Spot,
 ) -> List<PrintedBand> {
-  claim are_numbered(result, top.page, top.pages)
+  claim are_numbered(result, top.page, top.pages, top.page_digits)
   claim rows_in(result) == [] and balances_in(result, :carried) == []
   claim if template.prints_its_sums() {
     balances_in(result, :brought) == if top.page == 1 { [] } else { [top.balance] }
@@ -162,8 +166,8 @@ fn body(page: Page, template: Template, statement: Statement, top: Spot) -> List
   }
 
   claim every band in result { band.is_set_from(template, statement) }
-  claim are_numbered(result, top.page, top.pages)
-  claim if is_page_measured(page, template, statement) {
+  claim are_numbered(result, top.page, top.pages, top.page_digits)
+  claim if is_page_measured(page, template, statement, top.page_digits) {
     planned_height(result, template, statement) == page.blocks.sum(block => block.height)
   }
 
@@ -175,7 +179,7 @@ fn body(page: Page, template: Template, statement: Statement, top: Spot) -> List
     }
 
     invariant balance == page.brought + page.blocks[..at].sum(it => it.amount)
-    invariant if is_page_measured(page, template, statement) {
+    invariant if is_page_measured(page, template, statement, top.page_digits) {
       planned_height(bands, template, statement) == page.blocks[..at].sum(it => it.height)
     }
 
@@ -198,7 +202,14 @@ fn body(page: Page, template: Template, statement: Statement, top: Spot) -> List
     }
 
     balance += block.amount
-    spot = Spot { balance, row: block.part.row_at(), page: top.page, pages: top.pages }
+    spot = Spot {
+      balance,
+      row: block.part.row_at(),
+      page: top.page,
+      pages: top.pages,
+      page_digits: top.page_digits,
+    }
+
     bands += print_band(band_of(block.part, template), template, statement, spot)
   }
 
@@ -211,7 +222,7 @@ fn below_body(
   statement: Statement,
   top: Spot,
 ) -> List<PrintedBand> {
-  claim are_numbered(result, top.page, top.pages)
+  claim are_numbered(result, top.page, top.pages, top.page_digits)
   claim rows_in(result) == [] and balances_in(result, :brought) == []
   claim if template.prints_its_sums() {
     balances_in(result, :carried) == if top.page == top.pages { [] } else { [page.carried] }
@@ -302,8 +313,10 @@ spec fn PrintedBand.is_row(self, row: Int) -> Bool {
   @name.kind == :row and @spot.row is some(own) and own == row
 }
 
-spec fn are_numbered(bands: [PrintedBand], page: Int, pages: Int) -> Bool {
-  every band in bands { band.spot.page == page and band.spot.pages == pages }
+spec fn are_numbered(bands: [PrintedBand], page: Int, pages: Int, digits: Int) -> Bool {
+  every band in bands {
+    band.spot.page == page and band.spot.pages == pages and band.spot.page_digits == digits
+  }
 }
 
 spec fn rows_in(bands: [PrintedBand]) -> [Int] {

@@ -10,7 +10,8 @@ pub data PrintedLine { style: Style, text: Text }
 
 // Where in a statement a band is printed. `balance_width` is the room to keep for the balance, for
 // a band that's measured before its balance is known. That room counts as part of the figure,
-// except in the first page's header, whose balance can only be the opening one.
+// except in the first page's header, whose balance can only be the opening one. `page_digits` is
+// the room to keep for each page number.
 pub data Spot {
   balance: Money,
   balance_width: Int = 0,
@@ -18,13 +19,12 @@ pub data Spot {
   row: Int? = none,
   page: Int = 1,
   pages: Int = 1,
+  page_digits: Int = 1,
 }
 
 // Page numbers and carried totals depend on where the pages break, so they mustn't change a band's
-// height. They're padded to a fixed width with this, which is taken out once the text is wrapped.
+// height. They're padded to their room with this, which is taken out once the text is wrapped.
 pub const filler = "\u{e000}"
-const page_number_width = 3
-pub const most_pages = 10.pow(page_number_width) - 1
 
 // A phrase whose fields have been filled in.
 type Filled { text: Text = "", figures: List<Figure> = [] }
@@ -213,8 +213,8 @@ fn value_of(field: Field, statement: Statement, spot: Spot) -> Text {
     :opening => pounds(statement.opening)
     :closing => pounds(statement.closing())
     :balance => padded(pounds(spot.balance), spot.balance_width)
-    :page => padded("{spot.page}", page_number_width)
-    :pages => padded("{spot.pages}", page_number_width)
+    :page => padded("{spot.page}", spot.page_digits)
+    :pages => padded("{spot.pages}", spot.page_digits)
     :group => statement.rows[spot.own_row()].group
     :subtotal => pounds(statement.group_total(spot.own_row()))
     :date => statement.rows[spot.own_row()].date

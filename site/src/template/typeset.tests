@@ -46,8 +46,8 @@ test "a title has half the width and twice the height" {
 
 test "page numbers and a carried total can't change a band's height" {
   line = "{"x".repeat(each(0..45))} \{page}/\{pages} {each("", ">>")} \{balance}"
-  short = Spot { balance: 0, balance_width: 10 }
-  long = Spot { balance: -3669, balance_width: 10, page: 100, pages: 120 }
+  short = Spot { balance: 0, balance_width: 10, page_digits: 3 }
+  long = Spot { ..short, balance: -3669, page: 100, pages: 120 }
   expect set(line, spot: short).size == set(line, spot: long).size
 }
 
@@ -63,15 +63,16 @@ test "nor can either of them in any other place on a line" {
   (field, gap) = (each(`{page}`, `{pages}`, `{balance}`), each("", " ", "円"))
   own = "{"x".repeat(each(0..31))}{gap}{field}{gap}x"
   line = each(Place.all).line(own, each("", "x x x x x"))
-  short = Spot { balance: 0, balance_width: 10 }
-  long = Spot { balance: -3669, balance_width: 10, page: most_pages, pages: most_pages }
+  (page_digits, most) = each((1, 9), (2, 99), (3, 999))
+  short = Spot { balance: 0, balance_width: 10, page_digits }
+  long = Spot { ..short, balance: -3669, page: most, pages: most }
   expect set(line, spot: short).size == set(line, spot: long).size
 }
 
 test "nor can they beside any character that's accepted there" {
   set_time_limit(120s)
-  short = Spot { balance: 0, balance_width: 10 }
-  long = Spot { balance: -3669, balance_width: 10, page: most_pages }
+  short = Spot { balance: 0, balance_width: 10, page_digits: 3 }
+  long = Spot { ..short, balance: -3669, page: 999 }
   for code in 0..0x11_0000 {
     mark = Char.of(code) else continue
     line = parse_line("{mark}\{page}{mark} {mark}\{balance}{mark}", :carried, 0) catch _ {
