@@ -1,4 +1,26 @@
 // How many of a mailing's customers each sample stands for.
+import ./samples { per_length, sample_count }
+
+// Returns the number of customers for each sample, by its position.
+pub fn customers_by_sample(customers: Size, commonest: Size) -> List<Int> {
+  // Every customer is counted exactly once, and on a sample that there is.
+  claim result.size == sample_count and result.sum() == customers
+  claim every share in result { share >= 0 }
+
+  customers_by_length(customers, commonest, samples.longest).flat_map(it => share_equally(it))
+}
+
+// Any who are left over go one each to the lowest numbers.
+fn share_equally(customers: Int) -> List<Int> {
+  require customers >= 0
+  claim result.size == per_length and result.sum() == customers
+  claim every later in 0..per_length {
+    every earlier in 0..later { 0 <= result[earlier] - result[later] <= 1 }
+  }
+
+  (share, left_over) = (customers / per_length, customers % per_length)
+  List.filled(left_over, share + 1) + List.filled(per_length - left_over, share)
+}
 
 // Returns the number of customers who have each number of rows, from 0 to `longest`. As with real
 // accounts, most are near `commonest`, and a few are far longer.

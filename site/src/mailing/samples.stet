@@ -3,8 +3,24 @@ import random { Rng }
 import ../rules/money { Money }
 import ../rules/statement { Customer, Row, Statement }
 
-// There's a sample of every length from no rows up to this, so a sample is known by its length.
+// There are samples of every length from no rows up to this.
 pub const longest = 180
+
+// With one of each length, the cost of a line would be mostly chance.
+pub const per_length = 20
+pub const sample_count = (longest + 1) * per_length
+
+// The samples of each length are numbered from 1.
+pub data Sample { rows: Int, number: Int = 1 }
+
+// A list that has something for every sample is in order of length, and then of number.
+pub fn Sample.position(self) -> Int { @rows * per_length + @number - 1 }
+
+pub fn sample_at(position: Size) -> Sample {
+  claim result.position() == position and 1 <= result.number <= per_length
+
+  Sample { rows: position / per_length, number: position % per_length + 1 }
+}
 
 data Department { name: Text, goods: List<Text> }
 
@@ -79,18 +95,21 @@ const trades = ["Café", "Deli", "Tea Rooms", "Kitchen", "Bistro", "Bakehouse", 
 const streets = ["Market Place", "Bridge Street", "Quay Road", "Chapel Lane", "Castle Hill"]
 const towns = ["Aldermere AM4 2QT", "Brackwell BW1 7LD", "Dunhaven DH9 3PE", "Westerby WB2 8RN"]
 
-// The same seed always gives the same statements.
-pub fn make_samples(seed: Int) -> List<Statement> {
-  List.filled_by(longest + 1, length => {
-    var rng = random.stream(seed, length)
-    opening = Money.units(rng.below(2_000 * length + 30_000))
-    Statement {
-      customer: make_customer(edit rng, length),
-      opening,
-      rows: make_rows(edit rng, length),
-      is_overdue: rng.chance(0.1),
-    }
-  })
+// The samples that have this number, from the shortest to the longest.
+pub fn make_samples(number: Int) -> List<Statement> {
+  List.filled_by(longest + 1, rows => Sample { rows, number }.statement())
+}
+
+// A sample's statement is the same each time.
+pub fn Sample.statement(self) -> Statement {
+  var rng = random.stream(@number, @rows)
+  opening = Money.units(rng.below(2_000 * @rows + 30_000))
+  Statement {
+    customer: make_customer(edit rng, @rows),
+    opening,
+    rows: make_rows(edit rng, @rows),
+    is_overdue: rng.chance(0.1),
+  }
 }
 
 fn make_customer(edit rng: Rng, length: Int) -> Customer {
