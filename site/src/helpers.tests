@@ -84,7 +84,7 @@ pub fn groups_of(statement: Statement) -> List<(Int, Int)> {
 pub fn run_on_tall_enough_pages(take template: Template, samples: [Statement]) -> Run {
   loop {
     return run_samples(template, samples) catch refusal {
-      is_too_tall = refusal.problems[0].message.ends_with("give the page more lines.")
+      is_too_tall = refusal.problems()[0].message.ends_with("give the page more lines.")
       if not is_too_tall or template.paper.lines > 1000 { fail refusal }
       template.paper.lines += template.paper.lines / 4
       continue

@@ -1,7 +1,8 @@
 // Finds the pages that a designer would want to look at.
 import ../rules/flow { Part }
 import ../rules/layout { Layout }
-import ./run { Run }
+import ../rules/sheets { Sides }
+import ./run { Outcome, Run }
 
 pub table Case    | label: Str {
   extra_sheet     | "More sheets than approved"
@@ -23,8 +24,14 @@ pub fn find_awkward(run: Run, approved: Run) -> List<Finding> {
   for sample, outcome in run.outcomes {
     for page in 0..outcome.layout.pages.size {
       for case in Case.all {
-        finding = Finding { case, sample, page }
-        if finding.is_true_of(run, approved) { findings.push(finding) }
+        if case.is_on(
+          page,
+          outcome,
+          run.template.paper.sides,
+          approved.outcomes[sample].sheets.size,
+        ) {
+          findings.push(Finding { case, sample, page })
+        }
       }
     }
   }
@@ -45,32 +52,32 @@ pub fn customers_with(findings: [Finding], case: Case, audience: [Int]) -> Int {
   customers
 }
 
-fn Finding.is_true_of(self, run: Run, approved: Run) -> Bool {
-  outcome = run.outcomes[@sample]
+// The cases that a statement has by itself, without being compared with its approved pages.
+pub fn cases_in(outcome: Outcome, sides: Sides) -> List<Case> {
+  pages = List.filled_by(outcome.layout.pages.size, page => Int(page))
+  Case.all.filter(case => pages.any(page => case.is_on(page, outcome, sides, none)))
+}
+
+fn Case.is_on(self, page: Int, outcome: Outcome, sides: Sides, approved_sheets: Int?) -> Bool {
   pages = outcome.layout.pages
-  blocks = pages[@page].blocks
-  is_last = @page + 1 == pages.size
+  blocks = pages[page].blocks
+  is_last = page + 1 == pages.size
 
   // What's printed first after a break. Notices and the footer come after all the rows.
-  opener: Part? = if @page == 0 {
-    none
-  } else {
-    blocks.first_where(block => block.height > 0)?.part
-  }
+  opener: Part? = if page == 0 { none } else { blocks.first_where(block => block.height > 0)?.part }
 
-  match @case {
-    :extra_sheet => is_last and outcome.sheets.size > approved.outcomes[@sample].sheets.size
+  match self {
+    :extra_sheet => is_last and approved_sheets is some(before) and outcome.sheets.size > before
     :footer_alone => opener is some(:footer)
     :notice_page => opener is some(:notice(_))
     :parted_subtotal => opener is some(:subtotal(_))
-    :no_rows =>
-      @page == 0 and not pages.any(page => page.blocks.any(block => block.part is :row(_)))
-    :lone_row => not is_last and breaks_after_first_row(outcome.layout, @page)
+    :no_rows => page == 0 and not pages.any(it => it.blocks.any(block => block.part is :row(_)))
+    :lone_row => not is_last and breaks_after_first_row(outcome.layout, page)
     :moved_heading =>
-      opener is some(:heading(_)) and blocks[0].height <= outcome.layout.spare_lines(@page - 1)
+      opener is some(:heading(_)) and blocks[0].height <= outcome.layout.spare_lines(page - 1)
     :no_line_spare => {
-      has_blank_back = run.template.paper.sides == :both and pages.size % 2 == 1
-      is_last and not has_blank_back and outcome.layout.spare_lines(@page) == 0
+      has_blank_back = sides == :both and pages.size % 2 == 1
+      is_last and not has_blank_back and outcome.layout.spare_lines(page) == 0
     }
   }
 }

@@ -18,7 +18,21 @@ pub spec fn Run.is_of(self, samples: [Statement]) -> Bool {
   }
 }
 
-pub data Refusal { problems: List<Problem> }
+// A statement is too long if a band fits on no page, or if it has too many pages.
+pub type Refusal = too_long(Problem) | too_narrow(List<Misfit>)
+
+pub fn Refusal.problems(self) -> List<Problem> {
+  claim result.is_empty() == not @has_reason()
+
+  match self {
+    :too_long(problem) => [problem]
+    :too_narrow(misfits) => misfits.sorted_by(it => it.line).map(it => it.problem())
+  }
+}
+
+pub spec fn Refusal.has_reason(self) -> Bool {
+  if self is :too_narrow(misfits) { not misfits.is_empty() } else { true }
+}
 
 const too_many_pages = Problem {
   line: none,
@@ -35,7 +49,7 @@ pub fn run_samples(template: Template, samples: [Statement]) -> Run {
     any sample in samples { lay_out(template, sample) fails _ }
   }
 
-  claim if fails Refusal(refusal) { not refusal.problems.is_empty() }
+  claim if fails Refusal(refusal) { refusal.has_reason() }
 
   var layouts = List<Layout>(), misfits = List<Misfit>()
   for at, sample in samples {
@@ -47,17 +61,14 @@ pub fn run_samples(template: Template, samples: [Statement]) -> Run {
 
     layouts.push(lay_out(template, sample)) catch failure {
       match failure {
-        TooTall(found) => fail Refusal { problems: [explain(found, template, sample)] }
-        TooManyPages(_) => fail Refusal { problems: [too_many_pages] }
+        TooTall(found) => fail Refusal.too_long(explain(found, template, sample))
+        TooManyPages(_) => fail Refusal.too_long(too_many_pages)
         TooNarrow(found) => misfits = worst_on_each_line(misfits + found.misfits).values()
       }
     }
   }
 
-  if not misfits.is_empty() {
-    fail Refusal { problems: misfits.sorted_by(it => it.line).map(it => it.problem()) }
-  }
-
+  if not misfits.is_empty() { fail Refusal.too_narrow(misfits) }
   Run { template, outcomes: onto_sheets(layouts, template.paper.sides) }
 }
 

@@ -7,7 +7,7 @@ fn sheet_counts(more: Str) -> List<Int> {
 
 fn problem_with(source: Str) -> Text {
   _ = run_samples(template_of([source]), [plain_statement(1)]) catch refusal {
-    [problem] = refusal.problems else panic("a band that doesn't fit is reported alone")
+    [problem] = refusal.problems() else panic("a band that doesn't fit is reported alone")
     return "{problem.line else 0}: {problem.message.cut('.').0}"
   }
 
@@ -40,7 +40,7 @@ test "one sample's wide figure refuses the run, wherever that sample comes" {
   var samples = List.filled(3, plain_statement(9))
   expect run_samples(template, samples).outcomes.size == 3
   samples[each(0..3)] = plain_statement(10)
-  expect run_samples(template, samples) fails Refusal { .. }
+  expect run_samples(template, samples) fails Refusal.too_narrow(_)
 }
 
 // A fourth digit would wrap the page's foot, and push it off the paper.

@@ -18,5 +18,5 @@ pub fn try_source(source: Str, samples: [Statement]) -> Trial {
 
   parsed = parse(source)
   if not parsed.problems.is_empty() { return :refused(parsed.problems) }
-  :ran(run_samples(parsed.template, samples) catch refusal { return :refused(refusal.problems) })
+  :ran(run_samples(parsed.template, samples) catch refusal { return :refused(refusal.problems()) })
 }

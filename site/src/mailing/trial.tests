@@ -183,7 +183,7 @@ test "a figure prints whole if it has room, and is refused if not" (
   source = source_with(line, width, column)
   expected = line.mistake(samples, width, column)
   run = run_on_tall_enough_pages(template_of([source]), samples) catch refusal {
-    [problem] = refusal.problems else panic("only one line can be too narrow")
+    [problem] = refusal.problems() else panic("only one line can be too narrow")
     expect expected is some(mistake) and problem.message.contains(mistake)
     expect problem.line is some(number) and source.lines()[number - 1] == line.text()
     return

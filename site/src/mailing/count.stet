@@ -1,0 +1,82 @@
+// Counts a template on every sample. That's done a draw at a time, so that the work can be shared.
+import ../rules/layout { lay_out }
+import ../template/misfit { Misfit, worst_on_each_line }
+import ../template/template { Problem, Template }
+import ./awkward { Case, cases_in }
+import ./run { Refusal, run_samples }
+import ./samples { Sample, longest, make_samples, per_length, sample_at, sample_count }
+
+// All that's kept of one sample's pages.
+pub data Counted { sheets: Size, cases: List<Case> }
+
+// The sample can be laid out with the template, and takes this many sheets.
+spec fn Counted.is_of(self, template: Template, sample: Sample) -> Bool {
+  lay_out(template, sample.statement()) returns layout
+    and @sheets
+      == if template.paper.sides == :both { (layout.pages.size + 1) / 2 } else { layout.pages.size }
+}
+
+// What comes of trying a template on the samples that have one number.
+pub type Draw = passed(List<Counted>) | refused(Refusal)
+
+spec fn Draw.is_of(self, template: Template, number: Int) -> Bool {
+  match self {
+    :passed(lengths) => lengths.size == longest + 1
+      and every rows, counted in lengths { counted.is_of(template, Sample { rows, number }) }
+    :refused(refusal) => refusal.has_reason()
+      and any sample in make_samples(number) { lay_out(template, sample) fails _ }
+  }
+}
+
+export fn try_draw(template: Template, number: Int) -> Draw {
+  claim result.is_of(template, number)
+
+  run = run_samples(template, make_samples(number)) catch refusal { return :refused(refusal) }
+  :passed(run.outcomes.map(outcome => Counted {
+    sheets: outcome.sheets.size,
+    cases: cases_in(outcome, template.paper.sides),
+  }))
+}
+
+// A template that every sample has passed. `samples` goes by their positions.
+pub data Count { template: Template, samples: List<Counted> }
+
+pub type Trial = counted(Count) | refused(List<Problem>)
+
+// `draws` are the template's, in order of their numbers.
+pub fn conclude(template: Template, draws: [Draw]) -> Trial {
+  require draws.size == per_length
+  spec are_its_own = every at, draw in draws { draw.is_of(template, at + 1) }
+
+  // Nothing is counted until every sample has passed, and then each has its own sheets.
+  claim (result is :counted(_)) == every draw in draws { draw is :passed(_) }
+  claim if are_its_own and result is :counted(count) {
+    count.template == template
+      and count.samples.size == sample_count
+      and every position, counted in count.samples { counted.is_of(template, sample_at(position)) }
+  }
+
+  claim if are_its_own and result is :refused(problems) { not problems.is_empty() }
+
+  if refusal_in(draws) is some(refusal) { return :refused(refusal.problems()) }
+  samples = List.filled_by(sample_count, position => {
+    sample = sample_at(position)
+    :passed(lengths) = draws[sample.number - 1] else panic("no draw was refused")
+    lengths[sample.rows]
+  })
+
+  :counted(Count { template, samples })
+}
+
+// As within one draw, a statement that's too long is reported before any figure is.
+fn refusal_in(draws: [Draw]) -> Refusal? {
+  var misfits = List<Misfit>(), is_refused = false
+  for draw in draws {
+    :refused(refusal) = draw else continue
+    :too_narrow(found) = refusal else return refusal
+    misfits += found
+    is_refused = true
+  }
+
+  if is_refused { Refusal.too_narrow(worst_on_each_line(misfits).values()) } else { none }
+}
