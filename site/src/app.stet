@@ -1,4 +1,5 @@
 import icons { Icon }
+import site
 import extra/panes { Pane, Panes }
 import widgets/dialog
 import widgets/shortcuts
@@ -13,6 +14,9 @@ import ./views/impact { Impact }
 import ./views/preview { Preview }
 import ./views/source { Source }
 import ./views/totals { MailingTotals }
+
+// Counting takes a third of the time as Wasm.
+const config = site.Config { wasm: ["site/src/mailing/count"] }
 
 const layout = [
   Pane { label: "Template", size: 430, least: 280 },

@@ -18,8 +18,8 @@ pub fn close_guide() { @is_guide_open = false }
 
 pub fn perform(chosen: Action) {
   match chosen {
-    :shorter => workspace.show_sample(workspace.sample - 1)
-    :longer => workspace.show_sample(workspace.sample + 1)
+    :shorter => workspace.show_length(workspace.sample.rows - 1)
+    :longer => workspace.show_length(workspace.sample.rows + 1)
     :other_version =>
       workspace.show_version(if workspace.version == :draft { :approved } else { :draft })
     :enlarge => workspace.toggle_enlarged()

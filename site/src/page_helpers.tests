@@ -1,16 +1,30 @@
-import test_tabs { BrowserTab, css, open_tab, wait }
+import json
+import test_tabs { BrowserTab, css, open_blank_tab, wait }
 
-pub fn open_page() -> BrowserTab {
-  tab = open_tab("/")
+// Opens the page with these values already saved, and doesn't wait for its counts.
+pub fn open_uncounted(saved: [(Str, Str)] = []) -> BrowserTab {
+  tab = open_blank_tab()
   tab.resize(1440, 900)
+  for (key, value) in saved { tab.store(:local, key, value) }
+  tab.visit("/")
   tab
 }
 
-// Replaces the draft, and waits for it to be tried.
+pub fn open_page(saved: [(Str, Str)] = []) -> BrowserTab {
+  tab = open_uncounted(saved: saved)
+  wait_for_counts()
+  tab
+}
+
+// A worker's job takes 10 ms in a test. The price of a line comes later still.
+pub fn wait_for_counts() { wait(250ms) }
+
+// Replaces the draft, and waits for it to be read and counted.
 pub fn write(tab: BrowserTab, source: Str) {
   tab.type("Template", "")
   tab.paste("Template", source)
-  wait(1s)
+  wait(200ms)
+  wait_for_counts()
 }
 
 pub fn texts(tab: BrowserTab, selector: Str) -> List<Text> { tab.texts(css(selector)) }
@@ -36,8 +50,7 @@ pub const flat_source = [
 //     on last   4   2   4   1   3   2   2   1   0    3
 //     sheets    2   3   3   4   5   6   7   8  10   14
 pub fn open_small_mailing() -> BrowserTab {
-  tab = open_page()
-  write(tab, flat_source)
+  tab = open_page(saved: [("draft", json.encode(Text(flat_source)))])
   tab.click("Settings")
   tab.type("Customers", "10")
   tab.type("Most sheets in a DL", "2")

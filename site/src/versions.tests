@@ -1,6 +1,6 @@
 import json
 import test_tabs { BrowserTab, css, wait }
-import ./page_helpers { open_page, texts, write }
+import ./page_helpers { open_page, texts, wait_for_counts, write }
 
 with test_tabs
 
@@ -8,11 +8,7 @@ const mended = starter.replace("Harrow & Finch", "Acme")
 const too_narrow = mended.replace(">9 >10", ">8 >10")
 
 fn open_saved(draft: Str, approved: Str) -> BrowserTab {
-  tab = open_page()
-  tab.store(:local, "draft", json.encode(Text(draft)))
-  tab.store(:local, "approved", json.encode(Text(approved)))
-  tab.reload()
-  tab
+  open_page(saved: [("draft", json.encode(Text(draft))), ("approved", json.encode(Text(approved)))])
 }
 
 fn is_warned(tab: BrowserTab) -> Bool { tab.is_visible("The approved template has a mistake") }
@@ -34,6 +30,7 @@ test "a saved template that breaks a figure is kept, with a warning until it's m
   tab.click("Approve")
   expect not is_warned(tab) and tab.is_visible("No changes yet")
   tab.reload()
+  wait_for_counts()
   expect not is_warned(tab) and tab.value("Template") == mended
 }
 
@@ -52,13 +49,14 @@ test "whatever its mistake, each way to the approved text gives what was saved" 
   tab.click("Review the change")
   tab.click("Discard the draft")
   tab.reload()
+  wait_for_counts()
   expect tab.value("Template") == saved and is_warned(tab)
 }
 
 test "the approved text can be mended as the draft, once that's been confirmed" {
   set_time_limit(120s)
   tab = open_saved(first_draft, too_narrow)
-  expect texts(tab, ".headline") == ["+6,174 sheets"]
+  expect texts(tab, ".headline") == ["+3,087 sheets"]
   tab.click("Mend it as the draft")
   tab.click("Cancel")
   expect tab.value("Template") == first_draft

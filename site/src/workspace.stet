@@ -1,8 +1,9 @@
 // The version, the sample and the band that are being looked at.
 import ./estimate
-import ./mailing/awkward { Case, find_awkward, next_finding }
-import ./mailing/samples
-import ./mailing/summary { summarize }
+import ./mailing/awkward { Case, find_awkward }
+import ./mailing/run { Run, run_samples }
+import ./mailing/samples { Sample, sample_at }
+import ./mailing/summary { Summary, summarize }
 import ./rules/printing { print_pages }
 import ./template/counterpart { counterpart }
 import ./template/parse { parse }
@@ -16,31 +17,63 @@ pub table Version | label: Str {
 
 pub var version = Version.draft
 pub live source = if @version == :draft { versions.draft } else { versions.approved }
-pub live shown = if @version == :draft { versions.draft_run } else { versions.approved_run }
 
-pub live summaries =
-  summarize(@shown, versions.approved_run, estimate.customers, estimate.assumed.rates)
+pub live count =
+  versions.counts.map(both => if @version == :draft { both.draft } else { both.approved })
+
+pub live summaries: List<Summary> = if @count is some(own) and versions.counts is some(both) {
+  summarize(own, both.approved, estimate.customers, estimate.assumed.rates)
+} else {
+  []
+}
 
 pub fn show_version(chosen: Version) { @version = chosen }
 
-// The sample's position, which is also its number of rows. The first to be shown is one that
-// the first draft's extra line spills onto another sheet.
-pub var sample = 56
-pub live statement = versions.statements[@sample]
-pub live outcome = @shown.outcomes[@sample]
+// The first to be shown is one that the first draft's extra line spills onto another sheet.
+pub var sample = Sample { rows: 56 }
+pub live statement = @sample.statement()
+
+// The sample on show is laid out by itself, and doesn't wait for the count. So it may be given a
+// template that has no room for it, which the count will refuse.
+live approved_run =
+  run_with(versions.baseline) else run_with(versions.example) else panic("the starter runs")
+
+live draft_run =
+  run_with(versions.newest_draft) else run_with(versions.passed_draft) else @approved_run
+
+fn run_with(template: Template) -> Run? {
+  run_samples(template, [@statement]) catch _ { return none }
+}
+
+pub live shown = if @version == :draft { @draft_run } else { @approved_run }
+pub live outcome = @shown.outcomes[0]
+pub live approved_sheets = @approved_run.outcomes[0].sheets.size
 pub live pages = print_pages(@shown.template, @statement, @outcome.layout)
 
-pub fn show_sample(length: Int) { @sample = length.clamp(0, samples.longest) }
+pub fn show_length(length: Int) {
+  rows = length.clamp(0, samples.longest)
+  if rows != @sample.rows { @sample = Sample { rows } }
+}
 
 pub var is_enlarged = false
 
 pub fn toggle_enlarged() { @is_enlarged = not @is_enlarged }
 
-pub live findings = find_awkward(@shown, versions.approved_run)
+pub live findings = find_awkward(@outcome, @shown.template.paper.sides, @approved_sheets)
 
+// The positions of the samples that have this case, in order.
+pub fn samples_with(case: Case) -> List<Int> {
+  (some(own), some(both)) = (@count, versions.counts) else return []
+  own.samples_with(case, both.approved)
+}
+
+// Shows the next sample that has this case. After the last, it goes back to the first.
 pub fn jump_to(case: Case) {
-  finding = next_finding(@findings, case, @sample) else return
-  @sample = finding.sample
+  current = @sample.position()
+  @sample = sample_at(samples_with(case).min_by(it => (it <= current, it)) else return)
+
+  // The pages may be newer than the count, and no longer have it.
+  finding = @findings.first_where(it => it.case == case) else return
   Window.scroll_into_view("page-{finding.page + 1}")
 }
 

@@ -2,7 +2,7 @@
 import ../rules/flow { Part }
 import ../rules/layout { Layout }
 import ../rules/sheets { Sides }
-import ./run { Outcome, Run }
+import ./run { Outcome }
 
 pub table Case    | label: Str {
   extra_sheet     | "More sheets than approved"
@@ -15,47 +15,25 @@ pub table Case    | label: Str {
   no_rows         | "No rows at all"
 }
 
-// Samples and pages are both counted from 0.
-pub data Finding { case: Case, sample: Int, page: Int }
+// Pages are counted from 0.
+pub data Finding { case: Case, page: Int }
 
-// The findings are in order of their samples, and then of their pages.
-pub fn find_awkward(run: Run, approved: Run) -> List<Finding> {
+// The findings are in order of their pages.
+pub fn find_awkward(outcome: Outcome, sides: Sides, approved_sheets: Int?) -> List<Finding> {
   var findings = List<Finding>()
-  for sample, outcome in run.outcomes {
-    for page in 0..outcome.layout.pages.size {
-      for case in Case.all {
-        if case.is_on(
-          page,
-          outcome,
-          run.template.paper.sides,
-          approved.outcomes[sample].sheets.size,
-        ) {
-          findings.push(Finding { case, sample, page })
-        }
-      }
+  for page in 0..outcome.layout.pages.size {
+    for case in Case.all {
+      if case.is_on(page, outcome, sides, approved_sheets) { findings.push(Finding { case, page }) }
     }
   }
 
   findings
 }
 
-// The next sample after `current` that has this case. After the last, it goes back to the first.
-pub fn next_finding(findings: [Finding], case: Case, current: Int) -> Finding? {
-  findings.filter(it => it.case == case).min_by(it => (it.sample <= current, it.sample, it.page))
-}
-
-// A customer is counted once, however many of their pages have the case.
-pub fn customers_with(findings: [Finding], case: Case, audience: [Int]) -> Int {
-  samples = Set.of(findings.filter(it => it.case == case).map(it => it.sample))
-  var customers = 0
-  for sample in samples { customers += audience[sample] }
-  customers
-}
-
 // The cases that a statement has by itself, without being compared with its approved pages.
 pub fn cases_in(outcome: Outcome, sides: Sides) -> List<Case> {
-  pages = List.filled_by(outcome.layout.pages.size, page => Int(page))
-  Case.all.filter(case => pages.any(page => case.is_on(page, outcome, sides, none)))
+  findings = find_awkward(outcome, sides, none)
+  Case.all.filter(case => findings.any(it => it.case == case))
 }
 
 fn Case.is_on(self, page: Int, outcome: Outcome, sides: Sides, approved_sheets: Int?) -> Bool {

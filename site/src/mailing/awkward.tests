@@ -6,7 +6,8 @@ fn cases_of(groups: Str, more_bands: Str = "") -> List<(Case, Int)> {
   sample = statement_of(0, groups.words().list().map(group => (group, Money.units(100))))
   draft = run.run_samples(template_of([small_source, more_bands]), [sample])
   approved = run.run_samples(template_of([small_source]), [sample])
-  find_awkward(draft, approved).map(finding => (finding.case, finding.page))
+  find_awkward(draft.outcomes[0], draft.template.paper.sides, approved.outcomes[0].sheets.size)
+    .map(finding => (finding.case, finding.page))
 }
 
 test "each case is found on its own page" {
@@ -27,9 +28,9 @@ test "a full page is only a risk if there's no blank side after it" {
 
 test "a break that falls between two groups isn't awkward" { expect cases_of("a a a a a b") == [] }
 
-test "a customer with two awkward pages is counted once" {
-  findings =
-    [(0, 0), (2, 0), (2, 1)].map(((sample, page)) => Finding { case: :lone_row, sample, page })
-  expect customers_with(findings, :lone_row, [1, 10, 100]) == 101
-  expect customers_with(findings, :no_rows, [1, 10, 100]) == 0
+test "a statement with two awkward pages has that case once" {
+  sample = statement_of(0, "a a a b b b c c".words().list().map(group => (group, Money.units(100))))
+  outcome = run.run_samples(template_of([small_source]), [sample]).outcomes[0]
+  expect find_awkward(outcome, :both, none).map(it => it.case) == [:lone_row, :lone_row]
+  expect cases_in(outcome, :both) == [:lone_row]
 }

@@ -1,7 +1,7 @@
 // What's assumed about the mailing.
 import json { Json }
+import ./count { Count }
 import ./envelopes { Batch, Rates }
-import ./run { Run }
 import ./samples { longest }
 
 pub type Customers = Int where 1 <= it <= 10_000_000, "Give a number from 1 to 10,000,000."
@@ -11,14 +11,14 @@ pub data Plan { customers: Customers = 250_000, commonest: Length = 30, rates: R
 pub Plan is Json
 
 // Each sample stands for the number of customers that's at its position in `audience`.
-pub fn batches_of(run: Run, audience: [Int]) -> List<Batch> {
+pub fn batches_of(count: Count, audience: [Int]) -> List<Batch> {
   claim result.map(batch => batch.statements) == audience
   claim every at, batch in result {
-    run.outcomes.get(at) is some(outcome) and batch.sheets_each == outcome.sheets.size
+    count.samples.get(at) is some(counted) and batch.sheets_each == counted.sheets
   }
 
   List.filled_by(audience.size, at => Batch {
     statements: audience[at],
-    sheets_each: run.outcomes[at].sheets.size,
+    sheets_each: count.samples[at].sheets,
   })
 }

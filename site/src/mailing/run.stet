@@ -1,9 +1,9 @@
-// A trial run, in which every sample is laid out with one template and put onto sheets.
+// A trial run, in which some samples are laid out with one template and put onto sheets.
 import ../rules/layout { Layout, TooManyPages, TooNarrow, TooTall, lay_out, most_pages }
 import ../rules/sheets { Sheet, Sides, print_run, sheets_for, sheets_of }
 import ../rules/statement { Statement }
 import ../template/misfit { Misfit, worst_on_each_line }
-import ../template/template { Line, Problem, Template }
+import ../template/template { Problem, Template }
 import ./too_tall { explain }
 
 pub data Outcome { layout: Layout, sheets: List<Sheet> }
@@ -87,11 +87,4 @@ fn onto_sheets(layouts: [Layout], sides: Sides) -> List<Outcome> {
   }
 
   outcomes
-}
-
-// The same run with a blank line added to one band, or none if that band would no longer fit.
-pub fn Run.with_extra_line(self, band: Int, samples: [Statement]) -> Run? {
-  var longer = copy @template
-  longer.bands[band].lines.push(Line {})
-  run_samples(longer, samples) catch Refusal(_) { return none }
 }

@@ -1,27 +1,41 @@
-// The main facts about each sample in a run.
+// What becomes of the customers who have each length of statement.
+import ./count { Count }
 import ./envelopes { Envelope, Rates }
-import ./run { Run }
+import ./samples { Sample, longest, per_length }
 
-// `change` is how many more sheets it takes than with the approved template.
-pub data Summary {
-  rows: Int,
-  customers: Int,
-  pages: Int,
-  sheets: Int,
-  change: Int,
-  envelope: Envelope,
-}
+// Only those who take as many sheets as with the approved template go by their envelope.
+pub type Fate = same(Envelope) | loses | gains
 
-pub fn summarize(run: Run, approved: Run, audience: [Int], rates: Rates) -> List<Summary> {
-  List.filled_by(audience.size, rows => {
-    sheets = run.outcomes[rows].sheets.size
+const fates: List<Fate> = [:same(:dl), :same(:c5), :same(:c4), :loses, :gains]
+
+// Some of a length's samples, and the customers that they stand for.
+pub data Share { fate: Fate, samples: Int, customers: Int }
+
+// There's a share for each fate that one of the length's samples has.
+pub data Summary { rows: Int, customers: Int, shares: List<Share> }
+
+pub fn summarize(count: Count, approved: Count, audience: [Int], rates: Rates) -> List<Summary> {
+  List.filled_by(longest + 1, rows => {
+    samples = List.filled_by(per_length, at => {
+      position = Sample { rows, number: at + 1 }.position()
+      fate = fate_of(count.samples[position].sheets, approved.samples[position].sheets, rates)
+      (fate, audience[position])
+    })
+
+    shares = fates.map(fate => {
+      own = samples.filter(it => it.0 == fate)
+      Share { fate, samples: own.size, customers: own.sum(it => it.1) }
+    })
+
     Summary {
       rows,
-      customers: audience[rows],
-      pages: run.outcomes[rows].layout.pages.size,
-      sheets,
-      change: sheets - approved.outcomes[rows].sheets.size,
-      envelope: rates.envelope_for(sheets),
+      customers: samples.sum(it => it.1),
+      shares: shares.filter(it => it.samples > 0),
     }
   })
+}
+
+fn fate_of(sheets: Int, approved: Int, rates: Rates) -> Fate {
+  if sheets == approved { return :same(rates.envelope_for(sheets)) }
+  if sheets > approved { :gains } else { :loses }
 }

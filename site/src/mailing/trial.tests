@@ -4,8 +4,19 @@ import ../helpers {
 }
 import ../rules/money { Money, pounds }
 import ../rules/printing { print_pages }
-import ../template/template { BandKind, Field }
+import ../rules/statement { Statement }
+import ../template/parse { parse }
+import ../template/template { BandKind, Field, Problem }
+import ./run { Run, run_samples }
 import ./samples { make_samples }
+
+type Tried = ran(Run) | refused(List<Problem>)
+
+fn try_source(source: Str, samples: [Statement]) -> Tried {
+  parsed = parse(source)
+  if not parsed.problems.is_empty() { return :refused(parsed.problems) }
+  :ran(run_samples(parsed.template, samples) catch refusal { return :refused(refusal.problems()) })
+}
 
 // Their figures are from 5 to 13 characters wide, and all but the first run over a page break.
 fn varied_samples() -> List<Statement> {

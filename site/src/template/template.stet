@@ -129,3 +129,10 @@ pub fn Template.position_of(self, name: BandName) -> Int? {
 pub fn Template.band_at_line(self, line: Int) -> BandName? {
   @name_of(try @bands.find_where(band => band.first_line <= line <= band.last_line))
 }
+
+// The same template with a blank line added to the band at `position`.
+pub fn Template.with_extra_line(self, position: Int) -> Template {
+  var longer = copy self
+  longer.bands[position].lines.push(Line {})
+  longer
+}

@@ -1,6 +1,6 @@
 // The awkward cases, each of which jumps to a sample that has it.
 import ../estimate
-import ../mailing/awkward { Case, customers_with }
+import ../mailing/awkward { Case }
 import ../workspace
 
 pub view AwkwardCases() {
@@ -14,21 +14,23 @@ pub view AwkwardCases() {
 }
 
 view CaseButton(case: Case) {
-  live found = workspace.findings.filter(it => it.case == case)
+  live found = workspace.samples_with(case)
 
   <button
     class="plain"
     data-case={case.name}
     disabled={@found.is_empty()}
-    class.here={@found.any(it => it.sample == workspace.sample)}
+    class.here={@found.has(workspace.sample.position())}
     on.click={workspace.jump_to(case)}
   >
     "{case.label} "
     <b>
-      if @found.is_empty() {
+      if workspace.count is none {
+        "…"
+      } else if @found.is_empty() {
         "none"
       } else {
-        "{customers_with(@found, case, estimate.customers).with_commas()}"
+        "{@found.sum(position => estimate.customers[position]).with_commas()}"
       }
     </b>
   </button>

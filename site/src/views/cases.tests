@@ -10,9 +10,10 @@ test "each case says how many customers have it" {
 }
 
 test "a case jumps to its page in each sample that has it, and then starts again" {
+  set_time_limit(120s)
   tab = open_small_mailing()
-  tab.type("Rows in the sample", "171")
-  for (rows, last_page) in [(176, 36), (6, 2), (11, 3)] {
+  tab.type("Rows in the sample", "172")
+  for (rows, last_page) in List.filled(20, (176, 36)) + List.filled(20, (6, 2)) + [(11, 3)] {
     tab.click(css("[data-case=footer_alone]"))
     expect tab.value("Rows in the sample") == "{rows}"
     expect texts(tab, "#page-{last_page} .flag").has("Only a footer on the last page")

@@ -3,14 +3,15 @@ import extra/diff_view
 import widgets/dialog
 import widgets/toasts
 import ../estimate
+import ../mailing/comparison { Difference }
 import ../versions
 import ./signed { signed_pounds, signed_sheets }
 
 pub view Impact() {
   var is_reviewing = false
-  live change = estimate.difference
+  live sheets = estimate.difference?.sheets else 0
 
-  <section class="impact" class.worse={@change.sheets > 0} class.better={@change.sheets < 0}>
+  <section class="impact" class.worse={@sheets > 0} class.better={@sheets < 0}>
     <div role="status">
       if not versions.problems.is_empty() {
         <h2>"The draft can't be counted"</h2>
@@ -32,8 +33,14 @@ pub view Impact() {
 }
 
 view Summary() {
-  change = estimate.difference
+  if estimate.difference is some(change) {
+    <Change change={change}/>
+  } else {
+    <p class="headline">"Counting…"</p>
+  }
+}
 
+view Change(change: Difference) {
   <p class="headline">
     if change.sheets == 0 { "No extra sheets" } else { {signed_sheets(change.sheets)} }
   </p>
@@ -84,7 +91,7 @@ view ReviewDialog(on.close) {
     <footer>
       <button class="danger" on.click={discard()}>"Discard the draft"</button>
       <button class="end" autofocus on.click={on.close()}>"Keep editing"</button>
-      <button class="primary" disabled={not versions.problems.is_empty()} on.click={approve()}>
+      <button class="primary" disabled={not versions.is_draft_counted} on.click={approve()}>
         "Approve"
       </button>
     </footer>

@@ -52,7 +52,7 @@ test "the approved template has its own pages, and discarding the draft goes bac
 test "a mistake can't be approved, even before it has been reported" {
   tab = open_page()
   tab.type("Template", "oops")
-  review(tab, "Approve")
+  tab.click("Review the change")
   expect tab.is_disabled("Approve") and tab.stored(:local, "approved") is none
 }
 
@@ -62,4 +62,13 @@ test "a saved template that doesn't run is shown with the starter's pages" {
   tab.reload()
   tab.click("Approved")
   expect texts(tab, "[data-kind=notice]")[0].ends_with("the day before.")
+}
+
+test "a page footer that still fits on its line costs nothing" {
+  tab = open_page()
+  review(tab, "Discard the draft")
+  wording = "Harrow & Finch Ltd, registered in England, 01234567"
+  write(tab, tab.value("Template").replace("Harrow & Finch Ltd", wording))
+  expect texts(tab, ".headline") == ["No extra sheets"]
+  expect texts(tab, "#page-1 [data-kind=page_footer] .line").last() == "{wording} Page 1 of 2"
 }

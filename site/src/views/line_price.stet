@@ -1,12 +1,10 @@
 // What one more line in the selected band would cost, before anyone has typed it.
+import ../counter { try_on_every_sample }
 import ../estimate
-import ../mailing/comparison { Difference, compare }
-import ../mailing/plan { batches_of }
+import ../mailing/count { Trial }
 import ../versions
 import ../workspace
 import ./signed { signed_pounds, signed_sheets }
-
-type Forecast = counting | too_tall | costs(Difference)
 
 pub view LinePrice() {
   <p id="line-price">
@@ -21,27 +19,29 @@ pub view LinePrice() {
 }
 
 view Price(band: Int) {
-  var forecast = Forecast.counting
+  var trial: Trial? = none
 
-  // This takes a run of its own, so it waits until the caret has settled.
+  // This takes a count of its own, so it waits until the caret has settled and the workers are
+  // free.
   task count {
-    restart on band, workspace.shown.template, estimate.assumed
+    restart on band, workspace.shown.template, versions.is_counting
 
-    @forecast = :counting
+    @trial = none
+    if versions.is_counting { return }
     await sleep(300ms)
-    @forecast = forecast_for(band)
+    @trial = await try_on_every_sample(workspace.shown.template.with_extra_line(band))
   }
 
-  match @forecast {
-    :counting => <span class="muted">"Counting…"</span>
-    :too_tall => <b>"Wouldn't fit on the page"</b>
-    :costs(change) if change.sheets == 0 => <b>"No extra sheets"</b>
-    :costs(change) => <b>"{signed_sheets(change.sheets)}, {signed_pounds(change.cost)}"</b>
+  match (workspace.count, @trial) {
+    (some(count), some(:counted(longer))) => {
+      change = estimate.difference_between(count, longer)
+      if change.sheets == 0 {
+        <b>"No extra sheets"</b>
+      } else {
+        <b>"{signed_sheets(change.sheets)}, {signed_pounds(change.cost)}"</b>
+      }
+    }
+    (_, some(:refused(_))) => <b>"Wouldn't fit on the page"</b>
+    else => <span class="muted">"Counting…"</span>
   }
-}
-
-fn forecast_for(band: Int) -> Forecast {
-  longer = workspace.shown.with_extra_line(band, versions.statements) else return :too_tall
-  before = batches_of(workspace.shown, estimate.customers)
-  :costs(compare(before, batches_of(longer, estimate.customers), estimate.assumed.rates))
 }

@@ -27,5 +27,6 @@ test "the forecast for the approved notice is what the draft's extra line costs"
 test "a band that already fills a page has no room for a line" {
   tab = open_page()
   write(tab, "{flat_source}\n[notice]\n1\n2\n3\n4\n5")
+  wait(1s)
   expect texts(tab, "#line-price b") == ["Wouldn't fit on the page"]
 }

@@ -23,7 +23,7 @@ pub view PlanDialog(on.close) {
     <form on.submit={save(form)}>
       <h2>"Mailing settings"</h2>
       <p class="muted">
-        "The counts are estimates. Each sample stands for all the customers who have that many rows."
+        "The counts are estimates. The customers who have each number of rows are shared among twenty samples."
       </p>
       <PlanFields plan={estimate.assumed}/>
       <footer>

@@ -1,5 +1,6 @@
 // One sample statement, sheet by sheet.
 import icons { Icon }
+import ../estimate
 import ../mailing/samples { longest }
 import ../rules/sheets { Sheet }
 import ../workspace
@@ -22,16 +23,16 @@ view SampleBar() {
     <button
       class="icon small"
       aria-label="Shorter statement"
-      disabled={workspace.sample == 0}
-      on.click={workspace.show_sample(workspace.sample - 1)}
+      disabled={workspace.sample.rows == 0}
+      on.click={workspace.show_length(workspace.sample.rows - 1)}
     >
       <Icon name={icons.chevron_left}/>
     </button>
     <button
       class="icon small"
       aria-label="Longer statement"
-      disabled={workspace.sample == longest}
-      on.click={workspace.show_sample(workspace.sample + 1)}
+      disabled={workspace.sample.rows == longest}
+      on.click={workspace.show_length(workspace.sample.rows + 1)}
     >
       <Icon name={icons.chevron_right}/>
     </button>
@@ -47,19 +48,20 @@ view SampleBar() {
 }
 
 view SampleFacts() {
-  sample = workspace.summaries[workspace.sample]
+  sheets = workspace.outcome.sheets.size
+  change = sheets - workspace.approved_sheets
   facts = [
-    sample.rows.with_noun("row", "rows"),
-    sample.pages.with_noun("page", "pages"),
-    "{sample.sheets.with_noun("sheet", "sheets")} in a {sample.envelope.label}",
-    "{sample.customers.with_noun("customer", "customers")}",
+    workspace.sample.rows.with_noun("row", "rows"),
+    workspace.outcome.layout.pages.size.with_noun("page", "pages"),
+    "{sheets.with_noun("sheet", "sheets")} in a {estimate.assumed.rates.envelope_for(sheets).label}",
+    estimate.customers[workspace.sample.position()].with_noun("customer", "customers"),
   ]
 
   <hgroup>
     <h2>
       "{workspace.statement.customer.name} "
-      if sample.change != 0 {
-        <span class="badge" class.danger={sample.change > 0}>{signed_sheets(sample.change)}</span>
+      if change != 0 {
+        <span class="badge" class.danger={change > 0}>{signed_sheets(change)}</span>
       }
     </h2>
     <p id="sample-facts">{facts.join(" · ")}</p>
@@ -84,10 +86,7 @@ view PageFigure(index: Int, caption: Str) {
       <span class="spare">"{printed.spare_lines.with_noun("line", "lines")} spare"</span>
     </figcaption>
     <PrintedSide printed={printed}/>
-    for finding in workspace.findings.filter(
-      it => it.sample == workspace.sample and it.page == index
-    )
-        key finding.case {
+    for finding in workspace.findings.filter(it => it.page == index) key finding.case {
       <span class="flag">{finding.case.label}</span>
     }
   </figure>

@@ -3,7 +3,7 @@ import fields
 import icons { Icon }
 import extra/data_table
 import ../estimate
-import ../mailing/envelopes { Envelope }
+import ../mailing/envelopes { Envelope, Tally }
 import ../rules/money { pounds }
 import ../workspace
 import ./plan_dialog { PlanDialog }
@@ -16,18 +16,21 @@ live shown = if workspace.version == :draft { estimate.draft } else { estimate.a
 
 pub view MailingTotals() {
   var is_planning = false
-  live overall = @shown.overall()
+  live overall = @shown?.overall()
 
   <section class="totals">
     <header>
-      <h2>"Mailing of {@overall.statements.with_commas()}"</h2>
+      <h2>"Mailing of {(@overall?.statements else estimate.assumed.customers).with_commas()}"</h2>
       <button class="ghost small" on.click={@is_planning = true}>
         <Icon name={icons.sliders_horizontal}/>"Settings"
       </button>
     </header>
     <dl>
-      <div><dt>"Sheets"</dt><dd id="sheets">{@overall.sheets.with_commas()}</dd></div>
-      <div><dt>"Paper and postage"</dt><dd id="cost">{pounds(@overall.cost)}</dd></div>
+      <div><dt>"Sheets"</dt><dd id="sheets">{@overall?.sheets.with_commas() else "…"}</dd></div>
+      <div>
+        <dt>"Paper and postage"</dt>
+        <dd id="cost">{@overall.map(it => pounds(it.cost)) else "…"}</dd>
+      </div>
     </dl>
     <EnvelopeTable/>
   </section>
@@ -36,11 +39,11 @@ pub view MailingTotals() {
 
 view EnvelopeTable() {
   live rows = Envelope.all.map(envelope => {
-    counted = @shown.of(envelope)
+    counted = (@shown else Tally {}).of(envelope)
     EnvelopeRow {
       size: envelope.label,
       statements: counted.statements,
-      change: counted.statements - estimate.approved.of(envelope).statements,
+      change: counted.statements - (estimate.approved else Tally {}).of(envelope).statements,
       sheets: counted.sheets,
     }
   })
@@ -56,6 +59,7 @@ view EnvelopeTable() {
     view cell(row, field) {
       match field {
         "size" => <b>{row.size}</b>
+        _ if @shown is none => "…"
         "statements" => "{row.statements.with_commas()}"
         "change" => if row.change == 0 {
           <span class="muted">"–"</span>

@@ -1,5 +1,5 @@
-import test_tabs
-import ../page_helpers { flat_source, open_page, open_small_mailing, texts, write }
+import test_tabs { wait }
+import ../page_helpers { flat_source, open_page, open_small_mailing, texts, wait_for_counts, write }
 
 with test_tabs
 
@@ -22,6 +22,7 @@ test "each price counts toward the cost, and is kept after a reload" {
   tab.type("Each printed sheet (£)", "0.01")
   tab.click("Save")
   tab.reload()
+  wait_for_counts()
   expect texts(tab, "#cost") == ["£631.62"]
 }
 
@@ -41,10 +42,27 @@ test "a setting that's out of range or blank isn't saved, and Cancel forgets the
   expect tab.value("Customers") == "250000"
 }
 
-test "the first visit's draft is counted with every figure on one line" {
+test "the first visit's draft is counted on twenty samples of each length" {
   tab = open_page()
-  expect texts(tab, "#sheets, #cost") == ["370,787", "£203,698.05"]
-  expect texts(tab, "#envelopes td:nth-child(2)") == ["141,613", "95,987", "12,400"]
+  expect texts(tab, "#sheets, #cost") == ["367,355", "£203,194.95"]
+  expect texts(tab, "#envelopes td:nth-child(2)") == ["145,071", "92,503", "12,426"]
   expect texts(tab, ".impact :is(.headline, li)")[..2]
-    == ["+6,174 sheets", "Paper and postage +£1,320.75"]
+    == ["+3,087 sheets", "Paper and postage +£630.90"]
+  expect texts(tab, "[data-case=footer_alone] b") == ["26,086"]
+
+  wait(1s)
+  expect texts(tab, "#line-price") == ["One more line in [notice] +2,883 sheets, +£582.75"]
+  tab.click("Approved")
+  expect texts(tab, "#sheets") == ["364,268"]
+}
+
+test "a small mailing is counted on the first samples of its own lengths" {
+  tab = open_page()
+  for (customers, totals, envelopes) in [("1", "1 £0.72", "1 0 0"), ("10", "14 £7.80", "6 4 0")] {
+    tab.click("Settings")
+    tab.type("Customers", customers)
+    tab.click("Save")
+    expect texts(tab, "#sheets, #cost").join(" ") == totals
+    expect texts(tab, "#envelopes td:nth-child(2)").join(" ") == envelopes
+  }
 }

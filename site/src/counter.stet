@@ -1,0 +1,23 @@
+// Counts in workers, so that the page never waits for it.
+import worker
+import ./mailing/count { Draw, Trial, conclude, try_draw }
+import ./mailing/samples { per_length }
+import ./template/template { Template }
+
+// Whether a count is held up because the workers' script can't be fetched.
+pub var is_stalled = false
+
+// Stopping the caller stops its workers too.
+pub fn try_on_every_sample(template: Template) -> Trial {
+  numbers = List.filled_by(per_length, at => at + 1)
+  conclude(template, await all_of(numbers, number => await draw_in_worker(template, number)))
+}
+
+fn draw_in_worker(template: Template, number: Int) -> Draw {
+  loop {
+    found = await worker.run(() => try_draw(template, number))
+    @is_stalled = found is none
+    if found is some(draw) { return draw }
+    await sleep(5s)
+  }
+}
