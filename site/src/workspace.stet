@@ -55,6 +55,8 @@ pub fn show_length(length: Int) {
   if rows != @sample.rows { @sample = Sample { rows } }
 }
 
+pub fn show_number(number: Int) { @sample.number = number.clamp(1, samples.per_length) }
+
 pub var is_enlarged = false
 
 pub fn toggle_enlarged() { @is_enlarged = not @is_enlarged }

@@ -1,14 +1,19 @@
 .sample-bar {
   display: flex;
+  flex-wrap: wrap;
   align-items: center;
   gap: 0.375rem;
   padding: 0.5rem 1rem;
   border-block: 1px solid var(--border);
 }
 
-hgroup { flex: 1; min-width: 0; margin-inline-start: 0.375rem; gap: 0; }
+hgroup { flex: 1 1 calc(100% - 6rem); min-width: 0; margin-inline-start: 0.375rem; gap: 0; }
 h2 { font-size: 0.95rem; }
 hgroup p { margin: 0; font-size: 0.8rem; color: var(--muted-foreground); }
+
+/* The words have a fixed width, so that the buttons stay under the pointer. */
+.sample-number { flex: 1; display: flex; align-items: center; gap: 0.375rem; font-size: 0.8rem; }
+.sample-number span { width: 8.5em; text-align: center; white-space: nowrap; }
 
 .desk {
   flex: 1;

@@ -1,7 +1,7 @@
 // One sample statement, sheet by sheet.
 import icons { Icon }
 import ../estimate
-import ../mailing/samples { longest }
+import ../mailing/samples { longest, per_length }
 import ../rules/sheets { Sheet }
 import ../workspace
 import ./chart { Chart }
@@ -37,6 +37,7 @@ view SampleBar() {
       <Icon name={icons.chevron_right}/>
     </button>
     <SampleFacts/>
+    <SampleNumber/>
     <button
       class="ghost small wide-only"
       aria-pressed={workspace.is_enlarged}
@@ -45,6 +46,30 @@ view SampleBar() {
       <Icon name={icons.zoom_in}/>"Enlarge"
     </button>
   </header>
+}
+
+view SampleNumber() {
+  number = workspace.sample.number
+
+  <div class="sample-number">
+    <button
+      class="icon small"
+      aria-label="Previous sample"
+      disabled={number == 1}
+      on.click={workspace.show_number(workspace.sample.number - 1)}
+    >
+      <Icon name={icons.chevron_up}/>
+    </button>
+    <span id="sample-number" role="status">"Sample {number} of {per_length}"</span>
+    <button
+      class="icon small"
+      aria-label="Next sample"
+      disabled={number == per_length}
+      on.click={workspace.show_number(workspace.sample.number + 1)}
+    >
+      <Icon name={icons.chevron_down}/>
+    </button>
+  </div>
 }
 
 view SampleFacts() {
