@@ -26,6 +26,9 @@ fn read_saved(saved: Str) -> Text? { some(json.try_decode<Text>(saved) else Text
 pub live draft = @saved_draft.value
 pub live approved = @saved_approved.value
 
+pub live parsed_draft = parse(@draft)
+pub live parsed_approved = parse(@approved)
+
 // A template that reads well, but that some sample can't be laid out with.
 data Refused { template: Template, problems: List<Problem> }
 
@@ -33,7 +36,6 @@ fn problems_with(template: Template?, refused: Refused?) -> List<Problem> {
   if refused is some(it) and template == it.template { it.problems } else { [] }
 }
 
-live parsed_approved = parse(@approved)
 var refused_approved: Refused? = none
 
 pub live approved_problems =
@@ -76,7 +78,9 @@ pub live is_counting = not @is_baseline_counted or @newest_draft != @passed_draf
 
 // This goes by the text itself, so it's false from the first key that changes what's printed.
 pub live is_draft_counted =
-  @is_baseline_counted and @counts is some(both) and both.draft.is_of(@draft)
+  @is_baseline_counted and @counts is some(both) and @parsed_draft.is_text_of(both.draft.template)
+
+pub live is_approved_counted = @is_baseline_counted and not @is_example_standing_in
 
 task count_baseline {
   restart on @baseline
@@ -92,6 +96,7 @@ task count_draft {
   restart on @readable_draft
 
   template = @readable_draft else return
+  await until @is_baseline_counted
   match await trial_of(template) {
     :counted(count) => @draft_count = count
     :refused(found) => @refused_draft = Refused { template, problems: found }
@@ -141,7 +146,6 @@ action read_draft_soon() {
 }
 
 fn read_draft() {
-  parsed = parse(@draft)
-  @misreadings = parsed.problems
-  if parsed.problems.is_empty() { @readable_draft = parsed.template }
+  @misreadings = @parsed_draft.problems
+  if @misreadings.is_empty() { @readable_draft = @parsed_draft.template }
 }

@@ -6,7 +6,6 @@ import ./mailing/samples { Sample, sample_at }
 import ./mailing/summary { Summary, summarize }
 import ./rules/printing { print_pages }
 import ./template/counterpart { counterpart }
-import ./template/parse { parse }
 import ./template/template { BandName, Template }
 import ./versions
 
@@ -17,9 +16,18 @@ pub table Version | label: Str {
 
 pub var version = Version.draft
 pub live source = if @version == :draft { versions.draft } else { versions.approved }
+live parsed = if @version == :draft { versions.parsed_draft } else { versions.parsed_approved }
 
 pub live count =
   versions.counts.map(both => if @version == :draft { both.draft } else { both.approved })
+
+live is_counted = if @version == :draft {
+  versions.is_draft_counted
+} else {
+  versions.is_approved_counted
+}
+
+pub live is_count_stale = @count is not none and not @is_counted
 
 pub live summaries: List<Summary> = if @count is some(own) and versions.counts is some(both) {
   summarize(own, both.approved, estimate.customers, estimate.assumed.rates)
@@ -49,6 +57,9 @@ pub live shown = if @version == :draft { @draft_run } else { @approved_run }
 pub live outcome = @shown.outcomes[0]
 pub live approved_sheets = @approved_run.outcomes[0].sheets.size
 pub live pages = print_pages(@shown.template, @statement, @outcome.layout)
+
+pub live are_pages_current =
+  @parsed.is_text_of(@shown.template) and @approved_run.template == versions.baseline
 
 pub fn show_length(length: Int) {
   rows = length.clamp(0, samples.longest)
@@ -80,7 +91,7 @@ pub fn jump_to(case: Case) {
 }
 
 // This is read from the text as it is now, which may be newer than the pages.
-live outline = parse(@source).template
+live outline = @parsed.template
 
 // The selected band, by its name in the text and by its name on the pages.
 var selected: BandName? = BandName { kind: :notice }

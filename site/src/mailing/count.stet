@@ -1,7 +1,6 @@
 // Counts a template on every sample. That's done a draw at a time, so that the work can be shared.
 import ../rules/layout { lay_out }
 import ../template/misfit { Misfit, worst_on_each_line }
-import ../template/parse { parse }
 import ../template/template { Problem, Template }
 import ./awkward { Case, cases_in }
 import ./run { Refusal, run_samples }
@@ -41,16 +40,6 @@ export fn try_draw(template: Template, number: Int) -> Draw {
 
 // A template that every sample has passed. `samples` goes by their positions.
 pub data Count { template: Template, samples: List<Counted> }
-
-// Whether this is the count of a template's text, which then has no mistakes.
-pub fn Count.is_of(self, source: Str) -> Bool {
-  claim if result {
-    @template == parse(source).template and @template.prints_its_sums()
-  }
-
-  parsed = parse(source)
-  parsed.problems.is_empty() and parsed.template == @template
-}
 
 // The positions of the samples that have an awkward case, in order.
 pub fn Count.samples_with(self, case: Case, approved: Count) -> List<Int> {

@@ -7,6 +7,11 @@ import ./template { Band, BandKind, Field, Line, Problem, Template }
 // The template is only fit to print if there are no problems.
 pub data Parsed { template: Template, problems: List<Problem> }
 
+// Whether the text that was read has no mistakes, and is that of `template`.
+pub fn Parsed.is_text_of(self, template: Template) -> Bool {
+  @problems.is_empty() and @template == template
+}
+
 // A line in brackets, and the numbered lines under it.
 data Section { name: Text, line: Size, body: List<(Size, Text)> = [] }
 

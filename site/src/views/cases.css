@@ -18,3 +18,5 @@ button {
 button:enabled:hover { background: var(--muted); }
 button.here:enabled { background: var(--flag); }
 button:disabled b { font-weight: 400; }
+
+.stale b { opacity: 0.5; }

@@ -2,10 +2,15 @@
 import ../estimate
 import ../mailing/awkward { Case }
 import ../workspace
+import ./out_of_date { OutOfDate }
 
 pub view AwkwardCases() {
-  <section>
-    <header><h2>"Awkward cases"</h2><small>"Customers"</small></header>
+  <section class.stale={workspace.is_count_stale}>
+    <header>
+      <h2>"Awkward cases"</h2>
+      <OutOfDate is_stale={workspace.is_count_stale}/>
+      <small>"Customers"</small>
+    </header>
     <ul id="cases">
       for case in Case.all { <li><CaseButton case={case}/></li> }
     </ul>

@@ -17,6 +17,8 @@ li::before { content: ""; width: 0.65rem; height: 0.65rem; border-radius: 2px; b
 svg { display: block; width: 100%; height: 100%; shape-rendering: crispEdges; }
 rect { fill: var(--tone); }
 .glow { opacity: 0.16; }
+.stale svg { opacity: 0.5; }
+.corner { position: absolute; top: 0; right: 0; }
 
 /* The slider lies unseen over the bars. Its thumb is as wide as one of them, so they line up. */
 input { position: absolute; inset: 0; width: 100%; height: calc(100% + 1.25rem); margin: 0; padding: 0; appearance: none; opacity: 0; cursor: ew-resize; }

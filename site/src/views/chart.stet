@@ -3,11 +3,12 @@ import ../mailing/envelopes { Envelope }
 import ../mailing/samples { longest, per_length }
 import ../mailing/summary { Fate, Summary }
 import ../workspace
+import ./out_of_date { OutOfDate }
 
 pub view Chart() {
   live tallest = workspace.summaries.map(it => it.customers).max() else 1
 
-  <section class="chart" style.--bars={longest + 1}>
+  <section class="chart" class.stale={workspace.is_count_stale} style.--bars={longest + 1}>
     <header>
       <h2>"Customers, by rows on their statement"</h2>
       <Legend/>
@@ -18,6 +19,7 @@ pub view Chart() {
           <Bar length={length} tallest={@tallest}/>
         }
       </svg>
+      <div class="corner"><OutOfDate is_stale={workspace.is_count_stale}/></div>
       <input
         type="range"
         aria-label="Rows in the sample"

@@ -19,4 +19,7 @@
 ul { margin: 0.25rem 0 0; padding: 0; font-size: 0.85rem; font-variant-numeric: tabular-nums; }
 li { display: flex; justify-content: space-between; gap: 0.5rem; margin: 0; }
 
+.stale { opacity: 0.5; }
+.progress { display: flex; align-items: center; gap: 0.375rem; color: var(--muted-foreground); font-size: 0.8rem; }
+
 .review { width: min(44rem, 100vw - 2rem); max-width: none; }

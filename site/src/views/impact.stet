@@ -2,9 +2,12 @@
 import extra/diff_view
 import widgets/dialog
 import widgets/toasts
+import ../counter
 import ../estimate
 import ../mailing/comparison { Difference }
+import ../mailing/samples { sample_count }
 import ../versions
+import ./out_of_date { OutOfDate }
 import ./signed { signed_pounds, signed_sheets }
 
 pub view Impact() {
@@ -24,6 +27,11 @@ pub view Impact() {
         <h2>"The draft, against the {baseline}"</h2>
         <Summary/>
       }
+      if counter.is_stalled {
+        <p>
+          "Counting is held up, since part of the page couldn't be fetched. It will keep trying."
+        </p>
+      }
     </div>
     if versions.draft != versions.approved {
       <button class="primary small" on.click={@is_reviewing = true}>"Review the change"</button>
@@ -33,8 +41,21 @@ pub view Impact() {
 }
 
 view Summary() {
-  if estimate.difference is some(change) {
-    <Change change={change}/>
+  live is_stale = not versions.is_draft_counted
+
+  // While the last draft to be counted is the approved one, there's no old change to show.
+  live is_worth_showing = not @is_stale or versions.passed_draft != versions.baseline
+
+  if @is_worth_showing and estimate.difference is some(change) {
+    <div class.stale={@is_stale}><Change change={change}/></div>
+    <p class="progress">
+      <OutOfDate is_stale={@is_stale}/>
+      if @is_stale {
+        "Counting again…"
+      } else {
+        "Counted on all {sample_count.with_commas()} samples"
+      }
+    </p>
   } else {
     <p class="headline">"Counting…"</p>
   }

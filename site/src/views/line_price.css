@@ -1,4 +1,5 @@
 p {
+  position: relative;
   display: flex;
   flex-wrap: wrap;
   justify-content: space-between;
@@ -11,3 +12,4 @@ p {
 }
 
 code { padding: 0; border: 0; background: none; }
+.corner { position: absolute; top: -0.75rem; right: 1rem; z-index: 3; }

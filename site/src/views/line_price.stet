@@ -4,6 +4,7 @@ import ../estimate
 import ../mailing/count { Trial }
 import ../versions
 import ../workspace
+import ./out_of_date { OutOfDate }
 import ./signed { signed_pounds, signed_sheets }
 
 pub view LinePrice() {
@@ -12,6 +13,7 @@ pub view LinePrice() {
         and workspace.shown.template.position_of(name) is some(band) {
       <span>"One more line in " <code>"[{name.kind.label}]"</code> " "</span>
       <Price band={band}/>
+      <span class="corner"><OutOfDate is_stale={workspace.is_count_stale}/></span>
     } else {
       "Click a band to see what one more line in it would cost."
     }

@@ -12,8 +12,8 @@ h2 { font-size: 0.95rem; }
 hgroup p { margin: 0; font-size: 0.8rem; color: var(--muted-foreground); }
 
 /* The words have a fixed width, so that the buttons stay under the pointer. */
-.sample-number { flex: 1; display: flex; align-items: center; gap: 0.375rem; font-size: 0.8rem; }
-.sample-number span { width: 8.5em; text-align: center; white-space: nowrap; }
+.sample-number { flex: 1 1 10rem; min-width: 0; display: flex; align-items: center; gap: 0.375rem; font-size: 0.8rem; }
+#sample-number { flex: none; width: 8.5em; text-align: center; white-space: nowrap; }
 
 .desk {
   flex: 1;

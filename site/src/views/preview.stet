@@ -5,6 +5,7 @@ import ../mailing/samples { longest, per_length }
 import ../rules/sheets { Sheet }
 import ../workspace
 import ./chart { Chart }
+import ./out_of_date { OutOfDate }
 import ./paper { BlankSide, PrintedSide }
 import ./signed { signed_sheets }
 
@@ -69,6 +70,7 @@ view SampleNumber() {
     >
       <Icon name={icons.chevron_down}/>
     </button>
+    <OutOfDate is_stale={not workspace.are_pages_current}/>
   </div>
 }
 

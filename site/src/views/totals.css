@@ -9,3 +9,5 @@ dt { color: var(--muted-foreground); font-size: 0.8rem; }
 dd { margin: 0; font-size: 1.1rem; font-weight: 600; font-variant-numeric: tabular-nums; }
 
 .totals :global(:is(td, th)) { height: auto; padding: 0.3rem 0.4rem; font-size: 0.8rem; }
+
+.stale dd, .stale :global(td) { opacity: 0.5; }

@@ -6,6 +6,7 @@ import ../estimate
 import ../mailing/envelopes { Envelope, Tally }
 import ../rules/money { pounds }
 import ../workspace
+import ./out_of_date { OutOfDate }
 import ./plan_dialog { PlanDialog }
 import ./signed { signed_number }
 
@@ -18,7 +19,7 @@ pub view MailingTotals() {
   var is_planning = false
   live overall = @shown?.overall()
 
-  <section class="totals">
+  <section class="totals" class.stale={workspace.is_count_stale}>
     <header>
       <h2>"Mailing of {(@overall?.statements else estimate.assumed.customers).with_commas()}"</h2>
       <button class="ghost small" on.click={@is_planning = true}>
@@ -26,7 +27,10 @@ pub view MailingTotals() {
       </button>
     </header>
     <dl>
-      <div><dt>"Sheets"</dt><dd id="sheets">{@overall?.sheets.with_commas() else "…"}</dd></div>
+      <div>
+        <dt>"Sheets " <OutOfDate is_stale={workspace.is_count_stale}/></dt>
+        <dd id="sheets">{@overall?.sheets.with_commas() else "…"}</dd>
+      </div>
       <div>
         <dt>"Paper and postage"</dt>
         <dd id="cost">{@overall.map(it => pounds(it.cost)) else "…"}</dd>
