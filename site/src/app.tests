@@ -3,6 +3,7 @@ import test_tabs { css, open_tab }
 with test_tabs
 
 test "the total at the foot of one page is at the top of the next" {
+  set_time_limit(120s)
   tab = open_tab("/")
   carried = tab.texts(css("#page-1 [data-kind=carried]"))[0]
   brought = tab.texts(css("#page-2 [data-kind=brought]"))[0]
@@ -10,12 +11,14 @@ test "the total at the foot of one page is at the top of the next" {
 }
 
 test "a subtotal of over a thousand pounds prints on one line" {
+  set_time_limit(120s)
   tab = open_tab("/")
   tab.click("Shorter statement")
   expect tab.texts(css("#page-2 [data-kind=subtotal] .line")).has("Larder total £1,066.97")
 }
 
 test "a longer statement has one more row" {
+  set_time_limit(120s)
   tab = open_tab("/")
   rows = tab.count(css("[data-kind=row]"))
   tab.click("Longer statement")
@@ -23,6 +26,7 @@ test "a longer statement has one more row" {
 }
 
 test "the first visit shows a statement that one extra line has spilled onto another sheet" {
+  set_time_limit(120s)
   tab = open_tab("/")
   expect tab.texts(css("figcaption b"))
     == ["Sheet 1, front", "Sheet 1, back", "Sheet 2, front", "Sheet 2, back"]
@@ -35,6 +39,7 @@ test "the first visit shows a statement that one extra line has spilled onto ano
 }
 
 test "the keys work outside the editor, and are only letters inside it" {
+  set_time_limit(120s)
   tab = open_tab("/")
   for key in ["j", "j", "k"] { tab.press(key) }
   expect tab.value("Rows in the sample") == "57"
@@ -48,6 +53,7 @@ test "the keys work outside the editor, and are only letters inside it" {
 }
 
 test "the guide lists the bands and the fields, and gives the rule for figures" {
+  set_time_limit(120s)
   tab = open_tab("/")
   tab.click("Guide")
   terms = tab.texts(css(".terms dt"))
@@ -62,6 +68,7 @@ test "the guide lists the bands and the fields, and gives the rule for figures" 
 }
 
 test "the page fits a phone, a tablet and a small laptop" {
+  set_time_limit(120s)
   tab = open_tab("/")
   for width in [360, 820, 1100] {
     tab.resize(width, 800)
@@ -72,6 +79,6 @@ test "the page fits a phone, a tablet and a small laptop" {
 }
 
 test "clicking and typing at random breaks nothing" {
-  set_time_limit(120s)
+  set_time_limit(300s)
   open_tab("/").run_random_steps(40)
 }

@@ -25,13 +25,13 @@ test "an old count is marked from the first key, and can't be approved until it'
   var looks = 0
   while texts(tab, ".review .headline") == ["+3,087 sheets"] {
     expect marked_places(tab) == places and tab.has_text(css(".review"), "Out of date")
-    expect tab.is_disabled("Approve") and looks < 50
+    expect tab.is_disabled("Approve") and looks < 100
     wait(10ms)
     looks += 1
   }
 
   // So some of those came after the pause, while the workers were counting.
-  expect looks > 20
+  expect looks > 80
   expect texts(tab, ".review .headline") == ["+5,970 sheets"]
     and tab.count(css(".out-of-date")) == 0
   tab.click("Approve")
@@ -39,6 +39,7 @@ test "an old count is marked from the first key, and can't be approved until it'
 }
 
 test "the statement on show doesn't wait for the count" {
+  set_time_limit(120s)
   tab = open_page()
   add_line(tab)
   expect tab.has_text(css(".sample-bar"), "Out of date")
@@ -51,10 +52,10 @@ test "a line that's deleted again leaves the old count, however far its own had 
   set_time_limit(120s)
   tab = open_page()
   add_line(tab)
-  wait(each(100ms, 205ms, 400ms))
+  wait(each(100ms, 805ms, 1s))
   tab.press("backspace")
   tab.press("backspace")
-  for _ in 0..30 {
+  for _ in 0..50 {
     if marked_places(tab) != places { expect texts(tab, ".headline") == ["+3,087 sheets"] }
     wait(20ms)
   }
@@ -63,6 +64,7 @@ test "a line that's deleted again leaves the old count, however far its own had 
 }
 
 test "nothing is counted or can be approved when the page has just opened" {
+  set_time_limit(120s)
   tab = open_uncounted()
   expect texts(tab, ".headline, #sheets, #cost") == ["Counting…", "…", "…"]
   expect tab.count(css("[data-kind=row]")) == 56
@@ -73,9 +75,10 @@ test "nothing is counted or can be approved when the page has just opened" {
 }
 
 test "a count that ends after the settings have changed goes by the new ones" {
+  set_time_limit(120s)
   tab = open_page()
   add_line(tab)
-  wait(200ms)
+  wait(805ms)
   tab.click("Settings")
   tab.type("Customers", "1")
   tab.click("Save")
@@ -128,9 +131,10 @@ test "a draft that just one sample has no room for is never approved, and its pa
 }
 
 test "a mistake that's typed during a count leaves the pages and counts of the text before it" {
+  set_time_limit(120s)
   tab = open_page()
   add_line(tab)
-  wait(200ms)
+  wait(700ms)
   tab.press("\{")
   wait(200ms)
   wait_for_counts()

@@ -16,8 +16,8 @@ pub fn open_page(saved: [(Str, Str)] = []) -> BrowserTab {
   tab
 }
 
-// A worker's job takes 10 ms in a test. The price of a line comes later still.
-pub fn wait_for_counts() { wait(250ms) }
+// A draft's count starts after 600 ms, and takes 10 ms in a test. The price of a line comes later.
+pub fn wait_for_counts() { wait(650ms) }
 
 // Replaces the draft, and waits for it to be read and counted.
 pub fn write(tab: BrowserTab, source: Str) {

@@ -96,6 +96,9 @@ task count_draft {
   restart on @readable_draft
 
   template = @readable_draft else return
+
+  // A busy worker is slow to stop, so starting some between words would soon slow the typing.
+  await sleep(600ms)
   await until @is_baseline_counted
   match await trial_of(template) {
     :counted(count) => @draft_count = count

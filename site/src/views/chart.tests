@@ -4,6 +4,7 @@ import ../page_helpers { flat_source, open_page, open_small_mailing, texts, writ
 with test_tabs
 
 test "the bars show who gets which envelope, and who gains a sheet" {
+  set_time_limit(120s)
   tab = open_small_mailing()
   tab.click("Review the change")
   tab.click("Approve")
@@ -24,6 +25,7 @@ test "the bars show who gets which envelope, and who gains a sheet" {
 }
 
 test "a click picks the bar that's under it" {
+  set_time_limit(120s)
   tab = open_page()
   width = tab.bounding_box(css(".plot svg")).width
   for rows in [0, 7, 150, 180] {
@@ -38,6 +40,7 @@ test "a click picks the bar that's under it" {
 
 // On the bell curve, 60 rows are exp(-ln(61 / 31)²) times as common as 30, which is 63%.
 test "each bar stands on the axis, and is as tall as its share of the customers" {
+  set_time_limit(120s)
   tab = open_page()
   tallest = tab.bounding_box(css("g[data-rows='30']"))
   other = tab.bounding_box(css("g[data-rows='60']"))
@@ -62,6 +65,7 @@ fn parts_of(tab: BrowserTab, rows: Int, customers: Int) -> List<(Text, Int)> {
 }
 
 test "a bar is coloured in proportion to its customers" {
+  set_time_limit(120s)
   tab = open_page()
   expect parts_of(tab, 56, 2_538) == [("in-dl", 1_523), ("in-c5", 761), ("gains", 254)]
 

@@ -5,6 +5,7 @@ import ../page_helpers { open_page, texts, write }
 with test_tabs
 
 test "what's typed is printed, and is still there after a reload" {
+  set_time_limit(120s)
   tab = open_page()
   write(tab, "{small_source}\n[notice]\nClosed on Mon")
   for key in ["d", "a", "y"] { tab.press(key) }
@@ -15,6 +16,7 @@ test "what's typed is printed, and is still there after a reload" {
 }
 
 test "a mistake is reported, and the last good pages stay until it's mended" {
+  set_time_limit(120s)
   tab = open_page()
   write(tab, "[notice]\nHello\n{small_source}")
   write(tab, "[notice]\nHello \{nobody}\n{small_source}")
@@ -29,6 +31,7 @@ test "a mistake is reported, and the last good pages stay until it's mended" {
 }
 
 test "a figure that any sample has no room for is a mistake, which can't be counted or approved" {
+  set_time_limit(120s)
   tab = open_page()
   example = tab.value("Template")
   advice = "Give it more room, since a figure can't be broken between lines."
@@ -46,6 +49,7 @@ test "a figure that any sample has no room for is a mistake, which can't be coun
 }
 
 test "two tabs follow each other's edits" {
+  set_time_limit(120s)
   (first, second) = (open_page(), open_page())
   write(first, "[notice]\nOne\n{small_source}")
   expect texts(second, "[data-kind=notice]") == ["One"]
@@ -55,6 +59,7 @@ test "two tabs follow each other's edits" {
 }
 
 test "editing goes on when the browser can't save" {
+  set_time_limit(120s)
   tab = open_page()
   tab.set_storage_full(true)
   write(tab, "[notice]\nUnsaved\n{small_source}")

@@ -10,6 +10,7 @@ fn choose(tab: BrowserTab, contents: [u8]) {
 }
 
 test "a file replaces the draft, once that's been confirmed" {
+  set_time_limit(120s)
   tab = open_page()
   example = tab.value("Template")
   choose(tab, flat_source)
@@ -27,6 +28,7 @@ test "a file replaces the draft, once that's been confirmed" {
 }
 
 test "a line that the editor shows as ended by a lone CR is counted as a line" {
+  set_time_limit(120s)
   tab = open_page()
   choose(tab, "{flat_source}\n[notice]\nOne\rTwo\r\nThree")
   tab.click("Replace")
@@ -35,6 +37,7 @@ test "a line that the editor shows as ended by a lone CR is counted as a line" {
 }
 
 test "a file that isn't text, or is too large, is refused" {
+  set_time_limit(120s)
   tab = open_page()
   choose(tab, List.filled(3, u8(0xff)))
   choose(tab, "a".repeat(50_001))
@@ -43,6 +46,7 @@ test "a file that isn't text, or is too large, is refused" {
 }
 
 test "starting over brings back both versions of the example" {
+  set_time_limit(120s)
   tab = open_page()
   headline = texts(tab, ".headline")
   tab.click("Review the change")

@@ -36,6 +36,7 @@ test "a notice adds sheets, and taking it out again saves them" {
 }
 
 test "the approved template has its own pages, and discarding the draft goes back to it" {
+  set_time_limit(120s)
   tab = open_page()
   expect texts(tab, "[data-kind=notice]")[0].ends_with("continued custom.")
   tab.click("Approved")
@@ -50,6 +51,7 @@ test "the approved template has its own pages, and discarding the draft goes bac
 }
 
 test "a mistake can't be approved, even before it has been reported" {
+  set_time_limit(120s)
   tab = open_page()
   tab.type("Template", "oops")
   tab.click("Review the change")
@@ -57,6 +59,7 @@ test "a mistake can't be approved, even before it has been reported" {
 }
 
 test "a saved template that doesn't run is shown with the starter's pages" {
+  set_time_limit(120s)
   tab = open_page()
   tab.store(:local, "approved", `"oops"`)
   tab.reload()
@@ -65,6 +68,7 @@ test "a saved template that doesn't run is shown with the starter's pages" {
 }
 
 test "a page footer that still fits on its line costs nothing" {
+  set_time_limit(120s)
   tab = open_page()
   review(tab, "Discard the draft")
   wording = "Harrow & Finch Ltd, registered in England, 01234567"

@@ -5,6 +5,7 @@ with test_tabs
 
 // A line in the footer adds a page at 15 rows, which has a side to spare, and a sheet at 30.
 test "the price of a line follows the band and the settings" {
+  set_time_limit(120s)
   tab = open_small_mailing()
   tab.click(css("[data-kind=footer]"))
   wait(1s)
@@ -18,6 +19,7 @@ test "the price of a line follows the band and the settings" {
 }
 
 test "the forecast for the approved notice is what the draft's extra line costs" {
+  set_time_limit(120s)
   tab = open_page()
   tab.click("Approved")
   wait(1s)
@@ -25,6 +27,7 @@ test "the forecast for the approved notice is what the draft's extra line costs"
 }
 
 test "a band that already fills a page has no room for a line" {
+  set_time_limit(120s)
   tab = open_page()
   write(tab, "{flat_source}\n[notice]\n1\n2\n3\n4\n5")
   wait(1s)

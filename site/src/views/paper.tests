@@ -13,6 +13,7 @@ fn is_stripe_at(tab: BrowserTab, text: Str) -> Bool {
 }
 
 test "clicking a band scrolls to its definition, where typing changes it" {
+  set_time_limit(120s)
   tab = open_page()
   tab.click(css("[data-kind=footer]"))
   expect is_stripe_at(tab, "[footer]")
@@ -22,6 +23,7 @@ test "clicking a band scrolls to its definition, where typing changes it" {
 }
 
 test "a definition is found even after a long line has scrolled the editor sideways" {
+  set_time_limit(120s)
   tab = open_page()
   tab.click(css("[data-kind=notice]"))
   tab.paste("Template", " and more".repeat(20))
@@ -33,6 +35,7 @@ test "a definition is found even after a long line has scrolled the editor sidew
 }
 
 test "the right notice is found, even while the pages are out of date" {
+  set_time_limit(120s)
   tab = open_page()
   notices = "[notice]\nFirst\n[NOTICE]\nSecond"
   write(tab, "{small_source}\n{notices}")
@@ -80,6 +83,7 @@ test "however the notices have been edited since, a click finds its own or none"
 }
 
 test "the band that the caret is in is picked out on the paper" {
+  set_time_limit(120s)
   tab = open_page()
   write(tab, "{small_source}\n[notice]\n£££££ 😀\n[notice]\nSecond")
   expect texts(tab, ".band.selected") == ["Second"]
@@ -92,6 +96,7 @@ test "the band that the caret is in is picked out on the paper" {
 }
 
 test "on a phone, clicking an approved band brings its definition onto the screen" {
+  set_time_limit(120s)
   tab = open_page()
   tab.resize(390, 800)
   tab.click("Approved")

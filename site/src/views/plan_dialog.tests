@@ -4,6 +4,7 @@ import ../page_helpers { open_page, texts }
 with test_tabs
 
 test "too many customers are refused with words that give the limit" {
+  set_time_limit(120s)
   tab = open_page()
   tab.click("Settings")
   tab.type("Customers", "20000000")

@@ -4,6 +4,7 @@ import ../page_helpers { flat_source, open_page, texts, write }
 with test_tabs
 
 test "an awkward case is flagged under its own page alone" {
+  set_time_limit(120s)
   tab = open_page()
   expect texts(tab, "#page-3 .flag")
     == ["More sheets than approved", "Only a footer on the last page"]
@@ -11,6 +12,7 @@ test "an awkward case is flagged under its own page alone" {
 }
 
 test "printing on one side shows no backs" {
+  set_time_limit(120s)
   tab = open_page()
   write(tab, "{flat_source}\n[page]\nsides = 1")
   tab.type("Rows in the sample", "6")
@@ -22,6 +24,7 @@ fn on_show(tab: BrowserTab) -> Text {
 }
 
 test "each of a length's twenty can be seen, with the customers that it stands for" {
+  set_time_limit(120s)
   tab = open_page()
   expect on_show(tab)
     == "Marigold Tea Rooms +1 sheet / 56 rows · 3 pages · 2 sheets in a C5 · 127 customers / Sample 1 of 20"
@@ -41,6 +44,7 @@ test "each of a length's twenty can be seen, with the customers that it stands f
 }
 
 test "picking another length shows its number 1, and picking the same one doesn't" {
+  set_time_limit(120s)
   tab = open_page()
   tab.click("Next sample")
   tab.click("Longer statement")
@@ -57,6 +61,7 @@ test "picking another length shows its number 1, and picking the same one doesn'
 }
 
 test "awkward cases are visited in order of length, and then of number" {
+  set_time_limit(120s)
   tab = open_page()
   tab.click(css("[data-case=extra_sheet]"))
   expect on_show(tab).starts_with("Copper Kettle Café +1 sheet / 56 rows")

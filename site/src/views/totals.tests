@@ -5,6 +5,7 @@ with test_tabs
 
 // With the approved template, no statement takes more than two sheets.
 test "the sheets are counted by envelope size" {
+  set_time_limit(120s)
   tab = open_small_mailing()
   expect texts(tab, "#sheets, #cost") == ["62", "£13.63"]
   expect texts(tab, "#envelopes td").join(" ") == "DL 1 −9 2 C5 3 +3 10 C4 6 +6 50"
@@ -14,6 +15,7 @@ test "the sheets are counted by envelope size" {
 }
 
 test "each price counts toward the cost, and is kept after a reload" {
+  set_time_limit(120s)
   tab = open_small_mailing()
   tab.click("Settings")
   tab.type("DL postage (£)", "1")
@@ -27,6 +29,7 @@ test "each price counts toward the cost, and is kept after a reload" {
 }
 
 test "a setting that's out of range or blank isn't saved, and Cancel forgets the rest" {
+  set_time_limit(120s)
   tab = open_page()
   tab.click("Settings")
   tab.type("Customers", "7")
@@ -43,6 +46,7 @@ test "a setting that's out of range or blank isn't saved, and Cancel forgets the
 }
 
 test "the first visit's draft is counted on twenty samples of each length" {
+  set_time_limit(120s)
   tab = open_page()
   expect texts(tab, "#sheets, #cost") == ["367,355", "£203,194.95"]
   expect texts(tab, "#envelopes td:nth-child(2)") == ["145,071", "92,503", "12,426"]
@@ -57,6 +61,7 @@ test "the first visit's draft is counted on twenty samples of each length" {
 }
 
 test "a small mailing is counted on the first samples of its own lengths" {
+  set_time_limit(120s)
   tab = open_page()
   for (customers, totals, envelopes) in [("1", "1 £0.72", "1 0 0"), ("10", "14 £7.80", "6 4 0")] {
     tab.click("Settings")
