@@ -1,5 +1,6 @@
 // Counts a template on every sample. That's done a draw at a time, so that the work can be shared.
 import ../rules/layout { lay_out }
+import ../rules/sheets { sheets_needed }
 import ../template/misfit { Misfit, worst_on_each_line }
 import ../template/template { Problem, Template }
 import ./awkward { Case, cases_in }
@@ -11,9 +12,9 @@ pub data Counted { sheets: Size, cases: List<Case> }
 
 // The sample can be laid out with the template, and takes this many sheets.
 spec fn Counted.is_of(self, template: Template, sample: Sample) -> Bool {
-  lay_out(template, sample.statement()) returns layout
-    and @sheets
-      == if template.paper.sides == :both { (layout.pages.size + 1) / 2 } else { layout.pages.size }
+  sample.statement() returns _
+    and lay_out(template, sample.statement()) returns layout
+    and @sheets == sheets_needed(layout.pages.size, template.paper.sides)
 }
 
 // What comes of trying a template on the samples that have one number.
@@ -83,13 +84,20 @@ pub fn conclude(template: Template, draws: [Draw]) -> Trial {
 
 // As within one draw, a statement that's too long is reported before any figure is.
 fn refusal_in(draws: [Draw]) -> Refusal? {
-  var misfits = List<Misfit>(), is_refused = false
+  claim (result is none) == every draw in draws { draw is :passed(_) }
+  claim if result is some(found) and not found.has_reason() {
+    any draw in draws { draw is :refused(refusal) and not refusal.has_reason() }
+  }
+
+  var misfits = List<Misfit>()
   for draw in draws {
     :refused(refusal) = draw else continue
     :too_narrow(found) = refusal else return refusal
     misfits += found
-    is_refused = true
   }
 
-  if is_refused { Refusal.too_narrow(worst_on_each_line(misfits).values()) } else { none }
+  if draws.all(draw => draw is :passed(_)) { return none }
+  worst = worst_on_each_line(misfits)
+  prove misfits.is_empty() or worst.has(misfits[0].line)
+  Refusal.too_narrow(worst.values())
 }

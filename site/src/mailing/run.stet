@@ -1,6 +1,6 @@
 // A trial run, in which some samples are laid out with one template and put onto sheets.
 import ../rules/layout { Layout, TooManyPages, TooNarrow, TooTall, lay_out, most_pages }
-import ../rules/sheets { Sheet, Sides, print_run, sheets_for, sheets_of }
+import ../rules/sheets { Sheet, Sides, print_run, sheets_for, sheets_needed, sheets_of }
 import ../rules/statement { Statement }
 import ../template/misfit { Misfit, worst_on_each_line }
 import ../template/template { Problem, Template }
@@ -15,6 +15,7 @@ pub spec fn Run.is_of(self, samples: [Statement]) -> Bool {
   @outcomes.size == samples.size and every at, outcome in @outcomes {
     outcome.layout.is_of(@template, samples[at])
       and outcome.sheets == sheets_for(at, outcome.layout.pages.size, @template.paper.sides)
+      and outcome.sheets.size == sheets_needed(outcome.layout.pages.size, @template.paper.sides)
   }
 }
 
@@ -78,6 +79,7 @@ fn onto_sheets(layouts: [Layout], sides: Sides) -> List<Outcome> {
   claim result.map(outcome => outcome.layout) == layouts
   claim every customer in 0..result.size {
     result[customer].sheets == sheets_for(customer, layouts[customer].pages.size, sides)
+      and result[customer].sheets.size == sheets_needed(layouts[customer].pages.size, sides)
   }
 
   printed = print_run(layouts.map(it => it.pages.size), sides)

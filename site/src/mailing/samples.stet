@@ -97,6 +97,11 @@ const towns = ["Aldermere AM4 2QT", "Brackwell BW1 7LD", "Dunhaven DH9 3PE", "We
 
 // The samples that have this number, from the shortest to the longest.
 pub fn make_samples(number: Int) -> List<Statement> {
+  claim result.size == longest + 1
+  claim every rows, it in result {
+    Sample { rows, number }.statement() returns _ and it == Sample { rows, number }.statement()
+  }
+
   List.filled_by(longest + 1, rows => Sample { rows, number }.statement())
 }
 

@@ -11,6 +11,10 @@ pub spec fn sides_of(sheet: Sheet) -> [Side] {
   if sheet.back is some(back) { [sheet.front, back] } else { [sheet.front] }
 }
 
+pub spec fn sheets_needed(pages: Int, sides: Sides) -> Int {
+  if sides == :both { (pages + 1) / 2 } else { pages }
+}
+
 // One customer's sheets. If the last has a side to spare, it stays blank.
 pub fn sheets_for(customer: Int, pages: Size, sides: Sides) -> List<Sheet> {
   claim every sheet in result {
@@ -19,7 +23,7 @@ pub fn sheets_for(customer: Int, pages: Size, sides: Sides) -> List<Sheet> {
 
   // Each page is printed once and in order, on no more paper than it needs.
   claim result.flat_map(sides_of).map(side => side.page) == range_list(0, pages)
-  claim result.size == if sides == :both { (pages + 1) / 2 } else { pages }
+  claim result.size == sheets_needed(pages, sides)
   claim if sides == :one {
     every sheet in result { sheet.back is none }
   }
@@ -51,6 +55,7 @@ pub fn print_run(page_counts: [Size], sides: Sides) -> List<Sheet> {
   // Each customer gets all of their own sheets, and no others.
   claim every customer in 0..page_counts.size {
     sheets_of(result, customer) == sheets_for(customer, page_counts[customer], sides)
+      and sheets_of(result, customer).size == sheets_needed(page_counts[customer], sides)
   }
 
   var run = List<Sheet>()
@@ -58,6 +63,7 @@ pub fn print_run(page_counts: [Size], sides: Sides) -> List<Sheet> {
     invariant every sheet in run { sheet.front.customer < customer }
     invariant every earlier in 0..customer {
       sheets_of(run, earlier) == sheets_for(earlier, page_counts[earlier], sides)
+        and sheets_of(run, earlier).size == sheets_needed(page_counts[earlier], sides)
     }
 
     run.append(sheets_for(customer, pages, sides))
