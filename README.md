@@ -16,7 +16,7 @@ It opens on a draft that has one more line than the approved template, and on a 
 - **Type bands on the left,** such as `[header]`, `[row]`, `[subtotal]`, `[notice]` and `[footer]`. **Guide** lists them all, with their fields and the keyboard's shortcuts.
 - **Click a band on the paper** to find its definition. The bar under the editor says what one more line in it would cost.
 - **Drag across the chart** to see statements of 0 to 180 rows. Each bar is coloured in proportion to its customers: orange for those who gain sheets, blue for those who lose them, and the rest by envelope.
-- **Step through a length's twenty samples** with the arrows over the paper. Picking another length shows its number 1.
+- **Step through a length's twenty samples** with the up and down arrows over the paper. Picking another length shows its number 1.
 - **Click an awkward case,** such as a last page with only a footer, to jump to each sample that has it, in order of length and then of number.
 - **Review the change** to approve or discard the draft. **Settings** has the size of the mailing, its envelopes and its prices, and each field says what it accepts.
 
@@ -27,6 +27,8 @@ It opens on a draft that has one more line than the approved template, and on a 
 - A length's customers are shared equally among its twenty, and any left over go one each to the lowest numbers. So every customer is counted exactly once, on a sample that can be looked at.
 - The statement on show follows the typing, and the counts follow later. Counting never holds up typing.
 - A count is marked as out of date unless it belongs to the text and the settings on screen. A draft can't be approved until every sample has passed.
+- A new setting takes effect at once. A mistake in reading the text is listed at the next pause in the typing, and one in laying it out is listed when the count ends. The pages then go back to the last template that worked.
+- If the script that counts can't be fetched, the page says so and keeps trying.
 
 ## The rules
 
@@ -48,12 +50,13 @@ These are proved for every statement, and every template that's accepted. Each h
 | A line is within its width, unless it's just one letter or one figure. | `wrap`, `line_spans` | A line with no more bytes than its width counts as fitting. That, and where a letter starts, are only tested. |
 | Each figure in a phrase is marked, and no line breaks inside a mark. Measuring a band finds a misfit if any mark is wider than its cell or side, and not otherwise. Of those found, each line's widest is kept, once. | `fill`, `line_spans`, `height_of`, `worst_on_each_line` | A mark's place and width, handing the marks to `wrap`, and each side's share of a `>>` line are only tested. |
 | **The mailing** | | |
-| A run has one outcome for each sample, in order, with that sample's own pages and sheets. It's refused just when some sample can't be laid out, and a refusal always has a problem to show. | `run_samples`, `try_source` | The problem's line and wording are only tested. |
+| A run has one outcome for each sample, in order, with that sample's own pages and sheets. It's refused just when some sample can't be laid out, and a refusal always has a problem to show. | `run_samples`, `Refusal.problems` | The problem's line and wording are only tested. |
+| A template gets a count just when all twenty draws have passed it, a draw being the samples that have one number. The count then has each of the 3,620 samples' own sheets. Otherwise there's a problem to show. | `try_draw`, `conclude` | Handing `conclude` the template's own twenty draws, and which of their mistakes are listed, are only tested. |
 | Two customers never share the sides of one sheet. Each gets all their own pages, in order, on no more sheets than those need. | `print_run`, `sheets_for`, `onto_sheets` | Drawing those sides is only tested. |
-| The samples' shares add up to the number of customers, and each share is counted with its own sample's sheets. | `customers_by_length`, `batches_of` | The size of each share is only tested. |
+| The samples' shares add up to the number of customers, and each share is counted with its own sample's sheets. The lengths' running totals are rounded to the nearest, with halves going up. A length's twenty shares differ by one at most, with the larger first. | `customers_by_sample`, `share_out`, `share_equally`, `batches_of` | The bell curve, and that a length's shares go to its own samples, are only tested. |
 | Each statement and its sheets are counted once, under the smallest envelope that holds them. Each size costs its own postage for every statement, plus every sheet's price, and the grand totals are the sums of the three. | `tally`, `Tally.overall` | Comparing two versions is only tested. |
 
-The rest is only tested too: reading a template, making the samples, finding awkward cases, saving and approving, finding a band's definition, handing `print_pages` the shown sample with its own layout, and all that the page draws. No rule is left to a check at run time, though an index or a sum that isn't proved safe has Stet's usual guard.
+The rest is only tested too: reading a template, making the samples, finding awkward cases, saving and approving, marking a count as out of date, colouring the bars, finding a band's definition, handing `print_pages` the shown sample with its own layout, and all that the page draws. No rule is left to a check at run time, though an index or a sum that isn't proved safe has Stet's usual guard.
 
 These tests cover the places where the proofs stop:
 
@@ -61,7 +64,10 @@ These tests cover the places where the proofs stop:
 - mailing/trial.tests works out the room for a generated line's figures. It expects them to print whole if they have it, and that very mistake if they don't.
 - rules/layout.tests puts page numbers in any band and place, and expects the layout that typed digits would give, on either side of 9 pages and of 99.
 - template/wrap.tests compares wrapping with a plain model, and template/typeset.tests tries the narrowest and widest page numbers and totals at each place on a line, and beside every character.
-- Page tests compare the counts with a mailing that was worked out by hand.
+- Page tests compare the counts with a mailing that was worked out by hand, and with the owner's figures for the example.
+- counter.tests types, deletes, changes the settings and uses a second tab during a count, and reads back the marks and the Approve button.
+
+A test's workers take no real time from the page, so the speed of typing was only measured by hand. So was a count whose script can't be fetched.
 
 ## Sums of money
 
@@ -73,7 +79,7 @@ A figure is the value of `{amount}`, `{balance}`, `{subtotal}`, `{opening}` or `
 
 ## What it assumes
 
-- The counts are estimates, since a few made-up samples stand for all the customers.
+- The counts are estimates, since made-up samples stand for all the customers, and they still move with the draw. The example's extra line costs 3,087 sheets. With forty other sets of twenty samples (numbers 21 to 820), it cost from 1,688 to 3,319, with a mean of 2,514 and a standard deviation of 411. So one set's figure can be a third above or below the mean, and the example's is nearly a quarter above it.
 - The statements, the prices and the envelopes' capacities are made up. Money is in pounds.
 - Type is monospaced, as on a line printer, and a page is a number of lines. Text wraps and is never cut off.
 - Columns and the sides of a `>>` always run from left to right. Right-to-left wording is turned around only within its own cell or side.
@@ -85,18 +91,19 @@ A figure is the value of `{amount}`, `{balance}`, `{subtotal}`, `{opening}` or `
 - A band's name that's indented, has lost a bracket or has more after it is a mistake, and isn't printed as wording.
 - While the `columns` setting has a mistake, even in the spelling of its name, no other line is blamed for its number of cells. Its other mistakes are still listed.
 - A template has to print `{amount}` in `[row]`, and `{balance}` in `[carried forward]` and `[brought forward]`.
-- While a draft has mistakes, the pages and the counts stay as they last were. After a reload they're the approved template's. A notice on those pages is found in the draft by its wording, and failing that by its place.
+- While a draft has mistakes, the pages and the counts are those of the last template that worked, and are marked as out of date. After a reload they're the approved template's. A notice on those pages is found in the draft by its wording, and failing that by its place.
 - Saved text that has been damaged is shown as it stands, with its mistakes.
-- If the saved approved template has a mistake, a warning says so until another is approved. Its text is kept: the **Approved** tab shows it, and **Mend it as the draft** copies it to the editor. Meanwhile the example's pages and counts stand in for its own, and the draft is counted against those.
+- If the saved approved template has a mistake, a warning says so until another is approved. Its text is kept: the **Approved** tab shows it, and **Mend it as the draft** copies it to the editor. Meanwhile the example's pages and counts stand in for its own, marked as out of date, and the draft is counted against those.
 
 ## Limits
 
 - A word that's too long for a line can be split inside a flag, or before a Hindi or Thai vowel sign.
 - Work is kept in local storage, where a browser that's killed can lose the last minute.
 - Open takes a file of up to 50 KB. A longer draft can be downloaded, but only brought back by pasting it.
+- On four cores, the example's counts come about a second after the last key, and those of a 14 KB `[row]` after about 15. Drawing such a row's 58 pages takes a fifth of a second at each pause in the typing.
 
 ## The code
 
-In site/src, template/ reads and typesets a template, rules/ lays out pages and sheets, and mailing/ makes the samples and counts them. None of those has vars or views. The state is in versions.stet, estimate.stet and workspace.stet, and views/ draws it.
+In site/src, template/ reads and typesets a template, rules/ lays out pages and sheets, and mailing/ makes the samples and counts them. None of those has vars or views. The state is in versions.stet, estimate.stet and workspace.stet, and views/ draws it. counter.stet hands each draw to a worker, where mailing/count.stet runs as Wasm.
 
 It uses Stet's look, panes, code_view, diff_view, data_table, uploads, icons, dialog, toasts, tabs, tooltips and shortcuts. It leaves out zoomable, which shows one picture in a frame, since these pages are a scrolling list of bands to click. It has no menus or combobox, since its few commands fit on buttons and samples are picked from the chart. Stet has no part for charts here, so that is plain SVG.
