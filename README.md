@@ -30,6 +30,32 @@ It opens on a draft that has one more line than the approved template, and on a 
 - A new setting takes effect at once. A mistake in reading the text is listed at the next pause in the typing, and one in laying it out is listed when the count ends. The pages then go back to the last template that worked.
 - If the script that counts can't be fetched, the page says so and keeps trying.
 
+## Keeps
+
+Three settings under `[page]` each hold some bands together on one page. Any other value is a mistake that gives the range.
+
+| Setting | Range | Default | What it holds |
+|-|-|-|-|
+| `keep heading = N` | 1 to 9 | 1 | A group's heading and its first N rows. It doesn't apply to a repeated heading. |
+| `keep subtotal = N` | 0 to 9 | 0 | A subtotal and its group's last N rows |
+| `keep footer = N` | 0 to 9 | 0 | The footer, the statement's last N rows, and everything between |
+
+- With fewer rows, a keep holds them all. It does nothing if there are no rows, or its band is missing or empty.
+- A heading's hold on its first row is never waived or parted. So a keep that holds a group's first row holds its heading too.
+- A keep is waived wherever what it holds wouldn't fit by itself on a later page. That page has its header, its brought total, its page footer and any repeated heading, and a carried total unless nothing more is printed. Keeps that overlap are judged one by one.
+- Each page ends at the last place that fits, leaves the page not empty, and parts no keep that isn't waived. If there's no such place, it ends where it would without keeps.
+- "A keep is parted" points to the page before each break that parts a keep, waived or not.
+
+## Optional notices
+
+There can be several `[optional notice]` bands. They print among the other notices, in the template's order, whole or not at all, and never add a sheet to anyone's statement.
+
+- A statement is laid out with none of them. Then each is tried in the template's order, along with those already taken. It's taken if the statement still lays out without a mistake, on no more sheets, and with no more breaks that part a keep, waived or not. So one may use a blank back, and a short one may get in where an earlier one didn't.
+- "No more" compares it with the statement as it stood just before, with the notices already taken.
+- One that's too tall is just left out. Its figures are judged on every sample, even where it's left out.
+- Each is listed under the mailing by its first words, with the number of customers who get it. Clicking it finds its definition, and the bar under the editor then says how many fewer would get it with one more line. Everyone gets one that has no lines.
+- "An optional notice is left out" points to the statement's last page.
+
 ## The rules
 
 These are proved for every statement, and every template that's accepted. Each holds of a call that returns: none of the code is proved never to panic or always to end.
