@@ -142,7 +142,7 @@ pub fn lay_out(template: Template, statement: Statement) -> Layout {
     frame = frame_spot(statement, statement.opening, page_digits)
     room = room_for(template, statement, frame, edit misfits)
     blocks = measure(parts, template, statement, frame, edit misfits)
-    pages = paginate(blocks, room, statement.opening) catch NoRoom(no_room) {
+    pages = paginate(blocks, [], room, statement.opening) catch NoRoom(no_room) {
       fail TooTall { part: no_room.part, page_digits }
     }
 

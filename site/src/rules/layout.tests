@@ -63,7 +63,7 @@ fn page_count(source: Str, statement: Statement) -> Int {
   parts = parts_of(statement.rows, notices_for(template, statement))
   blocks = measure(parts, template, statement, frame, edit misfits)
   room = room_for(template, statement, frame, edit misfits)
-  paginate(blocks, room, statement.opening).size catch _ { 0 }
+  paginate(blocks, [], room, statement.opening).size catch _ { 0 }
 }
 
 fn settled_digits(source: Str, statement: Statement) -> Size {

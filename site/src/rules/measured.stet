@@ -4,7 +4,7 @@ import ../template/typeset { Spot, measured_height }
 import ./flow { Part, group_start }
 import ./layout { Layout, band_of, frame_spot }
 import ./money { Money }
-import ./pagination { Block, Page, Room, is_fullest }
+import ./pagination { Block, Page, Room, fits }
 import ./statement { Statement }
 
 // Each height in the layout is that of the band that will be printed there, and they fit.
@@ -101,7 +101,7 @@ pub proof fn pages_are_measured(
   require blocks.size > 0 and blocks[0].repeat_height == 0
   require layout.pages.size > 0 and layout.pages[0].start == 0
   require every index, page in layout.pages {
-    is_fullest(blocks, layout.room, index, page)
+    fits(blocks, layout.room, index, page)
       and (page.start + page.blocks.size < blocks.size) == (index + 1 < layout.pages.size)
       and page.brought == statement.opening + blocks[..page.start].sum(block => block.amount)
   }

@@ -11,6 +11,9 @@ pub data Block { part: Part, height: Size, repeat_height: Size = 0, amount: Mone
 // but the last gives up `carried` of those lines, for the total that it carries forward.
 pub data Room { first: Int, later: Int, carried: Size }
 
+// blocks[start..end] are to stay on one page.
+pub data Keep { start: Size, end: Size }
+
 // `start` is the number of blocks on earlier pages.
 pub data Page { start: Size, blocks: List<Block>, brought: Money, carried: Money }
 
@@ -24,6 +27,9 @@ pub spec fn Page.parts(self) -> [Part] { @blocks.map(block => block.part) }
 pub fn Room.on_page(self, index: Int) -> Int {
   if index == 0 { @first } else { @later }
 }
+
+// A break is named by the number of blocks before it.
+pub fn Keep.is_parted_at(self, place: Int) -> Bool { @start < place < @end }
 
 pub spec fn height_of(blocks: [Block], start: Int, end: Int) -> Int {
   if not (0 <= start < end <= blocks.size) { return 0 }
@@ -43,7 +49,29 @@ pub spec fn can_open_page(blocks: [Block], room: Room, start: Int) -> Bool {
   any end in start + 1..=blocks.size { can_be_page(blocks, room, 1, start, end) }
 }
 
-pub fn paginate(blocks: [Block], room: Room, opening: Money) -> List<Page> {
+// Whether what the keep holds would fit on a later page by itself. If not, the keep is waived.
+pub spec fn Keep.fits_alone(self, blocks: [Block], room: Room) -> Bool {
+  is_more_printed = any at in @end..blocks.size { blocks[at].height > 0 }
+  height_of(blocks, @start, @end) + (if is_more_printed { room.carried } else { 0 }) <= room.later
+}
+
+// Whether the page can end there, and then isn't empty and parts no keep that isn't waived.
+pub spec fn is_good_end(
+  blocks: [Block],
+  keeps: [Keep],
+  room: Room,
+  index: Int,
+  start: Int,
+  end: Int,
+) -> Bool {
+  start < end and can_be_page(blocks, room, index, start, end) and every keep in keeps {
+    not (keep.start < end < keep.end and keep.fits_alone(blocks, room))
+  }
+}
+
+pub fn paginate(blocks: [Block], keeps: [Keep], room: Room, opening: Money) -> List<Page> {
+  require keeps.all(keep => keep.start < keep.end <= blocks.size)
+
   // Every block is on exactly one page, and they stay in order.
   claim if succeeds {
     result.size > 0 and result.flat_map(page => page.blocks) == blocks
@@ -80,9 +108,13 @@ pub fn paginate(blocks: [Block], room: Room, opening: Money) -> List<Page> {
     }
   }
 
-  // No page overflows or ends with a heading, and none could have held more.
+  // No page overflows or ends with a heading, and each holds as much as the keeps let it.
   claim if succeeds {
-    every i in 0..result.size { is_fullest(blocks, room, i, result[i]) }
+    every i in 0..result.size { fits(blocks, room, i, result[i]) }
+  }
+
+  claim if succeeds {
+    every i in 0..result.size { is_fullest(blocks, keeps, room, i, result[i]) }
   }
 
   // It only gives up if something fits on no page.
@@ -91,6 +123,7 @@ pub fn paginate(blocks: [Block], room: Room, opening: Money) -> List<Page> {
       or any start in 0..blocks.size { not can_open_page(blocks, room, start) }
   }
 
+  binding = keeps.filter(keep => not keep.is_waived(blocks, room))
   var pages = List<Page>(), start = 0, total = opening
   while pages.is_empty() or start < blocks.size {
     // The proof is found without this, but only by a long search.
@@ -104,7 +137,8 @@ pub fn paginate(blocks: [Block], room: Room, opening: Money) -> List<Page> {
 
     // Only the first page may be empty, which it is if its header leaves too little room.
     end = match page_end(blocks, room, pages.size, start) {
-      some(end) if end > start or pages.is_empty() => end
+      some(last) if last > start or pages.is_empty() =>
+        last_free_place(blocks, binding, start, last) else last
       else => fail NoRoom { part: if pages.is_empty() { none } else { blocks[start].part } }
     }
 
@@ -116,16 +150,41 @@ pub fn paginate(blocks: [Block], room: Room, opening: Money) -> List<Page> {
   pages
 }
 
-pub spec fn is_fullest(blocks: [Block], room: Room, index: Int, page: Page) -> Bool {
+pub spec fn fits(blocks: [Block], room: Room, index: Int, page: Page) -> Bool {
   end = page.start + page.blocks.size
-  can_be_page(blocks, room, index, page.start, end)
-    and page.blocks == blocks[page.start..end]
-    and every later in end + 1..=blocks.size {
-      not can_be_page(blocks, room, index, page.start, later)
-    }
+  can_be_page(blocks, room, index, page.start, end) and page.blocks == blocks[page.start..end]
 }
 
-// The last place at which the page can end, if there is one.
+// The page ends at its last good place. If it has none, it ends at the last place that fits.
+pub spec fn is_fullest(blocks: [Block], keeps: [Keep], room: Room, index: Int, page: Page) -> Bool {
+  (start, end) = (page.start, page.start + page.blocks.size)
+  is_good = is_good_end(blocks, keeps, room, index, start, end)
+  every other in start..=blocks.size {
+    (if is_good_end(blocks, keeps, room, index, start, other) { is_good and other <= end })
+      and (if can_be_page(blocks, room, index, start, other) { is_good or other <= end })
+  }
+}
+
+fn Keep.is_waived(self, blocks: [Block], room: Room) -> Bool {
+  require @start < @end <= blocks.size
+  claim result == not @fits_alone(blocks, room)
+
+  held = blocks[@start].repeat_height + blocks[@start..@end].sum(block => block.height)
+  carried = if blocks[@end..].any(block => block.height > 0) { room.carried } else { 0 }
+  held + carried > room.later
+}
+
+// Going back from `last`, the first place that parts none of `keeps`, nor a heading from its row.
+fn last_free_place(blocks: [Block], keeps: [Keep], start: Int, last: Int) -> Int? {
+  for place in reverse start + 1..=last {
+    is_after_heading = place < blocks.size and blocks[place - 1].part is :heading(_)
+    if not is_after_heading and not keeps.any(keep => keep.is_parted_at(place)) { return place }
+  }
+
+  none
+}
+
+// The last place at which the page could end without keeps, if there is one.
 fn page_end(blocks: [Block], room: Room, index: Int, start: Int) -> Int? {
   require 0 <= start <= blocks.size
   claim if result is some(end) { can_be_page(blocks, room, index, start, end) }
