@@ -13,6 +13,7 @@ pub table Case    | label: Str {
   lone_row        | "A group breaks after one row"
   moved_heading   | "Heading moved to join its row"
   no_rows         | "No rows at all"
+  parted_keep     | "A keep is parted"
 }
 
 // Pages are counted from 0.
@@ -50,6 +51,7 @@ fn Case.is_on(self, page: Int, outcome: Outcome, sides: Sides, approved_sheets: 
     :notice_page => opener is some(:notice(_))
     :parted_subtotal => opener is some(:subtotal(_))
     :no_rows => page == 0 and not pages.any(it => it.blocks.any(block => block.part is :row(_)))
+    :parted_keep => outcome.layout.parts_keep_after(pages[page])
     :lone_row => not is_last and breaks_after_first_row(outcome.layout, page)
     :moved_heading =>
       opener is some(:heading(_)) and blocks[0].height <= outcome.layout.spare_lines(page - 1)

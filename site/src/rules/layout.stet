@@ -6,15 +6,16 @@ import ./flow {
   Part, amount_of, are_in_order, ascends, closes_group, last_heading, rows_follow_headings,
   headings_lead_rows, opens_group, parts_of, rows_of,
 }
+import ./keeps { keeps_in }
 import ./measured {
   are_measured, height_at, is_measured, is_room_for, pages_are_measured, repeated_height,
 }
 import ./money { Money, pounds }
-import ./pagination { Block, NoRoom, Page, Room, paginate }
+import ./pagination { Block, Keep, NoRoom, Page, Room, paginate }
 import ./statement { Statement }
 
-// `page_digits` is the room that was kept for each page number.
-pub data Layout { room: Room, pages: List<Page>, page_digits: Int }
+// `page_digits` is the room that was kept for each page number. `keeps` has the waived ones too.
+pub data Layout { room: Room, pages: List<Page>, page_digits: Int, keeps: List<Keep> }
 
 pub const most_pages = 999
 
@@ -142,13 +143,14 @@ pub fn lay_out(template: Template, statement: Statement) -> Layout {
     frame = frame_spot(statement, statement.opening, page_digits)
     room = room_for(template, statement, frame, edit misfits)
     blocks = measure(parts, template, statement, frame, edit misfits)
-    pages = paginate(blocks, [], room, statement.opening) catch NoRoom(no_room) {
+    keeps = keeps_in(blocks, template.paper.kept)
+    pages = paginate(blocks, keeps, room, statement.opening) catch NoRoom(no_room) {
       fail TooTall { part: no_room.part, page_digits }
     }
 
     if pages.size > most { continue }
     if not misfits.is_empty() { fail TooNarrow { misfits } }
-    layout = Layout { room, pages, page_digits }
+    layout = Layout { room, pages, page_digits, keeps }
     prove blocks.sum(block => block.amount) == statement.rows.sum(row => row.amount)
     prove not (parts[0] is :row(_))
     proof pages_are_measured(layout, blocks, template, statement, frame)
@@ -168,6 +170,11 @@ pub fn Layout.spare_lines(self, index: Int) -> Int {
   carried = if index + 1 < @pages.size { @room.carried } else { 0 }
   repeated = blocks.first()?.repeat_height else 0
   @room.on_page(index) - repeated - blocks.sum(block => block.height) - carried
+}
+
+// Whether the break after `page` parts a keep, waived or not.
+pub fn Layout.parts_keep_after(self, page: Page) -> Bool {
+  @keeps.any(keep => keep.is_parted_at(page.end()))
 }
 
 // A spot for the bands that frame a page. They keep room for the widest balance that they may show.

@@ -24,8 +24,28 @@ test "a bad setting is explained" {
   expect problems_in("[page]\nlines = 9\nsides = two\nheight = 3\ncolumns = * *\n{least}") == [
     "2: Set lines to a whole number from 10 to 120.",
     "3: Set sides to a whole number from 1 to 2.",
-    "4: Set lines, width, sides or columns here, as in lines = 54.",
+    "4: Set lines, width, sides, columns, keep heading, keep subtotal or keep footer here, as in lines = 54.",
     "5: Give each column a width from 2 to 64, or * for just one of them.",
+  ]
+}
+
+test "each keep is read, up to either end of its range" {
+  for (heading, subtotal, footer) in [(1, 0, 9), (9, 4, 0), (2, 9, 3)] {
+    keeps = "keep heading = {heading}\nkeep subtotal={subtotal}\nkeep footer = {footer}"
+    parsed = parse("[page]\n{keeps}\n{least}")
+    kept = parsed.template.paper.kept
+    expect parsed.problems == []
+    expect (kept.heading, kept.subtotal, kept.footer) == (heading, subtotal, footer)
+  }
+}
+
+test "any other value of a keep is a mistake that gives the range" {
+  (heading, subtotal, footer) = each(("0", "two", "10"), ("10", "-1", ""), ("1.5", "10", "-1"))
+  keeps = "keep heading = {heading}\nkeep subtotal = {subtotal}\nkeep footer = {footer}"
+  expect problems_in("[page]\n{keeps}\n{least}") == [
+    "2: Set keep heading to a whole number from 1 to 9.",
+    "3: Set keep subtotal to a whole number from 0 to 9.",
+    "4: Set keep footer to a whole number from 0 to 9.",
   ]
 }
 
@@ -129,7 +149,8 @@ test "while the columns have a mistake, other lines have just those that they'd 
 }
 
 test "a mistake in another setting doesn't excuse a line with too many cells" {
-  setting = each("lines = 9", "width = 6o", "sides = 3", "height = 3", "colour = red")
+  setting =
+    each("lines = 9", "width = 6o", "sides = 3", "height = 3", "colour = red", "keep subtotal 2")
   columns = each("", "columns = 6")
   found = problems_in("[page]\n{setting}\n{columns}\n[notice]\n| a | b\n{least}")
   expect found.size == 2 and found[1].starts_with("5: This line has 2 cells")

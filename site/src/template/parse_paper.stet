@@ -35,7 +35,12 @@ fn apply(edit paper: Paper, setting: Setting) {
     "width" => paper.width = number_in(setting, 30, 132)
     "sides" => paper.sides = if number_in(setting, 1, 2) == 1 { :one } else { :both }
     "columns" => paper.columns = parse_columns(setting.value, paper.width)
-    else => fail Mistake { message: "Set lines, width, sides or columns here, as in lines = 54." }
+    "keep heading" => paper.kept.heading = number_in(setting, 1, 9)
+    "keep subtotal" => paper.kept.subtotal = number_in(setting, 0, 9)
+    "keep footer" => paper.kept.footer = number_in(setting, 0, 9)
+    else => fail Mistake {
+      message: "Set lines, width, sides, columns, keep heading, keep subtotal or keep footer here, as in lines = 54.",
+    }
   }
 }
 

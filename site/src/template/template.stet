@@ -60,12 +60,16 @@ pub data Band { kind: BandKind, first_line: Size, last_line: Size, lines: List<L
 
 pub data Column { width: Int, is_right_aligned: Bool = false }
 
+// How many rows each of these bands holds on its own page.
+pub data KeptRows { heading: Size = 1, subtotal: Size = 0, footer: Size = 0 }
+
 // Every character takes the same room, as on a line printer, so widths are in characters.
 pub data Paper {
   lines: Int = 54,
   width: Int = 64,
   sides: Sides = :both,
   columns: List<Column> = [],
+  kept: KeptRows = KeptRows {},
 }
 
 pub data Template { paper: Paper = Paper {}, bands: List<Band> = [] }
