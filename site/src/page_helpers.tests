@@ -27,7 +27,16 @@ pub fn write(tab: BrowserTab, source: Str) {
   wait_for_counts()
 }
 
+// Puts these lines first under the draft's [page].
+pub fn add_settings(tab: BrowserTab, settings: Str) {
+  write(tab, tab.value("Template").replace("[page]\n", "[page]\n{settings}\n"))
+}
+
 pub fn texts(tab: BrowserTab, selector: Str) -> List<Text> { tab.texts(css(selector)) }
+
+pub fn rows_on_pages(tab: BrowserTab) -> List<Int> {
+  List.filled_by(tab.count(css(".print")), at => tab.count(css("#page-{at + 1} [data-kind=row]")))
+}
 
 // This has no groups, and its rows never wrap. The first page holds six rows and the others hold
 // five, or four and the footer.
