@@ -14,6 +14,7 @@ pub table Case    | label: Str {
   moved_heading   | "Heading moved to join its row"
   no_rows         | "No rows at all"
   parted_keep     | "A keep is parted"
+  notice_left_out | "An optional notice is left out"
 }
 
 // Pages are counted from 0.
@@ -52,6 +53,7 @@ fn Case.is_on(self, page: Int, outcome: Outcome, sides: Sides, approved_sheets: 
     :parted_subtotal => opener is some(:subtotal(_))
     :no_rows => page == 0 and not pages.any(it => it.blocks.any(block => block.part is :row(_)))
     :parted_keep => outcome.layout.parts_keep_after(pages[page])
+    :notice_left_out => is_last and outcome.layout.left_out.has(true)
     :lone_row => not is_last and breaks_after_first_row(outcome.layout, page)
     :moved_heading =>
       opener is some(:heading(_)) and blocks[0].height <= outcome.layout.spare_lines(page - 1)

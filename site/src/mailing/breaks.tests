@@ -55,3 +55,49 @@ test "a keep is parted sooner than leave the first page empty" {
   found = seen(3, [keep, footer, band(:first_header, 7)])
   expect found.count(:row) == [2, 1] and found.pages_with(:parted_keep) == [1]
 }
+
+test "an optional notice gets in unless it would part a keep" {
+  optional = band(:optional_notice, 6)
+  expect seen(3, [keep, footer, optional]).count(:optional_notice) == [1]
+
+  refused = seen(5, [keep, footer, optional])
+  expect refused.count(:optional_notice) == [0] and refused.pages_with(:notice_left_out) == [1]
+
+  overleaf = seen(5, [footer, optional])
+  expect overleaf.count(:optional_notice) == [0, 1] and overleaf.count(:footer) == [0, 1]
+  expect overleaf.pages_with(:notice_left_out) == []
+}
+
+test "an optional notice is tried with the page numbers that it would need" {
+  more: List<Text> = [
+    "[page footer]",
+    `Harrow & Finch Ltd >> Page {page} of {pages}`,
+    band(:optional_notice, 1),
+  ]
+  for (rows, pages, notices) in [(64, 9, 1), (65, 9, 0), (66, 11, 1)] {
+    found = seen(rows, more)
+    expect found.pages.size == pages and found.count(:optional_notice).sum() == notices
+  }
+
+  without = seen(65, more)
+  expect without.pages.all(page => page.bands.last()?.lines.size == 1)
+  expect without.pages_with(:notice_left_out) == [9]
+}
+
+test "a short optional notice gets in after a tall one, and in the template's order" {
+  notices = [
+    band(:optional_notice, 60), band(:notice, 1), band(:optional_notice, 1), band(:notice, 1),
+  ]
+  found = seen(1, notices)
+  expect found.pages[0].bands.map(it => it.position) == [0, 4, 5, 6]
+  expect found.pages_with(:notice_left_out) == [1]
+}
+
+// With a second digit, the page footer's right side leaves its figure too little room.
+test "an optional notice that would bring on a mistake elsewhere is left out" {
+  foot = "[page footer]\n^ \{closing} >> xxxx\{pages}"
+  optional = band(:optional_notice, 1)
+  expect seen(56, [foot, optional]).count(:optional_notice) == List.filled(9, 0)
+  expect seen(56, [foot.replace("xxxx", "xxx"), optional]).count(:optional_notice)
+    == List.filled(9, 0) + [1]
+}

@@ -120,7 +120,7 @@ fn judged_sums(kind: BandKind, sample: Statement) -> List<Sums> {
   frame = Sums { opening, closing, balance_room: widest, balance_needs: widest }
   if kind == :first_header { return [Sums { ..frame, balance_needs: width_of(opening) }] }
   if kind is :header | :brought | :carried | :page_footer { return [frame] }
-  if kind is :notice | :overdue_notice | :footer { return [frame.at(closing)] }
+  if kind is :notice | :overdue_notice | :optional_notice | :footer { return [frame.at(closing)] }
 
   groups_of(sample).flat_map(((first, last)) => {
     group = Sums { ..frame, subtotal: balances[last + 1] - balances[first] }
@@ -265,11 +265,24 @@ test "a narrow column isn't mistaken for a band that's too tall" {
 }
 
 test "whichever band is made too tall is the one that's pointed to" {
-  heading = "[{each(BandKind.all).label}]"
+  heading = "[{each(BandKind.all.filter(it => it != :optional_notice)).label}]"
   source = example.replace(heading, heading + "\n.".repeat(each(48, 54, 200)))
   expect try_source(source, make_samples(1)) is :refused([problem])
     and problem.line is some(line)
     and source.lines()[line - 1] == heading
+}
+
+test "an optional notice that's too tall is no mistake, but its figures are still judged" {
+  tall = "[optional notice]\nOrder online.{"\nOrder online.".repeat(59)}\n[overdue notice]"
+  source = example.replace("[overdue notice]", tall)
+  expect mistakes_in(source) == [] and printed_lines(source, 0, :optional_notice) == []
+
+  narrow = source.replace("notice]\nOrder online.", "notice]\n| \{closing}")
+  expect mistakes_in(narrow) == [`10: {closing} needs 10 characters and has 6`]
+
+  // It's listed along with the other lines that are too narrow, and not once they're mended.
+  expect mistakes_in(narrow.replace(">9 >10", ">9 >9")).map(it => Text(it.cut(':').0))
+    == ["10", "99", "110", "117"]
 }
 
 test "a figure moves whole to the next line, and other words still split" {

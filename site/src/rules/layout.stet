@@ -12,10 +12,22 @@ import ./measured {
 }
 import ./money { Money, pounds }
 import ./pagination { Block, Keep, NoRoom, Page, Room, paginate }
+import ./sheets { Sides, sheets_for }
 import ./statement { Statement }
 
 // `page_digits` is the room that was kept for each page number. `keeps` has the waived ones too.
-pub data Layout { room: Room, pages: List<Page>, page_digits: Int, keeps: List<Keep> }
+// `left_out` says of each band in the template whether it's an optional notice that isn't placed.
+pub data Layout {
+  room: Room,
+  pages: List<Page>,
+  page_digits: Int,
+  keeps: List<Keep>,
+  left_out: List<Bool>,
+}
+
+// A statement with every notice that it could get, measured at one width of page number. So an
+// optional notice's figures are among the misfits, even if it's then left out.
+data Measures { room: Room, blocks: List<Block>, misfits: List<Misfit> }
 
 pub const most_pages = 999
 
@@ -59,7 +71,7 @@ pub spec fn is_page_printable(page: Page, template: Template, statement: Stateme
 pub spec fn is_notice_for(band: Int, template: Template, statement: Statement) -> Bool {
   if not (0 <= band < template.bands.size) { return false }
   match template.bands[band].kind {
-    :notice => true
+    :notice | :optional_notice => true
     :overdue_notice => statement.is_overdue
     else => false
   }
@@ -101,7 +113,8 @@ pub fn lay_out(template: Template, statement: Statement) -> Layout {
     every page in result.pages { headings_lead_rows(page.parts()) }
   }
 
-  // Every group has a subtotal, and each customer gets just the notices that are meant for them.
+  // Every group has a subtotal. Each customer gets just the notices that are meant for them, and
+  // only an optional one is ever left out.
   claim if succeeds {
     every row: Int {
       result.parts().has(:subtotal(row))
@@ -111,9 +124,12 @@ pub fn lay_out(template: Template, statement: Statement) -> Layout {
 
   claim if succeeds {
     every band: Int {
-      result.parts().has(:notice(band)) == is_notice_for(band, template, statement)
+      result.parts().has(:notice(band))
+        == (is_notice_for(band, template, statement) and not result.left_out[band])
     }
   }
+
+  claim if succeeds { are_optional(result.left_out, template) }
 
   // Nothing is placed twice or out of its order, and the footer comes last.
   claim if succeeds {
@@ -137,12 +153,52 @@ pub fn lay_out(template: Template, statement: Statement) -> Layout {
   // A run goes on past this failure, and only knows of it afterward by its misfits.
   claim if fails TooNarrow(found) { not found.misfits.is_empty() }
 
-  parts = parts_of(statement.rows, notices_for(template, statement))
+  (plain, measured) = lay_out_plain(template, statement)
+  var layout = plain, known = measured
+  for at, band in template.bands {
+    if band.kind != :optional_notice { continue }
+    var left_out = copy layout.left_out
+    left_out[at] = false
+    tried = lay_out_without(left_out, template, statement, edit known) catch _ { continue }
+    if tried.is_no_worse_than(layout, template.paper.sides) { layout = tried }
+  }
+
+  layout
+}
+
+pub spec fn are_optional(left_out: [Bool], template: Template) -> Bool {
+  left_out.size == template.bands.size and every at, band in template.bands {
+    if left_out[at] { band.kind == :optional_notice }
+  }
+}
+
+fn Layout.is_no_worse_than(self, other: Layout, sides: Sides) -> Bool {
+  sheets_for(0, @pages.size, sides).size <= sheets_for(0, other.pages.size, sides).size
+    and @parting_breaks() <= other.parting_breaks()
+}
+
+fn Layout.parting_breaks(self) -> Int { @pages.count(page => @parts_keep_after(page)) }
+
+// The layout that has no optional notice, and what was measured for it.
+fn lay_out_plain(template: Template, statement: Statement) -> (Layout, List<Measures>) {
+  var known = List<Measures>()
+  optional = template.bands.map(band => band.kind == :optional_notice)
+  layout = lay_out_without(optional, template, statement, edit known)
+  (layout, known)
+}
+
+// Measuring is most of the work, so `known` keeps what's been measured, with the narrowest page
+// numbers first.
+fn lay_out_without(
+  left_out: [Bool],
+  template: Template,
+  statement: Statement,
+  edit known: List<Measures>,
+) -> Layout {
   for (page_digits, most) in page_number_widths {
-    var misfits = List<Misfit>()
-    frame = frame_spot(statement, statement.opening, page_digits)
-    room = room_for(template, statement, frame, edit misfits)
-    blocks = measure(parts, template, statement, frame, edit misfits)
+    if known.size < page_digits { known.push(measures_of(template, statement, page_digits)) }
+    Measures { room, blocks: all, misfits } = known[page_digits - 1]
+    blocks = all.filter(block => not (block.part is :notice(band) and left_out[band]))
     keeps = keeps_in(blocks, template.paper.kept)
     pages = paginate(blocks, keeps, room, statement.opening) catch NoRoom(no_room) {
       fail TooTall { part: no_room.part, page_digits }
@@ -150,14 +206,22 @@ pub fn lay_out(template: Template, statement: Statement) -> Layout {
 
     if pages.size > most { continue }
     if not misfits.is_empty() { fail TooNarrow { misfits } }
-    layout = Layout { room, pages, page_digits, keeps }
-    prove blocks.sum(block => block.amount) == statement.rows.sum(row => row.amount)
-    prove not (parts[0] is :row(_))
+    layout = Layout { room, pages, page_digits, keeps, left_out }
+    spec frame = frame_spot(statement, statement.opening, page_digits)
     proof pages_are_measured(layout, blocks, template, statement, frame)
     return layout
   }
 
   fail TooManyPages {}
+}
+
+fn measures_of(template: Template, statement: Statement, page_digits: Int) -> Measures {
+  var misfits = List<Misfit>()
+  parts = parts_of(statement.rows, notices_for(template, statement))
+  frame = frame_spot(statement, statement.opening, page_digits)
+  room = room_for(template, statement, frame, edit misfits)
+  blocks = measure(parts, template, statement, frame, edit misfits)
+  Measures { room, blocks, misfits }
 }
 
 pub spec fn digits_in(number: Int) -> Int {
@@ -203,7 +267,7 @@ fn notices_for(template: Template, statement: Statement) -> List<Int> {
 
   var notices = List<Int>()
   for at, band in template.bands {
-    if band.kind == :notice or (band.kind == :overdue_notice and statement.is_overdue) {
+    if band.kind.is_notice() and (band.kind != :overdue_notice or statement.is_overdue) {
       notices.push(at)
     }
   }

@@ -107,8 +107,15 @@ fn listed_fields(kind: BandKind) -> Text {
   "{kind.name}: {own} \{balance} p\{page}/\{pages}"
 }
 
-fn designed_template(bands: [(BandKind, Design)], lines: Int, width: Int) -> Template {
+fn designed_template(
+  bands: [(BandKind, Design)],
+  lines: Int,
+  width: Int,
+  kept: (u8, u8, u8),
+) -> Template {
   var source: List<Text> = ["[page]\nlines = {lines}\nwidth = {width}\ncolumns = * >14"]
+  source.push("keep heading = {1 + kept.0 % 9}")
+  source.push("keep subtotal = {kept.1 % 10}\nkeep footer = {kept.2 % 10}")
   for at, (kind, design) in bands {
     source.push("[{kind.label}]\n{at} {listed_fields(kind)}")
     source.push(design.line(kind))
@@ -236,17 +243,23 @@ test "every page of any template reads as the Guide says" (
   is_overdue: Bool,
   lines: u8,
   width: u8,
+  kept: (u8, u8, u8),
 ) {
   rows = orders.flat_map(
     ((group, pence, count)) => List.filled(1 + count % 6, (group.name, Money.units(Int(pence) * 9)))
   )
   statement = Statement { ..statement_of(5, rows), is_overdue }
   bands = choices.bands()
-  kinds = bands.map(band => band.0)
-  designed = designed_template(bands, 10 + Int(lines) % 50, 56 + Int(width) % 20)
+  designed = designed_template(bands, 10 + Int(lines) % 50, 56 + Int(width) % 20, kept)
   run = run_on_tall_enough_pages(designed, [statement])
   (paper, pages) =
     (run.template.paper, print_pages(run.template, statement, run.outcomes[0].layout))
+
+  // An optional notice that's been taken reads like any other.
+  kinds = List.filled_by(bands.size, at => {
+    is_taken = bands[at].0 == :optional_notice and not run.outcomes[0].layout.left_out[at]
+    if is_taken { BandKind.notice } else { bands[at].0 }
+  })
 
   var start = 0
   for index, page in pages {

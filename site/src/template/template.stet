@@ -15,6 +15,7 @@ pub table BandKind | label: Str        | scope: Scope | printed: Str {
   carried          | "carried forward" | :statement   | "At the bottom of every page but the last"
   notice           | "notice"          | :statement   | "After the rows. There can be several"
   overdue_notice   | "overdue notice"  | :statement   | "A notice that only overdue accounts get"
+  optional_notice  | "optional notice" | :statement   | "A notice that's only printed where it's free. There can be several"
   footer           | "footer"          | :statement   | "Once, at the end of the statement"
   page_footer      | "page footer"     | :statement   | "At the very bottom of each page"
 }
@@ -77,7 +78,7 @@ pub data Template { paper: Paper = Paper {}, bands: List<Band> = [] }
 // A mistake in a template. `line` is none if it's about something that's missing.
 pub data Problem { line: Size?, message: Text }
 
-pub fn BandKind.is_notice(self) -> Bool { self is :notice | :overdue_notice }
+pub fn BandKind.is_notice(self) -> Bool { self is :notice | :overdue_notice | :optional_notice }
 
 pub fn BandKind.can_use(self, field: Field) -> Bool { Int(field.scope) <= Int(@scope) }
 
