@@ -11,6 +11,7 @@ import ./views/cases { AwkwardCases }
 import ./views/file_buttons { FileButtons }
 import ./views/guide { Guide }
 import ./views/impact { Impact }
+import ./views/optional_notices { OptionalNotices }
 import ./views/preview { Preview }
 import ./views/source { Source }
 import ./views/totals { MailingTotals }
@@ -61,7 +62,7 @@ view WorkAreas() {
         match index {
           0 => <section class="work-area"><Source/></section>
           1 => <section class="work-area"><Preview/></section>
-          else => <aside class="findings"><Impact/><MailingTotals/><AwkwardCases/></aside>
+          else => <aside class="findings"><Impact/><MailingTotals/><OptionalNotices/><AwkwardCases/></aside>
         }
       }
     </Panes>

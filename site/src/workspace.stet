@@ -90,6 +90,14 @@ pub fn jump_to(case: Case) {
   Window.scroll_into_view("page-{finding.page + 1}")
 }
 
+// How many customers get one of the optional notices of the pages. The count may be older than
+// those, and not have it yet.
+pub fn customers_given(name: BandName) -> Int? {
+  own = try @count
+  band = try own.template.position_of(try counterpart(name, @shown.template, own.template))
+  own.customers_given(band, estimate.customers)
+}
+
 // This is read from the text as it is now, which may be newer than the pages.
 live outline = @parsed.template
 

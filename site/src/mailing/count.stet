@@ -7,8 +7,9 @@ import ./awkward { Case, cases_in }
 import ./run { Refusal, run_samples }
 import ./samples { Sample, longest, make_samples, per_length, sample_at, sample_count }
 
-// All that's kept of one sample's pages.
-pub data Counted { sheets: Size, cases: List<Case> }
+// All that's kept of one sample's pages. `taken` has the positions in the template of the optional
+// notices that it gets.
+pub data Counted { sheets: Size, cases: List<Case>, taken: List<Int> = [] }
 
 // The sample can be laid out with the template, and takes this many sheets.
 spec fn Counted.is_of(self, template: Template, sample: Sample) -> Bool {
@@ -36,6 +37,7 @@ export fn try_draw(template: Template, number: Int) -> Draw {
   :passed(run.outcomes.map(outcome => Counted {
     sheets: outcome.sheets.size,
     cases: cases_in(outcome, template.paper.sides),
+    taken: template.optional_notices().filter(band => not outcome.layout.left_out[band]),
   }))
 }
 
@@ -53,6 +55,17 @@ pub fn Count.samples_with(self, case: Case, approved: Count) -> List<Int> {
   }
 
   found
+}
+
+// How many customers get the optional notice that's at `band` in the template. Each sample stands
+// for the number that's at its position in `audience`.
+pub fn Count.customers_given(self, band: Int, audience: [Int]) -> Int {
+  var customers = 0
+  for position, counted in @samples {
+    if counted.taken.has(band) { customers += audience[position] }
+  }
+
+  customers
 }
 
 pub type Trial = counted(Count) | refused(List<Problem>)

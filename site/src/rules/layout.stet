@@ -155,10 +155,9 @@ pub fn lay_out(template: Template, statement: Statement) -> Layout {
 
   (plain, measured) = lay_out_plain(template, statement)
   var layout = plain, known = measured
-  for at, band in template.bands {
-    if band.kind != :optional_notice { continue }
+  for band in template.optional_notices() {
     var left_out = copy layout.left_out
-    left_out[at] = false
+    left_out[band] = false
     tried = lay_out_without(left_out, template, statement, edit known) catch _ { continue }
     if tried.is_no_worse_than(layout, template.paper.sides) { layout = tried }
   }

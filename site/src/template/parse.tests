@@ -12,6 +12,18 @@ test "a band keeps its inner blank lines, and knows where it's defined" {
   expect notice.lines.size == 4
 }
 
+test "a band's first words come from its first line that has any" {
+  (body, words) = each(
+    (".\n---\n* Changes  to our deliveries\nFrom May", some("Changes to our deliveries")),
+    ("| | Dear \{customer}, | hello", some("Dear \{customer}, hello")),
+    ("^ 1 2 3 >> 4 5 6", some("1 2 3 4 5 6")),
+    (">> 1 2 3 4 5 6 7", some("1 2 3 4 5 6…")),
+    (".\n~~~", none),
+  )
+  parsed = parse("[optional notice]\n{body}\n[page]\ncolumns = 9 9 9\n{least}")
+  expect parsed.problems == [] and parsed.template.bands[0].first_words() == words
+}
+
 test "the page's settings can come in any order" {
   paper =
     parse("[page]\ncolumns = 6 * >9\n\nwidth=40\nlines = 20\nsides = 1\n{least}").template.paper

@@ -96,6 +96,44 @@ pub fn Band.uses(self, field: Field) -> Bool {
   })
 }
 
+// The start of the first line that has any wording, with each field as it's typed.
+pub fn Band.first_words(self) -> Text? {
+  for line in @lines {
+    phrases: List<Phrase> = match line.content {
+      :across(left, right) => [left, right]
+      :in_columns(cells) => cells
+    }
+
+    wording = phrases.map(as_typed).join(" ")
+    words = wording.words().list()
+    if words.size > most_first_words { return "{words[..most_first_words].join(" ")}…" }
+    if not words.is_empty() { return words.join(" ") }
+  }
+
+  none
+}
+
+const most_first_words = 6
+
+fn as_typed(phrase: Phrase) -> Text {
+  phrase
+    .map(piece => match piece {
+      :words(words) => words
+      :field(field) => "\{{field.name}}"
+    })
+    .join("")
+}
+
+// The positions of the optional notices, in order.
+pub fn Template.optional_notices(self) -> List<Int> {
+  var found = List<Int>()
+  for at, band in @bands {
+    if band.kind == :optional_notice { found.push(at) }
+  }
+
+  found
+}
+
 // The position of the band that's printed for `kind`, which may be one that stands in for it.
 pub fn Template.band_for(self, kind: BandKind) -> Int? {
   if @bands.find_where(band => band.kind == kind) is some(found) { return found }

@@ -2,41 +2,34 @@
 import ../estimate
 import ../mailing/awkward { Case }
 import ../workspace
-import ./out_of_date { OutOfDate }
+import ./count_list { CountItem, CountList }
 
 pub view AwkwardCases() {
-  <section class.stale={workspace.is_count_stale}>
-    <header>
-      <h2>"Awkward cases"</h2>
-      <OutOfDate is_stale={workspace.is_count_stale}/>
-      <small>"Customers"</small>
-    </header>
-    <ul id="cases">
-      for case in Case.all { <li><CaseButton case={case}/></li> }
-    </ul>
-    <small>"Click a case to see it, and again for the next."</small>
-  </section>
+  <CountList
+    id="cases"
+    title="Awkward cases"
+    hint="Click a case to see it, and again for the next."
+  >
+    for case in Case.all { <CaseItem case={case}/> }
+  </CountList>
 }
 
-view CaseButton(case: Case) {
+view CaseItem(case: Case) {
   live found = workspace.samples_with(case)
+  live customers = if workspace.count is none {
+    "…"
+  } else if @found.is_empty() {
+    "none"
+  } else {
+    "{@found.sum(position => estimate.customers[position]).with_commas()}"
+  }
 
-  <button
-    class="plain"
+  <CountItem
+    label={case.label}
+    count={@customers}
+    is_here={@found.has(workspace.sample.position())}
     data-case={case.name}
     disabled={@found.is_empty()}
-    class.here={@found.has(workspace.sample.position())}
     on.click={workspace.jump_to(case)}
-  >
-    "{case.label} "
-    <b>
-      if workspace.count is none {
-        "…"
-      } else if @found.is_empty() {
-        "none"
-      } else {
-        "{@found.sum(position => estimate.customers[position]).with_commas()}"
-      }
-    </b>
-  </button>
+  />
 }

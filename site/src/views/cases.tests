@@ -6,7 +6,8 @@ with test_tabs
 test "each case says how many customers have it" {
   set_time_limit(120s)
   tab = open_small_mailing()
-  expect texts(tab, "#cases b") == ["10", "1", "none", "1", "none", "none", "none", "0", "none", "none"]
+  expect texts(tab, "#cases b")
+    == ["10", "1", "none", "1", "none", "none", "none", "0", "none", "none"]
   expect tab.is_disabled(css("[data-case=lone_row]"))
 }
 

@@ -15,6 +15,8 @@ button {
   font-variant-numeric: tabular-nums;
 }
 
+span { min-width: 0; overflow-wrap: anywhere; }
+
 button:enabled:hover { background: var(--muted); }
 button.here:enabled { background: var(--flag); }
 button:disabled b { font-weight: 400; }
