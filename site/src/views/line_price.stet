@@ -12,7 +12,7 @@ pub view LinePrice() {
     if workspace.selected_on_paper is some(name)
         and workspace.shown.template.position_of(name) is some(band) {
       <span>"One more line in " <code>"[{name.kind.label}]"</code> " "</span>
-      <Price band={band}/>
+      <Price band={band} is_optional={name.kind == :optional_notice}/>
       <span class="corner"><OutOfDate is_stale={workspace.is_count_stale}/></span>
     } else {
       "Click a band to see what one more line in it would cost."
@@ -20,7 +20,8 @@ pub view LinePrice() {
   </p>
 }
 
-view Price(band: Int) {
+// An optional notice is never printed where it would add a sheet, so its price is in customers.
+view Price(band: Int, is_optional: Bool) {
   var trial: Trial? = none
 
   // This takes a count of its own, so it waits until the caret has settled and the workers are
@@ -35,6 +36,10 @@ view Price(band: Int) {
   }
 
   match (workspace.count, @trial) {
+    (some(count), some(:counted(longer))) if is_optional => {
+      before = count.customers_given(band, estimate.customers)
+      <b>{readers_lost(before - longer.customers_given(band, estimate.customers))}</b>
+    }
     (some(count), some(:counted(longer))) => {
       change = estimate.difference_between(count, longer)
       if change.sheets == 0 {
@@ -47,3 +52,12 @@ view Price(band: Int) {
     else => <span class="muted">"Counting…"</span>
   }
 }
+
+// A line can win customers too, by getting a keep waived where a break would part it anyway.
+fn readers_lost(lost: Int) -> Text {
+  if lost == 0 { return "No fewer would get it" }
+  "{lost.abs().with_commas()} {if lost > 0 { "fewer" } else { "more" }} would get it"
+}
+
+expect [2_883, 0, -1].map(readers_lost)
+  == ["2,883 fewer would get it", "No fewer would get it", "1 more would get it"]

@@ -33,3 +33,31 @@ test "a band that already fills a page has no room for a line" {
   wait(1s)
   expect texts(tab, "#line-price b") == ["Wouldn't fit on the page"]
 }
+
+test "a line in an optional notice is priced in the customers who would lose it" {
+  set_time_limit(120s)
+  tab = open_page()
+  write(tab, tab.value("Template").replace("[notice]", "[optional notice]"))
+  tab.click(css("#optional-notices button"))
+  wait(1s)
+  expect texts(tab, "#line-price")
+    == ["One more line in [optional notice] 2,883 fewer would get it"]
+
+  tab.click("Settings")
+  tab.type("Customers", "1")
+  tab.click("Save")
+  expect texts(tab, "#line-price b") == ["No fewer would get it"]
+}
+
+// Four lines share a page with the footer. Six customers have a blank back for that, and one has
+// the footer alone already. Five lines need a page of their own, and six fit on none.
+test "a line can lose an optional notice all its customers, but never makes it a mistake" {
+  set_time_limit(120s)
+  tab = open_small_mailing()
+  for (lines, customers, price) in [(4, "7", "7 fewer"), (5, "0", "No fewer")] {
+    write(tab, "{flat_source}\n[optional notice]{"\nx".repeat(lines)}")
+    wait(1s)
+    expect texts(tab, "#optional-notices b") == [customers]
+    expect texts(tab, "#line-price b") == ["{price} would get it"]
+  }
+}
