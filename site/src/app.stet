@@ -62,7 +62,9 @@ view WorkAreas() {
         match index {
           0 => <section class="work-area"><Source/></section>
           1 => <section class="work-area"><Preview/></section>
-          else => <aside class="findings"><Impact/><MailingTotals/><OptionalNotices/><AwkwardCases/></aside>
+          else => <aside class="findings">
+            <Impact/><MailingTotals/><OptionalNotices/><AwkwardCases/>
+          </aside>
         }
       }
     </Panes>

@@ -67,6 +67,18 @@ test "the guide lists the bands and the fields, and gives the rule for figures" 
   expect tab.count(css(".terms")) == 0
 }
 
+test "the guide explains keeps and optional notices" {
+  set_time_limit(120s)
+  tab = open_tab("/")
+  tab.click("Guide")
+  terms = tab.texts(css(".terms dt"))
+  expect terms.has("[optional notice]")
+  expect terms.filter(it => it.starts_with("keep"))
+    == ["keep heading = 2", "keep subtotal = 2", "keep footer = 2"]
+  expect tab.has_text(css("#keep-rule"), "It's waived wherever")
+  expect tab.has_text(css("#optional-rule"), "never adds a sheet")
+}
+
 test "the page fits a phone, a tablet and a small laptop" {
   set_time_limit(120s)
   tab = open_tab("/")

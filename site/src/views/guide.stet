@@ -10,6 +10,9 @@ const settings = [
   ("width = 64", "The characters on a line. Longer text wraps"),
   ("sides = 2", "Print on 1 side of a sheet, or on 2"),
   ("columns = 6 * >9", "The columns' widths. * takes what's left, and > aligns to the right"),
+  ("keep heading = 2", "Holds a group's heading with its first rows: from 1 to 9, and 1 unless it's set. It doesn't apply to a repeated heading"),
+  ("keep subtotal = 2", "Holds a subtotal with its group's last rows: from 0 to 9, and 0 unless it's set"),
+  ("keep footer = 2", "Holds the footer with the statement's last rows and everything between: from 0 to 9, and 0 unless it's set"),
 ]
 
 const line_forms = [
@@ -58,6 +61,8 @@ pub view Guide(on.close) {
     <Terms title="Settings, under [page]">
       for (setting, meaning) in settings key setting { <Term name={setting} meaning={meaning}/> }
     </Terms>
+    <KeepRule/>
+    <OptionalNoticeRule/>
     <section>
       <h3>"Keys, outside the editor"</h3>
       <shortcuts.Sheet commands={commands.all}/>
@@ -77,6 +82,47 @@ view FigureRule() {
     <p>
       "It's a mistake to leave one too little room on any sample, whether in a cell, beside >> or in a title. "
       "A carried total needs room for its statement's widest balance."
+    </p>
+  </section>
+}
+
+view KeepRule() {
+  <section id="keep-rule">
+    <h3>"Keeps"</h3>
+    <p>
+      "A keep holds bands together on one page. With fewer rows, it holds them all. "
+      "It does nothing if there are no rows, or its band is missing or empty."
+    </p>
+    <p>
+      "It's waived wherever what it holds wouldn't fit by itself on a later page, with the header and totals that it would need there. "
+      "A heading's hold on its first row is never waived or parted."
+    </p>
+    <p>
+      "Each page ends at the last place that fits, leaves the page not empty, and parts no keep that isn't waived. "
+      "If there's no such place, it ends where it would without keeps. "
+      "“A keep is parted” points to the page before the break, whether or not the keep was waived."
+    </p>
+  </section>
+}
+
+view OptionalNoticeRule() {
+  <section id="optional-rule">
+    <h3>"Optional notices"</h3>
+    <p>
+      "An optional notice never adds a sheet. It prints among the other notices, in the template's order, whole or not at all."
+    </p>
+    <p>
+      "A statement is laid out with none of them, and then each is tried in order, along with those already taken. "
+      "It's taken if that brings no mistake, no more sheets, and no more breaks that part a keep, waived or not. "
+      "So one may use a blank back, and a short one may get in where an earlier one didn't."
+    </p>
+    <p>
+      "One that's too tall is just left out, but its figures are judged on every sample. "
+      "“An optional notice is left out” points to the statement's last page."
+    </p>
+    <p>
+      "Each is listed under the mailing, with the number of customers who get it. "
+      "Click it to find its definition, and to see how many fewer would get it with one more line."
     </p>
   </section>
 }
