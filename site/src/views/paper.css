@@ -49,11 +49,26 @@
 .band:is([data-kind="group"], [data-kind="continued"]) { color: var(--ink); }
 .band:is([data-kind="carried"], [data-kind="brought"]) { background: #e3f1ee; }
 
-.line { display: block; height: var(--line); white-space: pre; }
+/* Lines are a few pixels tall, and with line-height alone, rounding lifts the words out of theirs. */
+.line { display: block; height: var(--line); white-space: pre; text-box: trim-both cap alphabetic; align-content: center; }
 .bold-line { font-weight: 700; }
-.bar-line { background: var(--ink); color: white; box-shadow: -0.5ch 0 var(--ink), 0.5ch 0 var(--ink); }
 .rule-line { background: linear-gradient(#23282b 0 0) center / 100% 1px no-repeat; }
 .tear_off-line { background: linear-gradient(90deg, #23282b 55%, #0000 0) center / 1.5ch 1px repeat-x; }
+
+/* A bar is whole pixels tall, but takes just its line. The padding is for letters taller than capitals. */
+.bar-line {
+  --bar: round(up, var(--line), 1px);
+  box-sizing: border-box;
+  height: var(--bar);
+  margin-top: calc(var(--line) - var(--bar));
+  padding-top: 0.06em;
+  background: var(--ink);
+  color: white;
+  box-shadow: -0.5ch 0 var(--ink), 0.5ch 0 var(--ink);
+}
+
+/* This box is as tall as the capitals, so that a test can see where they stand. */
+.on-bar { display: inline-block; text-box: trim-both cap alphabetic; }
 
 .title-line {
   height: calc(var(--line) * 2);

@@ -31,7 +31,9 @@ view BandOnPaper(band: PrintedBand, is_tab_stop: Bool) {
     on.click={workspace.find_definition(band.name)}
   >
     for at, line in band.lines key at {
-      <span class="line {line.style.name}-line">{line.text}</span>
+      <span class="line {line.style.name}-line">
+        if line.style == :bar { <span class="on-bar">{line.text}</span> } else { {line.text} }
+      </span>
     }
   </button>
 }

@@ -1,6 +1,6 @@
 import test_tabs { BrowserTab, css, wait }
 import ../helpers { small_source }
-import ../page_helpers { open_page, texts, write }
+import ../page_helpers { open_page, open_uncounted, texts, write }
 import ../template/template { BandKind }
 
 with test_tabs
@@ -117,6 +117,26 @@ test "a definition comes into sight in either version, whether the panes are sta
       line = tab.bounding_box(css("{box} .code-line", text: "[{kind.label}]"))
       expect line.y >= max(0.0, frame.y)
       expect line.y + line.height <= min(F64(height), frame.y + frame.height)
+    }
+  }
+}
+
+// This goes by the capitals, which stand a fraction of a pixel low to leave room for taller
+// letters.
+test "the words on a bar are in its middle, at any size" {
+  set_time_limit(120s)
+  tab = open_uncounted()
+  for width in [360, 820, 1024, 1100, 1280, 1366, 1440, 1920, 2560] {
+    tab.resize(width, 800)
+    for _ in ["small", "enlarged"] {
+      (bars, words) = (tab.bounding_boxes(css(".bar-line")), tab.bounding_boxes(css(".on-bar")))
+      expect bars.size == 3 and words.size == 3
+      for at, bar in bars {
+        expect bar.y < words[at].y and words[at].y + words[at].height < bar.y + bar.height
+        expect (words[at].y + words[at].height / 2.0 - bar.y - bar.height / 2.0).abs() < 0.75
+      }
+
+      tab.press("z")
     }
   }
 }
