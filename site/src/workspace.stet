@@ -90,12 +90,10 @@ pub fn jump_to(case: Case) {
   Window.scroll_into_view("page-{finding.page + 1}")
 }
 
-// How many customers get one of the optional notices of the pages. The count may be older than
-// those, and not have it yet.
-pub fn customers_given(name: BandName) -> Int? {
+// Where a band of the pages is in the template that was counted, which may be older and not have it.
+pub fn counted_position(name: BandName) -> Int? {
   own = try @count
-  band = try own.template.position_of(try counterpart(name, @shown.template, own.template))
-  own.customers_given(band, estimate.customers)
+  own.template.position_of(try counterpart(name, @shown.template, own.template))
 }
 
 // This is read from the text as it is now, which may be newer than the pages.

@@ -155,7 +155,7 @@ pub fn lay_out(template: Template, statement: Statement) -> Layout {
 
   (plain, measured) = lay_out_plain(template, statement)
   var layout = plain, known = measured
-  for band in template.optional_notices() {
+  for band in template.positions_of(:optional_notice) {
     var left_out = copy layout.left_out
     left_out[band] = false
     tried = lay_out_without(left_out, template, statement, edit known) catch _ { continue }

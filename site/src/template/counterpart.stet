@@ -11,14 +11,21 @@ pub fn counterpart(name: BandName, from: Template, to: Template) -> BandName? {
 
 fn most_alike(name: BandName, from: Template, to: Template) -> BandName? {
   band = from.bands[try from.position_of(name)]
+
+  // Every optional notice is looked for after an edit, and most are just where they were.
+  if to.position_of(name) is some(at) and is_unchanged(band, to.bands[at]) { return name }
+
   others = to.bands.filter(other => other.kind == name.kind)
   ranks = List.filled_by(others.size, nth => {
-    shared = shared_lines(band, others[nth])
-    is_unchanged = shared == band.lines.size and shared == others[nth].lines.size
-    (not is_unchanged, -shared, (nth - name.nth).abs(), nth)
+    other = others[nth]
+    (not is_unchanged(band, other), -shared_lines(band, other), (nth - name.nth).abs(), nth)
   })
 
   BandName { kind: name.kind, nth: (try ranks.min()).3 }
+}
+
+fn is_unchanged(band: Band, other: Band) -> Bool {
+  band.lines.size == other.lines.size and shared_lines(band, other) == band.lines.size
 }
 
 fn shared_lines(band: Band, other: Band) -> Int {

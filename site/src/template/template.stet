@@ -124,11 +124,11 @@ fn as_typed(phrase: Phrase) -> Text {
     .join("")
 }
 
-// The positions of the optional notices, in order.
-pub fn Template.optional_notices(self) -> List<Int> {
+// Where the bands of one kind are, in order.
+pub fn Template.positions_of(self, kind: BandKind) -> List<Int> {
   var found = List<Int>()
   for at, band in @bands {
-    if band.kind == :optional_notice { found.push(at) }
+    if band.kind == kind { found.push(at) }
   }
 
   found
@@ -162,11 +162,7 @@ pub fn Template.name_of(self, position: Int) -> BandName {
 }
 
 pub fn Template.position_of(self, name: BandName) -> Int? {
-  for position in 0..@bands.size {
-    if @name_of(position) == name { return position }
-  }
-
-  none
+  @positions_of(name.kind).get(name.nth)
 }
 
 pub fn Template.band_at_line(self, line: Int) -> BandName? {

@@ -1,11 +1,12 @@
 // The optional notices, each with the number of customers who get it.
+import ../estimate
 import ../template/template { BandName }
 import ../workspace
 import ./count_list { CountItem, CountList }
 
 pub view OptionalNotices() {
   live template = workspace.shown.template
-  live positions = @template.optional_notices()
+  live positions = @template.positions_of(:optional_notice)
 
   if not @positions.is_empty() {
     <CountList
@@ -22,7 +23,12 @@ pub view OptionalNotices() {
 }
 
 view NoticeItem(name: BandName, words: Str) {
-  live customers = workspace.customers_given(name)
+  live band = workspace.counted_position(name)
+  live customers: Int? = if workspace.count is some(count) and @band is some(band) {
+    count.customers_given(band, estimate.customers)
+  } else {
+    none
+  }
 
   <CountItem
     label={words}
