@@ -90,7 +90,8 @@ pub fn jump_to(case: Case) {
   Window.scroll_into_view("page-{finding.page + 1}")
 }
 
-// Where a band of the pages is in the template that was counted, which may be older and not have it.
+// Where a band of the pages is in the template that was counted, which may be older and not have
+// it.
 pub fn counted_position(name: BandName) -> Int? {
   own = try @count
   own.template.position_of(try counterpart(name, @shown.template, own.template))

@@ -37,7 +37,8 @@ export fn try_draw(template: Template, number: Int) -> Draw {
   :passed(run.outcomes.map(outcome => Counted {
     sheets: outcome.sheets.size,
     cases: cases_in(outcome, template.paper.sides),
-    taken: template.positions_of(:optional_notice).filter(band => not outcome.layout.left_out[band]),
+    taken: template.positions_of(:optional_notice)
+      .filter(band => not outcome.layout.left_out[band]),
   }))
 }
 

@@ -161,9 +161,7 @@ pub fn Template.name_of(self, position: Int) -> BandName {
   BandName { kind, nth: @bands[..position].count(band => band.kind == kind) }
 }
 
-pub fn Template.position_of(self, name: BandName) -> Int? {
-  @positions_of(name.kind).get(name.nth)
-}
+pub fn Template.position_of(self, name: BandName) -> Int? { @positions_of(name.kind).get(name.nth) }
 
 pub fn Template.band_at_line(self, line: Int) -> BandName? {
   @name_of(try @bands.find_where(band => band.first_line <= line <= band.last_line))

@@ -10,9 +10,18 @@ const settings = [
   ("width = 64", "The characters on a line. Longer text wraps"),
   ("sides = 2", "Print on 1 side of a sheet, or on 2"),
   ("columns = 6 * >9", "The columns' widths. * takes what's left, and > aligns to the right"),
-  ("keep heading = 2", "Holds a group's heading with its first rows: from 1 to 9, and 1 unless it's set. It doesn't apply to a repeated heading"),
-  ("keep subtotal = 2", "Holds a subtotal with its group's last rows: from 0 to 9, and 0 unless it's set"),
-  ("keep footer = 2", "Holds the footer with the statement's last rows and everything between: from 0 to 9, and 0 unless it's set"),
+  (
+    "keep heading = 2",
+    "Holds a group's heading with its first rows: from 1 to 9, and 1 unless it's set. It doesn't apply to a repeated heading",
+  ),
+  (
+    "keep subtotal = 2",
+    "Holds a subtotal with its group's last rows: from 0 to 9, and 0 unless it's set",
+  ),
+  (
+    "keep footer = 2",
+    "Holds the footer with the statement's last rows and everything between: from 0 to 9, and 0 unless it's set",
+  ),
 ]
 
 const line_forms = [
