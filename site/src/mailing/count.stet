@@ -11,11 +11,16 @@ import ./samples { Sample, longest, make_samples, per_length, sample_at, sample_
 // notices that it gets.
 pub data Counted { sheets: Size, cases: List<Case>, taken: List<Int> = [] }
 
-// The sample can be laid out with the template, and takes this many sheets.
+// The sample can be laid out with the template, takes this many sheets, and has these notices.
 spec fn Counted.is_of(self, template: Template, sample: Sample) -> Bool {
   sample.statement() returns _
     and lay_out(template, sample.statement()) returns layout
     and @sheets == sheets_needed(layout.pages.size, template.paper.sides)
+    and every band: Int {
+      @taken.has(band)
+        == (template.bands.get(band)?.kind == :optional_notice
+          and layout.parts().has(:notice(band)))
+    }
 }
 
 // What comes of trying a template on the samples that have one number.

@@ -2,17 +2,20 @@
 import ../template/misfit { Misfit }
 import ../template/template { BandKind, Template }
 import ../template/typeset { Spot, height_of }
+import ./body { are_blocks_of, are_parts_of, blocks_stay, is_left_out, parts_in, parts_stay }
 import ./flow {
   Part, amount_of, are_in_order, ascends, closes_group, last_heading, rows_follow_headings,
   headings_lead_rows, opens_group, parts_of, rows_of,
 }
-import ./keeps { keeps_in }
+import ./keeps { are_keeps_of, keeps_in }
 import ./measured {
   are_measured, height_at, is_measured, is_room_for, pages_are_measured, repeated_height,
 }
 import ./money { Money, pounds }
-import ./pagination { Block, Keep, NoRoom, Page, Room, paginate }
-import ./sheets { Sides, sheets_for }
+import ./pagination {
+  Block, Keep, NoRoom, Page, Room, fits, is_fullest, paginate, parts_no_keep_needlessly,
+}
+import ./sheets { Sides, sheets_for, sheets_needed }
 import ./statement { Statement }
 
 // `page_digits` is the room that was kept for each page number. `keeps` has the waived ones too.
@@ -44,15 +47,22 @@ pub data TooNarrow { misfits: List<Misfit> }
 pub data TooManyPages {}
 
 // All that's placed, from the first page to the last.
-pub spec fn Layout.parts(self) -> [Part] {
-  @pages.flat_map(page => page.blocks).map(block => block.part)
-}
+pub spec fn Layout.parts(self) -> [Part] { @blocks().map(block => block.part) }
+
+spec fn Layout.blocks(self) -> [Block] { @pages.flat_map(page => page.blocks) }
 
 pub spec fn Layout.is_of(self, template: Template, statement: Statement) -> Bool {
   lay_out(template, statement) returns laid_out
     and self == laid_out
+    and @marks_what_is_left_out(template)
     and @is_printable(template, statement)
     and is_measured(self, template, statement)
+}
+
+pub spec fn Layout.marks_what_is_left_out(self, template: Template) -> Bool {
+  are_optional(@left_out, template) and every at, band in template.bands {
+    if band.kind == :optional_notice { @parts().has(:notice(at)) == not @left_out[at] }
+  }
 }
 
 // What the claims about printing rely on.
@@ -129,7 +139,7 @@ pub fn lay_out(template: Template, statement: Statement) -> Layout {
     }
   }
 
-  claim if succeeds { are_optional(result.left_out, template) }
+  claim if succeeds { result.marks_what_is_left_out(template) }
 
   // Nothing is placed twice or out of its order, and the footer comes last.
   claim if succeeds {
@@ -143,6 +153,20 @@ pub fn lay_out(template: Template, statement: Statement) -> Layout {
     }
   }
 
+  // Each page ends at its last good place. It only parts a keep if that keep is waived, or the page
+  // has nowhere else to end.
+  claim if succeeds { result.breaks_by_its_keeps(template) }
+
+  // An optional notice never adds a sheet, or a break that parts a keep.
+  claim if succeeds {
+    lay_out_plain(template, statement) returns found
+      and result.sheets(template) <= found.0.sheets(template)
+      and result.parting_breaks() <= found.0.parting_breaks()
+  }
+
+  // Nor does trying one ever get a statement refused.
+  claim if fails { lay_out_plain(template, statement) fails _ }
+
   claim if succeeds { result.is_printable(template, statement) }
   claim if succeeds { is_measured(result, template, statement) }
 
@@ -153,9 +177,14 @@ pub fn lay_out(template: Template, statement: Statement) -> Layout {
   // A run goes on past this failure, and only knows of it afterward by its misfits.
   claim if fails TooNarrow(found) { not found.misfits.is_empty() }
 
-  (plain, measured) = lay_out_plain(template, statement)
-  var layout = plain, known = measured
+  (first, measured) = lay_out_plain(template, statement)
+  spec plain = first
+  var layout = first, known = measured
   for band in template.positions_of(:optional_notice) {
+    invariant layout.is_sound(template, statement) and are_measures_of(known, template, statement)
+    invariant layout.sheets(template) <= plain.sheets(template)
+    invariant layout.parting_breaks() <= plain.parting_breaks()
+
     var left_out = copy layout.left_out
     left_out[band] = false
     tried = lay_out_without(left_out, template, statement, edit known) catch _ { continue }
@@ -171,6 +200,48 @@ pub spec fn are_optional(left_out: [Bool], template: Template) -> Bool {
   }
 }
 
+spec fn Layout.breaks_by_its_keeps(self, template: Template) -> Bool {
+  are_keeps_of(@keeps, @blocks(), template.paper.kept) and every index, page in @pages {
+    end = page.start + page.blocks.size
+    fits(@blocks(), @room, index, page)
+      and is_fullest(@blocks(), @keeps, @room, index, page.start, end)
+      and parts_no_keep_needlessly(@blocks(), @keeps, @room, index, page.start, end)
+  }
+}
+
+// What's true of every layout, whichever optional notices it has.
+spec fn Layout.is_sound(self, template: Template, statement: Statement) -> Bool {
+  are_optional(@left_out, template)
+    and are_parts_of(@parts(), @left_out, template, statement)
+    and @carries_totals_of(statement)
+    and @breaks_by_its_keeps(template)
+    and @is_printable(template, statement)
+    and is_measured(self, template, statement)
+    and digits_in(@pages.size) <= @page_digits <= 3
+}
+
+spec fn Layout.carries_totals_of(self, statement: Statement) -> Bool {
+  @pages.first()?.brought == statement.opening
+    and @pages[@pages.size - 1].carried == statement.opening + statement.rows.sum(row => row.amount)
+    and every page in @pages {
+      page.carried == page.brought + page.blocks.sum(block => amount_of(block.part, statement.rows))
+    }
+}
+
+spec fn are_measures_of(known: [Measures], template: Template, statement: Statement) -> Bool {
+  every at, measures in known { measures.is_of(template, statement, at + 1) }
+}
+
+spec fn Measures.is_of(self, template: Template, statement: Statement, page_digits: Int) -> Bool {
+  is_room_for(@room, template, statement, frame_spot(statement, statement.opening, page_digits))
+    and are_parts_of(parts_in(@blocks), [], template, statement)
+    and are_blocks_of(@blocks, template, statement, page_digits)
+}
+
+spec fn Layout.sheets(self, template: Template) -> Int {
+  sheets_needed(@pages.size, template.paper.sides)
+}
+
 fn Layout.is_no_worse_than(self, other: Layout, sides: Sides) -> Bool {
   sheets_for(0, @pages.size, sides).size <= sheets_for(0, other.pages.size, sides).size
     and @parting_breaks() <= other.parting_breaks()
@@ -180,6 +251,18 @@ fn Layout.parting_breaks(self) -> Int { @pages.count(page => @parts_keep_after(p
 
 // The layout that has no optional notice, and what was measured for it.
 fn lay_out_plain(template: Template, statement: Statement) -> (Layout, List<Measures>) {
+  claim if succeeds {
+    every band in 0..template.bands.size {
+      if template.bands[band].kind == :optional_notice { not result.0.parts().has(:notice(band)) }
+    }
+  }
+
+  claim if succeeds {
+    result.0.is_sound(template, statement) and are_measures_of(result.1, template, statement)
+  }
+
+  claim if fails TooNarrow(found) { not found.misfits.is_empty() }
+
   var known = List<Measures>()
   optional = template.bands.map(band => band.kind == :optional_notice)
   layout = lay_out_without(optional, template, statement, edit known)
@@ -194,32 +277,93 @@ fn lay_out_without(
   statement: Statement,
   edit known: List<Measures>,
 ) -> Layout {
-  for (page_digits, most) in page_number_widths {
-    if known.size < page_digits { known.push(measures_of(template, statement, page_digits)) }
-    Measures { room, blocks: all, misfits } = known[page_digits - 1]
-    blocks = all.filter(block => not (block.part is :notice(band) and left_out[band]))
-    keeps = keeps_in(blocks, template.paper.kept)
-    pages = paginate(blocks, keeps, room, statement.opening) catch NoRoom(no_room) {
-      fail TooTall { part: no_room.part, page_digits }
-    }
+  proved require are_optional(left_out, template) and are_measures_of(known, template, statement)
+  claim are_measures_of(known, template, statement)
+  claim if succeeds {
+    result.is_sound(template, statement) and result.left_out == left_out
+  }
 
-    if pages.size > most { continue }
-    if not misfits.is_empty() { fail TooNarrow { misfits } }
-    layout = Layout { room, pages, page_digits, keeps, left_out }
-    spec frame = frame_spot(statement, statement.opening, page_digits)
-    proof pages_are_measured(layout, blocks, template, statement, frame)
+  claim if fails TooNarrow(found) { not found.misfits.is_empty() }
+
+  for (page_digits, most) in page_number_widths {
+    invariant are_measures_of(known, template, statement)
+
+    if known.size < page_digits { known.push(measures_of(template, statement, known.size + 1)) }
+    measures = known[page_digits - 1]
+    blocks = measures.blocks.filter(block => not is_left_out(block.part, left_out))
+    proof parts_stay(measures.blocks, left_out, template, statement)
+    proof blocks_stay(measures.blocks, left_out, template, statement, page_digits)
+    layout = onto_pages(blocks, measures.room, left_out, template, statement, page_digits)
+    if layout.pages.size > most { continue }
+    if not measures.misfits.is_empty() { fail TooNarrow { misfits: measures.misfits } }
     return layout
   }
 
   fail TooManyPages {}
 }
 
+fn onto_pages(
+  blocks: [Block],
+  room: Room,
+  left_out: [Bool],
+  template: Template,
+  statement: Statement,
+  page_digits: Int,
+) -> Layout {
+  spec frame = frame_spot(statement, statement.opening, page_digits)
+  proved require is_room_for(room, template, statement, frame)
+  proved require are_parts_of(parts_in(blocks), left_out, template, statement)
+  proved require are_blocks_of(blocks, template, statement, page_digits)
+  claim if succeeds {
+    result.left_out == left_out and result.page_digits == page_digits
+  }
+
+  claim if succeeds { are_parts_of(result.parts(), left_out, template, statement) }
+  claim if succeeds { result.carries_totals_of(statement) }
+  claim if succeeds { result.breaks_by_its_keeps(template) }
+  claim if succeeds { result.is_printable(template, statement) }
+  claim if succeeds { is_measured(result, template, statement) }
+
+  keeps = keeps_in(blocks, template.paper.kept)
+  pages = paginate(blocks, keeps, room, statement.opening) catch NoRoom(no_room) {
+    fail TooTall { part: no_room.part, page_digits }
+  }
+
+  layout = Layout { room, pages, page_digits, keeps, left_out }
+  prove layout.blocks() == blocks
+  prove every index, page in layout.pages { is_page_printable(page, template, statement) } by {
+    page_is_printable(blocks, room, index, page, left_out, template, statement)
+  }
+
+  proof pages_are_measured(layout, blocks, template, statement, frame)
+  layout
+}
+
+proof fn page_is_printable(
+  blocks: [Block],
+  room: Room,
+  index: Int,
+  page: Page,
+  left_out: [Bool],
+  template: Template,
+  statement: Statement,
+) {
+  require are_parts_of(parts_in(blocks), left_out, template, statement)
+  require fits(blocks, room, index, page)
+  claim is_page_printable(page, template, statement)
+
+  prove every at, block in page.blocks { parts_in(blocks)[page.start + at] == block.part }
+}
+
 fn measures_of(template: Template, statement: Statement, page_digits: Int) -> Measures {
+  claim result.is_of(template, statement, page_digits)
+
   var misfits = List<Misfit>()
   parts = parts_of(statement.rows, notices_for(template, statement))
   frame = frame_spot(statement, statement.opening, page_digits)
   room = room_for(template, statement, frame, edit misfits)
   blocks = measure(parts, template, statement, frame, edit misfits)
+  prove blocks.sum(block => block.amount) == statement.rows.sum(row => row.amount)
   Measures { room, blocks, misfits }
 }
 

@@ -70,7 +70,7 @@ pub spec fn is_good_end(
 }
 
 pub fn paginate(blocks: [Block], keeps: [Keep], room: Room, opening: Money) -> List<Page> {
-  require keeps.all(keep => keep.start < keep.end <= blocks.size)
+  proved require every keep in keeps { keep.start < keep.end <= blocks.size }
 
   // Every block is on exactly one page, and they stay in order.
   claim if succeeds {
@@ -114,7 +114,15 @@ pub fn paginate(blocks: [Block], keeps: [Keep], room: Room, opening: Money) -> L
   }
 
   claim if succeeds {
-    every i in 0..result.size { is_fullest(blocks, keeps, room, i, result[i]) }
+    every i, page in result {
+      is_fullest(blocks, keeps, room, i, page.start, page.start + page.blocks.size)
+    }
+  }
+
+  claim if succeeds {
+    every i, page in result {
+      parts_no_keep_needlessly(blocks, keeps, room, i, page.start, page.start + page.blocks.size)
+    }
   }
 
   // It only gives up if something fits on no page.
@@ -123,7 +131,6 @@ pub fn paginate(blocks: [Block], keeps: [Keep], room: Room, opening: Money) -> L
       or any start in 0..blocks.size { not can_open_page(blocks, room, start) }
   }
 
-  binding = keeps.filter(keep => not keep.is_waived(blocks, room))
   var pages = List<Page>(), start = 0, total = opening
   while pages.is_empty() or start < blocks.size {
     // The proof is found without this, but only by a long search.
@@ -136,9 +143,8 @@ pub fn paginate(blocks: [Block], keeps: [Keep], room: Room, opening: Money) -> L
     }
 
     // Only the first page may be empty, which it is if its header leaves too little room.
-    end = match page_end(blocks, room, pages.size, start) {
-      some(last) if last > start or pages.is_empty() =>
-        last_free_place(blocks, binding, start, last) else last
+    end = match kept_end(blocks, keeps, room, pages.size, start) {
+      some(end) if end > start or pages.is_empty() => end
       else => fail NoRoom { part: if pages.is_empty() { none } else { blocks[start].part } }
     }
 
@@ -156,12 +162,36 @@ pub spec fn fits(blocks: [Block], room: Room, index: Int, page: Page) -> Bool {
 }
 
 // The page ends at its last good place. If it has none, it ends at the last place that fits.
-pub spec fn is_fullest(blocks: [Block], keeps: [Keep], room: Room, index: Int, page: Page) -> Bool {
-  (start, end) = (page.start, page.start + page.blocks.size)
+pub spec fn is_fullest(
+  blocks: [Block],
+  keeps: [Keep],
+  room: Room,
+  index: Int,
+  start: Int,
+  end: Int,
+) -> Bool {
+  opaque
   is_good = is_good_end(blocks, keeps, room, index, start, end)
   every other in start..=blocks.size {
     (if is_good_end(blocks, keeps, room, index, start, other) { is_good and other <= end })
       and (if can_be_page(blocks, room, index, start, other) { is_good or other <= end })
+  }
+}
+
+// The page only parts a keep if that keep is waived, or the page has nowhere else to end.
+pub spec fn parts_no_keep_needlessly(
+  blocks: [Block],
+  keeps: [Keep],
+  room: Room,
+  index: Int,
+  start: Int,
+  end: Int,
+) -> Bool {
+  opaque
+  every keep in keeps {
+    if keep.start < end < keep.end and keep.fits_alone(blocks, room) {
+      every other in 0..=blocks.size { not is_good_end(blocks, keeps, room, index, start, other) }
+    }
   }
 }
 
@@ -174,14 +204,42 @@ fn Keep.is_waived(self, blocks: [Block], room: Room) -> Bool {
   held + carried > room.later
 }
 
-// Going back from `last`, the first place that parts none of `keeps`, nor a heading from its row.
-fn last_free_place(blocks: [Block], keeps: [Keep], start: Int, last: Int) -> Int? {
-  for place in reverse start + 1..=last {
-    is_after_heading = place < blocks.size and blocks[place - 1].part is :heading(_)
-    if not is_after_heading and not keeps.any(keep => keep.is_parted_at(place)) { return place }
+// Where the page ends, if it can end anywhere.
+fn kept_end(blocks: [Block], keeps: [Keep], room: Room, index: Int, start: Int) -> Int? {
+  require 0 <= start <= blocks.size
+  proved require every keep in keeps { keep.start < keep.end <= blocks.size }
+  claim if result is some(end) {
+    can_be_page(blocks, room, index, start, end)
+      and is_fullest(blocks, keeps, room, index, start, end)
+      and parts_no_keep_needlessly(blocks, keeps, room, index, start, end)
   }
 
-  none
+  // Keeps never leave a page empty that could have had something.
+  claim every other in start..=blocks.size {
+    if can_be_page(blocks, room, index, start, other) {
+      result is some(end) and (other == start or end > start)
+    }
+  }
+
+  last = try page_end(blocks, room, index, start)
+  for place in reverse start + 1..=last {
+    invariant every later in place + 1..=blocks.size {
+      not is_good_end(blocks, keeps, room, index, start, later)
+    }
+
+    if may_break_at(blocks, keeps, room, place) {
+      prove can_be_page(blocks, room, index, start, place)
+      return place
+    }
+  }
+
+  last
+}
+
+fn may_break_at(blocks: [Block], keeps: [Keep], room: Room, place: Int) -> Bool {
+  is_after_heading = place < blocks.size and blocks[place - 1].part is :heading(_)
+  not is_after_heading
+    and keeps.all(keep => not keep.is_parted_at(place) or keep.is_waived(blocks, room))
 }
 
 // The last place at which the page could end without keeps, if there is one.

@@ -126,6 +126,8 @@ fn as_typed(phrase: Phrase) -> Text {
 
 // Where the bands of one kind are, in order.
 pub fn Template.positions_of(self, kind: BandKind) -> List<Int> {
+  claim every at: Int { result.has(at) == (@bands.get(at)?.kind == kind) }
+
   var found = List<Int>()
   for at, band in @bands {
     if band.kind == kind { found.push(at) }
