@@ -153,8 +153,8 @@ pub fn lay_out(template: Template, statement: Statement) -> Layout {
     }
   }
 
-  // Each page ends at its last good place. It only parts a keep if that keep is waived, or the page
-  // has nowhere else to end.
+  // Each page ends at the last place that its keeps allow. It only parts one if that keep is
+  // waived, or the page has nowhere else to end.
   claim if succeeds { result.breaks_by_its_keeps(template) }
 
   // An optional notice never adds a sheet, or a break that parts a keep.
@@ -177,13 +177,10 @@ pub fn lay_out(template: Template, statement: Statement) -> Layout {
   // A run goes on past this failure, and only knows of it afterward by its misfits.
   claim if fails TooNarrow(found) { not found.misfits.is_empty() }
 
-  (first, measured) = lay_out_plain(template, statement)
-  spec plain = first
-  var layout = first, known = measured
+  (plain, measured) = lay_out_plain(template, statement)
+  var layout = plain, known = measured
   for band in template.positions_of(:optional_notice) {
     invariant layout.is_sound(template, statement) and are_measures_of(known, template, statement)
-    invariant layout.sheets(template) <= plain.sheets(template)
-    invariant layout.parting_breaks() <= plain.parting_breaks()
 
     var left_out = copy layout.left_out
     left_out[band] = false
@@ -286,8 +283,6 @@ fn lay_out_without(
   claim if fails TooNarrow(found) { not found.misfits.is_empty() }
 
   for (page_digits, most) in page_number_widths {
-    invariant are_measures_of(known, template, statement)
-
     if known.size < page_digits { known.push(measures_of(template, statement, known.size + 1)) }
     measures = known[page_digits - 1]
     blocks = measures.blocks.filter(block => not is_left_out(block.part, left_out))

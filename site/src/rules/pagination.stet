@@ -55,7 +55,7 @@ pub spec fn Keep.fits_alone(self, blocks: [Block], room: Room) -> Bool {
   height_of(blocks, @start, @end) + (if is_more_printed { room.carried } else { 0 }) <= room.later
 }
 
-// Whether the page can end there, and then isn't empty and parts no keep that isn't waived.
+// A good end fits, leaves the page not empty, and parts no keep that isn't waived.
 pub spec fn is_good_end(
   blocks: [Block],
   keeps: [Keep],
@@ -161,7 +161,7 @@ pub spec fn fits(blocks: [Block], room: Room, index: Int, page: Page) -> Bool {
   can_be_page(blocks, room, index, page.start, end) and page.blocks == blocks[page.start..end]
 }
 
-// The page ends at its last good place. If it has none, it ends at the last place that fits.
+// The page ends at its last good end. If it has none, it ends at the last place that fits.
 pub spec fn is_fullest(
   blocks: [Block],
   keeps: [Keep],
