@@ -18,11 +18,12 @@ It opens on a draft that has one more line than the approved template, and on a 
 - **Drag across the chart** to see statements of 0 to 180 rows. Each bar is coloured in proportion to its customers: orange for those who gain sheets, blue for those who lose them, and the rest by envelope.
 - **Step through a length's twenty samples** with the up and down arrows over the paper. Picking another length shows its number 1.
 - **Click an awkward case,** such as a last page with only a footer, to jump to each sample that has it, in order of length and then of number.
+- **Cure an awkward case** with a keep under `[page]`, or make a notice an `[optional notice]`, which is only printed where it's free. Both are explained below.
 - **Review the change** to approve or discard the draft. **Settings** has the size of the mailing, its envelopes and its prices, and each field says what it accepts.
 
 ## Counting
 
-- There are twenty samples of each length, and sample k is the one that `make_samples(k)` makes. Sheets, envelopes, costs, the price of a line, awkward cases and mistakes all go by every sample, even one that stands for nobody.
+- There are twenty samples of each length, and sample k is the one that `make_samples(k)` makes. Sheets, envelopes, costs, the price of a line, awkward cases, the customers who get an optional notice, and mistakes all go by every sample, even one that stands for nobody.
 - For each length, the number of customers who have that many rows or fewer is rounded to the nearest whole number, with halves going up.
 - A length's customers are shared equally among its twenty, and any left over go one each to the lowest numbers. So every customer is counted exactly once, on a sample that can be looked at.
 - The statement on show follows the typing, and the counts follow later. Counting never holds up typing.
@@ -53,7 +54,7 @@ There can be several `[optional notice]` bands. They print among the other notic
 - A statement is laid out with none of them. Then each is tried in the template's order, along with those already taken. It's taken if the statement still lays out without a mistake, on no more sheets, and with no more breaks that part a keep, waived or not. So one may use a blank back, and a short one may get in where an earlier one didn't.
 - "No more" compares it with the statement as it stood just before, with the notices already taken.
 - One that's too tall is just left out. Its figures are judged on every sample, even where it's left out.
-- Each is listed under the mailing by its first words, with the number of customers who get it. Clicking it finds its definition, and the bar under the editor then says how many fewer would get it with one more line. Everyone gets one that has no lines.
+- Each is listed under the mailing by its first words, which are up to six from its first line of wording, with the number of customers who get it. Clicking it finds its definition, and the bar under the editor then says how many fewer would get it with one more line. Everyone gets one that has no lines.
 - "An optional notice is left out" points to the statement's last page.
 
 ## The rules
@@ -63,9 +64,12 @@ These are proved for every statement, and every template that's accepted. Each h
 | Proved | Where | Where the proof stops |
 |-|-|-|
 | **The layout** | | |
-| Every row, every group's heading and subtotal, each notice and the footer is placed exactly once and in order, with the footer last. An overdue notice goes to all who are overdue, and to nobody else. | `lay_out` | That each heading, subtotal, notice and footer is then printed once is only tested. |
+| Every row, every group's heading and subtotal, each notice and the footer is placed exactly once and in order, with the footer last. Only an optional notice is ever left out. An overdue notice goes to all who are overdue, and to nobody else. | `lay_out` | That each heading, subtotal, notice and footer is then printed once is only tested. |
 | The running total starts at the opening balance, grows by each page's own rows, crosses each break unchanged, and ends at the opening balance plus all the rows. A subtotal is the sum of its whole group. | `lay_out`, `group_total` | Writing a sum as pounds is only tested. |
-| Going by the measured heights, no page overflows and none could have held more. Breaking a statement into pages only fails if something fits on no later page, or the first has no room to carry a total. No layout has over 999 pages, or a page number with more digits than were measured. | `paginate`, `lay_out` | That a figure that's too wide refuses a layout, that a layout is refused for nothing but these three reasons, and that no more digits are measured than the rule asks for, are only tested. |
+| Going by the measured heights, no page overflows, whatever is kept or left out. Breaking a statement into pages only fails if something fits on no later page, or the first has no room to carry a total. No layout has over 999 pages, or a page number with more digits than were measured. | `paginate`, `lay_out` | That a figure that's too wide refuses a layout, that a layout is refused for nothing but these three reasons, and that no more digits are measured than the rule asks for, are only tested. |
+| Each page ends at the last place that fits, leaves it not empty and parts no keep that isn't waived, or failing that at the last place that fits. So a page only parts a keep if that keep is waived or the page has nowhere else to end. A keep is waived just when it wouldn't fit by itself on a later page. | `lay_out`, `paginate` | This goes by the measured heights. Flagging a parted keep is only tested. |
+| Each heading, subtotal and footer that prints holds the rows that its setting asks for, or all if there are fewer. Nothing else has a keep. | `keeps_in`, `lay_out` | Reading the settings is only tested. |
+| A statement never takes more sheets than its layout with no optional notice, or has more breaks that part a keep. It's only refused if that layout is. | `lay_out`, `lay_out_plain` | That a notice is taken whenever it's free is only tested. So are counting the breaks that part a keep, judging a left-out notice's figures, and that deleting the notices gives as many sheets as leaving them out. |
 | **The printed pages** | | |
 | The row band prints exactly once for every row, in order. Every band is given its own page's number, the number of pages, and the room that those were measured with. | `print_pages` | Putting each field's value in its text is only tested. |
 | Each break has one carried band before it and one brought band after it, both with the layout's total at that break. Their bands have `{balance}`, and a row's has `{amount}`. | `print_pages`, `parse` | Which balance any other band is given is only tested, and so is looking for a field in a band. |
@@ -77,7 +81,7 @@ These are proved for every statement, and every template that's accepted. Each h
 | Each figure in a phrase is marked, and no line breaks inside a mark. Measuring a band finds a misfit if any mark is wider than its cell or side, and not otherwise. Of those found, each line's widest is kept, once. | `fill`, `line_spans`, `height_of`, `worst_on_each_line` | A mark's place and width, handing the marks to `wrap`, and each side's share of a `>>` line are only tested. |
 | **The mailing** | | |
 | A run has one outcome for each sample, in order, with that sample's own pages and sheets. It's refused just when some sample can't be laid out, and a refusal always has a problem to show. | `run_samples`, `Refusal.problems` | The problem's line and wording are only tested. |
-| A template gets a count just when all twenty draws have passed it, a draw being the samples that have one number. The count then has each of the 3,620 samples' own sheets. Otherwise there's a problem to show. | `try_draw`, `conclude` | Handing `conclude` the template's own twenty draws, and which of their mistakes are listed, are only tested. |
+| A template gets a count just when all twenty draws have passed it, a draw being the samples that have one number. The count then has each of the 3,620 samples' own sheets and optional notices. Otherwise there's a problem to show. | `try_draw`, `conclude` | Handing `conclude` the template's own twenty draws, which of their mistakes are listed, and adding up the customers who get a notice, are only tested. |
 | Two customers never share the sides of one sheet. Each gets all their own pages, in order, on no more sheets than those need. | `print_run`, `sheets_for`, `onto_sheets` | Drawing those sides is only tested. |
 | The samples' shares add up to the number of customers, and each share is counted with its own sample's sheets. The lengths' running totals are rounded to the nearest, with halves going up. A length's twenty shares differ by one at most, with the larger first. | `customers_by_sample`, `share_out`, `share_equally`, `batches_of` | The bell curve, and that a length's shares go to its own samples, are only tested. |
 | Each statement and its sheets are counted once, under the smallest envelope that holds them. Each size costs its own postage for every statement, plus every sheet's price, and the grand totals are the sums of the three. | `tally`, `Tally.overall` | Comparing two versions is only tested. |
@@ -89,11 +93,12 @@ These tests cover the places where the proofs stop:
 - rules/printing.tests prints generated statements with generated templates, which have any of the bands, with columns, `>>` and titles. It reads every band and field back against a plain model, and checks each page's height and each line's width.
 - mailing/trial.tests works out the room for a generated line's figures. It expects them to print whole if they have it, and that very mistake if they don't.
 - rules/layout.tests puts page numbers in any band and place, and expects the layout that typed digits would give, on either side of 9 pages and of 99.
+- rules/layout_model.tests compares the page breaks, the parted keeps and the optional notices of generated templates with a slow model of the rules above.
 - template/wrap.tests compares wrapping with a plain model, and template/typeset.tests tries the narrowest and widest page numbers and totals at each place on a line, and beside every character.
 - Page tests compare the counts with a mailing that was worked out by hand, and with the owner's figures for the example.
 - counter.tests types, deletes, changes the settings and uses a second tab during a count, and reads back the marks and the Approve button.
 
-A test's workers take no real time from the page, so the speed of typing was only measured by hand. So was a count whose script can't be fetched.
+A test's workers take no real time from the page, so the speed of typing was only measured by hand. So was a count whose script can't be fetched. A test reads where the words on a `!` bar stand, but their pixels were only checked by hand.
 
 ## Sums of money
 
@@ -101,7 +106,7 @@ A figure is the value of `{amount}`, `{balance}`, `{subtotal}`, `{opening}` or `
 
 - A figure prints whole on one line, wherever it stands, and may move whole to the next. A word that's too long for a line is split around the figures in it. A sum that's typed into the wording is an ordinary word.
 - A template that leaves a figure too little room on any sample has a mistake, so it can't be counted or approved. Each such line is listed once, with its widest figure's field, the characters that it needs, and those that it has.
-- The bands at a page break are judged on every sample, wherever its breaks fall, and their `{balance}` at the statement's widest. A figure beside a page number is judged at the width that the number ends up with. So adding a line elsewhere only brings on this mistake if it gives the page numbers another digit.
+- The bands at a page break are judged on every sample, wherever its breaks fall, and their `{balance}` at the statement's widest. A figure beside a page number is judged at the width that the number ends up with. So adding a line elsewhere only brings on this mistake if it gives the page numbers another digit. An optional notice that would do that is left out.
 
 ## What it assumes
 
@@ -113,7 +118,7 @@ A figure is the value of `{amount}`, `{balance}`, `{subtotal}`, `{opening}` or `
 - A carried total is measured as the statement's widest balance, so that a page break can't change the height of a band.
 - If the two sides of a `>>` don't fit together, each gets half of the line, and one that needs less leaves the rest to the other.
 - Some hidden characters are mistakes: controls other than a tab, line separators, changes of direction other than a left-to-right mark, U+E000, which fields are padded with, and U+FE0F or a skin tone straight after a field, which would make an emoji of its last digit.
-- A band is never split between pages. One that fits on no page is reported as a mistake, before any figure is. The mistake points to the tallest band on the page that's too full.
+- A band is never split between pages. Unless it's an optional notice, one that fits on no page is reported as a mistake, before any figure is. The mistake points to the tallest band on the page that's too full.
 - A band's name that's indented, has lost a bracket or has more after it is a mistake, and isn't printed as wording.
 - While the `columns` setting has a mistake, even in the spelling of its name, no other line is blamed for its number of cells. Its other mistakes are still listed.
 - A template has to print `{amount}` in `[row]`, and `{balance}` in `[carried forward]` and `[brought forward]`.
@@ -127,9 +132,11 @@ A figure is the value of `{amount}`, `{balance}`, `{subtotal}`, `{opening}` or `
 - Work is kept in local storage, where a browser that's killed can lose the last minute.
 - Open takes a file of up to 50 KB. A longer draft can be downloaded, but only brought back by pasting it.
 - On four cores, the example's counts come about a second after the last key, and those of a 14 KB `[row]` after about 15. Drawing such a row's 58 pages takes a fifth of a second at each pause in the typing.
+- Fifty optional notices add about a fifth of a second to a count. With a thousand, it takes 12 seconds, and typing is held up for half a second at each pause.
+- Centring the words on a `!` bar needs a browser that has CSS's `text-box`. In a window 1,000 to 1,100 pixels wide, the example's bars are four pixels tall and their words three, so the words touch one edge until the pages are enlarged.
 
 ## The code
 
 In site/src, template/ reads and typesets a template, rules/ lays out pages and sheets, and mailing/ makes the samples and counts them. None of those has vars or views. The state is in versions.stet, estimate.stet and workspace.stet, and views/ draws it. counter.stet hands each draw to a worker, where mailing/count.stet runs as Wasm.
 
-It uses Stet's look, panes, code_view, diff_view, data_table, uploads, icons, dialog, toasts, tabs, tooltips and shortcuts. It leaves out zoomable, which shows one picture in a frame, since these pages are a scrolling list of bands to click. It has no menus or combobox, since its few commands fit on buttons and samples are picked from the chart. Stet has no part for charts here, so that is plain SVG.
+It uses Stet's look, panes, code_view, diff_view, data_table, uploads, icons, dialog, toasts, tabs, tooltips and shortcuts. It leaves out zoomable, which shows one picture in a frame, since these pages are a scrolling list of bands to click. The awkward cases and the optional notices are lists of buttons, and not tables. It has no menus or combobox, since its few commands fit on buttons and samples are picked from the chart. Stet has no part for charts here, so that is plain SVG.
