@@ -57,6 +57,17 @@ There can be several `[optional notice]` bands. They print among the other notic
 - Each is listed under the mailing by its first words, which are up to six from its first line of wording, with the number of customers who get it. Clicking it finds its definition, and the bar under the editor then says how many fewer would get it with one more line. Everyone gets one that has no lines.
 - "An optional notice is left out" points to the statement's last page.
 
+## A page's total
+
+`{page_total}` is the sum of the amounts of all the rows on the page where it's printed, so a bookkeeper can check a long statement one page at a time. On every page, the total brought forward plus the page's total is the total carried forward. The first page starts from the opening balance, and the last ends at the closing balance.
+
+- Any band may use it, and more than once. It has the same value everywhere on a page, whether it stands above the rows, among them or below them.
+- Only rows count. The opening balance, the total brought forward and the subtotals don't. A return counts with its minus sign, so a page's total can be negative. A page with no rows has £0.00.
+- It goes by the pages as they're finally printed, with their keeps and optional notices.
+- It's a figure. In every band it's measured and judged as the widest sum of any run of the statement's neighbouring rows, even a run that's too long for one page. So a page break can't change a band's height, or whether the figure fits. With the example's samples it needs 9 characters, as the Amount column has.
+- It doesn't stand in for the `{balance}` that `[carried forward]` and `[brought forward]` have to print, or for a row's `{amount}`.
+- A template that doesn't use it keeps no room for it.
+
 ## The rules
 
 These are proved for every statement, and every template that's accepted. Each holds of a call that returns: none of the code is proved never to panic or always to end.
@@ -102,7 +113,7 @@ A test's workers take no real time from the page, so the speed of typing was onl
 
 ## Sums of money
 
-A figure is the value of `{amount}`, `{balance}`, `{subtotal}`, `{opening}` or `{closing}`, with its sign and its £.
+A figure is the value of `{amount}`, `{balance}`, `{subtotal}`, `{page_total}`, `{opening}` or `{closing}`, with its sign and its £.
 
 - A figure prints whole on one line, wherever it stands, and may move whole to the next. A word that's too long for a line is split around the figures in it. A sum that's typed into the wording is an ordinary word.
 - A template that leaves a figure too little room on any sample has a mistake, so it can't be counted or approved. Each such line is listed once, with its widest figure's field, the characters that it needs, and those that it has.
