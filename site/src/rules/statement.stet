@@ -48,3 +48,24 @@ pub fn Statement.balance_range(self) -> (Money, Money) {
 
   (lowest, highest)
 }
+
+// The lowest and the highest that any run of neighboring rows adds up to. An empty run counts too.
+pub fn Statement.page_total_range(self) -> (Money, Money) {
+  // Wherever a page starts and ends, its total is within it.
+  claim every end in 0..=@rows.size {
+    every start in 0..=end {
+      result.0 <= @rows[start..end].sum(row => row.amount) <= result.1
+    }
+  }
+
+  var lowest: Money = 0, highest: Money = 0
+
+  // The same, for just the runs that end at the row that's been reached.
+  var low: Money = 0, high: Money = 0
+  for row in @rows {
+    (low, high) = (min(low + row.amount, 0), max(high + row.amount, 0))
+    (lowest, highest) = (min(lowest, low), max(highest, high))
+  }
+
+  (lowest, highest)
+}
