@@ -61,7 +61,7 @@ test "the guide lists the bands and the fields, and gives the rule for figures" 
   expect tab.has_text(css("#figure-rule"), "prints whole on one line")
   expect tab.has_text(
     css("#figure-rule"),
-    `: {opening}, {closing}, {balance}, {subtotal}, {amount}.`,
+    `: {opening}, {closing}, {balance}, {page_total}, {subtotal}, {amount}.`,
   )
   tab.click("Close")
   expect tab.count(css(".terms")) == 0

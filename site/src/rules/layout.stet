@@ -380,12 +380,26 @@ pub fn Layout.parts_keep_after(self, page: Page) -> Bool {
 }
 
 // A spot for the bands that frame a page. They keep room for the widest balance that they may show.
+// The other bands take their room for the page's total and numbers from this too.
 pub fn frame_spot(statement: Statement, balance: Money, page_digits: Int) -> Spot {
   claim result.balance_width > 0
 
-  (lowest, highest) = statement.balance_range()
-  balance_width = max(pounds(lowest).char_count(), pounds(highest).char_count())
-  Spot { balance, balance_width, page_digits }
+  Spot {
+    balance,
+    balance_width: widest(statement.balance_range()),
+    page_total_width: widest(statement.page_total_range()),
+    page_digits,
+  }
+}
+
+// The characters that it takes to write any sum in `range`.
+pub fn widest(range: (Money, Money)) -> Int {
+  max(pounds(range.0).char_count(), pounds(range.1).char_count())
+}
+
+// The spot of a part on the page that `frame` is for. Its balance is known, so needs no spare room.
+pub fn body_spot(frame: Spot, part: Part, balance: Money) -> Spot {
+  Spot { ..frame, balance, balance_width: 0, row: part.row_at() }
 }
 
 // The position in the template of the band that prints `part`.
@@ -463,7 +477,7 @@ fn measure(
         kind_height(:continued, template, statement, Spot { ..frame, row }, edit misfits)
     }
 
-    spot = Spot { balance, row: part.row_at(), page_digits: frame.page_digits }
+    spot = body_spot(frame, part, balance)
     blocks.push(Block {
       part,
       amount,

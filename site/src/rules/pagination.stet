@@ -22,6 +22,9 @@ pub data NoRoom { part: Part? }
 
 pub fn Page.end(self) -> Int { @start + @blocks.size }
 
+// Only a row's block has an amount.
+pub fn Page.total(self) -> Money { @blocks.sum(block => block.amount) }
+
 pub spec fn Page.parts(self) -> [Part] { @blocks.map(block => block.part) }
 
 pub fn Room.on_page(self, index: Int) -> Int {

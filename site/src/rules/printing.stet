@@ -2,14 +2,14 @@
 import ../template/template { BandKind, BandName, Template }
 import ../template/typeset { PrintedLine, Spot }
 import ./flow { group_start, rows_of }
-import ./layout { Layout, band_of, frame_spot, is_page_printable }
+import ./layout { Layout, band_of, body_spot, frame_spot, is_page_printable }
 import ./measured { height_at, is_measured, is_page_measured, repeated_height }
 import ./money { Money }
 import ./pagination { Page }
 import ./statement { Statement }
 
-// `position` is its place in the template. `spot` has the row, the balance and the page number that
-// its fields were filled in from.
+// `position` is its place in the template. `spot` has the row, the balance, and the page's total
+// and number that its fields were filled in from.
 pub data PrintedBand { name: BandName, position: Int, spot: Spot, lines: List<PrintedLine> }
 
 pub data PrintedPage { bands: List<PrintedBand>, spare_lines: Int }
@@ -100,7 +100,7 @@ fn print_page(template: Template, statement: Statement, layout: Layout, index: I
 
   page = layout.pages[index]
   frame = frame_spot(statement, page.brought, layout.page_digits)
-  top = Spot { ..frame, page: index + 1, pages: layout.pages.size }
+  top = Spot { ..frame, page_total: page.total(), page: index + 1, pages: layout.pages.size }
   bands = above_body(page, template, statement, top)
     + body(page, template, statement, top)
     + below_body(page, template, statement, top)
@@ -202,14 +202,7 @@ fn body(page: Page, template: Template, statement: Statement, top: Spot) -> List
     }
 
     balance += block.amount
-    spot = Spot {
-      balance,
-      row: block.part.row_at(),
-      page: top.page,
-      pages: top.pages,
-      page_digits: top.page_digits,
-    }
-
+    spot = body_spot(top, block.part, balance)
     bands += print_band(band_of(block.part, template), template, statement, spot)
   }
 

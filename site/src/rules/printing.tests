@@ -39,6 +39,20 @@ fn padded_template(lines: Int, padding: Int) -> Template {
   ])
 }
 
+test "a page's total counts just its own rows, wherever it stands" {
+  source = small_source
+    .replace(`To {customer}`, `Top {page_total}`)
+    .replace(`{description} {amount}`, `{amount} of {page_total}`)
+    .replace(`Page {page} of {pages}`, `{page_total} >> {page_total}`)
+  statement = statement_of(500, List.filled(6, ("Flour", Money.units(100))) + [("Flour", -2.5)])
+  pages = printed(template_of([source]), statement)
+  expect pages.map(page => page.texts().join("/").words().list().join(" ")) == [
+    "Top £6.00/Flour/{"£1.00 of £6.00/".repeat(6)}Carried £506.00/£6.00 £6.00",
+    "Top -£2.50/Brought £506.00/More Flour/-£2.50 of -£2.50/Subtotal £3.50/Pay £503.50/"
+      + "-£2.50 -£2.50",
+  ]
+}
+
 fn PrintedBand.words(self) -> List<Text> {
   @lines.flat_map(line => line.text.words().list().map(word => Text(word)))
 }
@@ -104,7 +118,7 @@ fn listed_fields(kind: BandKind) -> Text {
     :row => `{reference} {amount}`
   }
 
-  "{kind.name}: {own} \{balance} p\{page}/\{pages}"
+  "{kind.name}: {own} \{balance} \{page_total} p\{page}/\{pages}"
 }
 
 fn designed_template(
@@ -211,9 +225,25 @@ fn Due.values(self, statement: Statement) -> List<(Field, Text)> {
   values
 }
 
-fn Due.filled(self, wording: Str, statement: Statement, page: Int, pages: Int) -> Text {
-  var text = wording.replace(`{page}`, "{page}").replace(`{pages}`, "{pages}")
-  for (field, value) in @values(statement) { text = text.replace("\{{field.name}}", value) }
+// The fields that have one value all over a page, which has the bands `due`.
+fn page_values(
+  due: [Due],
+  kinds: [BandKind],
+  statement: Statement,
+  page: Int,
+  pages: Int,
+) -> List<(Field, Text)> {
+  rows = due.filter(it => it.band == kinds.find(:row)).filter_map(it => it.row)
+  total = rows.sum(row => statement.rows[row].amount)
+  [(:page, "{page}"), (:pages, "{pages}"), (:page_total, pounds(total))]
+}
+
+fn Due.filled(self, wording: Str, statement: Statement, of_page: List<(Field, Text)>) -> Text {
+  var text = Text(wording)
+  for (field, value) in of_page + @values(statement) {
+    text = text.replace("\{{field.name}}", value)
+  }
+
   text.replace(" ", "")
 }
 
@@ -276,12 +306,13 @@ test "every page of any template reads as the Guide says" (
     }
 
     expect page.bands.map(band => run.template.position_of(band.name)) == due.map(it => it.band)
+    of_page = page_values(due, kinds, statement, index + 1, pages.size)
     for at, band in page.bands {
       position = due[at].band else panic("a band that's left out isn't due")
       (kind, design) = bands[position]
-      fields = due[at].filled("{position} {listed_fields(kind)}", statement, index + 1, pages.size)
+      fields = due[at].filled("{position} {listed_fields(kind)}", statement, of_page)
       unmarked = design.line(kind).replace("|", "").replace(">>", "").replace("^", "")
-      wording = due[at].filled(unmarked, statement, index + 1, pages.size)
+      wording = due[at].filled(unmarked, statement, of_page)
       text = band.words().join("")
       expect text.first_bytes(fields.size) == fields
 

@@ -28,6 +28,7 @@ pub table Field | scope: Scope | meaning: Str {
   opening       | :statement   | "The balance before the first row"
   closing       | :statement   | "The balance after the last row"
   balance       | :statement   | "The running balance at this point"
+  page_total    | :statement   | "The sum of the rows on this page"
   page          | :statement   | "This page's number"
   pages         | :statement   | "The number of pages"
   group         | :group       | "The group's name"
@@ -84,7 +85,7 @@ pub fn BandKind.can_use(self, field: Field) -> Bool { Int(field.scope) <= Int(@s
 
 // A figure is a sum of money, which is never broken between lines.
 pub fn Field.is_figure(self) -> Bool {
-  self is :amount | :balance | :subtotal | :opening | :closing
+  self is :amount | :balance | :page_total | :subtotal | :opening | :closing
 }
 
 pub fn Band.uses(self, field: Field) -> Bool {

@@ -10,20 +10,24 @@ pub data PrintedLine { style: Style, text: Text }
 
 // Where in a statement a band is printed. `balance_width` is the room to keep for the balance, for
 // a band that's measured before its balance is known. That room counts as part of the figure,
-// except in the first page's header, whose balance can only be the opening one. `page_digits` is
-// the room to keep for each page number.
+// except in the first page's header, whose balance can only be the opening one. `page_total_width`
+// is the room to keep for the page's total, which counts as part of that figure in every band.
+// `page_digits` is the room to keep for each page number.
 pub data Spot {
   balance: Money,
   balance_width: Int = 0,
   is_first_header: Bool = false,
   row: Int? = none,
+  page_total: Money = 0,
+  page_total_width: Int = 0,
   page: Int = 1,
   pages: Int = 1,
   page_digits: Int = 1,
 }
 
-// Page numbers and carried totals depend on where the pages break, so they mustn't change a band's
-// height. They're padded to their room with this, which is taken out once the text is wrapped.
+// Page numbers, page totals and carried totals depend on where the pages break, so they mustn't
+// change a band's height. They're padded to their room with this, which is taken out once the text
+// is wrapped.
 pub const filler = "\u{e000}"
 
 // A phrase whose fields have been filled in.
@@ -183,14 +187,19 @@ fn fill(phrase: Phrase, statement: Statement, spot: Spot) -> Filled {
 
 spec fn figures_in(piece: Piece) -> [Field] {
   :field(field) = piece else return []
-  if field is :amount | :balance | :subtotal | :opening | :closing { [field] } else { [] }
+  if field is :amount | :balance | :page_total | :subtotal | :opening | :closing {
+    [field]
+  } else {
+    []
+  }
 }
 
 fn Filled.add_field(edit self, field: Field, value: Str, spot: Spot) {
   proved require not (field.is_figure() and value.has(' '))
 
   if field.is_figure() {
-    figure = if spot.is_first_header { value.cut_text(filler).0 } else { value }
+    is_opening = field == :balance and spot.is_first_header
+    figure = if is_opening { value.cut_text(filler).0 } else { value }
     @figures.push(Figure {
       field,
       start: @text.size,
@@ -213,6 +222,7 @@ fn value_of(field: Field, statement: Statement, spot: Spot) -> Text {
     :opening => pounds(statement.opening)
     :closing => pounds(statement.closing())
     :balance => padded(pounds(spot.balance), spot.balance_width)
+    :page_total => padded(pounds(spot.page_total), spot.page_total_width)
     :page => padded("{spot.page}", spot.page_digits)
     :pages => padded("{spot.pages}", spot.page_digits)
     :group => statement.rows[spot.own_row()].group

@@ -15,6 +15,8 @@ test "each field has its own value" {
   expect set(`{opening} {balance} {closing}`) == ["£10.00 £31.00 -£3,669.00"]
   expect set(`{date}/{reference}/{description}/{amount}`) == ["2 May/R2/Item 2/£20.00"]
   expect set(`{page} of {pages}`, spot: Spot { balance: 0, page: 2, pages: 13 }) == ["2 of 13"]
+  returned = Spot { balance: 31, page_total: -1234.5, page_total_width: 12 }
+  expect set(`({page_total})`, spot: returned) == ["(-£1,234.50)"]
 }
 
 test "a subtotal covers its whole group, and no other of the same name" {
