@@ -1,5 +1,6 @@
 // The owner's small examples of where pages break, each on sample 1 of its length.
 import ../helpers { template_of }
+import ../rules/money { pounds }
 import ../rules/printing { PrintedPage, print_pages }
 import ../template/template { BandKind }
 import ./awkward { Case, find_awkward }
@@ -31,6 +32,10 @@ fn Seen.count(self, kind: BandKind) -> List<Int> {
 
 fn Seen.pages_with(self, case: Case) -> List<Int> {
   @findings.filter(it => it.0 == case).map(it => it.1)
+}
+
+fn Seen.last_lines(self) -> List<Text> {
+  @pages.map(page => page.bands[page.bands.size - 1].lines[0].text)
 }
 
 test "the footer takes the last three rows with it" {
@@ -91,6 +96,15 @@ test "a short optional notice gets in after a tall one, and in the template's or
   found = seen(1, notices)
   expect found.pages[0].bands.map(it => it.position) == [0, 4, 5, 6]
   expect found.pages_with(:notice_left_out) == [1]
+}
+
+// Without the notice, all the rows and the footer would fit on the first page.
+test "a page's total goes by the pages that an optional notice makes" {
+  foot = "[page footer]\n\{page_total}"
+  rows = Sample { rows: 8 }.statement().rows
+  expect seen(8, [keep, footer, foot]).last_lines() == [pounds(rows.sum(it => it.amount))]
+  expect seen(8, [keep, footer, foot, band(:optional_notice, 2)]).last_lines()
+    == [pounds(rows[..5].sum(it => it.amount)), pounds(rows[5..].sum(it => it.amount))]
 }
 
 // With a second digit, the page footer's right side leaves its figure too little room.

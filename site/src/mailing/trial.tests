@@ -29,7 +29,7 @@ fn varied_samples() -> List<Statement> {
   })
 }
 
-type Sum = amount | balance | subtotal | opening | closing
+type Sum = amount | balance | page_total | subtotal | opening | closing
 type Wording = letters(u8) | wide_letter | space | figure(Sum)
 type Wordings = List<Wording> where it.size <= 3
 
@@ -96,12 +96,13 @@ fn printed_figures(run: Run, samples: [Statement]) -> List<Text> {
 }
 
 // The sums that a band shows at one place in a statement. `balance_room` is kept for its balance,
-// which is judged as `balance_needs` wide.
+// which is judged as `balance_needs` wide. `page_total_room` is both kept and judged.
 data Sums {
   opening: Money,
   closing: Money,
   balance_room: Int,
   balance_needs: Int,
+  page_total_room: Int,
   subtotal: Money = 0,
   amount: Money = 0,
 }
@@ -112,12 +113,28 @@ fn Sums.at(self, balance: Money) -> Sums {
   Sums { ..self, balance_room: width_of(balance), balance_needs: width_of(balance) }
 }
 
+fn widest_run(balances: [Money]) -> Int {
+  var widest = 0
+  for end, last in balances {
+    for first in balances[..end + 1] { widest = max(widest, width_of(last - first)) }
+  }
+
+  widest
+}
+
 // Every place at which README.md says that a band's figures are judged.
 fn judged_sums(kind: BandKind, sample: Statement) -> List<Sums> {
   balances = balances_of(sample)
   (opening, closing) = (balances[0], balances[sample.rows.size])
   widest = balances.map(width_of).max() else 0
-  frame = Sums { opening, closing, balance_room: widest, balance_needs: widest }
+  frame = Sums {
+    opening,
+    closing,
+    balance_room: widest,
+    balance_needs: widest,
+    page_total_room: widest_run(balances),
+  }
+
   if kind == :first_header { return [Sums { ..frame, balance_needs: width_of(opening) }] }
   if kind is :header | :brought | :carried | :page_footer { return [frame] }
   if kind is :notice | :overdue_notice | :optional_notice | :footer { return [frame.at(closing)] }
@@ -145,6 +162,7 @@ fn Sums.fields(self) -> List<(Text, Int, Int)> {
     (`{subtotal}`, width_of(@subtotal), width_of(@subtotal)),
     (`{amount}`, width_of(@amount), width_of(@amount)),
     (`{balance}`, @balance_needs, @balance_room),
+    (`{page_total}`, @page_total_room, @page_total_room),
   ]
 }
 
@@ -213,6 +231,17 @@ test "a figure that has just enough room is accepted, and one with less isn't" {
   expect try_source(source_with(line, 32, 12), samples) is :ran(_)
   expect try_source(source_with(line, 31, 11), samples) is :refused([problem])
     and problem.message.starts_with(`{closing} needs 12 characters and has 11.`)
+}
+
+// The balance is never wider than -£900.00, and the returns add up to -£1,800.00.
+test "in every band, a page's total needs the room of the widest run of rows" {
+  kind = each(BandKind.all)
+  line = FigureLine { kind, place: :cell, before: [], sum: :page_total, after: [], beside: [] }
+  rows: List<(Str, Money)> = [("Flour", 900), ("Flour", -900), ("Flour", -900), ("Flour", 900)]
+  samples = [Statement { ..statement_of(0, rows), is_overdue: true }]
+  expect try_source(source_with(line, 30, 10), samples) is :ran(_)
+  expect try_source(source_with(line, 30, 9), samples) is :refused([problem])
+    and problem.message.starts_with(`{page_total} needs 10 characters and has 9.`)
 }
 
 const example: Str = embed "../starter.txt"

@@ -85,6 +85,15 @@ test "a template has to print its rows and its carried totals" {
   ]
 }
 
+test "a page's total stands in for none of those" {
+  total = `{page_total}`
+  expect problems_in("[row]\n{total}\n[brought forward]\n{total}\n[carried forward]\n{total}") == [
+    "1: A statement needs a [row] band that prints \{amount}.",
+    "3: A statement needs a [brought forward] band that prints \{balance}.",
+    "5: A statement needs a [carried forward] band that prints \{balance}.",
+  ]
+}
+
 test "any text can be read" (before: Text, within: Text) {
   _ = parse("{before}\n[page]\ncolumns = {within}\n[notice]\n{within}")
 }

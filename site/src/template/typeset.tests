@@ -61,14 +61,22 @@ test "nor can a carried total that's part of a longer word" {
 }
 
 // The proof that no printed page overflows stops at this.
-test "nor can either of them in any other place on a line" {
-  (field, gap) = (each(`{page}`, `{pages}`, `{balance}`), each("", " ", "円"))
+test "nor can either of them, or a page's total, in any other place on a line" {
+  (field, gap) = (each(`{page}`, `{pages}`, `{balance}`, `{page_total}`), each("", " ", "円"))
   own = "{"x".repeat(each(0..31))}{gap}{field}{gap}x"
   line = each(Place.all).line(own, each("", "x x x x x"))
   (page_digits, most) = each((1, 9), (2, 99), (3, 999))
-  short = Spot { balance: 0, balance_width: 10, page_digits }
-  long = Spot { ..short, balance: -3669, page: most, pages: most }
+  short = Spot { balance: 0, balance_width: 10, page_total_width: 10, page_digits }
+  long = Spot { ..short, balance: -3669, page_total: -3669, page: most, pages: most }
   expect set(line, spot: short).size == set(line, spot: long).size
+}
+
+// Only its balance may be split from the room that's kept for it.
+test "nor can a page's total in the first header" {
+  own = "{"x".repeat(each(0..31))}{each("", " ")}\{page_total}{each("", " ")}x"
+  line = each(Place.all).line(own, each("", "x x x x x"))
+  short = Spot { balance: 0, is_first_header: true, page_total_width: 10 }
+  expect set(line, spot: short).size == set(line, spot: Spot { ..short, page_total: -3669 }).size
 }
 
 test "nor can they beside any character that's accepted there" {
