@@ -63,6 +63,9 @@ test "the guide lists the bands and the fields, and gives the rule for figures" 
     css("#figure-rule"),
     `: {opening}, {closing}, {balance}, {page_total}, {subtotal}, {amount}.`,
   )
+  expect tab.has_text(css("#figure-rule"), "the widest sum of any run")
+  for_any_band = tab.texts(css(".guide section")).filter(it => it.contains("for any band"))[0]
+  expect for_any_band.contains(`{page_total}`) and not for_any_band.contains(`{subtotal}`)
   tab.click("Close")
   expect tab.count(css(".terms")) == 0
 }

@@ -90,7 +90,8 @@ view FigureRule() {
     </p>
     <p>
       "It's a mistake to leave one too little room on any sample, whether in a cell, beside >> or in a title. "
-      "A carried total needs room for its statement's widest balance."
+      "A carried total needs room for its statement's widest balance. "
+      "A page's total needs room for the widest sum of any run of its statement's rows."
     </p>
   </section>
 }
