@@ -1,5 +1,6 @@
 // The measured blocks of a statement, with or without its optional notices.
 import ../template/template { Template }
+import ../template/typeset { Spot }
 import ./flow { Part, amount_of, are_in_order, headings_lead_rows, is_due, rows_of }
 import ./layout { frame_spot, is_notice_for }
 import ./measured { are_measured, repeated_height }
@@ -46,7 +47,7 @@ pub spec fn are_blocks_of(
 ) -> Bool {
   opaque
   frame = frame_spot(statement, statement.opening, page_digits)
-  are_measured(blocks, statement.opening, template, statement, page_digits)
+  are_measured(blocks, statement.opening, template, statement, frame)
     and blocks.sum(block => block.amount) == statement.rows.sum(row => row.amount)
     and every block in blocks {
       block.amount == amount_of(block.part, statement.rows)
@@ -116,7 +117,8 @@ pub proof fn blocks_stay(
   require are_blocks_of(all, template, statement, page_digits)
   claim are_blocks_of(without(all, left_out), template, statement, page_digits)
 
-  heights_stay(all, left_out, template, statement, page_digits)
+  frame = frame_spot(statement, statement.opening, page_digits)
+  heights_stay(all, left_out, template, statement, frame)
 }
 
 proof fn heights_stay(
@@ -124,17 +126,17 @@ proof fn heights_stay(
   left_out: [Bool],
   template: Template,
   statement: Statement,
-  page_digits: Int,
+  frame: Spot,
 ) {
-  require are_measured(all, statement.opening, template, statement, page_digits)
+  require are_measured(all, statement.opening, template, statement, frame)
   require every block in all {
     if block.part is :notice(_) { block.amount == 0 }
   }
 
-  claim are_measured(without(all, left_out), statement.opening, template, statement, page_digits)
+  claim are_measured(without(all, left_out), statement.opening, template, statement, frame)
   claim without(all, left_out).sum(block => block.amount) == all.sum(block => block.amount)
 
   if all.size > 0 {
-    heights_stay(all[..all.size - 1], left_out, template, statement, page_digits)
+    heights_stay(all[..all.size - 1], left_out, template, statement, frame)
   }
 }

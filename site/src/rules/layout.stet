@@ -55,6 +55,7 @@ pub spec fn Layout.is_of(self, template: Template, statement: Statement) -> Bool
   lay_out(template, statement) returns laid_out
     and self == laid_out
     and @marks_what_is_left_out(template)
+    and @carries_totals_of(statement)
     and @is_printable(template, statement)
     and is_measured(self, template, statement)
 }
@@ -167,6 +168,7 @@ pub fn lay_out(template: Template, statement: Statement) -> Layout {
   // Nor does trying one ever get a statement refused.
   claim if fails { lay_out_plain(template, statement) fails _ }
 
+  claim if succeeds { result.carries_totals_of(statement) }
   claim if succeeds { result.is_printable(template, statement) }
   claim if succeeds { is_measured(result, template, statement) }
 
@@ -217,7 +219,7 @@ spec fn Layout.is_sound(self, template: Template, statement: Statement) -> Bool 
     and digits_in(@pages.size) <= @page_digits <= 3
 }
 
-spec fn Layout.carries_totals_of(self, statement: Statement) -> Bool {
+pub spec fn Layout.carries_totals_of(self, statement: Statement) -> Bool {
   @pages.first()?.brought == statement.opening
     and @pages[@pages.size - 1].carried == statement.opening + statement.rows.sum(row => row.amount)
     and every page in @pages {
@@ -453,9 +455,10 @@ fn measure(
   edit misfits: List<Misfit>,
 ) -> List<Block> {
   proved require rows_follow_headings(parts, statement.rows)
+  proved require frame == Spot { ..frame, is_first_header: false, page_total: 0, page: 1, pages: 1 }
   claim result.map(block => block.part) == parts
   claim every block in result { block.amount == amount_of(block.part, statement.rows) }
-  claim are_measured(result, statement.opening, template, statement, frame.page_digits)
+  claim are_measured(result, statement.opening, template, statement, frame)
   claim every block in result {
     block.repeat_height == repeated_height(block.part, template, statement, frame)
   }

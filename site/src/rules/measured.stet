@@ -14,7 +14,7 @@ pub spec fn is_measured(layout: Layout, template: Template, statement: Statement
   is_room_for(layout.room, template, statement, frame) and every index, page in layout.pages {
     repeated = page.blocks.first()?.repeat_height else 0
     carried = if index + 1 < layout.pages.size { layout.room.carried } else { 0 }
-    is_page_measured(page, template, statement, layout.page_digits)
+    is_page_measured(page, template, statement, frame)
       and repeated
         == (if index == 0 {
           0
@@ -29,17 +29,18 @@ pub spec fn is_page_measured(
   page: Page,
   template: Template,
   statement: Statement,
-  page_digits: Int,
+  frame: Spot,
 ) -> Bool {
-  are_measured(page.blocks, page.brought, template, statement, page_digits)
+  are_measured(page.blocks, page.brought, template, statement, frame)
 }
 
+// `frame` has the room that's kept for the page's total and numbers.
 pub spec fn are_measured(
   blocks: [Block],
   brought: Money,
   template: Template,
   statement: Statement,
-  page_digits: Int,
+  frame: Spot,
 ) -> Bool {
   every at, block in blocks {
     every balance: Money {
@@ -47,7 +48,8 @@ pub spec fn are_measured(
         block.height == height_at(band_of(block.part, template), template, statement, Spot {
           balance,
           row: block.part.row_at(),
-          page_digits,
+          page_total_width: frame.page_total_width,
+          page_digits: frame.page_digits,
         })
       }
     }
@@ -83,6 +85,10 @@ pub spec fn height_at(band: Int?, template: Template, statement: Statement, spot
   measured_height(found.lines, template.paper, statement, spot)
 }
 
+spec fn is_frame_of(frame: Spot, layout: Layout, statement: Statement) -> Bool {
+  frame == frame_spot(statement, statement.opening, layout.page_digits)
+}
+
 // Measured blocks that have been broken into pages make a measured layout.
 pub proof fn pages_are_measured(
   layout: Layout,
@@ -91,9 +97,9 @@ pub proof fn pages_are_measured(
   statement: Statement,
   frame: Spot,
 ) {
-  require frame == frame_spot(statement, statement.opening, layout.page_digits)
+  require is_frame_of(frame, layout, statement)
   require is_room_for(layout.room, template, statement, frame)
-  require are_measured(blocks, statement.opening, template, statement, layout.page_digits)
+  require are_measured(blocks, statement.opening, template, statement, frame)
   require every block in blocks {
     block.repeat_height == repeated_height(block.part, template, statement, frame)
   }
@@ -108,10 +114,8 @@ pub proof fn pages_are_measured(
 
   claim is_measured(layout, template, statement)
 
-  prove every page in layout.pages {
-    is_page_measured(page, template, statement, layout.page_digits)
-  } by {
-    slice_is_measured(blocks, page, template, statement, layout.page_digits)
+  prove every page in layout.pages { is_page_measured(page, template, statement, frame) } by {
+    slice_is_measured(blocks, page, template, statement, frame)
   }
 }
 
@@ -120,13 +124,13 @@ proof fn slice_is_measured(
   page: Page,
   template: Template,
   statement: Statement,
-  page_digits: Int,
+  frame: Spot,
 ) {
-  require are_measured(blocks, statement.opening, template, statement, page_digits)
+  require are_measured(blocks, statement.opening, template, statement, frame)
   require page.start + page.blocks.size <= blocks.size
     and page.blocks == blocks[page.start..page.start + page.blocks.size]
   require page.brought == statement.opening + blocks[..page.start].sum(block => block.amount)
-  claim is_page_measured(page, template, statement, page_digits)
+  claim is_page_measured(page, template, statement, frame)
 
   prove every at in 0..page.blocks.size {
     page.brought + page.blocks[..at + 1].sum(it => it.amount)

@@ -22,8 +22,8 @@ pub data NoRoom { part: Part? }
 
 pub fn Page.end(self) -> Int { @start + @blocks.size }
 
-// Only a row's block has an amount.
-pub fn Page.total(self) -> Money { @blocks.sum(block => block.amount) }
+// Only rows move the running total, so this is the sum of the page's rows.
+pub fn Page.total(self) -> Money { @carried - @brought }
 
 pub spec fn Page.parts(self) -> [Part] { @blocks.map(block => block.part) }
 

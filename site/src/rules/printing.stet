@@ -2,9 +2,10 @@
 import ../template/template { BandKind, BandName, Template }
 import ../template/typeset { PrintedLine, Spot }
 import ./flow { group_start, rows_of }
-import ./layout { Layout, band_of, body_spot, frame_spot, is_page_printable }
+import ./layout { Layout, band_of, body_spot, frame_spot, is_page_printable, widest }
 import ./measured { height_at, is_measured, is_page_measured, repeated_height }
 import ./money { Money }
+import ./page_totals { pages_add_their_rows, sum_of }
 import ./pagination { Page }
 import ./statement { Statement }
 
@@ -37,6 +38,35 @@ pub fn print_pages(template: Template, statement: Statement, layout: Layout) -> 
     }
   }
 
+  // Every band is given the sum of the rows that are printed on its page.
+  spec adds_up = is_sound and layout.carries_totals_of(statement)
+  claim if adds_up {
+    every page in result {
+      every band in page.bands {
+        band.spot.page_total == sum_of(rows_in(page.bands), statement)
+      }
+    }
+  }
+
+  // A bookkeeper who checks one page at a time never finds a penny out.
+  spec closing = statement.opening + statement.rows.sum(row => row.amount)
+  claim if adds_up {
+    every i, page in result {
+      from = if i == 0 { [statement.opening] } else { balances_in(page.bands, :brought) }
+      to = if i + 1 == result.size { [closing] } else { balances_in(page.bands, :carried) }
+      from.size == 1 and every band in page.bands { to == [from[0] + band.spot.page_total] }
+    }
+  }
+
+  // A page's total is within the range that room was kept for.
+  claim if adds_up and statement.page_total_range() returns range {
+    every page in result {
+      every band in page.bands {
+        range.0 <= band.spot.page_total <= range.1 and band.spot.page_total_width == widest(range)
+      }
+    }
+  }
+
   // A heading is never the last of its group on a page, even one that's repeated.
   claim if is_sound {
     every page in result { headings_have_rows(page.bands) }
@@ -64,6 +94,11 @@ pub fn print_pages(template: Template, statement: Statement, layout: Layout) -> 
   var pages = List<PrintedPage>()
   for index, page in layout.pages {
     invariant pages.size == index
+    invariant every i, it in pages {
+      total = layout.pages[i].carried - layout.pages[i].brought
+      are_totalled(it.bands, total, widest(statement.page_total_range()))
+    }
+
     invariant if is_sound {
       every i, it in pages { shows(it.bands, layout.pages[i], i, layout.pages.size) }
     }
@@ -79,6 +114,7 @@ pub fn print_pages(template: Template, statement: Statement, layout: Layout) -> 
     pages.push(print_page(template, statement, layout, index))
   }
 
+  proof if adds_up { pages_add_their_rows(layout, statement) }
   pages
 }
 
@@ -97,6 +133,11 @@ fn print_page(template: Template, statement: Statement, layout: Layout, index: I
 
   claim every band in result.bands { band.is_set_from(template, statement) }
   claim are_numbered(result.bands, index + 1, layout.pages.size, layout.page_digits)
+  claim are_totalled(
+    result.bands,
+    layout.pages[index].carried - layout.pages[index].brought,
+    widest(statement.page_total_range()),
+  )
 
   page = layout.pages[index]
   frame = frame_spot(statement, page.brought, layout.page_digits)
@@ -114,6 +155,7 @@ fn above_body(
   top: Spot,
 ) -> List<PrintedBand> {
   claim are_numbered(result, top.page, top.pages, top.page_digits)
+  claim are_totalled(result, top.page_total, top.page_total_width)
   claim rows_in(result) == [] and balances_in(result, :carried) == []
   claim if template.prints_its_sums() {
     balances_in(result, :brought) == if top.page == 1 { [] } else { [top.balance] }
@@ -152,6 +194,7 @@ fn above_body(
 }
 
 fn body(page: Page, template: Template, statement: Statement, top: Spot) -> List<PrintedBand> {
+  proved require not top.is_first_header
   spec is_sound = template.prints_its_sums() and is_page_printable(page, template, statement)
   claim if is_sound {
     rows_in(result) == page.parts().flat_map(rows_of) and headings_have_rows(result)
@@ -167,7 +210,8 @@ fn body(page: Page, template: Template, statement: Statement, top: Spot) -> List
 
   claim every band in result { band.is_set_from(template, statement) }
   claim are_numbered(result, top.page, top.pages, top.page_digits)
-  claim if is_page_measured(page, template, statement, top.page_digits) {
+  claim are_totalled(result, top.page_total, top.page_total_width)
+  claim if is_page_measured(page, template, statement, top) {
     planned_height(result, template, statement) == page.blocks.sum(block => block.height)
   }
 
@@ -179,7 +223,7 @@ fn body(page: Page, template: Template, statement: Statement, top: Spot) -> List
     }
 
     invariant balance == page.brought + page.blocks[..at].sum(it => it.amount)
-    invariant if is_page_measured(page, template, statement, top.page_digits) {
+    invariant if is_page_measured(page, template, statement, top) {
       planned_height(bands, template, statement) == page.blocks[..at].sum(it => it.height)
     }
 
@@ -216,6 +260,7 @@ fn below_body(
   top: Spot,
 ) -> List<PrintedBand> {
   claim are_numbered(result, top.page, top.pages, top.page_digits)
+  claim are_totalled(result, top.page_total, top.page_total_width)
   claim rows_in(result) == [] and balances_in(result, :brought) == []
   claim if template.prints_its_sums() {
     balances_in(result, :carried) == if top.page == top.pages { [] } else { [page.carried] }
@@ -285,8 +330,8 @@ spec fn PrintedBand.is_set_from(self, template: Template, statement: Statement) 
     and @lines == typeset.typeset(band, template.paper, statement, @spot)
 }
 
-// The lines that these bands would fill with the page numbers and carried totals that they were
-// measured with. That those make no difference is only tested.
+// The lines that these bands would fill with the page numbers, page totals and carried totals that
+// they were measured with. That those make no difference is only tested.
 spec fn planned_height(bands: [PrintedBand], template: Template, statement: Statement) -> Int {
   bands.sum(
     band => height_at(band.position, template, statement, as_measured(band.spot, statement))
@@ -294,7 +339,7 @@ spec fn planned_height(bands: [PrintedBand], template: Template, statement: Stat
 }
 
 spec fn as_measured(spot: Spot, statement: Statement) -> Spot {
-  unnumbered = Spot { ..spot, page: 1, pages: 1 }
+  unnumbered = Spot { ..spot, page_total: 0, page: 1, pages: 1 }
   if spot.balance_width == 0 { return unnumbered }
   row: Int? = if spot.row is some(row) { group_start(statement.rows, row) } else { none }
   Spot { ..unnumbered, balance: statement.opening, row }
@@ -309,6 +354,12 @@ spec fn PrintedBand.is_row(self, row: Int) -> Bool {
 spec fn are_numbered(bands: [PrintedBand], page: Int, pages: Int, digits: Int) -> Bool {
   every band in bands {
     band.spot.page == page and band.spot.pages == pages and band.spot.page_digits == digits
+  }
+}
+
+spec fn are_totalled(bands: [PrintedBand], total: Money, width: Int) -> Bool {
+  every band in bands {
+    band.spot.page_total == total and band.spot.page_total_width == width
   }
 }
 
