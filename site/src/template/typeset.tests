@@ -95,6 +95,21 @@ test "nor can they beside any character that's accepted there" {
   }
 }
 
+test "a page's total and its room change nothing in a band that doesn't use it" {
+  field = each(Field.all.filter(it => it != :page_total))
+  line = each(Place.all).line("{"x".repeat(each(0, 9, 25))}\{{field.name}}", `{balance}`)
+  template = parse("[page]\nwidth = 30\ncolumns = 5 * >10\n[row]\n{line}").template
+  (band, paper) = (template.bands[0], template.paper)
+  spot = Spot { balance: 31, balance_width: 10, is_first_header: each(false, true), row: 1 }
+  totalled = Spot { ..spot, page_total: -3669, page_total_width: 40 }
+  expect typeset(band, paper, sample, totalled) == typeset(band, paper, sample, spot)
+
+  var found = List<Misfit>(), expected = List<Misfit>()
+  expect height_of(band, paper, sample, totalled, edit found)
+    == height_of(band, paper, sample, spot, edit expected)
+  expect found == expected
+}
+
 test "a long word is split around its figures, and anywhere else as before" {
   pad = "x".repeat(29)
   expect set("{pad}\{closing}.") == [pad, "-£3,669.00."]
