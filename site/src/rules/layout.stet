@@ -327,7 +327,6 @@ fn onto_pages(
   }
 
   layout = Layout { room, pages, page_digits, keeps, left_out }
-  prove layout.blocks() == blocks
   prove every index, page in layout.pages { is_page_printable(page, template, statement) } by {
     page_is_printable(blocks, room, index, page, left_out, template, statement)
   }

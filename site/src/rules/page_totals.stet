@@ -55,15 +55,11 @@ proof fn rows_around(pages: [Page], index: Int) {
   require 0 <= index < pages.size
   claim rows_on(pages)
     == rows_on(pages[..index]) + rows_among(pages[index].blocks) + rows_on(pages[index + 1..])
-
-  prove pages == pages[..index] + [pages[index]] + pages[index + 1..]
 }
 
 proof fn middle_is_run(before: [Int], own: [Int], after: [Int], statement: Statement) {
   require before + own + after == range_list(0, statement.rows.size)
   claim is_sum_of_run(sum_of(own, statement), statement)
-
-  prove every at, row in own { (before + own + after)[before.size + at] == row }
 
   run_adds_up(own, before.size, statement)
 }

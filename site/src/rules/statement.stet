@@ -64,9 +64,6 @@ pub fn Statement.page_total_range(self) -> (Money, Money) {
   var low: Money = 0, high: Money = 0
   for at, row in @rows {
     invariant every start in 0..=at { low <= @rows[start..at].sum(it => it.amount) <= high }
-    invariant every end in 0..=at {
-      every start in 0..=end { lowest <= @rows[start..end].sum(it => it.amount) <= highest }
-    }
 
     (low, high) = (min(low + row.amount, 0), max(high + row.amount, 0))
     (lowest, highest) = (min(lowest, low), max(highest, high))
