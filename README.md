@@ -84,8 +84,10 @@ These are proved for every statement, and every template that's accepted. Each h
 | **The printed pages** | | |
 | The row band prints exactly once for every row, in order. Every band is given its own page's number, the number of pages, and the room that those were measured with. | `print_pages` | Putting each field's value in its text is only tested. |
 | Each break has one carried band before it and one brought band after it, both with the layout's total at that break. Their bands have `{balance}`, and a row's has `{amount}`. | `print_pages`, `parse` | Which balance any other band is given is only tested, and so is looking for a field in a band. |
+| Every band on a page is given the same page's total, which is the sum of the rows that are printed there. The brought band's total plus that is the carried band's, from the opening balance on the first page to the closing balance on the last. | `print_pages`, `lay_out` | Putting it in the band's text is only tested. So is that a template without `{page_total}` is unaffected by it. |
+| A page's total is within a range that covers every run of the statement's rows, and every band keeps room for the wider end of that range. | `page_total_range`, `print_pages` | That the range is no larger than it has to be, and that a sum within it is no wider than its ends, are only tested. |
 | Every heading that's printed, even a repeated one, has its row straight under it on the same page. | `print_pages` | That a group which runs on gets its heading again is only tested. |
-| A band is set at the height that was measured. A page's bands and its spare lines add up to the paper's lines, so none overflows. | `typeset`, `height_of`, `print_pages` | This goes by the page numbers, the carried total and the row of a repeated heading that the bands were measured with. That the real ones give the same heights is only tested. |
+| A band is set at the height that was measured. A page's bands and its spare lines add up to the paper's lines, so none overflows. | `typeset`, `height_of`, `print_pages` | This goes by the page numbers, the carried total, the page's total and the row of a repeated heading that the bands were measured with. That the real ones give the same heights is only tested. |
 | **Wrapping** | | |
 | Nothing but spaces is lost, and nothing else is added or moved. | `wrap` | Which spaces are kept, filling each line as far as it goes, and joining cells into printed lines are only tested. |
 | A line is within its width, unless it's just one letter or one figure. | `wrap`, `line_spans` | A line with no more bytes than its width counts as fitting. That, and where a letter starts, are only tested. |
@@ -106,7 +108,8 @@ These tests cover the places where the proofs stop:
 - rules/layout.tests puts page numbers in any band and place, and expects the layout that typed digits would give, on either side of 9 pages and of 99.
 - rules/layout_model.tests compares the page breaks, the parted keeps and the optional notices of generated templates with a slow model of the rules above.
 - template/wrap.tests compares wrapping with a plain model, and template/typeset.tests tries the narrowest and widest page numbers and totals at each place on a line, and beside every character.
-- Page tests compare the counts with a mailing that was worked out by hand, and with the owner's figures for the example.
+- template/typeset.tests also sets each other field with and without a page's total, and expects the same lines and mistakes. rules/statement.tests compares the range of a page's total with the sum of every run of rows.
+- Page tests compare the counts with a mailing that was worked out by hand, and with the owner's figures for the example. page_total.tests reads back the owner's figures for each page's total.
 - counter.tests types, deletes, changes the settings and uses a second tab during a count, and reads back the marks and the Approve button.
 
 A test's workers take no real time from the page, so the speed of typing was only measured by hand. So was a count whose script can't be fetched. A test reads where the words on a `!` bar stand, but their pixels were only checked by hand.
@@ -143,6 +146,7 @@ A figure is the value of `{amount}`, `{balance}`, `{subtotal}`, `{page_total}`, 
 - Work is kept in local storage, where a browser that's killed can lose the last minute.
 - Open takes a file of up to 50 KB. A longer draft can be downloaded, but only brought back by pasting it.
 - On four cores, the example's counts come about a second after the last key, and those of a 14 KB `[row]` after about 15. Drawing such a row's 58 pages takes a fifth of a second at each pause in the typing.
+- `{page_total}` in the example's `[row]` or `[page footer]` adds nothing that can be measured to a count. Three hundred of them in `[row]` take 48 seconds to count, where as many of `{balance}` take 25.
 - Fifty optional notices add about a fifth of a second to a count. With a thousand, it takes 12 seconds, and typing is held up for half a second at each pause.
 - Centring the words on a `!` bar needs a browser that has CSS's `text-box`. In a window 1,000 to 1,100 pixels wide, the example's bars are four pixels tall and their words three, so the words touch one edge until the pages are enlarged.
 
