@@ -70,36 +70,40 @@ There can be several `[optional notice]` bands. They print among the other notic
 
 ## The rules
 
-These are proved for every statement, and every template that's accepted. Each holds of a call that returns: none of the code is proved never to panic or always to end.
+These are proved for every statement, and every template that's accepted. Three gaps are shared by many of them:
 
-| Proved | Where | Where the proof stops |
+- **What a field prints is only tested.** The proofs follow each sum and page number as far as the band that's given it. They don't cover choosing a field's value, writing a sum as pounds, or drawing the page.
+- **Heights are measured before the breaks are known,** with room kept for page numbers, carried totals and the page's total. The proofs go by those heights. That the room is enough, so that the real values and a repeated heading take the same lines, is only tested.
+- **No code is proved never to panic, or always to end.** An index or a sum that isn't proved safe is checked as it runs.
+
+| Proved | Where | Only tested |
 |-|-|-|
 | **The layout** | | |
-| Every row, every group's heading and subtotal, each notice and the footer is placed exactly once and in order, with the footer last. Only an optional notice is ever left out. An overdue notice goes to all who are overdue, and to nobody else. | `lay_out` | That each heading, subtotal, notice and footer is then printed once is only tested. |
-| The running total starts at the opening balance, grows by each page's own rows, crosses each break unchanged, and ends at the opening balance plus all the rows. A subtotal is the sum of its whole group. | `lay_out`, `group_total` | Writing a sum as pounds is only tested. |
-| Going by the measured heights, no page overflows, whatever is kept or left out. Breaking a statement into pages only fails if something fits on no later page, or the first has no room to carry a total. No layout has over 999 pages, or a page number with more digits than were measured. | `paginate`, `lay_out` | That a figure that's too wide refuses a layout, that a layout is refused for nothing but these three reasons, and that no more digits are measured than the rule asks for, are only tested. |
-| Each page ends at the last place that fits, leaves it not empty and parts no keep that isn't waived, or failing that at the last place that fits. So a page only parts a keep if that keep is waived or the page has nowhere else to end. A keep is waived just when it wouldn't fit by itself on a later page. | `lay_out`, `paginate` | This goes by the measured heights. Flagging a parted keep is only tested. |
-| Each heading, subtotal and footer that prints holds the rows that its setting asks for, or all if there are fewer. Nothing else has a keep. | `keeps_in`, `lay_out` | Reading the settings is only tested. |
-| A statement never takes more sheets than its layout with no optional notice, or has more breaks that part a keep. It's only refused if that layout is. | `lay_out`, `lay_out_plain` | That a notice is taken whenever it's free is only tested. So are counting the breaks that part a keep, judging a left-out notice's figures, and that deleting the notices gives as many sheets as leaving them out. |
+| Every row, heading, subtotal and notice is placed exactly once and in order, with the footer last. Only an optional notice is ever left out. An overdue notice goes to all who are overdue, and to nobody else. | `lay_out` | That the headings, subtotals, notices and footer are then printed as they were placed. |
+| The running total starts at the opening balance, grows by each page's rows, crosses each break unchanged, and ends at the opening balance plus all the rows. A group's total is the sum of all its rows. | `lay_out`, `group_total` | That `{closing}`, the sum to pay, is that last total, and that `{subtotal}` is its own group's. |
+| No page overflows, whatever is kept or left out. Breaking a statement into pages only fails if something fits on no later page, or the first has no room to carry a total. | `paginate`, `lay_out` | That a statement is refused for nothing else but too many pages or a figure that's too wide. |
+| No statement has over 999 pages, or a page number with more digits than were measured. Every layout is checked for both as it's made. | `lay_out` | That no more digits are measured than are needed. |
+| Each page ends where "Keeps" above says. So it only parts a keep if that keep is waived, or the page has nowhere else to end. A keep is waived just when it wouldn't fit by itself on a later page. | `lay_out`, `paginate` | Flagging a parted keep. |
+| Each heading, subtotal and footer that prints holds the rows that its setting asks for, or all if there are fewer. Nothing else has a keep. | `keeps_in`, `lay_out` | |
+| A statement never takes more sheets, or has more breaks that part a keep, than with all its optional notices left out. Trying one never gets a statement refused, though a figure in one that's too wide is a mistake even where it's left out. | `lay_out`, `lay_out_plain` | That a notice is taken whenever it's free, and that deleting the notices gives as many sheets as leaving them out. Counting the breaks that part a keep, and judging those figures. |
 | **The printed pages** | | |
-| The row band prints exactly once for every row, in order. Every band is given its own page's number, the number of pages, and the room that those were measured with. | `print_pages` | Putting each field's value in its text is only tested. |
-| Each break has one carried band before it and one brought band after it, both with the layout's total at that break. Their bands have `{balance}`, and a row's has `{amount}`. | `print_pages`, `parse` | Which balance any other band is given is only tested, and so is looking for a field in a band. |
-| Every band on a page is given the same page's total, which is the sum of the rows that are printed there. The brought band's total plus that is the carried band's, from the opening balance on the first page to the closing balance on the last. | `print_pages`, `lay_out` | Putting it in the band's text is only tested. So is that a template without `{page_total}` is unaffected by it. |
-| A page's total is within a range that covers every run of the statement's rows, and every band keeps room for the wider end of that range. | `page_total_range`, `print_pages` | That the range is no larger than it has to be, and that a sum within it is no wider than its ends, are only tested. |
-| Every heading that's printed, even a repeated one, has its row straight under it on the same page. | `print_pages` | That a group which runs on gets its heading again is only tested. |
-| A band is set at the height that was measured. A page's bands and its spare lines add up to the paper's lines, so none overflows. | `typeset`, `height_of`, `print_pages` | This goes by the page numbers, the carried total, the page's total and the row of a repeated heading that the bands were measured with. That the real ones give the same heights is only tested. |
+| The row band prints exactly once for every row, in order. Every band is given its own page's number, and the number of pages. | `print_pages` | |
+| Each break has one carried band before it and one brought band after it, and both are given the running total there. Both have `{balance}`, and a row has `{amount}`. | `print_pages`, `parse` | Looking for a field in a band, and which balance any other band is given. |
+| Every band on a page is given the same page's total, which is the sum of the rows printed there. The total brought forward plus that is the total carried, from the opening balance on the first page to the closing balance on the last. | `print_pages`, `lay_out` | That a template without `{page_total}` is unaffected by it. |
+| Wherever the pages break, a page's total is between the lowest and the highest sums that its room is worked out from. | `page_total_range`, `print_pages` | Working out the room from those sums, keeping it in the band, and that it's no more than "A page's total" above says. |
+| Every heading that's printed, even a repeated one, has its row straight under it on the same page. | `print_pages` | That a group which runs on gets its heading again. |
+| A page's bands and its spare lines add up to the paper's lines. Measuring a band and printing it agree on its height. | `typeset`, `height_of`, `print_pages` | |
 | **Wrapping** | | |
-| Nothing but spaces is lost, and nothing else is added or moved. | `wrap` | Which spaces are kept, filling each line as far as it goes, and joining cells into printed lines are only tested. |
-| A line is within its width, unless it's just one letter or one figure. | `wrap`, `line_spans` | A line with no more bytes than its width counts as fitting. That, and where a letter starts, are only tested. |
-| Each figure in a phrase is marked, and no line breaks inside a mark. Measuring a band finds a misfit if any mark is wider than its cell or side, and not otherwise. Of those found, each line's widest is kept, once. | `fill`, `line_spans`, `height_of`, `worst_on_each_line` | A mark's place and width, handing the marks to `wrap`, and each side's share of a `>>` line are only tested. |
+| Wrapping loses nothing but spaces, and adds or moves nothing. | `wrap` | Which spaces are kept, filling each line as far as it goes, and joining cells into printed lines. |
+| A line is within its width, unless it's just one letter or one figure. | `wrap`, `line_spans` | Where a letter starts, and that no text is wider than it has bytes. |
+| Wrapping never breaks a figure that it's told of. Measuring a band reports a figure just when it's wider than its cell, or its side of a `>>`. Each line's widest is listed, once. | `fill`, `line_spans`, `height_of`, `worst_on_each_line` | Telling the wrapping where each figure is and how wide, sharing a `>>` line between its sides, and refusing the template for a figure that's reported. |
 | **The mailing** | | |
-| A run has one outcome for each sample, in order, with that sample's own pages and sheets. It's refused just when some sample can't be laid out, and a refusal always has a problem to show. | `run_samples`, `Refusal.problems` | The problem's line and wording are only tested. |
-| A template gets a count just when all twenty draws have passed it, a draw being the samples that have one number. The count then has each of the 3,620 samples' own sheets and optional notices. Otherwise there's a problem to show. | `try_draw`, `conclude` | Handing `conclude` the template's own twenty draws, which of their mistakes are listed, and adding up the customers who get a notice, are only tested. |
-| Two customers never share the sides of one sheet. Each gets all their own pages, in order, on no more sheets than those need. | `print_run`, `sheets_for`, `onto_sheets` | Drawing those sides is only tested. |
-| The samples' shares add up to the number of customers, and each share is counted with its own sample's sheets. The lengths' running totals are rounded to the nearest, with halves going up. A length's twenty shares differ by one at most, with the larger first. | `customers_by_sample`, `share_out`, `share_equally`, `batches_of` | The bell curve, and that a length's shares go to its own samples, are only tested. |
-| Each statement and its sheets are counted once, under the smallest envelope that holds them. Each size costs its own postage for every statement, plus every sheet's price, and the grand totals are the sums of the three. | `tally`, `Tally.overall` | Comparing two versions is only tested. |
+| Each sample gets its own pages and sheets. A template is counted just when all 3,620 samples can be laid out, and the count has each one's own sheets and optional notices. Otherwise there's a mistake to show. | `run_samples`, `try_draw`, `conclude`, `Refusal.problems` | Gathering the workers' answers for the right template. Which mistakes are listed, with their lines and wording. Adding up the customers who get a notice. |
+| Two customers never share the sides of one sheet. Each gets all their own pages, in order, on no more sheets than those need. | `print_run`, `sheets_for`, `onto_sheets` | |
+| Every customer is counted exactly once, with the sheets of the sample that stands for them. They're rounded and shared as "Counting" above says. | `customers_by_sample`, `share_out`, `share_equally`, `batches_of` | How common each length is, and that a length's customers go to its own samples. |
+| Each statement and its sheets are counted once, under the smallest envelope that holds them. Each size costs its own postage for every statement, plus every sheet's price, and the grand totals are the sums of the three. | `tally`, `Tally.overall` | The difference between the draft and the approved template, and the price of one more line. |
 
-The rest is only tested too: reading a template, making the samples, finding awkward cases, saving and approving, marking a count as out of date, colouring the bars, finding a band's definition, handing `print_pages` the shown sample with its own layout, and all that the page draws. No rule is left to a check at run time, though an index or a sum that isn't proved safe has Stet's usual guard.
+The rest is only tested too: reading a template and its settings, making the samples, finding awkward cases, saving and approving, marking a count as out of date, finding a band's definition, printing the sample on show with its own layout, and all that the page draws.
 
 These tests cover the places where the proofs stop:
 
