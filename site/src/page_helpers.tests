@@ -32,6 +32,13 @@ pub fn add_settings(tab: BrowserTab, settings: Str) {
   write(tab, tab.value("Template").replace("[page]\n", "[page]\n{settings}\n"))
 }
 
+// Gives Open a file, which may then ask whether to replace the draft.
+pub fn choose_file(tab: BrowserTab, contents: [u8]) {
+  tab.add_file("mine.txt", "text/plain", contents)
+  tab.type(css("input[type=file]"), "mine.txt")
+  wait(1s)
+}
+
 pub fn texts(tab: BrowserTab, selector: Str) -> List<Text> { tab.texts(css(selector)) }
 
 pub fn rows_on_pages(tab: BrowserTab) -> List<Int> {

@@ -1,23 +1,17 @@
-import test_tabs { BrowserTab, css, wait }
-import ../page_helpers { flat_source, open_page, texts }
+import test_tabs { css, wait }
+import ../page_helpers { choose_file, flat_source, open_page, texts }
 
 with test_tabs
-
-fn choose(tab: BrowserTab, contents: [u8]) {
-  tab.add_file("mine.txt", "text/plain", contents)
-  tab.type(css("input[type=file]"), "mine.txt")
-  wait(1s)
-}
 
 test "a file replaces the draft, once that's been confirmed" {
   set_time_limit(120s)
   tab = open_page()
   example = tab.value("Template")
-  choose(tab, flat_source)
+  choose_file(tab, flat_source)
   tab.click("Cancel")
   expect tab.value("Template") == example
 
-  choose(tab, flat_source.replace("\n", "\r\n"))
+  choose_file(tab, flat_source.replace("\n", "\r\n"))
   tab.click("Replace")
   wait(1s)
   expect tab.value("Template") == flat_source and tab.count(css(".print")) == 12
@@ -30,7 +24,7 @@ test "a file replaces the draft, once that's been confirmed" {
 test "a line that the editor shows as ended by a lone CR is counted as a line" {
   set_time_limit(120s)
   tab = open_page()
-  choose(tab, "{flat_source}\n[notice]\nOne\rTwo\r\nThree")
+  choose_file(tab, "{flat_source}\n[notice]\nOne\rTwo\r\nThree")
   tab.click("Replace")
   wait(1s)
   expect texts(tab, "[data-kind=notice] .line") == ["One", "Two", "Three"]
@@ -39,8 +33,8 @@ test "a line that the editor shows as ended by a lone CR is counted as a line" {
 test "a file that isn't text, or is too large, is refused" {
   set_time_limit(120s)
   tab = open_page()
-  choose(tab, List.filled(3, u8(0xff)))
-  choose(tab, "a".repeat(50_001))
+  choose_file(tab, List.filled(3, u8(0xff)))
+  choose_file(tab, "a".repeat(50_001))
   expect tab.is_visible("A template is a text file of up to 50 KB.")
   expect not tab.is_visible("Replace")
 }
