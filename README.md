@@ -14,6 +14,7 @@ It's written in Stet, whose pages are experimental, and has only been tried in C
 It opens on a draft that has one more line than the approved template, and on a statement which that line spills onto a second sheet.
 
 - **Type bands on the left,** such as `[header]`, `[row]`, `[subtotal]`, `[notice]` and `[footer]`. **Guide** lists them all, with their fields and the keyboard's shortcuts.
+- **Undo and Redo** only ever give a text that the draft had. A run of typing is one step, and the last thousand steps are kept. They start afresh when the draft is replaced, by Discard, Open, Start over, Mend it as the draft or another tab, so none of those can be undone. They do nothing on the Approved tab, or in a dialog.
 - **Click a band on the paper** to find its definition. The bar under the editor says what one more line in it would cost.
 - **Drag across the chart** to see statements of 0 to 180 rows. Each bar is coloured in proportion to its customers: orange for those who gain sheets, blue for those who lose them, and the rest by envelope.
 - **Step through a length's twenty samples** with the up and down arrows over the paper. Picking another length shows its number 1.
@@ -103,7 +104,7 @@ These are proved for every statement, and every template that's accepted. Three 
 | Every customer is counted exactly once, with the sheets of the sample that stands for them. They're rounded and shared as "Counting" above says. | `customers_by_sample`, `share_out`, `share_equally`, `batches_of` | How common each length is, and that a length's customers go to its own samples. |
 | Each statement and its sheets are counted once, under the smallest envelope that holds them. Each size costs its own postage for every statement, plus every sheet's price, and the grand totals are the sums of the three. | `tally`, `Tally.overall` | The difference between the draft and the approved template, and the price of one more line. |
 
-The rest is only tested too: reading a template and its settings, making the samples, finding awkward cases, saving and approving, marking a count as out of date, finding a band's definition, printing the sample on show with its own layout, and all that the page draws.
+The rest is only tested too: reading a template and its settings, making the samples, finding awkward cases, saving and approving, Undo and Redo, marking a count as out of date, finding a band's definition, printing the sample on show with its own layout, and all that the page draws.
 
 These tests cover the places where the proofs stop:
 
@@ -114,9 +115,10 @@ These tests cover the places where the proofs stop:
 - template/wrap.tests compares wrapping with a plain model, and template/typeset.tests tries the narrowest and widest page numbers and totals at each place on a line, and beside every character.
 - template/typeset.tests also sets each other field with and without a page's total, and expects the same lines and mistakes. rules/statement.tests compares the range of a page's total with the sum of every run of rows.
 - Page tests compare the counts with a mailing that was worked out by hand, and with the owner's figures for the example. page_total.tests reads back the owner's figures for each page's total.
+- views/undo.tests presses Undo and Redo after each kind of edit and each way of replacing the draft, and after random ones. It expects only texts that the draft had.
 - counter.tests types, deletes, changes the settings and uses a second tab during a count, and reads back the marks and the Approve button.
 
-A test's workers take no real time from the page, so the speed of typing was only measured by hand. So was a count whose script can't be fetched. A test reads where the words on a `!` bar stand, but their pixels were only checked by hand.
+A test's workers take no real time from the page, so the speed of typing was only measured by hand. So were a count whose script can't be fetched, and Undo from the browser's menus or after an input method. A test reads where the words on a `!` bar stand, but their pixels were only checked by hand.
 
 ## Sums of money
 
@@ -156,6 +158,6 @@ A figure is the value of `{amount}`, `{balance}`, `{subtotal}`, `{page_total}`, 
 
 ## The code
 
-In site/src, template/ reads and typesets a template, rules/ lays out pages and sheets, and mailing/ makes the samples and counts them. None of those has vars or views. The state is in versions.stet, estimate.stet and workspace.stet, and views/ draws it. counter.stet hands each draw to a worker, where mailing/count.stet runs as Wasm.
+In site/src, template/ reads and typesets a template, rules/ lays out pages and sheets, and mailing/ makes the samples and counts them. None of those has vars or views. The state is in versions.stet, estimate.stet and workspace.stet, and views/ draws it. The editor keeps its steps for Undo in history.stet, and never uses the browser's. counter.stet hands each draw to a worker, where mailing/count.stet runs as Wasm.
 
-It uses Stet's look, panes, code_view, diff_view, data_table, uploads, icons, dialog, toasts, tabs, tooltips and shortcuts. It leaves out zoomable, which shows one picture in a frame, since these pages are a scrolling list of bands to click. The awkward cases and the optional notices are lists of buttons, and not tables. It has no menus or combobox, since its few commands fit on buttons and samples are picked from the chart. Stet has no part for charts here, so that is plain SVG.
+It uses Stet's look, panes, code_view, diff_view, data_table, undo, uploads, icons, dialog, toasts, tabs, tooltips and shortcuts. It leaves out zoomable, which shows one picture in a frame, since these pages are a scrolling list of bands to click. The awkward cases and the optional notices are lists of buttons, and not tables. It has no menus or combobox, since its few commands fit on buttons and samples are picked from the chart. Stet has no part for charts here, so that is plain SVG.

@@ -8,6 +8,7 @@ import widgets/tooltips
 import ./commands
 import ./views/approved_warning { ApprovedWarning }
 import ./views/cases { AwkwardCases }
+import ./views/editor
 import ./views/file_buttons { FileButtons }
 import ./views/guide { Guide }
 import ./views/impact { Impact }
@@ -31,6 +32,7 @@ view Page() {
   <div
     class="app"
     on.keydown={
+      editor.hear_key(event)
       if @listener.press(event, commands.all) is some(chosen) { commands.perform(chosen) }
     }
   >

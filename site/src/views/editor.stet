@@ -1,20 +1,26 @@
 // The template's text, and what's wrong with it.
 import browser
 import extra/code_view { CodeField, Mark }
+import widgets/shortcuts
+import ../history { History }
 import ../template/template { Problem }
 import ../versions
 import ../workspace
 
+var typed = versions.draft
+var edits = History(versions.draft)
+
+// The draft can also be replaced from elsewhere, such as another tab, and that can't be undone.
+task follow_draft {
+  restart on versions.draft
+
+  if versions.draft == @typed { return }
+  @typed = versions.draft
+  @edits = History(versions.draft)
+}
+
 pub view Editor() {
-  var typed = versions.draft
   live marks = names_in(@typed)
-
-  // The draft can also be changed from elsewhere, such as another tab.
-  task follow_draft {
-    restart on versions.draft
-
-    @typed = versions.draft
-  }
 
   task watch_caret { document.on_selectionchange(_ => follow_caret()) }
 
@@ -25,10 +31,8 @@ pub view Editor() {
         aria-label="Template"
         marks={@marks}
         value={edit @typed}
-        on.input={
-          versions.set_draft(@typed)
-          follow_caret()
-        }
+        on.input={hear_input(browser.event_of(event.handle)?.as<InputEvent>())}
+        on.compositionend={record_edit(is_typing: true)}
       />
       if workspace.selected_lines is some((first, last)) {
         <Stripe id="selected-band" first={first} last={last}/>
@@ -83,6 +87,65 @@ fn names_in(source: Str) -> List<Mark> {
   }
 
   marks
+}
+
+// As in a browser, the keys for Undo and Redo work even when the editor doesn't have the focus.
+pub fn hear_key(key: KeyEvent) {
+  keys = shortcuts.keys_of(key) else return
+  if keys is not ("mod+z" | "mod+shift+z" | "mod+y") { return }
+  key.prevent_default()
+  take_step(is_undo: keys == "mod+z")
+}
+
+fn hear_input(input: InputEvent?) {
+  kind = input?.input_type else ""
+
+  // These come from the browser's menus, and the text that it has made is dropped.
+  if kind is "historyUndo" | "historyRedo" {
+    @typed = @edits.text()
+    take_step(is_undo: kind == "historyUndo")
+    return
+  }
+
+  // What an input method composes is one edit, which is noted when it ends.
+  if input?.is_composing != true {
+    record_edit(is_typing: kind is "insertText" | "insertLineBreak")
+  }
+
+  versions.set_draft(@typed)
+  follow_caret()
+}
+
+fn record_edit(is_typing: Bool) {
+  field = source_field() else return
+  after_caret = String.slice(field.value, field.selection_end, field.text_length)
+  @edits.record(@typed, after_caret.size, is_typing)
+}
+
+// The draft is left alone while it's hidden, or behind a dialog.
+fn take_step(is_undo: Bool) {
+  if workspace.version != :draft or document.query_selector(":modal") is not none { return }
+  before_caret = (if is_undo { @edits.undo() } else { @edits.redo() }) else return
+  @typed = @edits.text()
+  versions.set_draft(@typed)
+  show_caret_after(before_caret)
+}
+
+action show_caret_after(before: Text) {
+  restart if running
+
+  await next_draw()
+  field = source_field() else return
+  caret = String.length(before)
+  field.set_selection_range(caret, caret)
+
+  // A browser only scrolls to the caret when its field gains the focus.
+  field.blur()
+  field.focus()
+}
+
+fn source_field() -> HTMLTextAreaElement? {
+  document.get_element_by_id("source")?.as<HTMLTextAreaElement>()
 }
 
 // Selects the band that the caret is in, if the editor has the focus.

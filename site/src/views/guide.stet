@@ -72,6 +72,12 @@ pub view Guide(on.close) {
     </Terms>
     <KeepRule/>
     <OptionalNoticeRule/>
+    <section id="undo-rule">
+      <h3>"Undo and Redo"</h3>
+      <p>
+        "They only give a text that the draft had, and start afresh when it's replaced: by Discard, Open, Start over or another tab."
+      </p>
+    </section>
     <section>
       <h3>"Keys, outside the editor"</h3>
       <shortcuts.Sheet commands={commands.all}/>

@@ -18,7 +18,7 @@ pub view Source() {
     view label(version) { {version.label} }
   </tabs.Tabs>
   <tabs.Panel id="versions" class="area-panel">
-    // The editor is only hidden, so that it keeps its undo history.
+    // The editor is only hidden, so that it keeps its caret.
     <div class="editor" hidden={workspace.version != :draft}><Editor/></div>
     if workspace.version == :approved {
       <div id="approved-frame" class="read-only">

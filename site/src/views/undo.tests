@@ -1,7 +1,7 @@
-// The editor's Undo and Redo are the browser's own, so these press real keys.
+// These press real keys, since the browser has an Undo of its own that mustn't reach the draft.
 import json
 import random
-import test_tabs { BrowserTab, wait }
+import test_tabs { BrowserTab, css, wait }
 import ../page_helpers { choose_file, flat_source, open_page, texts }
 
 with test_tabs
@@ -196,4 +196,34 @@ test "the editor keeps the focus when another tab replaces the draft, but doesn'
   first.focus("Guide")
   delete_last_line(second)
   expect first.value("Template") == second.value("Template") and first.is_focused("Guide")
+}
+
+test "Undo takes back a run of typing, and shows the caret where that began" {
+  set_time_limit(120s)
+  tab = open_page()
+  example = tab.value("Template")
+  for key in ["ctrl+end", "up", "end", "a", "b", "enter", "c", "ctrl+home"] {
+    tab.press_in("Template", key)
+  }
+
+  expect tab.bounding_box(css("#source")).y > 0.0
+  tab.press("ctrl+z")
+  expect tab.value("Template") == example and tab.bounding_box(css("#source")).y < 0.0
+  tab.press("x")
+  expect tab.value("Template") == "{example.trim_end()}x\n"
+}
+
+// A key in a dialog isn't heard by the page, so it runs the browser's own Undo, as its menus do.
+test "Undo in a dialog leaves the draft alone, and loses none of its steps" {
+  set_time_limit(120s)
+  tab = open_page()
+  example = tab.value("Template")
+  delete_last_line(tab)
+  shorter = tab.value("Template")
+  tab.click("Review the change")
+  tab.press("ctrl+z")
+  tab.click("Keep editing")
+  expect tab.value("Template") == shorter
+  tab.press("ctrl+z")
+  expect tab.value("Template") == example
 }
