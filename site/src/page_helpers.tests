@@ -27,6 +27,13 @@ pub fn write(tab: BrowserTab, source: Str) {
   wait_for_counts()
 }
 
+// Opens the first visit's draft, and changes some of its wording.
+pub fn open_with(wording: Str, changed: Str) -> BrowserTab {
+  tab = open_page()
+  write(tab, tab.value("Template").replace(wording, changed))
+  tab
+}
+
 // Puts these lines first under the draft's [page].
 pub fn add_settings(tab: BrowserTab, settings: Str) {
   write(tab, tab.value("Template").replace("[page]\n", "[page]\n{settings}\n"))

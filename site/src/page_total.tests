@@ -1,15 +1,8 @@
 // The owner's cases for {page_total}.
 import test_tabs { BrowserTab, css }
-import ./page_helpers { add_settings, open_page, rows_on_pages, texts, write }
+import ./page_helpers { add_settings, open_page, open_with, rows_on_pages, texts, write }
 
 with test_tabs
-
-// Opens the first visit's draft, and changes some of its wording.
-fn open_with(wording: Str, changed: Str) -> BrowserTab {
-  tab = open_page()
-  write(tab, tab.value("Template").replace(wording, changed))
-  tab
-}
 
 fn open_with_total_in_foot() -> BrowserTab {
   open_with("Harrow & Finch Ltd", `This page {page_total}`)

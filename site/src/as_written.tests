@@ -1,0 +1,22 @@
+// The owner's cases for printing and counting just what was written.
+import test_tabs
+import ./page_helpers { open_with, texts, write }
+
+with test_tabs
+
+const extra_line = "Thank you for your continued custom."
+const line_above = "Fridays. Please order by noon on the day before."
+
+test "wording that starts with # is printed and counted, and a comment isn't" {
+  set_time_limit(120s)
+  tab = open_with(extra_line, "#1 for freshness in Kent")
+  expect texts(tab, "[data-kind=notice] .line").last() == "#1 for freshness in Kent"
+  expect texts(tab, "#sheets, .headline") == ["+3,087 sheets", "367,355"]
+
+  draft = tab.value("Template")
+  for comment in ["# 1 for freshness in Kent", "#"] {
+    write(tab, draft.replace("#1 for freshness in Kent", comment))
+    expect texts(tab, "[data-kind=notice] .line").last() == line_above
+    expect texts(tab, "#sheets, .headline") == ["No extra sheets", "364,268"]
+  }
+}
