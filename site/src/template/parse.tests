@@ -176,3 +176,22 @@ test "a mistake in another setting doesn't excuse a line with too many cells" {
   found = problems_in("[page]\n{setting}\n{columns}\n[notice]\n| a | b\n{least}")
   expect found.size == 2 and found[1].starts_with("5: This line has 2 cells")
 }
+
+// Every character that means something in a template, and a few that don't.
+const marks = "# \t[]\{}|>*!^.-~=1a£".char_list()
+
+test "only a comment is skipped, and any other line is used or is a mistake" {
+  (first, second) = (each(marks), each(marks))
+  line = each("{first}", "{first}{second}", "{first}{second}words")
+  is_comment = line == "#" or line.starts_with("# ") or line.starts_with("#\t")
+
+  // Outside a band, nothing but a setting can be used, and none of these is one.
+  for above in ["", "[page]"] {
+    is_blamed = parse("{above}\n{line}\n{least}").problems.any(problem => problem.line == 2)
+    expect is_blamed == not (is_comment or line.is_blank())
+  }
+
+  parsed = parse("[notice]\n{line}\nLast\n{least}")
+  is_used = parsed.template.bands[0].lines.any(it => it.number == 2)
+  expect (is_used or parsed.problems.any(problem => problem.line == 2)) == not is_comment
+}

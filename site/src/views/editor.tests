@@ -65,3 +65,13 @@ test "editing goes on when the browser can't save" {
   write(tab, "[notice]\nUnsaved\n{small_source}")
   expect texts(tab, "[data-kind=notice]") == ["Unsaved"]
 }
+
+fn tinted(source: Str) -> List<Text> {
+  names_in(source).map(mark => Text(source.lines()[mark.line - 1][mark.start..mark.end]))
+}
+
+test "a field is tinted on any line but a comment" {
+  set_time_limit(120s)
+  expect tinted("[row]\n# \{page}\n#\t\{pages}\n#\n#1 \{town}\n#\{street}\n## \{account}\n#[row]")
+    == ["[row]", `{town}`, `{street}`, `{account}`]
+}
