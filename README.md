@@ -22,6 +22,12 @@ It opens on a draft that has one more line than the approved template, and on a 
 - **Cure an awkward case** with a keep under `[page]`, or make a notice an `[optional notice]`, which is only printed where it's free. Both are explained below.
 - **Review the change** to approve or discard the draft. **Settings** has the size of the mailing, its envelopes and its prices, and each field says what it accepts.
 
+## Reading a template
+
+Every line of wording and every setting is either used or reported as a mistake. Only comments are skipped.
+
+- A line is a comment only if it's `#` alone, or starts with `#` and then a space or a tab. Any other, such as `#1 for freshness`, is read and tinted like one that starts with a letter.
+
 ## Counting
 
 - There are twenty samples of each length, and sample k is the one that `make_samples(k)` makes. Sheets, envelopes, costs, the price of a line, awkward cases, the customers who get an optional notice, and mistakes all go by every sample, even one that stands for nobody.

@@ -37,11 +37,17 @@ pub fn parse(source: Str) -> Parsed {
   Parsed { template, problems: problems.sorted_by(problem => problem.line else 0) }
 }
 
+// How one line of the text is read, or none if it's a comment.
+pub fn as_read(written: Str) -> Text? {
+  text = written.replace("\t", " ").trim_end()
+  if text == "#" or text.starts_with("# ") { none } else { Text(text) }
+}
+
 fn split_sections(source: Str, edit problems: List<Problem>) -> List<Section> {
   var sections = List<Section>()
-  for index, raw in source.replace("\t", " ").lines() {
-    (line, text) = (index + 1, raw.trim_end())
-    if text.starts_with("#") { continue }
+  for index, written in source.lines() {
+    line = index + 1
+    text = as_read(written) else continue
     if text.strip_prefix("[")?.strip_suffix("]") is some(name) {
       sections.push(Section { name: name.trim().lower_ascii(), line })
     } else if mistyped_name(text) is some(name) {

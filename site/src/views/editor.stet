@@ -3,6 +3,7 @@ import browser
 import extra/code_view { CodeField, Mark }
 import widgets/shortcuts
 import ../history { History }
+import ../template/parse { as_read }
 import ../template/template { Problem }
 import ../versions
 import ../workspace
@@ -74,11 +75,11 @@ view ProblemItem(problem: Problem) {
 // The names of bands and fields, which are tinted to set them apart from the wording.
 fn names_in(source: Str) -> List<Mark> {
   var marks = List<Mark>()
-  for index, text in source.lines() {
-    if text.starts_with("#") { continue }
-    is_band = text.starts_with("[") and text.trim_end().ends_with("]")
+  for index, written in source.lines() {
+    text = as_read(written) else continue
+    is_band = text.starts_with("[") and text.ends_with("]")
     var opened: Size? = none
-    for at, byte in text.bytes {
+    for at, byte in written.bytes {
       if byte == '{' or (is_band and at == 0) { opened = at }
       if (byte == '}' or (is_band and byte == ']')) and opened.take() is some(start) {
         marks.push(Mark { line: index + 1, start, end: at + 1 })

@@ -33,7 +33,7 @@ const line_forms = [
   ("---", "A rule"),
   ("~~~", "A line to tear along"),
   (".", "A blank line, even at the end of a band"),
-  ("# words", "A comment, which isn't printed"),
+  ("# words", "A comment, which isn't printed. So is # alone, but without a space or a tab after it, #1 is wording"),
 ]
 
 table heading_for(scope: Scope) -> Str {
