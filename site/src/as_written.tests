@@ -20,3 +20,17 @@ test "wording that starts with # is printed and counted, and a comment isn't" {
     expect texts(tab, "#sheets, .headline") == ["No extra sheets", "364,268"]
   }
 }
+
+test "a setting that's given twice is a mistake on the later line" {
+  set_time_limit(120s)
+  tab = open_with("sides = 2", "sides = 1\nsides = 2")
+  expect tab.value("Template").lines()[20 - 1] == "sides = 2"
+  expect texts(tab, ".problems li")
+    == ["Line 20 There's already a setting for sides, on line 19. Take one of them out."]
+  tab.click("Review the change")
+  expect tab.is_disabled("Approve")
+  tab.press("escape")
+
+  write(tab, tab.value("Template").replace("sides = 2\n", ""))
+  expect texts(tab, "#sheets, .problems") == ["630,008"]
+}
