@@ -195,3 +195,37 @@ test "only a comment is skipped, and any other line is used or is a mistake" {
   is_used = parsed.template.bands[0].lines.any(it => it.number == 2)
   expect (is_used or parsed.problems.any(problem => problem.line == 2)) == not is_comment
 }
+
+// Each name, with two values that it can have. The last isn't a setting.
+const choices = [
+  ("lines", "20", "30"), ("width", "40", "50"), ("sides", "1", "2"), ("columns", "6 6", "9 *"),
+  ("keep heading", "1", "2"), ("keep subtotal", "0", "2"), ("keep footer", "0", "2"),
+  ("height", "1", "2"),
+]
+
+type Value = one | other | bad
+data Given { choice: u8, value: Value, is_under_own_page: Bool }
+
+test "a setting is a mistake on each line that gives it again, whatever its value or its [page]" (
+  settings: List<Given>,
+) {
+  var source: List<Text> = ["[page]"], seen = Map<Text, Int>(), expected = List<Text>()
+  for given in settings {
+    (name, one, other) = choices[given.choice % 8]
+    if given.is_under_own_page { source += ["[notice]", "[page]"] }
+    source.push("{name} = {[one, other, "x"][Int(given.value)]}")
+    if name == "height" {
+      expected.push("{source.size}: Set lines, width,")
+    } else if seen.get(name) is some(first) {
+      expected.push("{source.size}: There's already a setting for {name}, on line {first}.")
+    } else {
+      seen[name] = source.size
+      advice = if name == "columns" { "Give each column" } else { "Set {name} to" }
+      if given.value == :bad { expected.push("{source.size}: {advice}") }
+    }
+  }
+
+  found = problems_in("{source.join("\n")}\n{least}")
+  expect found.size == expected.size
+  for at, start in expected { expect found[at].starts_with(start) }
+}

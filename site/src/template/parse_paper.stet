@@ -9,6 +9,11 @@ const narrowest_column = 2
 
 // Also gives the most cells that a line may have, which isn't known if the columns have a mistake.
 pub fn parse_paper(settings: [Setting], edit problems: List<Problem>) -> (Paper, Int?) {
+  // No setting is ignored without a word.
+  claim every setting in settings {
+    is_in_force(setting, result.0) or problems.any(problem => problem.line == setting.line)
+  }
+
   var paper = Paper {}, are_columns_known = true
 
   // The columns share out the width, so they're read after it.
@@ -21,6 +26,20 @@ pub fn parse_paper(settings: [Setting], edit problems: List<Problem>) -> (Paper,
 
   most_cells: Int? = if are_columns_known { paper.columns.size } else { none }
   (paper, most_cells)
+}
+
+spec fn is_in_force(setting: Setting, paper: Paper) -> Bool {
+  number = setting.value.to_int()
+  match setting.name {
+    "lines" => number == paper.lines
+    "width" => number == paper.width
+    "sides" => number == if paper.sides == :one { 1 } else { 2 }
+    "columns" => parse_columns(setting.value, paper.width) returns columns and columns == paper.columns
+    "keep heading" => number == paper.kept.heading
+    "keep subtotal" => number == paper.kept.subtotal
+    "keep footer" => number == paper.kept.footer
+    else => false
+  }
 }
 
 // The mistake may be in the setting's name, or in the = after it.
