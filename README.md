@@ -27,6 +27,7 @@ It opens on a draft that has one more line than the approved template, and on a 
 Every line of wording and every setting is either used or reported as a mistake. Only comments are skipped.
 
 - A line is a comment only if it's `#` alone, or starts with `#` and then a space or a tab. Any other, such as `#1 for freshness`, is read and tinted like one that starts with a letter.
+- Giving a setting again is a mistake, even with the same value or under a second `[page]`. It's listed on each later line, whatever its value there, and names the setting and its first line.
 
 ## Counting
 
@@ -85,6 +86,8 @@ These are proved for every statement, and every template that's accepted. Three 
 
 | Proved | Where | Only tested |
 |-|-|-|
+| **The settings** | | |
+| No setting is ignored without a word. Each either has a mistake on its line, or is the one that the paper has. | `parse_paper` | Finding the settings in the text, and reading the widths in `columns`. That a good setting is accepted, that one given again with the same value is a mistake, and that it's the later line that's blamed. |
 | **The layout** | | |
 | Every row, heading, subtotal and notice is placed exactly once and in order, with the footer last. Only an optional notice is ever left out. An overdue notice goes to all who are overdue, and to nobody else. | `lay_out` | That the headings, subtotals, notices and footer are then printed as they were placed. |
 | The running total starts at the opening balance, grows by each page's rows, crosses each break unchanged, and ends at the opening balance plus all the rows. A group's total is the sum of all its rows. | `lay_out`, `group_total` | That `{closing}`, the sum to pay, is that last total, and that `{subtotal}` is its own group's. |
@@ -110,7 +113,7 @@ These are proved for every statement, and every template that's accepted. Three 
 | Every customer is counted exactly once, with the sheets of the sample that stands for them. They're rounded and shared as "Counting" above says. | `customers_by_sample`, `share_out`, `share_equally`, `batches_of` | How common each length is, and that a length's customers go to its own samples. |
 | Each statement and its sheets are counted once, under the smallest envelope that holds them. Each size costs its own postage for every statement, plus every sheet's price, and the grand totals are the sums of the three. | `tally`, `Tally.overall` | The difference between the draft and the approved template, and the price of one more line. |
 
-The rest is only tested too: reading a template and its settings, making the samples, finding awkward cases, saving and approving, Undo and Redo, marking a count as out of date, finding a band's definition, printing the sample on show with its own layout, and all that the page draws.
+The rest is only tested too: reading a template's bands and comments, making the samples, finding awkward cases, saving and approving, Undo and Redo, marking a count as out of date, finding a band's definition, printing the sample on show with its own layout, and all that the page draws.
 
 These tests cover the places where the proofs stop:
 

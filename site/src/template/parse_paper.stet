@@ -4,6 +4,16 @@ import ./template { Column, Paper, Problem }
 
 pub data Setting { line: Size, name: Text, value: Text }
 
+table Name      | label: Str {
+  lines         | "lines"
+  width         | "width"
+  sides         | "sides"
+  columns       | "columns"
+  keep_heading  | "keep heading"
+  keep_subtotal | "keep subtotal"
+  keep_footer   | "keep footer"
+}
+
 // The widest characters take two places.
 const narrowest_column = 2
 
@@ -14,11 +24,17 @@ pub fn parse_paper(settings: [Setting], edit problems: List<Problem>) -> (Paper,
     is_in_force(setting, result.0) or problems.any(problem => problem.line == setting.line)
   }
 
-  var paper = Paper {}, are_columns_known = true
+  var paper = Paper {}, are_columns_known = true, first_lines = Map<Text, Size>()
 
   // The columns share out the width, so they're read after it.
-  for setting in settings.sorted_by(setting => setting.name == "columns") {
-    apply(edit paper, setting) catch mistake {
+  ordered = settings.sorted_by(setting => setting.name == "columns")
+  for at, setting in ordered {
+    invariant every it in ordered[..at] {
+      (first_lines.has(it.name) and is_in_force(it, paper))
+        or problems.any(problem => problem.line == it.line)
+    }
+
+    apply(edit paper, edit first_lines, setting) catch mistake {
       problems.push(Problem { line: setting.line, message: mistake.message })
       if is_like_columns(setting.name) { are_columns_known = false }
     }
@@ -34,7 +50,8 @@ spec fn is_in_force(setting: Setting, paper: Paper) -> Bool {
     "lines" => number == paper.lines
     "width" => number == paper.width
     "sides" => number == if paper.sides == :one { 1 } else { 2 }
-    "columns" => parse_columns(setting.value, paper.width) returns columns and columns == paper.columns
+    "columns" =>
+      parse_columns(setting.value, paper.width) returns columns and columns == paper.columns
     "keep heading" => number == paper.kept.heading
     "keep subtotal" => number == paper.kept.subtotal
     "keep footer" => number == paper.kept.footer
@@ -48,18 +65,40 @@ fn is_like_columns(name: Str) -> Bool {
   "columns".bytes.count(letter => word.bytes.has(letter)) >= 5
 }
 
-fn apply(edit paper: Paper, setting: Setting) {
-  match setting.name {
-    "lines" => paper.lines = number_in(setting, 10, 120)
-    "width" => paper.width = number_in(setting, 30, 132)
-    "sides" => paper.sides = if number_in(setting, 1, 2) == 1 { :one } else { :both }
-    "columns" => paper.columns = parse_columns(setting.value, paper.width)
-    "keep heading" => paper.kept.heading = number_in(setting, 1, 9)
-    "keep subtotal" => paper.kept.subtotal = number_in(setting, 0, 9)
-    "keep footer" => paper.kept.footer = number_in(setting, 0, 9)
-    else => fail Mistake {
-      message: "Set lines, width, sides, columns, keep heading, keep subtotal or keep footer here, as in lines = 54.",
+// `first_lines` has the line on which each setting so far was first given.
+fn apply(edit paper: Paper, edit first_lines: Map<Text, Size>, setting: Setting) {
+  claim if succeeds {
+    first_lines.has(setting.name) and is_in_force(setting, paper)
+  }
+
+  // It leaves an earlier setting in force, unless it changes the width that the columns share.
+  claim every earlier: Setting {
+    if (old first_lines).has(earlier.name)
+        and is_in_force(earlier, old paper)
+        and (earlier.name != "columns" or setting.name == "columns") {
+      first_lines.has(earlier.name) and is_in_force(earlier, paper)
     }
+  }
+
+  name = Name.all.first_where(it => it.label == setting.name) else fail Mistake {
+    message: "Set lines, width, sides, columns, keep heading, keep subtotal or keep footer here, as in lines = 54.",
+  }
+
+  if first_lines.get(setting.name) is some(first) {
+    fail Mistake {
+      message: "There's already a setting for {setting.name}, on line {first}. Take one of them out.",
+    }
+  }
+
+  first_lines[setting.name] = setting.line
+  match name {
+    :lines => paper.lines = number_in(setting, 10, 120)
+    :width => paper.width = number_in(setting, 30, 132)
+    :sides => paper.sides = if number_in(setting, 1, 2) == 1 { :one } else { :both }
+    :columns => paper.columns = parse_columns(setting.value, paper.width)
+    :keep_heading => paper.kept.heading = number_in(setting, 1, 9)
+    :keep_subtotal => paper.kept.subtotal = number_in(setting, 0, 9)
+    :keep_footer => paper.kept.footer = number_in(setting, 0, 9)
   }
 }
 

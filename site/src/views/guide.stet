@@ -33,7 +33,10 @@ const line_forms = [
   ("---", "A rule"),
   ("~~~", "A line to tear along"),
   (".", "A blank line, even at the end of a band"),
-  ("# words", "A comment, which isn't printed. So is # alone, but without a space or a tab after it, #1 is wording"),
+  (
+    "# words",
+    "A comment, which isn't printed. So is # alone, but without a space or a tab after it, #1 is wording",
+  ),
 ]
 
 table heading_for(scope: Scope) -> Str {
@@ -70,6 +73,9 @@ pub view Guide(on.close) {
     <Terms title="Settings, under [page]">
       for (setting, meaning) in settings key setting { <Term name={setting} meaning={meaning}/> }
     </Terms>
+    <p id="setting-rule">
+      "Give each setting once. Giving it again is a mistake, even with the same value or under a second [page]."
+    </p>
     <KeepRule/>
     <OptionalNoticeRule/>
     <section id="undo-rule">
