@@ -34,3 +34,19 @@ test "a setting that's given twice is a mistake on the later line" {
   write(tab, tab.value("Template").replace("sides = 2\n", ""))
   expect texts(tab, "#sheets, .problems") == ["630,008"]
 }
+
+test "a line with only a no-break space is empty" {
+  set_time_limit(120s)
+  tab = open_with(extra_line, "\u{a0}")
+  expect texts(tab, "#sheets") == ["364,268"]
+  expect tab.value("Template").contains("{line_above}\n\u{a0}\n")
+}
+
+test "soft hyphens take no room, and stay in the editor" {
+  set_time_limit(120s)
+  marked = "We thank all our cus-tom-ers for their con-tin-ued cus-tom this year."
+  tab = open_with(extra_line, marked.replace("-", "\u{ad}"))
+  expect texts(tab, "#sheets") == ["367,355"]
+  expect texts(tab, "[data-kind=notice] .line").last() == marked.replace("-", "")
+  expect tab.value("Template").contains(marked.replace("-", "\u{ad}"))
+}
