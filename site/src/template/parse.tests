@@ -229,3 +229,41 @@ test "a setting is a mistake on each line that gives it again, whatever its valu
   expect found.size == expected.size
   for at, start in expected { expect found[at].starts_with(start) }
 }
+
+// These are every sort of line, good and bad.
+const sorts_of_line = [
+  "", "#", "# Comment", "#1", "[page]", "[notice]", "[footer]", " [notice]", "[oops]", "lines = 20",
+  "columns = 9 9", "keep footer = 2", ".", "---", "~~~", "* Bold", "! ", "^ Title", "Words",
+  `| a | {page} |`, `Pay >> {closing}`, `{oops}`, "\{page}\u{fe0f}", "1\u{a0}May",
+]
+
+type Blank = space | tab | no_break_space | soft_hyphen
+
+// `hyphens` are places in the line for soft hyphens, and `ending` is added to it.
+data Pasted { sort: u8, hyphens: List<u8>, ending: List<Blank> }
+
+fn Pasted.plain(self) -> Str { sorts_of_line[Int(@sort) % sorts_of_line.size] }
+
+fn Pasted.text(self) -> Text {
+  var letters = @plain().char_list()
+  for place in @hyphens { letters.insert(Int(place) % (letters.size + 1), '\u{ad}') }
+  ending = @ending.map(blank => [" ", "\t", "\u{a0}", "\u{ad}"][Int(blank)])
+  letters.map(letter => "{letter}").join("") + ending.join("")
+}
+
+test "a soft hyphen anywhere, or a no-break space at a line's end, changes nothing that's read" (
+  lines: List<Pasted>,
+) {
+  for above in ["", "[page]", "[notice]"] {
+    expect parse("{above}\n{lines.map(line => line.text()).join("\n")}\n{least}")
+      == parse("{above}\n{lines.map(line => line.plain()).join("\n")}\n{least}")
+  }
+}
+
+test "a no-break space stays wherever else it is" {
+  line = each("\u{a0}a", "1\u{a0}May", "#\u{a0}1", "*\u{a0}a", "a\u{a0}\u{a0}.")
+  expect parse("[notice]\n{line}\n{least}").template.bands[0].lines.map(it => it.content)
+    == [:across([:words(line)], [])]
+  expect parse("[notice]\na\u{a0}>>\u{a0}b\n{least}").template.bands[0].lines[0].content
+    == :across([:words("a\u{a0}")], [:words("\u{a0}b")])
+}

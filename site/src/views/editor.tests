@@ -75,3 +75,16 @@ test "a field is tinted on any line but a comment" {
   expect tinted("[row]\n# \{page}\n#\t\{pages}\n#\n#1 \{town}\n#\{street}\n## \{account}\n#[row]")
     == ["[row]", `{town}`, `{street}`, `{account}`]
 }
+
+test "the editor reads hidden characters as the parser does" {
+  set_time_limit(120s)
+  expect tinted("[row]\u{a0}\n\u{ad}[foot\u{ad}er]\n\u{ad}# \{page}\n#\u{a0}\{town}")
+    == ["[row]", "[foot\u{ad}er]", `{town}`]
+
+  // The caret is on an empty line, so it's in the band above.
+  tab = open_page()
+  write(tab, "{small_source}\n[notice]\nHello\n\u{ad}\u{a0}\n\u{ad}")
+  tab.press_in("Template", "ctrl+end")
+  expect texts(tab, "#line-price code") == ["[notice]"]
+  expect texts(tab, "[data-kind=notice] .line") == ["Hello"]
+}
