@@ -28,6 +28,8 @@ Every line of wording and every setting is either used or reported as a mistake.
 
 - A line is a comment only if it's `#` alone, or starts with `#` and then a space or a tab. Any other, such as `#1 for freshness`, is read and tinted like one that starts with a letter.
 - Giving a setting again is a mistake, even with the same value or under a second `[page]`. It's listed on each later line, whatever its value there, and names the setting and its first line.
+- No-break spaces (U+00A0) at the end of a line are ignored, as ordinary spaces are there, so a line of nothing else is empty. Elsewhere they stay as they are.
+- A soft hyphen (U+00AD) is read as if it weren't there, even in a name or a setting. Neither it nor a no-break space is taken out of the text in the editor.
 
 ## Counting
 
@@ -121,6 +123,7 @@ These tests cover the places where the proofs stop:
 - mailing/trial.tests works out the room for a generated line's figures. It expects them to print whole if they have it, and that very mistake if they don't.
 - rules/layout.tests puts page numbers in any band and place, and expects the layout that typed digits would give, on either side of 9 pages and of 99.
 - rules/layout_model.tests compares the page breaks, the parted keeps and the optional notices of generated templates with a slow model of the rules above.
+- template/parse.tests starts a line with every pair of marks, and expects it to be used or be a mistake unless it's a comment. It also gives settings again, and puts soft hyphens and trailing no-break spaces in every sort of line.
 - template/wrap.tests compares wrapping with a plain model, and template/typeset.tests tries the narrowest and widest page numbers and totals at each place on a line, and beside every character.
 - template/typeset.tests also sets each other field with and without a page's total, and expects the same lines and mistakes. rules/statement.tests compares the range of a page's total with the sum of every run of rows.
 - Page tests compare the counts with a mailing that was worked out by hand, and with the owner's figures for the example. page_total.tests reads back the owner's figures for each page's total.

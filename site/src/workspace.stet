@@ -6,6 +6,7 @@ import ./mailing/samples { Sample, sample_at }
 import ./mailing/summary { Summary, summarize }
 import ./rules/printing { print_pages }
 import ./template/counterpart { counterpart }
+import ./template/parse { as_read }
 import ./template/template { BandName, Template }
 import ./versions
 
@@ -120,7 +121,8 @@ fn lines_of(template: Template, name: BandName?) -> (Int, Int)? {
 // A blank line counts as part of the band above it, since that's where a new line is typed.
 pub fn select_line(line: Int) {
   lines = @source.lines()
-  written = lines[..min(line, lines.size)].find_last_where(text => not text.is_blank()) else 0
+  written =
+    lines[..min(line, lines.size)].find_last_where(text => as_read(text)?.is_blank() != true) else 0
   @selected = @outline.band_at_line(written + 1)
 }
 

@@ -20,6 +20,10 @@ const required: List<(BandKind, Field)> = [
   (:row, :amount), (:brought, :balance), (:carried, :balance),
 ]
 
+// These come with pasted wording, and can't be seen.
+const soft_hyphen = "\u{ad}"
+const no_break_space = "\u{a0}"
+
 pub fn parse(source: Str) -> Parsed {
   claim if result.problems.is_empty() { result.template.prints_its_sums() }
 
@@ -39,7 +43,8 @@ pub fn parse(source: Str) -> Parsed {
 
 // How one line of the text is read, or none if it's a comment.
 pub fn as_read(written: Str) -> Text? {
-  text = written.replace("\t", " ").trim_end()
+  var text = written.replace("\t", " ").replace(soft_hyphen, "").trim_end()
+  while text.strip_suffix(no_break_space) is some(rest) { text = rest.trim_end() }
   if text == "#" or text.starts_with("# ") { none } else { Text(text) }
 }
 

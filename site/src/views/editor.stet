@@ -80,7 +80,7 @@ fn names_in(source: Str) -> List<Mark> {
     is_band = text.starts_with("[") and text.ends_with("]")
     var opened: Size? = none
     for at, byte in written.bytes {
-      if byte == '{' or (is_band and at == 0) { opened = at }
+      if byte == '{' or (is_band and byte == '[' and at == written.find('[')) { opened = at }
       if (byte == '}' or (is_band and byte == ']')) and opened.take() is some(start) {
         marks.push(Mark { line: index + 1, start, end: at + 1 })
       }

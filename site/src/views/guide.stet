@@ -62,6 +62,9 @@ pub view Guide(on.close) {
     <Terms title="Lines">
       for (form, meaning) in line_forms key form { <Term name={form} meaning={meaning}/> }
     </Terms>
+    <p id="pasting-rule">
+      "No-break spaces at the end of a line are ignored, as ordinary spaces are. A soft hyphen is read as if it weren't there."
+    </p>
     for scope in Scope.all {
       <Terms title={heading_for(scope)}>
         for field in Field.all.filter(it => it.scope == scope) {
