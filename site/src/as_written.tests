@@ -50,3 +50,12 @@ test "soft hyphens take no room, and stay in the editor" {
   expect texts(tab, "[data-kind=notice] .line").last() == marked.replace("-", "")
   expect tab.value("Template").contains(marked.replace("-", "\u{ad}"))
 }
+
+test "the first header's balance stays on its line, and costs what the opening balance does" {
+  set_time_limit(120s)
+  (field, words) =
+    (each(`{opening}`, `{balance}`), "Your balance at the start of this month, on 1 March, was")
+  tab = open_with("\{town}\n", "\{town}\n{words} {field}\n")
+  expect texts(tab, "#page-1 [data-kind=first_header] .line").has("{words} £72.51")
+  expect texts(tab, "#sheets, #cost") == ["371,238", "£204,091.05"]
+}
