@@ -135,7 +135,7 @@ fn judged_sums(kind: BandKind, sample: Statement) -> List<Sums> {
     page_total_room: widest_run(balances),
   }
 
-  if kind == :first_header { return [Sums { ..frame, balance_needs: width_of(opening) }] }
+  if kind == :first_header { return [frame.at(opening)] }
   if kind is :header | :brought | :carried | :page_footer { return [frame] }
   if kind is :notice | :overdue_notice | :optional_notice | :footer { return [frame.at(closing)] }
 
@@ -330,11 +330,60 @@ test "a skin tone straight after a carried total can't overfill a page" {
     and problem.message.contains("U+1F3FD")
 }
 
-// The room that's kept for the widest balance runs on to a blank line.
-test "the first header's balance only has to fit as the opening one" {
-  source = "[page]\ncolumns = 9 12\n[first header]\n| \{balance} | b/f\{balance}\n{least}"
+const narrow_header =
+  "[page]\ncolumns = 9 12\n[first header]\n| \{balance} | b/f\{balance}\n{least}"
+
+test "the first header's balance only has to fit as the opening one, and leaves no blank line" {
   opening = pounds(make_samples(1)[167].opening)
-  expect printed_lines(source, 167, :first_header) == ["{opening} b/f{opening}", ""]
+  expect printed_lines(narrow_header, 167, :first_header) == ["{opening} b/f{opening}"]
+}
+
+// The room that's kept for the widest balance runs on to a blank line.
+test "a header that stands in on the first page keeps room for the widest balance" {
+  source = narrow_header.replace("[first header]", "[header]").replace("9 12", "10 12")
+  opening = pounds(make_samples(1)[167].opening)
+  expect printed_lines(source, 167, :header)[..2] == ["{opening}  b/f{opening}", ""]
+}
+
+// Every line that's printed, and each page's spare lines, or else the mistakes.
+fn outcome_of(source: Str, samples: [Statement]) -> List<Text> {
+  match try_source(source, samples) {
+    :refused(problems) => problems.map(problem => "{problem.line else 0}: {problem.message}")
+    :ran(run) => List.filled_by(samples.size, at => {
+      print_pages(run.template, samples[at], run.outcomes[at].layout)
+        .map(page => {
+          lines = page.bands.flat_map(band => band.lines.map(line => line.text))
+          "{lines.join("\n")}\n{page.spare_lines} spare"
+        })
+        .join("\n")
+    })
+  }
+}
+
+// A mistake names the field as it was written, and that's all that may differ.
+fn expect_same_as_opening(header: Str, rest: Str, samples: [Statement]) {
+  (with_balance, with_opening) = (
+    outcome_of("[first header]\n{header}\n{rest}", samples),
+    outcome_of("[first header]\n{header.replace(`{balance}`, `{opening}`)}\n{rest}", samples),
+  )
+  expect with_balance.map(it => it.replace(`{balance}`, `{opening}`)) == with_opening
+}
+
+test "anywhere in the first header, the balance gives what the opening balance does" (
+  line: FigureLine,
+  spare: u8,
+  size: u8,
+) {
+  header = FigureLine { ..line, kind: :first_header, sum: :balance }.text()
+  page = "[page]\nlines = 20\nwidth = {30 + Int(spare) % 30}\ncolumns = * >{2 + Int(size) % 15}"
+  expect_same_as_opening(header, "{page}\n{least}", varied_samples())
+}
+
+// With room for the widest balance, the header's four lines would be eight, and so the tallest.
+test "and the same band is pointed to when the first page is too full" {
+  header = List.filled(4, "{"x".repeat(18)} \{balance}").join("\n")
+  rest = "[page]\nlines = 10\nwidth = 30\n[page footer]{"\n.".repeat(6)}\n{least}"
+  expect_same_as_opening(header, rest, varied_samples()[4..])
 }
 
 test "a page footer of 63 characters fits on a line of 64" {
