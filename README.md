@@ -120,7 +120,7 @@ The rest is only tested too: reading a template's bands and comments, making the
 These tests cover the places where the proofs stop:
 
 - rules/printing.tests prints generated statements with generated templates, which have any of the bands, with columns, `>>` and titles. It reads every band and field back against a plain model, and checks each page's height and each line's width.
-- mailing/trial.tests works out the room for a generated line's figures. It expects them to print whole if they have it, and that very mistake if they don't.
+- mailing/trial.tests works out the room for a generated line's figures. It expects them to print whole if they have it, and that very mistake if they don't. It also expects `{balance}` to be just like `{opening}` anywhere in `[first header]`.
 - rules/layout.tests puts page numbers in any band and place, and expects the layout that typed digits would give, on either side of 9 pages and of 99.
 - rules/layout_model.tests compares the page breaks, the parted keeps and the optional notices of generated templates with a slow model of the rules above.
 - template/parse.tests starts a line with every pair of marks, and expects it to be used or be a mistake unless it's a comment. It also gives settings again, and puts soft hyphens and trailing no-break spaces in every sort of line.
@@ -138,6 +138,7 @@ A figure is the value of `{amount}`, `{balance}`, `{subtotal}`, `{page_total}`, 
 
 - A figure prints whole on one line, wherever it stands, and may move whole to the next. A word that's too long for a line is split around the figures in it. A sum that's typed into the wording is an ordinary word.
 - A template that leaves a figure too little room on any sample has a mistake, so it can't be counted or approved. Each such line is listed once, with its widest figure's field, the characters that it needs, and those that it has.
+- In `[first header]`, `{balance}` is always the opening balance, and gives just the pages and mistakes that `{opening}` gives. A mistake names the field as it's written. A `[header]` keeps room for the widest balance, even where it stands in on the first page.
 - The bands at a page break are judged on every sample, wherever its breaks fall, and their `{balance}` at the statement's widest. A figure beside a page number is judged at the width that the number ends up with. So adding a line elsewhere only brings on this mistake if it gives the page numbers another digit. An optional notice that would do that is left out.
 
 ## What it assumes

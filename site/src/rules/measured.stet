@@ -82,7 +82,7 @@ pub spec fn repeated_height(
 pub spec fn height_at(band: Int?, template: Template, statement: Statement, spot: Spot) -> Int {
   opaque
   found = template.bands.get(band else -1) else return 0
-  measured_height(found.lines, template.paper, statement, spot)
+  measured_height(found.lines, template.paper, statement, spot.in_band(found))
 }
 
 spec fn is_frame_of(frame: Spot, layout: Layout, statement: Statement) -> Bool {

@@ -10,9 +10,9 @@ pub data PrintedLine { style: Style, text: Text }
 
 // Where in a statement a band is printed. `balance_width` is the room to keep for the balance, for
 // a band that's measured before its balance is known. That room counts as part of the figure,
-// except in the first page's header, whose balance can only be the opening one. `page_total_width`
-// is the room to keep for the page's total, which counts as part of that figure in every band.
-// `page_digits` is the room to keep for each page number.
+// except in a [header] that's on the first page, where the balance can only be the opening one.
+// `page_total_width` is the room to keep for the page's total, which counts as part of that figure
+// in every band. `page_digits` is the room to keep for each page number.
 pub data Spot {
   balance: Money,
   balance_width: Int = 0,
@@ -23,6 +23,11 @@ pub data Spot {
   page: Int = 1,
   pages: Int = 1,
   page_digits: Int = 1,
+}
+
+// A [first header] only ever prints the opening balance, so it keeps no room for a wider one.
+pub fn Spot.in_band(self, band: Band) -> Spot {
+  if band.kind == :first_header { Spot { ..self, balance_width: 0 } } else { self }
 }
 
 // Page numbers, page totals and carried totals depend on where the pages break, so they mustn't
@@ -39,10 +44,11 @@ data Cell { column: Column, lines: List<Text>, figures: List<Figure> }
 
 pub fn typeset(band: Band, paper: Paper, statement: Statement, spot: Spot) -> List<PrintedLine> {
   claim result.size >= band.lines.size
-  claim lines_filled(result) == measured_height(band.lines, paper, statement, spot)
+  claim lines_filled(result) == measured_height(band.lines, paper, statement, spot.in_band(band))
 
+  here = spot.in_band(band)
   band.lines.flat_map(line => {
-    cells = cells_of(line, paper, statement, spot)
+    cells = cells_of(line, paper, statement, here)
     List.filled_by(depth(cells), down => PrintedLine { style: line.style, text: join(cells, down) })
   })
 }
@@ -78,16 +84,17 @@ pub fn height_of(
   spot: Spot,
   edit misfits: List<Misfit>,
 ) -> Size {
-  claim result == measured_height(band.lines, paper, statement, spot)
+  claim result == measured_height(band.lines, paper, statement, spot.in_band(band))
   claim misfits.is_empty()
-    == ((old misfits).is_empty() and has_room(band.lines, paper, statement, spot))
+    == ((old misfits).is_empty() and has_room(band.lines, paper, statement, spot.in_band(band)))
 
+  here = spot.in_band(band)
   var height: Size = 0
   for at, line in band.lines {
     invariant misfits.is_empty()
-      == ((old misfits).is_empty() and has_room(band.lines[..at], paper, statement, spot))
+      == ((old misfits).is_empty() and has_room(band.lines[..at], paper, statement, here))
 
-    cells = cells_of(line, paper, statement, spot)
+    cells = cells_of(line, paper, statement, here)
     spec had_room = misfits.is_empty()
     for nth, cell in cells {
       invariant misfits.is_empty() == (had_room and cells[..nth].all(it => it.has_room()))

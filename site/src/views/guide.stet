@@ -106,6 +106,7 @@ view FigureRule() {
     <p>
       "It's a mistake to leave one too little room on any sample, whether in a cell, beside >> or in a title. "
       "A carried total needs room for its statement's widest balance. "
+      "In [first header], \{balance} is the opening balance, and takes just the room that \{opening} does. "
       "A page's total needs room for the widest sum of any run of its statement's rows."
     </p>
   </section>
