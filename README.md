@@ -126,7 +126,7 @@ These tests cover the places where the proofs stop:
 - template/parse.tests starts a line with every pair of marks, and expects it to be used or be a mistake unless it's a comment. It also gives settings again, and puts soft hyphens and trailing no-break spaces in every sort of line.
 - template/wrap.tests compares wrapping with a plain model, and template/typeset.tests tries the narrowest and widest page numbers and totals at each place on a line, and beside every character.
 - template/typeset.tests also sets each other field with and without a page's total, and expects the same lines and mistakes. rules/statement.tests compares the range of a page's total with the sum of every run of rows.
-- Page tests compare the counts with a mailing that was worked out by hand, and with the owner's figures for the example. page_total.tests reads back the owner's figures for each page's total.
+- Page tests compare the counts with a mailing that was worked out by hand, and with the owner's figures for the example. page_total.tests reads back the owner's figures for each page's total, and as_written.tests those for comments, settings, pasted wording and the first header.
 - views/undo.tests presses Undo and Redo after each kind of edit and each way of replacing the draft, and after random ones. It expects only texts that the draft had.
 - counter.tests types, deletes, changes the settings and uses a second tab during a count, and reads back the marks and the Approve button.
 
@@ -161,9 +161,12 @@ A figure is the value of `{amount}`, `{balance}`, `{subtotal}`, `{page_total}`, 
 
 ## Limits
 
+- The price of a line in `[overdue notice]` rests on a tenth of the samples, since only those are overdue. So it's much rougher than the other prices, and can show as nothing.
+- "Heading moved to join its row" also counts a heading that another keep moved.
 - A word that's too long for a line can be split inside a flag, or before a Hindi or Thai vowel sign.
 - Work is kept in local storage, where a browser that's killed can lose the last minute.
 - Open takes a file of up to 50 KB. A longer draft can be downloaded, but only brought back by pasting it.
+- In a 50 KB draft of 2,700 lines, each Undo takes a quarter of a second.
 - On four cores, the example's counts come about a second after the last key, and those of a 14 KB `[row]` after about 15. Drawing such a row's 58 pages takes a fifth of a second at each pause in the typing.
 - `{page_total}` in the example's `[row]` or `[page footer]` adds nothing that can be measured to a count. Three hundred of them in `[row]` take 48 seconds to count, where as many of `{balance}` take 25.
 - Fifty optional notices add about a fifth of a second to a count. With a thousand, it takes 12 seconds, and typing is held up for half a second at each pause.

@@ -1,5 +1,7 @@
 # Reviews
 
+Nothing below is still open. The bug in Undo is fixed, and the owner's rules for `#`, settings that are given twice and hidden characters are in README.md. The owner has settled that the rest stay as they are.
+
 ## 8 January 2027, of 36d0625
 
 **No bug was found.** All of this was tried on the release build, in Chromium.

@@ -82,6 +82,17 @@ test "the guide explains keeps and optional notices" {
   expect tab.has_text(css("#optional-rule"), "never adds a sheet")
 }
 
+test "the guide explains comments, pasted wording, settings, the first balance and Undo" {
+  set_time_limit(120s)
+  tab = open_tab("/")
+  tab.click("Guide")
+  expect tab.has_text(css(".guide"), "#1 is wording")
+  expect tab.has_text(css("#pasting-rule"), "A soft hyphen is read as if it weren't there")
+  expect tab.has_text(css("#setting-rule"), "Giving it again is a mistake")
+  expect tab.has_text(css("#figure-rule"), `In [first header], {balance} is the opening balance`)
+  expect tab.has_text(css("#undo-rule"), "only give a text that the draft had")
+}
+
 test "the page fits a phone, a tablet and a small laptop" {
   set_time_limit(120s)
   tab = open_tab("/")

@@ -96,3 +96,12 @@ test "whatever form it's saved in, neither version is swapped for the example wi
     expect tab.is_visible("The draft has the same text, so mend it there.")
   }
 }
+
+test "a template that was approved with a setting given twice is kept, with a warning" {
+  set_time_limit(120s)
+  saved = mended.replace("sides = 2", "sides = 1\nsides = 2")
+  tab = open_saved(saved, saved)
+  expect is_warned(tab) and tab.value("Template") == saved
+  expect texts(tab, "#approved-warning p")[0]
+    .starts_with("Line 19: There's already a setting for sides")
+}

@@ -35,7 +35,7 @@ const line_forms = [
   (".", "A blank line, even at the end of a band"),
   (
     "# words",
-    "A comment, which isn't printed. So is # alone, but without a space or a tab after it, #1 is wording",
+    "A comment, which isn't printed. Its # is alone, or has a space or a tab after it, so #1 is wording",
   ),
 ]
 
