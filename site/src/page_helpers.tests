@@ -1,5 +1,6 @@
 import json
 import test_tabs { BrowserTab, css, open_blank_tab, wait }
+import ./template/template { BandKind }
 
 // Opens the page with these values already saved, and doesn't wait for its counts.
 pub fn open_uncounted(saved: [(Str, Str)] = []) -> BrowserTab {
@@ -37,6 +38,12 @@ pub fn open_with(wording: Str, changed: Str) -> BrowserTab {
 // Puts these lines first under the draft's [page].
 pub fn add_settings(tab: BrowserTab, settings: Str) {
   write(tab, tab.value("Template").replace("[page]\n", "[page]\n{settings}\n"))
+}
+
+// `source` without the band of this kind, which has to end at an empty line.
+pub fn without_band(source: Str, kind: BandKind) -> Text {
+  (before, some(rest)) = source.cut_text("[{kind.label}]\n") else panic("it has that band")
+  before + (rest.cut_text("\n\n").1 else panic("an empty line follows"))
 }
 
 // Gives Open a file, which may then ask whether to replace the draft.

@@ -39,6 +39,28 @@ test "a file that isn't text, or is too large, is refused" {
   expect not tab.is_visible("Replace")
 }
 
+test "a file of exactly 50,000 bytes is accepted" {
+  set_time_limit(120s)
+  tab = open_page()
+  start = "{tab.value("Template")}# "
+  largest = start + "x".repeat(50_000 - start.size)
+  choose_file(tab, largest)
+  tab.click("Replace")
+  wait(1s)
+  expect tab.value("Template") == largest and texts(tab, ".headline") == ["+3,087 sheets"]
+  expect texts(tab, ".out-of-date") == []
+}
+
+test "on the Approved tab, Download gives the approved text under its own name" {
+  set_time_limit(120s)
+  tab = open_page()
+  approved = tab.value("Template").replace("Thank you for your continued custom.\n", "")
+  tab.click("Approved")
+  tab.click("Download")
+  expect tab.downloads().map(file => (file.name, file.body.size, file.body.utf8_lossy()))
+    == [("statement-approved.txt", 1_163, approved)]
+}
+
 test "starting over brings back both versions of the example" {
   set_time_limit(120s)
   tab = open_page()

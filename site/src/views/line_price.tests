@@ -1,5 +1,5 @@
 import test_tabs { css, wait }
-import ../page_helpers { flat_source, open_page, open_small_mailing, texts, write }
+import ../page_helpers { flat_source, open_page, open_small_mailing, texts, without_band, write }
 
 with test_tabs
 
@@ -60,4 +60,15 @@ test "a line can lose an optional notice all its customers, but never makes it a
     expect texts(tab, "#optional-notices b") == [customers]
     expect texts(tab, "#line-price b") == ["{price} would get it"]
   }
+}
+
+test "a group band that stands in for a repeated heading is priced as itself" {
+  set_time_limit(120s)
+  tab = open_page()
+  write(tab, without_band(tab.value("Template"), :continued))
+  expect texts(tab, "#sheets") == ["367,355"]
+  expect texts(tab, "#page-2 [data-kind=brought] + .band") == ["Bakery"]
+  tab.click(css("#page-2 [data-kind=brought] + .band"))
+  wait(1s)
+  expect texts(tab, "#line-price") == ["One more line in [group] +18,060 sheets, +£4,370.40"]
 }

@@ -44,6 +44,15 @@ test "an optional notice costs no sheets, and goes to all who have room for it" 
   expect listed(tab) == []
 }
 
+test "on one side of the paper, with a keep, a notice goes to fewer customers" {
+  set_time_limit(120s)
+  tab = open_with_optional()
+  write(tab, tab.value("Template").replace("sides = 2", "sides = 1\nkeep footer = 2"))
+  expect texts(tab, "#sheets, #cost") == ["597,397", "£270,456.43"]
+  expect listed(tab) == ["Changes to our deliveries 217,389"]
+  expect texts(tab, "[data-case=notice_left_out] b") == ["32,611"]
+}
+
 test "a short notice gets in where an earlier one didn't" {
   set_time_limit(120s)
   tab = open_with_optional(more: second)

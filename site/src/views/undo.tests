@@ -227,3 +227,30 @@ test "Undo in a dialog leaves the draft alone, and loses none of its steps" {
   tab.press("ctrl+z")
   expect tab.value("Template") == example
 }
+
+test "Undo in Settings takes back what was typed there, and leaves the draft alone" {
+  set_time_limit(120s)
+  tab = open_page()
+  delete_last_line(tab)
+  shorter = tab.value("Template")
+  tab.click("Settings")
+  for key in ["end", "7"] { tab.press_in("Customers", key) }
+  expect tab.value("Customers") == "2500007"
+  for _ in 0..3 { tab.press("ctrl+z") }
+  expect tab.value("Customers") == "250000"
+  expect tab.value("Template") == shorter and not shorter.contains("Harrow & Finch Ltd")
+}
+
+test "an edit can still be undone and redone once it's been approved" {
+  set_time_limit(120s)
+  tab = open_page()
+  example = tab.value("Template")
+  delete_last_line(tab)
+  wait(1s)
+  tab.click("Review the change")
+  tab.click("Approve")
+  undo_and_count(tab)
+  expect tab.value("Template") == example and texts(tab, ".headline") == ["+6,580 sheets"]
+  tab.press("ctrl+y")
+  expect tab.is_visible("No changes yet")
+}
