@@ -1,18 +1,21 @@
 // Says which band to shorten when something fits on no page.
-import ../rules/flow { Part }
-import ../rules/layout { TooTall, band_of, frame_spot }
+import ../rules/flow { Part, band_of }
+import ../rules/layout { TooTall }
+import ../rules/spots { Spot, base_spot }
 import ../rules/statement { Statement }
 import ../template/misfit { Misfit }
 import ../template/template { BandKind, Problem, Template }
-import ../template/typeset { Spot, height_of }
+import ../template/typeset { height_of }
 
 // Several bands share the page that's too full, and this points to the tallest.
 pub fn explain(too_tall: TooTall, template: Template, statement: Statement) -> Problem {
-  frame = frame_spot(statement, statement.opening, too_tall.page_digits)
-  spot = Spot { ..frame, row: too_tall.part?.row_at() }
+  base = Spot { ..base_spot(statement, too_tall.page_digits), row: too_tall.part?.row_at() }
   var misfits = List<Misfit>()
-  tallest = bands_on_page(too_tall.part, template)
-    .max_by(at => height_of(template.bands[at], template.paper, statement, spot, edit misfits))
+  tallest = bands_on_page(too_tall.part, template).max_by(at => {
+    spot = base.for_blame(template.bands[at].kind, template)
+    height_of(template.bands[at], template.paper, statement, spot, edit misfits)
+  })
+
   band = template.bands[tallest else panic("a page with no bands has room")]
   Problem {
     line: band.first_line,

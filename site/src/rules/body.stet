@@ -1,10 +1,10 @@
 // The measured blocks of a statement, with or without its optional notices.
 import ../template/template { Template }
-import ../template/typeset { Spot }
 import ./flow { Part, amount_of, are_in_order, headings_lead_rows, is_due, rows_of }
-import ./layout { frame_spot, is_notice_for }
+import ./layout { is_notice_for }
 import ./measured { are_measured, repeated_height }
 import ./pagination { Block }
+import ./spots { Spot, base_spot }
 import ./statement { Statement }
 
 // `left_out` goes by the positions of the template's bands.
@@ -46,12 +46,12 @@ pub spec fn are_blocks_of(
   page_digits: Int,
 ) -> Bool {
   opaque
-  frame = frame_spot(statement, statement.opening, page_digits)
-  are_measured(blocks, statement.opening, template, statement, frame)
+  base = base_spot(statement, page_digits)
+  are_measured(blocks, statement.opening, template, statement, base)
     and blocks.sum(block => block.amount) == statement.rows.sum(row => row.amount)
     and every block in blocks {
       block.amount == amount_of(block.part, statement.rows)
-        and block.repeat_height == repeated_height(block.part, template, statement, frame)
+        and block.repeat_height == repeated_height(block.part, template, statement, base)
     }
 }
 
@@ -117,8 +117,8 @@ pub proof fn blocks_stay(
   require are_blocks_of(all, template, statement, page_digits)
   claim are_blocks_of(without(all, left_out), template, statement, page_digits)
 
-  frame = frame_spot(statement, statement.opening, page_digits)
-  heights_stay(all, left_out, template, statement, frame)
+  base = base_spot(statement, page_digits)
+  heights_stay(all, left_out, template, statement, base)
 }
 
 proof fn heights_stay(
@@ -126,17 +126,17 @@ proof fn heights_stay(
   left_out: [Bool],
   template: Template,
   statement: Statement,
-  frame: Spot,
+  base: Spot,
 ) {
-  require are_measured(all, statement.opening, template, statement, frame)
+  require are_measured(all, statement.opening, template, statement, base)
   require every block in all {
     if block.part is :notice(_) { block.amount == 0 }
   }
 
-  claim are_measured(without(all, left_out), statement.opening, template, statement, frame)
+  claim are_measured(without(all, left_out), statement.opening, template, statement, base)
   claim without(all, left_out).sum(block => block.amount) == all.sum(block => block.amount)
 
   if all.size > 0 {
-    heights_stay(all[..all.size - 1], left_out, template, statement, frame)
+    heights_stay(all[..all.size - 1], left_out, template, statement, base)
   }
 }

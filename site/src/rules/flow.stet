@@ -1,4 +1,5 @@
 // The order in which the body of a statement is printed, before it's broken into pages.
+import ../template/template { BandKind, Template }
 import ./money { Money }
 import ./statement { Row }
 
@@ -11,6 +12,22 @@ pub fn Part.row_at(self) -> Int? {
     :heading(row) | :row(row) | :subtotal(row) => row
     :notice(_) | :footer => none
   }
+}
+
+// The kind of band that a part is printed as. Every kind of notice is printed alike.
+pub fn Part.role(self) -> BandKind {
+  match self {
+    :heading(_) => :group
+    :row(_) => :row
+    :subtotal(_) => :subtotal
+    :notice(_) => :notice
+    :footer => :footer
+  }
+}
+
+// The position in the template of the band that prints `part`.
+pub fn band_of(part: Part, template: Template) -> Int? {
+  if part is :notice(band) { band } else { template.band_for(part.role()) }
 }
 
 // What a part adds to the running total.

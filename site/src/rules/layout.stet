@@ -1,21 +1,22 @@
 // Measures a statement with a template, and lays it onto pages.
 import ../template/misfit { Misfit }
 import ../template/template { BandKind, Template }
-import ../template/typeset { Spot, height_of }
+import ../template/typeset { height_of }
 import ./body { are_blocks_of, are_parts_of, blocks_stay, is_left_out, parts_in, parts_stay }
 import ./flow {
-  Part, amount_of, are_in_order, ascends, closes_group, last_heading, rows_follow_headings,
+  Part, amount_of, are_in_order, ascends, band_of, closes_group, last_heading, rows_follow_headings,
   headings_lead_rows, opens_group, parts_of, rows_of,
 }
 import ./keeps { are_keeps_of, keeps_in }
 import ./measured {
   are_measured, height_at, is_measured, is_room_for, pages_are_measured, repeated_height,
+  role_height,
 }
-import ./money { Money, pounds }
 import ./pagination {
   Block, Keep, NoRoom, Page, Room, fits, is_fullest, paginate, parts_no_keep_needlessly,
 }
 import ./sheets { Sides, sheets_for, sheets_needed }
+import ./spots { Spot, base_spot }
 import ./statement { Statement }
 
 // `page_digits` is the room that was kept for each page number. `keeps` has the waived ones too.
@@ -232,7 +233,7 @@ spec fn are_measures_of(known: [Measures], template: Template, statement: Statem
 }
 
 spec fn Measures.is_of(self, template: Template, statement: Statement, page_digits: Int) -> Bool {
-  is_room_for(@room, template, statement, frame_spot(statement, statement.opening, page_digits))
+  is_room_for(@room, template, statement, base_spot(statement, page_digits))
     and are_parts_of(parts_in(@blocks), [], template, statement)
     and are_blocks_of(@blocks, template, statement, page_digits)
 }
@@ -307,8 +308,8 @@ fn onto_pages(
   statement: Statement,
   page_digits: Int,
 ) -> Layout {
-  spec frame = frame_spot(statement, statement.opening, page_digits)
-  proved require is_room_for(room, template, statement, frame)
+  spec base = base_spot(statement, page_digits)
+  proved require is_room_for(room, template, statement, base)
   proved require are_parts_of(parts_in(blocks), left_out, template, statement)
   proved require are_blocks_of(blocks, template, statement, page_digits)
   claim if succeeds {
@@ -331,7 +332,7 @@ fn onto_pages(
     page_is_printable(blocks, room, index, page, left_out, template, statement)
   }
 
-  proof pages_are_measured(layout, blocks, template, statement, frame)
+  proof pages_are_measured(layout, blocks, template, statement, base)
   layout
 }
 
@@ -356,9 +357,9 @@ fn measures_of(template: Template, statement: Statement, page_digits: Int) -> Me
 
   var misfits = List<Misfit>()
   parts = parts_of(statement.rows, notices_for(template, statement))
-  frame = frame_spot(statement, statement.opening, page_digits)
-  room = room_for(template, statement, frame, edit misfits)
-  blocks = measure(parts, template, statement, frame, edit misfits)
+  base = base_spot(statement, page_digits)
+  room = room_for(template, statement, base, edit misfits)
+  blocks = measure(parts, template, statement, base, edit misfits)
   prove blocks.sum(block => block.amount) == statement.rows.sum(row => row.amount)
   Measures { room, blocks, misfits }
 }
@@ -380,40 +381,6 @@ pub fn Layout.parts_keep_after(self, page: Page) -> Bool {
   @keeps.any(keep => keep.is_parted_at(page.end()))
 }
 
-// A spot for the bands that frame a page. They keep room for the widest balance that they may show.
-// The other bands take their room for the page's total and numbers from this too.
-pub fn frame_spot(statement: Statement, balance: Money, page_digits: Int) -> Spot {
-  claim result.balance_width > 0
-
-  Spot {
-    balance,
-    balance_width: widest(statement.balance_range()),
-    page_total_width: widest(statement.page_total_range()),
-    page_digits,
-  }
-}
-
-// The characters that it takes to write any sum in `range`.
-pub fn widest(range: (Money, Money)) -> Int {
-  max(pounds(range.0).char_count(), pounds(range.1).char_count())
-}
-
-// The spot of a part on the page that `frame` is for. Its balance is known, so needs no spare room.
-pub fn body_spot(frame: Spot, part: Part, balance: Money) -> Spot {
-  Spot { ..frame, balance, balance_width: 0, row: part.row_at() }
-}
-
-// The position in the template of the band that prints `part`.
-pub fn band_of(part: Part, template: Template) -> Int? {
-  match part {
-    :heading(_) => template.band_for(:group)
-    :row(_) => template.band_for(:row)
-    :subtotal(_) => template.band_for(:subtotal)
-    :notice(band) => band
-    :footer => template.band_for(:footer)
-  }
-}
-
 fn notices_for(template: Template, statement: Statement) -> List<Int> {
   claim every band: Int { result.has(band) == is_notice_for(band, template, statement) }
   claim ascends(result)
@@ -431,18 +398,17 @@ fn notices_for(template: Template, statement: Statement) -> List<Int> {
 fn room_for(
   template: Template,
   statement: Statement,
-  frame: Spot,
+  base: Spot,
   edit misfits: List<Misfit>,
 ) -> Room {
-  claim is_room_for(result, template, statement, frame)
+  claim is_room_for(result, template, statement, base)
 
-  lines = template.paper.lines - kind_height(:page_footer, template, statement, frame, edit misfits)
-  brought = kind_height(:brought, template, statement, frame, edit misfits)
-  first_spot = Spot { ..frame, is_first_header: true }
+  lines = template.paper.lines - measure_role(:page_footer, template, statement, base, edit misfits)
+  brought = measure_role(:brought, template, statement, base, edit misfits)
   Room {
-    first: lines - kind_height(:first_header, template, statement, first_spot, edit misfits),
-    later: lines - kind_height(:header, template, statement, frame, edit misfits) - brought,
-    carried: kind_height(:carried, template, statement, frame, edit misfits),
+    first: lines - measure_role(:first_header, template, statement, base, edit misfits),
+    later: lines - measure_role(:header, template, statement, base, edit misfits) - brought,
+    carried: measure_role(:carried, template, statement, base, edit misfits),
   }
 }
 
@@ -450,16 +416,16 @@ fn measure(
   parts: [Part],
   template: Template,
   statement: Statement,
-  frame: Spot,
+  base: Spot,
   edit misfits: List<Misfit>,
 ) -> List<Block> {
   proved require rows_follow_headings(parts, statement.rows)
-  proved require frame == Spot { ..frame, is_first_header: false, page_total: 0, page: 1, pages: 1 }
+  proved require base == Spot { ..base, page_total: 0, page: 1, pages: 1 }
   claim result.map(block => block.part) == parts
   claim every block in result { block.amount == amount_of(block.part, statement.rows) }
-  claim are_measured(result, statement.opening, template, statement, frame)
+  claim are_measured(result, statement.opening, template, statement, base)
   claim every block in result {
-    block.repeat_height == repeated_height(block.part, template, statement, frame)
+    block.repeat_height == repeated_height(block.part, template, statement, base)
   }
 
   var blocks = List<Block>(), balance = statement.opening, repeat_height: Size = 0
@@ -467,8 +433,7 @@ fn measure(
     invariant balance == statement.opening + blocks.sum(block => block.amount)
     invariant every row: Int {
       if row >= 0 and row == last_heading(parts[..at]) {
-        repeat_height
-          == height_at(template.band_for(:continued), template, statement, Spot { ..frame, row })
+        repeat_height == role_height(:continued, template, statement, Spot { ..base, row })
       }
     }
 
@@ -476,14 +441,14 @@ fn measure(
     balance += amount
     if part is :heading(row) {
       repeat_height =
-        kind_height(:continued, template, statement, Spot { ..frame, row }, edit misfits)
+        measure_role(:continued, template, statement, Spot { ..base, row }, edit misfits)
     }
 
-    spot = body_spot(frame, part, balance)
+    spot = base.for_part(part, balance, template)
     blocks.push(Block {
       part,
       amount,
-      height: band_height(band_of(part, template), template, statement, spot, edit misfits),
+      height: measure_band(band_of(part, template), template, statement, spot, edit misfits),
       repeat_height: if part is :row(_) { repeat_height } else { 0 },
     })
   }
@@ -491,17 +456,23 @@ fn measure(
   blocks
 }
 
-fn kind_height(
-  kind: BandKind,
+fn measure_role(
+  role: BandKind,
   template: Template,
   statement: Statement,
   spot: Spot,
   edit misfits: List<Misfit>,
 ) -> Size {
-  band_height(template.band_for(kind), template, statement, spot, edit misfits)
+  measure_band(
+    template.band_for(role),
+    template,
+    statement,
+    spot.for_role(role, template),
+    edit misfits,
+  )
 }
 
-fn band_height(
+fn measure_band(
   band: Int?,
   template: Template,
   statement: Statement,

@@ -58,11 +58,11 @@ fn with_digits(source: Str, digits: Size) -> Text {
 
 // A figure that's too wide has no part in this.
 fn page_count(source: Str, statement: Statement) -> Int {
-  (template, frame) = (template_of([source]), frame_spot(statement, statement.opening, 1))
+  (template, base) = (template_of([source]), base_spot(statement, 1))
   var misfits = List<Misfit>()
   parts = parts_of(statement.rows, notices_for(template, statement))
-  blocks = measure(parts, template, statement, frame, edit misfits)
-  room = room_for(template, statement, frame, edit misfits)
+  blocks = measure(parts, template, statement, base, edit misfits)
+  room = room_for(template, statement, base, edit misfits)
   paginate(blocks, [], room, statement.opening).size catch _ { 0 }
 }
 

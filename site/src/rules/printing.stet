@@ -1,12 +1,13 @@
 // Turns a layout into the lines that are printed on each page.
 import ../template/template { BandKind, BandName, Template }
-import ../template/typeset { PrintedLine, Spot }
-import ./flow { group_start, rows_of }
-import ./layout { Layout, band_of, body_spot, frame_spot, is_page_printable, widest }
-import ./measured { height_at, is_measured, is_page_measured, repeated_height }
+import ../template/typeset { PrintedLine }
+import ./flow { band_of, group_start, rows_of }
+import ./layout { Layout, is_page_printable }
+import ./measured { height_at, is_measured, is_page_measured, repeated_height, role_height }
 import ./money { Money }
 import ./page_totals { pages_add_their_rows, sum_of }
 import ./pagination { Page }
+import ./spots { Spot, base_spot, widest }
 import ./statement { Statement }
 
 // `position` is its place in the template. `spot` has the row, the balance, and the page's total
@@ -140,8 +141,14 @@ fn print_page(template: Template, statement: Statement, layout: Layout, index: I
   )
 
   page = layout.pages[index]
-  frame = frame_spot(statement, page.brought, layout.page_digits)
-  top = Spot { ..frame, page_total: page.total(), page: index + 1, pages: layout.pages.size }
+  top = Spot {
+    ..base_spot(statement, layout.page_digits),
+    balance: page.brought,
+    page_total: page.total(),
+    page: index + 1,
+    pages: layout.pages.size,
+  }
+
   bands = above_body(page, template, statement, top)
     + body(page, template, statement, top)
     + below_body(page, template, statement, top)
@@ -154,6 +161,7 @@ fn above_body(
   statement: Statement,
   top: Spot,
 ) -> List<PrintedBand> {
+  proved require top.row is none
   claim are_numbered(result, top.page, top.pages, top.page_digits)
   claim are_totalled(result, top.page_total, top.page_total_width)
   claim rows_in(result) == [] and balances_in(result, :carried) == []
@@ -168,33 +176,30 @@ fn above_body(
   }
 
   claim every band in result { band.is_set_from(template, statement) }
-  spec frame = as_measured(top, statement)
-  claim if top.balance_width > 0 {
-    planned_height(result, template, statement)
-      == if top.page == 1 {
-        height_at(template.band_for(:first_header), template, statement, Spot {
-          ..frame,
-          is_first_header: true,
-        })
-      } else {
-        height_at(template.band_for(:header), template, statement, frame)
-          + height_at(template.band_for(:brought), template, statement, frame)
-          + repeated_height(page.parts().first() else :footer, template, statement, frame)
-      }
-  }
+  spec base = before_breaks(top, statement)
+  claim planned_height(result, template, statement)
+    == if top.page == 1 {
+      role_height(:first_header, template, statement, base)
+    } else {
+      role_height(:header, template, statement, base)
+        + role_height(:brought, template, statement, base)
+        + repeated_height(page.parts().first() else :footer, template, statement, base)
+    }
 
   if top.page == 1 {
-    return print_kind(:first_header, template, statement, Spot { ..top, is_first_header: true })
+    return print_role(:first_header, template, statement, Spot {
+      ..top,
+      balance: statement.opening,
+    })
   }
 
   bands =
-    print_kind(:header, template, statement, top) + print_kind(:brought, template, statement, top)
+    print_role(:header, template, statement, top) + print_role(:brought, template, statement, top)
   some(:row(row)) = page.blocks.first()?.part else return bands
-  bands + print_kind(:continued, template, statement, Spot { ..top, row })
+  bands + print_role(:continued, template, statement, Spot { ..top, row })
 }
 
 fn body(page: Page, template: Template, statement: Statement, top: Spot) -> List<PrintedBand> {
-  proved require not top.is_first_header
   spec is_sound = template.prints_its_sums() and is_page_printable(page, template, statement)
   claim if is_sound {
     rows_in(result) == page.parts().flat_map(rows_of) and headings_have_rows(result)
@@ -246,7 +251,7 @@ fn body(page: Page, template: Template, statement: Statement, top: Spot) -> List
     }
 
     balance += block.amount
-    spot = body_spot(top, block.part, balance)
+    spot = top.for_part(block.part, balance, template)
     bands += print_band(band_of(block.part, template), template, statement, spot)
   }
 
@@ -270,30 +275,24 @@ fn below_body(
     band.is_set_from(template, statement) and not band.is_heading()
   }
 
-  spec frame = as_measured(top, statement)
-  claim if top.balance_width > 0 {
-    planned_height(result, template, statement)
-      == height_at(template.band_for(:page_footer), template, statement, frame)
-        + if top.page == top.pages {
-          0
-        } else {
-          height_at(template.band_for(:carried), template, statement, frame)
-        }
-  }
+  spec base = before_breaks(top, statement)
+  claim planned_height(result, template, statement)
+    == role_height(:page_footer, template, statement, base)
+      + if top.page == top.pages { 0 } else { role_height(:carried, template, statement, base) }
 
   spot = Spot { ..top, balance: page.carried }
-  foot = print_kind(:page_footer, template, statement, spot)
+  foot = print_role(:page_footer, template, statement, spot)
   if spot.page == spot.pages { return foot }
-  print_kind(:carried, template, statement, spot) + foot
+  print_role(:carried, template, statement, spot) + foot
 }
 
-fn print_kind(
-  kind: BandKind,
+fn print_role(
+  role: BandKind,
   template: Template,
   statement: Statement,
   spot: Spot,
 ) -> List<PrintedBand> {
-  print_band(template.band_for(kind), template, statement, spot)
+  print_band(template.band_for(role), template, statement, spot.for_role(role, template))
 }
 
 // This is empty if the template has no such band, or the band has no lines.
@@ -338,11 +337,16 @@ spec fn planned_height(bands: [PrintedBand], template: Template, statement: Stat
   )
 }
 
+// A band whose room is exact was measured with its own balance and row.
 spec fn as_measured(spot: Spot, statement: Statement) -> Spot {
-  unnumbered = Spot { ..spot, page_total: 0, page: 1, pages: 1 }
-  if spot.balance_width == 0 { return unnumbered }
+  if spot.balance_room != :exact { return before_breaks(spot, statement) }
+  Spot { ..spot, page_total: 0, page: 1, pages: 1 }
+}
+
+// `spot` without all that depends on where the pages break.
+spec fn before_breaks(spot: Spot, statement: Statement) -> Spot {
   row: Int? = if spot.row is some(row) { group_start(statement.rows, row) } else { none }
-  Spot { ..unnumbered, balance: statement.opening, row }
+  Spot { ..spot, balance: statement.opening, row, page_total: 0, page: 1, pages: 1 }
 }
 
 spec fn PrintedBand.is_heading(self) -> Bool { @name.kind is :group | :continued }

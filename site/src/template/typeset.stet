@@ -1,6 +1,7 @@
 // Fills in a band's fields, and sets it as lines of print.
 import unicode { display_width }
-import ../rules/money { Money, pounds }
+import ../rules/money { pounds }
+import ../rules/spots { Spot }
 import ../rules/statement { Row, Statement }
 import ./misfit { Misfit }
 import ./template { Band, Column, Field, Line, Paper, Phrase, Piece, Style }
@@ -8,31 +9,8 @@ import ./wrap { Figure, are_figures_of, wrap }
 
 pub data PrintedLine { style: Style, text: Text }
 
-// Where in a statement a band is printed. `balance_width` is the room to keep for the balance, for
-// a band that's measured before its balance is known. That room counts as part of the figure,
-// except in a [header] that's on the first page, where the balance can only be the opening one.
-// `page_total_width` is the room to keep for the page's total, which counts as part of that figure
-// in every band. `page_digits` is the room to keep for each page number.
-pub data Spot {
-  balance: Money,
-  balance_width: Int = 0,
-  is_first_header: Bool = false,
-  row: Int? = none,
-  page_total: Money = 0,
-  page_total_width: Int = 0,
-  page: Int = 1,
-  pages: Int = 1,
-  page_digits: Int = 1,
-}
-
-// A [first header] only ever prints the opening balance, so it keeps no room for a wider one.
-pub fn Spot.in_band(self, band: Band) -> Spot {
-  if band.kind == :first_header { Spot { ..self, balance_width: 0 } } else { self }
-}
-
-// Page numbers, page totals and carried totals depend on where the pages break, so they mustn't
-// change a band's height. They're padded to their room with this, which is taken out once the text
-// is wrapped.
+// A value is padded with this to fill the room that its spot keeps. It's taken out again once the
+// text is wrapped.
 pub const filler = "\u{e000}"
 
 // A phrase whose fields have been filled in.
@@ -44,11 +22,10 @@ data Cell { column: Column, lines: List<Text>, figures: List<Figure> }
 
 pub fn typeset(band: Band, paper: Paper, statement: Statement, spot: Spot) -> List<PrintedLine> {
   claim result.size >= band.lines.size
-  claim lines_filled(result) == measured_height(band.lines, paper, statement, spot.in_band(band))
+  claim lines_filled(result) == measured_height(band.lines, paper, statement, spot)
 
-  here = spot.in_band(band)
   band.lines.flat_map(line => {
-    cells = cells_of(line, paper, statement, here)
+    cells = cells_of(line, paper, statement, spot)
     List.filled_by(depth(cells), down => PrintedLine { style: line.style, text: join(cells, down) })
   })
 }
@@ -84,17 +61,16 @@ pub fn height_of(
   spot: Spot,
   edit misfits: List<Misfit>,
 ) -> Size {
-  claim result == measured_height(band.lines, paper, statement, spot.in_band(band))
+  claim result == measured_height(band.lines, paper, statement, spot)
   claim misfits.is_empty()
-    == ((old misfits).is_empty() and has_room(band.lines, paper, statement, spot.in_band(band)))
+    == ((old misfits).is_empty() and has_room(band.lines, paper, statement, spot))
 
-  here = spot.in_band(band)
   var height: Size = 0
   for at, line in band.lines {
     invariant misfits.is_empty()
-      == ((old misfits).is_empty() and has_room(band.lines[..at], paper, statement, here))
+      == ((old misfits).is_empty() and has_room(band.lines[..at], paper, statement, spot))
 
-    cells = cells_of(line, paper, statement, here)
+    cells = cells_of(line, paper, statement, spot)
     spec had_room = misfits.is_empty()
     for nth, cell in cells {
       invariant misfits.is_empty() == (had_room and cells[..nth].all(it => it.has_room()))
@@ -185,7 +161,13 @@ fn fill(phrase: Phrase, statement: Statement, spot: Spot) -> Filled {
   for piece in phrase {
     match piece {
       :words(words) => filled.text.add(words)
-      :field(field) => filled.add_field(field, value_of(field, statement, spot), spot)
+      :field(field) => {
+        value = value_of(field, statement, spot)
+        filled.add_field(field, value)
+        if field == :balance and spot.balance_room == :spare {
+          filled.text.add(padding(value, spot.widest_balance))
+        }
+      }
     }
   }
 
@@ -201,17 +183,15 @@ spec fn figures_in(piece: Piece) -> [Field] {
   }
 }
 
-fn Filled.add_field(edit self, field: Field, value: Str, spot: Spot) {
+fn Filled.add_field(edit self, field: Field, value: Str) {
   proved require not (field.is_figure() and value.has(' '))
 
   if field.is_figure() {
-    is_opening = field == :balance and spot.is_first_header
-    figure = if is_opening { value.cut_text(filler).0 } else { value }
     @figures.push(Figure {
       field,
       start: @text.size,
-      end: @text.size + figure.size,
-      width: figure.char_count(),
+      end: @text.size + value.size,
+      width: value.char_count(),
     })
   }
 
@@ -228,7 +208,8 @@ fn value_of(field: Field, statement: Statement, spot: Spot) -> Text {
     :account => statement.customer.account
     :opening => pounds(statement.opening)
     :closing => pounds(statement.closing())
-    :balance => padded(pounds(spot.balance), spot.balance_width)
+    :balance if spot.balance_room == :widest => padded(pounds(spot.balance), spot.widest_balance)
+    :balance => pounds(spot.balance)
     :page_total => padded(pounds(spot.page_total), spot.page_total_width)
     :page => padded("{spot.page}", spot.page_digits)
     :pages => padded("{spot.pages}", spot.page_digits)
@@ -241,8 +222,6 @@ fn value_of(field: Field, statement: Statement, spot: Spot) -> Text {
   }
 }
 
-fn Spot.own_row(self) -> Int {
-  @row else panic("the parser keeps the fields of rows and groups out of other bands")
-}
+fn padded(text: Str, width: Int) -> Text { text + padding(text, width) }
 
-fn padded(text: Str, width: Int) -> Text { text + filler.repeat(max(0, width - text.char_count())) }
+fn padding(text: Str, width: Int) -> Text { filler.repeat(max(0, width - text.char_count())) }

@@ -1,5 +1,6 @@
 import unicode
 import ../helpers { Place, characters_of, statement_of }
+import ../rules/spots { BalanceRoom }
 import ./parse { parse }
 import ./parse_line { parse_line }
 
@@ -48,15 +49,15 @@ test "a title has half the width and twice the height" {
 
 test "page numbers and a carried total can't change a band's height" {
   line = "{"x".repeat(each(0..45))} \{page}/\{pages} {each("", ">>")} \{balance}"
-  short = Spot { balance: 0, balance_width: 10, page_digits: 3 }
+  short = Spot { balance: 0, balance_room: :widest, widest_balance: 10, page_digits: 3 }
   long = Spot { ..short, balance: -3669, page: 100, pages: 120 }
   expect set(line, spot: short).size == set(line, spot: long).size
 }
 
 test "nor can a carried total that's part of a longer word" {
   line = "{"x".repeat(each(15..35))}\{balance} {"x".repeat(each(15..31))}"
-  short = Spot { balance: 0, balance_width: 10 }
-  long = Spot { balance: -3669, balance_width: 10 }
+  short = Spot { balance: 0, balance_room: :widest, widest_balance: 10 }
+  long = Spot { balance: -3669, balance_room: :widest, widest_balance: 10 }
   expect set(line, spot: short).size == set(line, spot: long).size
 }
 
@@ -66,7 +67,14 @@ test "nor can either of them, or a page's total, in any other place on a line" {
   own = "{"x".repeat(each(0..31))}{gap}{field}{gap}x"
   line = each(Place.all).line(own, each("", "x x x x x"))
   (page_digits, most) = each((1, 9), (2, 99), (3, 999))
-  short = Spot { balance: 0, balance_width: 10, page_total_width: 10, page_digits }
+  short = Spot {
+    balance: 0,
+    balance_room: :widest,
+    widest_balance: 10,
+    page_total_width: 10,
+    page_digits,
+  }
+
   long = Spot { ..short, balance: -3669, page_total: -3669, page: most, pages: most }
   expect set(line, spot: short).size == set(line, spot: long).size
 }
@@ -75,13 +83,13 @@ test "nor can either of them, or a page's total, in any other place on a line" {
 test "nor can a page's total in the first header" {
   own = "{"x".repeat(each(0..31))}{each("", " ")}\{page_total}{each("", " ")}x"
   line = each(Place.all).line(own, each("", "x x x x x"))
-  short = Spot { balance: 0, is_first_header: true, page_total_width: 10 }
+  short = Spot { balance: 0, balance_room: each(BalanceRoom.exact, :spare), page_total_width: 10 }
   expect set(line, spot: short).size == set(line, spot: Spot { ..short, page_total: -3669 }).size
 }
 
 test "nor can they beside any character that's accepted there" {
   set_time_limit(120s)
-  short = Spot { balance: 0, balance_width: 10, page_digits: 3 }
+  short = Spot { balance: 0, balance_room: :widest, widest_balance: 10, page_digits: 3 }
   long = Spot { ..short, balance: -3669, page: 999 }
   for code in 0..0x11_0000 {
     mark = Char.of(code) else continue
@@ -100,7 +108,7 @@ test "a page's total and its room change nothing in a band that doesn't use it" 
   line = each(Place.all).line("{"x".repeat(each(0, 9, 25))}\{{field.name}}", `{balance}`)
   template = parse("[page]\nwidth = 30\ncolumns = 5 * >10\n[row]\n{line}").template
   (band, paper) = (template.bands[0], template.paper)
-  spot = Spot { balance: 31, balance_width: 10, is_first_header: each(false, true), row: 1 }
+  spot = Spot { balance: 31, balance_room: each(BalanceRoom.all), widest_balance: 10, row: 1 }
   totalled = Spot { ..spot, page_total: -3669, page_total_width: 40 }
   expect typeset(band, paper, sample, totalled) == typeset(band, paper, sample, spot)
 
