@@ -1,6 +1,6 @@
 // Finds the pages that a designer would want to look at.
 import ../rules/flow { Part }
-import ../rules/layout { Layout }
+import ../rules/laid_out { Layout }
 import ../rules/sheets { Sides }
 import ./run { Outcome }
 

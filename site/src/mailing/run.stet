@@ -1,5 +1,7 @@
 // A trial run, in which some samples are laid out with one template and put onto sheets.
-import ../rules/layout { Layout, TooManyPages, TooNarrow, TooTall, lay_out, most_pages }
+import ../rules/laid_out { Layout }
+import ../rules/layout { lay_out }
+import ../rules/page_numbers { TooManyPages, TooNarrow, TooTall, most_pages }
 import ../rules/sheets { Sheet, Sides, print_run, sheets_for, sheets_needed, sheets_of }
 import ../rules/statement { Statement }
 import ../template/misfit { Misfit, worst_on_each_line }
@@ -13,10 +15,22 @@ pub data Run { template: Template, outcomes: List<Outcome> }
 // There's an outcome for each sample, in the same order, with that sample's own pages and sheets.
 pub spec fn Run.is_of(self, samples: [Statement]) -> Bool {
   @outcomes.size == samples.size and every at, outcome in @outcomes {
-    outcome.layout.is_of(@template, samples[at])
+    is_layout_of(outcome.layout, @template, samples[at])
       and outcome.sheets == sheets_for(at, outcome.layout.pages.size, @template.paper.sides)
       and outcome.sheets.size == sheets_needed(outcome.layout.pages.size, @template.paper.sides)
   }
+}
+
+// A count reads from `left_out` which optional notices are placed.
+spec fn is_layout_of(layout: Layout, template: Template, statement: Statement) -> Bool {
+  lay_out(template, statement) returns own
+    and layout == own
+    and layout.left_out.size == template.bands.size
+    and every at, band in template.bands {
+      if band.kind == :optional_notice {
+        layout.parts().has(:notice(at)) == not layout.left_out[at]
+      }
+    }
 }
 
 // A statement is too long if a band fits on no page, or if it has too many pages.
@@ -55,7 +69,7 @@ pub fn run_samples(template: Template, samples: [Statement]) -> Run {
   var layouts = List<Layout>(), misfits = List<Misfit>()
   for at, sample in samples {
     invariant if misfits.is_empty() {
-      layouts.size == at and every it in 0..at { layouts[it].is_of(template, samples[it]) }
+      layouts.size == at and every it in 0..at { is_layout_of(layouts[it], template, samples[it]) }
     } else {
       any it in samples { lay_out(template, it) fails _ }
     }

@@ -1,6 +1,6 @@
 // Says which band to shorten when something fits on no page.
 import ../rules/flow { Part, band_of }
-import ../rules/layout { TooTall }
+import ../rules/page_numbers { TooTall }
 import ../rules/spots { Spot, base_spot }
 import ../rules/statement { Statement }
 import ../template/misfit { Misfit }

@@ -1,7 +1,6 @@
 // The measured blocks of a statement, with or without its optional notices.
 import ../template/template { Template }
-import ./flow { Part, amount_of, are_in_order, headings_lead_rows, is_due, rows_of }
-import ./layout { is_notice_for }
+import ./flow { Part, amount_of, are_in_order, headings_lead_rows, is_due, is_notice_for, rows_of }
 import ./measured { are_measured, repeated_height }
 import ./pagination { Block }
 import ./spots { Spot, base_spot }

@@ -1,7 +1,7 @@
 // The order in which the body of a statement is printed, before it's broken into pages.
 import ../template/template { BandKind, Template }
 import ./money { Money }
-import ./statement { Row }
+import ./statement { Row, Statement }
 
 // Rows are named by their positions in the statement, and notices by theirs in the template.
 pub type Part = heading(first_row: Int) | row(Int) | subtotal(last_row: Int) | notice(Int) | footer
@@ -111,6 +111,29 @@ pub spec fn ascends(positions: [Int]) -> Bool {
   every later in 0..positions.size {
     every earlier in 0..later { positions[earlier] < positions[later] }
   }
+}
+
+pub spec fn is_notice_for(band: Int, template: Template, statement: Statement) -> Bool {
+  if not (0 <= band < template.bands.size) { return false }
+  match template.bands[band].kind {
+    :notice | :optional_notice => true
+    :overdue_notice => statement.is_overdue
+    else => false
+  }
+}
+
+pub fn notices_for(template: Template, statement: Statement) -> List<Int> {
+  claim every band: Int { result.has(band) == is_notice_for(band, template, statement) }
+  claim ascends(result)
+
+  var notices = List<Int>()
+  for at, band in template.bands {
+    if band.kind.is_notice() and (band.kind != :overdue_notice or statement.is_overdue) {
+      notices.push(at)
+    }
+  }
+
+  notices
 }
 
 pub fn parts_of(rows: [Row], notices: [Int]) -> List<Part> {

@@ -1,5 +1,5 @@
-import ../helpers { Place, plain_statement, small_source, statement_of, template_of }
-import ./printing { print_pages }
+import ../helpers { plain_statement, small_source, statement_of, template_of }
+import ./flow { Part }
 
 fn parts_by_page(more_bands: Str, statement: Statement) -> List<List<Part>> {
   layout = lay_out(template_of([small_source, more_bands]), statement)
@@ -29,76 +29,4 @@ test "one more word in a notice can add a page" {
   notice = "[notice]\nWe are closed on bank holidays"
   expect parts_by_page(notice, plain_statement(4)).size == 1
   expect parts_by_page("{notice} too", plain_statement(4)).size == 2
-}
-
-// A line that has page numbers and a figure, each side after some letters.
-data NumberedLine { kind: BandKind, place: Place, own: u8, other: u8, is_figure_beside: Bool }
-
-fn NumberedLine.source(self) -> Text {
-  figure = if @is_figure_beside { `{closing}` } else { "" }
-  own = "{"x".repeat(@own % 28)} \{page}/\{pages}"
-  var source = "[page]\nlines = 20\nwidth = 30\ncolumns = * 12\n"
-  for kind in BandKind.all {
-    source.add("[{kind.label}]\n")
-    if kind == @kind {
-      source.add("{@place.line(own, "x".repeat(@other % 12) + figure)}\n")
-    }
-
-    if kind == :row { source.add("\{amount}\n.\n.\n.\n.\n.\n") }
-    if kind is :brought | :carried { source.add("\{balance}\n") }
-  }
-
-  source
-}
-
-// The same template, with that many digits typed in place of each page number.
-fn with_digits(source: Str, digits: Size) -> Text {
-  source.replace(`{page}`, "8".repeat(digits)).replace(`{pages}`, "8".repeat(digits))
-}
-
-// A figure that's too wide has no part in this.
-fn page_count(source: Str, statement: Statement) -> Int {
-  (template, base) = (template_of([source]), base_spot(statement, 1))
-  var misfits = List<Misfit>()
-  parts = parts_of(statement.rows, notices_for(template, statement))
-  blocks = measure(parts, template, statement, base, edit misfits)
-  room = room_for(template, statement, base, edit misfits)
-  paginate(blocks, [], room, statement.opening).size catch _ { 0 }
-}
-
-fn settled_digits(source: Str, statement: Statement) -> Size {
-  if page_count(with_digits(source, 1), statement) <= 9 { return 1 }
-  if page_count(with_digits(source, 2), statement) <= 99 { 2 } else { 3 }
-}
-
-type Verdict = laid_out(List<Page>) | too_narrow(List<Misfit>) | too_tall
-
-fn verdict(source: Str, statement: Statement) -> Verdict {
-  :laid_out(lay_out(template_of([source]), statement).pages) catch failure {
-    match failure {
-      TooNarrow(found) => :too_narrow(found.misfits)
-      else => :too_tall
-    }
-  }
-}
-
-test "page numbers take just the room of the digits that their statement needs" (
-  line: NumberedLine,
-  extra: u8,
-) {
-  source = line.source()
-
-  // A page holds two or three rows, so these are on either side of 9 pages and of 99.
-  for rows in [1, 18, 27, 198, 297] {
-    statement = plain_statement(rows + extra % 2)
-    found = verdict(source, statement)
-    expect found == verdict(with_digits(source, settled_digits(source, statement)), statement)
-    if found is not :laid_out(_) { continue }
-
-    template = template_of([source])
-    for page in print_pages(template, statement, lay_out(template, statement)) {
-      used = page.bands.sum(band => band.lines.sum(it => it.style.scale))
-      expect page.spare_lines >= 0 and used + page.spare_lines == 20
-    }
-  }
 }

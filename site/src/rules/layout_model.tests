@@ -3,7 +3,7 @@
 import ../helpers { statement_of, template_of }
 import ../template/template { BandKind }
 import ./flow { Part }
-import ./layout { Layout, lay_out }
+import ./layout { lay_out }
 import ./money { Money }
 import ./statement { Statement }
 

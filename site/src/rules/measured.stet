@@ -2,7 +2,7 @@
 import ../template/template { BandKind, Template }
 import ../template/typeset { measured_height }
 import ./flow { Part, band_of, group_start }
-import ./layout { Layout }
+import ./laid_out { Layout }
 import ./money { Money }
 import ./pagination { Block, Page, Room, fits }
 import ./spots { Spot, base_spot }

@@ -1,6 +1,7 @@
 // Shows, for the proofs, that what a page adds to the running total is the sum of its own rows.
 import ./flow { amount_of, rows_of }
-import ./layout { Layout }
+import ./laid_out { Layout }
+import ./layout_rules { adds_up }
 import ./money { Money }
 import ./pagination { Block, Page }
 import ./statement { Statement }
@@ -23,7 +24,7 @@ spec fn rows_on(pages: [Page]) -> [Int] { rows_among(pages.flat_map(page => page
 
 pub proof fn pages_add_their_rows(layout: Layout, statement: Statement) {
   require layout.parts().flat_map(rows_of) == range_list(0, statement.rows.size)
-  require layout.carries_totals_of(statement)
+  require adds_up(layout, statement)
   claim every page in layout.pages {
     page.carried - page.brought == sum_of(page.parts().flat_map(rows_of), statement)
       and is_sum_of_run(page.carried - page.brought, statement)

@@ -1,8 +1,10 @@
 // Turns a layout into the lines that are printed on each page.
 import ../template/template { BandKind, BandName, Template }
 import ../template/typeset { PrintedLine }
-import ./flow { band_of, group_start, rows_of }
-import ./layout { Layout, is_page_printable }
+import ./flow { band_of, group_start, headings_lead_rows, is_notice_for, rows_of }
+import ./laid_out { Layout }
+import ./layout { lay_out }
+import ./layout_rules { adds_up, carries_over_breaks }
 import ./measured { height_at, is_measured, is_page_measured, repeated_height, role_height }
 import ./money { Money }
 import ./page_totals { pages_add_their_rows, sum_of }
@@ -16,23 +18,45 @@ pub data PrintedBand { name: BandName, position: Int, spot: Spot, lines: List<Pr
 
 pub data PrintedPage { bands: List<PrintedBand>, spare_lines: Int }
 
+// What the claims about printed rows and totals assume of a layout.
+spec fn can_print(layout: Layout, template: Template, statement: Statement) -> Bool {
+  layout.parts().flat_map(rows_of) == range_list(0, statement.rows.size)
+    and carries_over_breaks(layout)
+    and every page in layout.pages { can_print_page(page, template, statement) }
+}
+
+spec fn can_print_page(page: Page, template: Template, statement: Statement) -> Bool {
+  headings_lead_rows(page.parts()) and every block in page.blocks {
+    if block.part is :notice(band) { is_notice_for(band, template, statement) }
+  }
+}
+
+// Every layout meets all that the claims of `print_pages` assume of one.
+pub proof fn every_layout_can_be_printed(template: Template, statement: Statement) {
+  claim if lay_out(template, statement) returns layout {
+    can_print(layout, template, statement)
+      and adds_up(layout, statement)
+      and is_measured(layout, template, statement)
+  }
+}
+
 pub fn print_pages(template: Template, statement: Statement, layout: Layout) -> List<PrintedPage> {
-  spec is_sound = template.prints_its_sums() and layout.is_printable(template, statement)
+  spec is_printable = template.prints_its_sums() and can_print(layout, template, statement)
   claim result.size == layout.pages.size
 
   // Every row prints exactly once and in order, on the page that it was given.
-  claim if is_sound {
+  claim if is_printable {
     result.flat_map(page => rows_in(page.bands)) == range_list(0, statement.rows.size)
   }
 
-  claim if is_sound {
+  claim if is_printable {
     every i, page in result {
       rows_in(page.bands) == layout.pages[i].parts().flat_map(rows_of)
     }
   }
 
   // Each break has one total on either side of it, and they're the same.
-  claim if is_sound {
+  claim if is_printable {
     every i in 1..result.size {
       balances_in(result[i - 1].bands, :carried) == [layout.pages[i].brought]
         and balances_in(result[i].bands, :brought) == [layout.pages[i].brought]
@@ -40,8 +64,8 @@ pub fn print_pages(template: Template, statement: Statement, layout: Layout) -> 
   }
 
   // Every band is given the sum of the rows that are printed on its page.
-  spec adds_up = is_sound and layout.carries_totals_of(statement)
-  claim if adds_up {
+  spec has_true_totals = is_printable and adds_up(layout, statement)
+  claim if has_true_totals {
     every page in result {
       every band in page.bands {
         band.spot.page_total == sum_of(rows_in(page.bands), statement)
@@ -51,7 +75,7 @@ pub fn print_pages(template: Template, statement: Statement, layout: Layout) -> 
 
   // A bookkeeper who checks one page at a time never finds a penny out.
   spec closing = statement.opening + statement.rows.sum(row => row.amount)
-  claim if adds_up {
+  claim if has_true_totals {
     every i, page in result {
       from = if i == 0 { [statement.opening] } else { balances_in(page.bands, :brought) }
       to = if i + 1 == result.size { [closing] } else { balances_in(page.bands, :carried) }
@@ -60,7 +84,7 @@ pub fn print_pages(template: Template, statement: Statement, layout: Layout) -> 
   }
 
   // A page's total is within the range that room was kept for.
-  claim if adds_up and statement.page_total_range() returns range {
+  claim if has_true_totals and statement.page_total_range() returns range {
     every page in result {
       every band in page.bands {
         range.0 <= band.spot.page_total <= range.1 and band.spot.page_total_width == widest(range)
@@ -69,7 +93,7 @@ pub fn print_pages(template: Template, statement: Statement, layout: Layout) -> 
   }
 
   // A heading is never the last of its group on a page, even one that's repeated.
-  claim if is_sound {
+  claim if is_printable {
     every page in result { headings_have_rows(page.bands) }
   }
 
@@ -100,11 +124,11 @@ pub fn print_pages(template: Template, statement: Statement, layout: Layout) -> 
       are_totalled(it.bands, total, widest(statement.page_total_range()))
     }
 
-    invariant if is_sound {
+    invariant if is_printable {
       every i, it in pages { shows(it.bands, layout.pages[i], i, layout.pages.size) }
     }
 
-    invariant if is_sound {
+    invariant if is_printable {
       pages.flat_map(it => rows_in(it.bands))
         == layout.pages[..index]
           .flat_map(it => it.blocks)
@@ -115,14 +139,13 @@ pub fn print_pages(template: Template, statement: Statement, layout: Layout) -> 
     pages.push(print_page(template, statement, layout, index))
   }
 
-  proof if adds_up { pages_add_their_rows(layout, statement) }
+  proof if has_true_totals { pages_add_their_rows(layout, statement) }
   pages
 }
 
 fn print_page(template: Template, statement: Statement, layout: Layout, index: Int) -> PrintedPage {
   require 0 <= index < layout.pages.size
-  claim if template.prints_its_sums()
-      and is_page_printable(layout.pages[index], template, statement) {
+  claim if template.prints_its_sums() and can_print_page(layout.pages[index], template, statement) {
     shows(result.bands, layout.pages[index], index, layout.pages.size)
   }
 
@@ -200,16 +223,16 @@ fn above_body(
 }
 
 fn body(page: Page, template: Template, statement: Statement, top: Spot) -> List<PrintedBand> {
-  spec is_sound = template.prints_its_sums() and is_page_printable(page, template, statement)
-  claim if is_sound {
+  spec is_page_printable = template.prints_its_sums() and can_print_page(page, template, statement)
+  claim if is_page_printable {
     rows_in(result) == page.parts().flat_map(rows_of) and headings_have_rows(result)
   }
 
-  claim if is_sound {
+  claim if is_page_printable {
     balances_in(result, :brought) == [] and balances_in(result, :carried) == []
   }
 
-  claim if is_sound and page.parts().first() is some(:row(row)) {
+  claim if is_page_printable and page.parts().first() is some(:row(row)) {
     result.size > 0 and result[0].is_row(row)
   }
 
@@ -222,8 +245,8 @@ fn body(page: Page, template: Template, statement: Statement, top: Spot) -> List
 
   var bands = List<PrintedBand>(), balance = page.brought
   for at, block in page.blocks {
-    invariant if is_sound { rows_in(bands) == page.parts()[..at].flat_map(rows_of) }
-    invariant if is_sound {
+    invariant if is_page_printable { rows_in(bands) == page.parts()[..at].flat_map(rows_of) }
+    invariant if is_page_printable {
       balances_in(bands, :brought) == [] and balances_in(bands, :carried) == []
     }
 
@@ -233,11 +256,11 @@ fn body(page: Page, template: Template, statement: Statement, top: Spot) -> List
     }
 
     invariant if at == 0 { bands.size == 0 }
-    invariant if is_sound and at > 0 and page.parts()[0] is :row(row) {
+    invariant if is_page_printable and at > 0 and page.parts()[0] is :row(row) {
       bands.size > 0 and bands[0].is_row(row)
     }
 
-    invariant if is_sound {
+    invariant if is_page_printable {
       every i, band in bands {
         if band.is_heading() {
           band.spot.row is some(row)
