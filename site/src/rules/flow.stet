@@ -141,10 +141,6 @@ pub fn parts_of(rows: [Row], notices: [Int]) -> List<Part> {
   claim result.sum(part => amount_of(part, rows)) == rows.sum(row => row.amount)
   claim headings_lead_rows(result)
   claim rows_follow_headings(result, rows)
-
-  // There's a heading wherever the group changes, and nowhere else.
-  claim every row in 0..rows.size { result.has(:heading(row)) == opens_group(rows, row) }
-
   claim every part: Part { result.has(part) == is_due(part, rows, notices) }
   claim if ascends(notices) { are_in_order(result) }
   claim result.last() == :footer

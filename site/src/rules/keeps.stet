@@ -2,7 +2,7 @@
 import ../template/template { KeptRows }
 import ./pagination { Block, Keep }
 
-pub spec fn rows_among(blocks: [Block]) -> Int { blocks.count(block => block.part is :row(_)) }
+pub spec fn row_count(blocks: [Block]) -> Int { blocks.count(block => block.part is :row(_)) }
 
 // `keeps` has the keep of each block that should have one, and no others.
 pub spec fn are_keeps_of(keeps: [Keep], blocks: [Block], kept: KeptRows) -> Bool {
@@ -21,8 +21,8 @@ pub spec fn are_keeps_of(keeps: [Keep], blocks: [Block], kept: KeptRows) -> Bool
 spec fn has_keep(blocks: [Block], at: Int, kept: KeptRows) -> Bool {
   0 <= at < blocks.size and blocks[at].height > 0 and match blocks[at].part {
     :heading(_) => true
-    :subtotal(_) => kept.subtotal > 0 and rows_among(blocks[group_from(blocks, at)..at]) > 0
-    :footer => kept.footer > 0 and rows_among(blocks[..at]) > 0
+    :subtotal(_) => kept.subtotal > 0 and row_count(blocks[group_from(blocks, at)..at]) > 0
+    :footer => kept.footer > 0 and row_count(blocks[..at]) > 0
     :row(_) | :notice(_) => false
   }
 }
@@ -63,7 +63,7 @@ spec fn holds_rows_before(keep: Keep, blocks: [Block], from: Int, at: Int, most:
   first = if has_heading { keep.start + 1 } else { keep.start }
   blocks[first].part is :row(_)
     and (has_heading or first == 0 or blocks[first - 1].part is not :heading(_))
-    and rows_among(blocks[first..at]) == min(most, rows_among(blocks[from..at]))
+    and row_count(blocks[first..at]) == min(most, row_count(blocks[from..at]))
 }
 
 pub fn keeps_in(blocks: [Block], kept: KeptRows) -> List<Keep> {
@@ -112,13 +112,13 @@ fn with_rows_after(blocks: [Block], at: Size, most: Size) -> Keep {
 // Holds the block at `at` with the last rows of blocks[from..at].
 fn with_rows_before(blocks: [Block], from: Size, at: Size, most: Size) -> Keep? {
   require from <= at < blocks.size
-  claim (result is none) == (most == 0 or rows_among(blocks[from..at]) == 0)
+  claim (result is none) == (most == 0 or row_count(blocks[from..at]) == 0)
   claim if result is some(keep) { holds_rows_before(keep, blocks, from, at, most) }
 
   var start = at, rows = 0
   for place in reverse from..at {
-    invariant rows == rows_among(blocks[start..at])
-      and rows == min(most, rows_among(blocks[place..at]))
+    invariant rows == row_count(blocks[start..at])
+      and rows == min(most, row_count(blocks[place..at]))
 
     if rows < most and blocks[place].part is :row(_) { (start, rows) = (place, rows + 1) }
   }

@@ -18,9 +18,11 @@ pub spec fn is_sum_of_run(total: Money, statement: Statement) -> Bool {
   }
 }
 
-spec fn rows_among(blocks: [Block]) -> [Int] { blocks.map(block => block.part).flat_map(rows_of) }
+spec fn row_positions(blocks: [Block]) -> [Int] {
+  blocks.map(block => block.part).flat_map(rows_of)
+}
 
-spec fn rows_on(pages: [Page]) -> [Int] { rows_among(pages.flat_map(page => page.blocks)) }
+spec fn rows_on(pages: [Page]) -> [Int] { row_positions(pages.flat_map(page => page.blocks)) }
 
 pub proof fn pages_add_their_rows(layout: Layout, statement: Statement) {
   require layout.parts().flat_map(rows_of) == range_list(0, statement.rows.size)
@@ -38,7 +40,7 @@ pub proof fn pages_add_their_rows(layout: Layout, statement: Statement) {
     rows_around(layout.pages, index)
     middle_is_run(
       rows_on(layout.pages[..index]),
-      rows_among(page.blocks),
+      row_positions(page.blocks),
       rows_on(layout.pages[index + 1..]),
       statement,
     )
@@ -47,7 +49,7 @@ pub proof fn pages_add_their_rows(layout: Layout, statement: Statement) {
 
 proof fn only_rows_count(blocks: [Block], statement: Statement) {
   claim blocks.sum(block => amount_of(block.part, statement.rows))
-    == sum_of(rows_among(blocks), statement)
+    == sum_of(row_positions(blocks), statement)
 
   if blocks.size > 0 { only_rows_count(blocks[..blocks.size - 1], statement) }
 }
@@ -55,7 +57,7 @@ proof fn only_rows_count(blocks: [Block], statement: Statement) {
 proof fn rows_around(pages: [Page], index: Int) {
   require 0 <= index < pages.size
   claim rows_on(pages)
-    == rows_on(pages[..index]) + rows_among(pages[index].blocks) + rows_on(pages[index + 1..])
+    == rows_on(pages[..index]) + row_positions(pages[index].blocks) + rows_on(pages[index + 1..])
 }
 
 proof fn middle_is_run(before: [Int], own: [Int], after: [Int], statement: Statement) {

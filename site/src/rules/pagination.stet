@@ -34,7 +34,8 @@ pub fn Room.on_page(self, index: Int) -> Int {
 // A break is named by the number of blocks before it.
 pub fn Keep.is_parted_at(self, place: Int) -> Bool { @start < place < @end }
 
-pub spec fn height_of(blocks: [Block], start: Int, end: Int) -> Int {
+// The lines that blocks[start..end] take at the top of a page.
+pub spec fn stacked_height(blocks: [Block], start: Int, end: Int) -> Int {
   if not (0 <= start < end <= blocks.size) { return 0 }
   blocks[start].repeat_height + blocks[start..end].sum(block => block.height)
 }
@@ -44,7 +45,7 @@ pub spec fn can_be_page(blocks: [Block], room: Room, index: Int, start: Int, end
   if not (0 <= start <= end <= blocks.size) { return false }
   carried = if end < blocks.size { room.carried } else { 0 }
   strands_heading = start < end < blocks.size and blocks[end - 1].part is :heading(_)
-  height_of(blocks, start, end) + carried <= room.on_page(index) and not strands_heading
+  stacked_height(blocks, start, end) + carried <= room.on_page(index) and not strands_heading
 }
 
 // Whether the block at `start` can be printed at the top of a later page, by itself or with more.
@@ -55,7 +56,8 @@ pub spec fn can_open_page(blocks: [Block], room: Room, start: Int) -> Bool {
 // Whether what the keep holds would fit on a later page by itself. If not, the keep is waived.
 pub spec fn Keep.fits_alone(self, blocks: [Block], room: Room) -> Bool {
   is_more_printed = any at in @end..blocks.size { blocks[at].height > 0 }
-  height_of(blocks, @start, @end) + (if is_more_printed { room.carried } else { 0 }) <= room.later
+  stacked_height(blocks, @start, @end) + (if is_more_printed { room.carried } else { 0 })
+    <= room.later
 }
 
 // A good end fits, leaves the page not empty, and parts no keep that isn't waived.
@@ -256,7 +258,7 @@ fn page_end(blocks: [Block], room: Room, index: Int, start: Int) -> Int? {
   limit = room.on_page(index)
   var best: Int? = none, used = 0
   for at in start..blocks.size {
-    invariant used == height_of(blocks, start, at)
+    invariant used == stacked_height(blocks, start, at)
 
     // `best` is the last of the places so far at which the page can end.
     invariant if best is some(end) { can_be_page(blocks, room, index, start, end) }
