@@ -1,4 +1,5 @@
-// Counts a template on every sample. That's done a draw at a time, so that the work can be shared.
+// Counts a template on every sample. The samples that have one number are a set, and each set is
+// tried by itself, so that the work can be shared.
 import ../rules/layout { lay_out }
 import ../rules/sheets { sheets_needed }
 import ../template/misfit { Misfit, worst_on_each_line }
@@ -9,10 +10,10 @@ import ./samples { Sample, longest, make_samples, per_length, sample_at, sample_
 
 // All that's kept of one sample's pages. `taken` has the positions in the template of the optional
 // notices that it gets.
-pub data Counted { sheets: Size, cases: List<Case>, taken: List<Int> = [] }
+pub data SampleResult { sheets: Size, cases: List<Case>, taken: List<Int> = [] }
 
 // The sample can be laid out with the template, takes this many sheets, and has these notices.
-spec fn Counted.is_of(self, template: Template, sample: Sample) -> Bool {
+spec fn SampleResult.is_of(self, template: Template, sample: Sample) -> Bool {
   sample.statement() returns _
     and lay_out(template, sample.statement()) returns layout
     and @sheets == sheets_needed(layout.pages.size, template.paper.sides)
@@ -23,10 +24,10 @@ spec fn Counted.is_of(self, template: Template, sample: Sample) -> Bool {
     }
 }
 
-// What comes of trying a template on the samples that have one number.
-pub type Draw = passed(List<Counted>) | refused(Refusal)
+// What comes of trying a template on one set of samples.
+pub type SetResult = passed(List<SampleResult>) | refused(Refusal)
 
-spec fn Draw.is_of(self, template: Template, number: Int) -> Bool {
+spec fn SetResult.is_of(self, template: Template, number: Int) -> Bool {
   match self {
     :passed(lengths) => lengths.size == longest + 1
       and every rows, counted in lengths { counted.is_of(template, Sample { rows, number }) }
@@ -35,11 +36,11 @@ spec fn Draw.is_of(self, template: Template, number: Int) -> Bool {
   }
 }
 
-export fn try_draw(template: Template, number: Int) -> Draw {
+export fn try_set(template: Template, number: Int) -> SetResult {
   claim result.is_of(template, number)
 
   run = run_samples(template, make_samples(number)) catch refusal { return :refused(refusal) }
-  :passed(run.outcomes.map(outcome => Counted {
+  :passed(run.outcomes.map(outcome => SampleResult {
     sheets: outcome.sheets.size,
     cases: cases_in(outcome, template.paper.sides),
     taken: template.positions_of(:optional_notice)
@@ -48,7 +49,7 @@ export fn try_draw(template: Template, number: Int) -> Draw {
 }
 
 // A template that every sample has passed. `samples` goes by their positions.
-pub data Count { template: Template, samples: List<Counted> }
+pub data Count { template: Template, samples: List<SampleResult> }
 
 // The positions of the samples that have an awkward case, in order.
 pub fn Count.samples_with(self, case: Case, approved: Count) -> List<Int> {
@@ -76,13 +77,13 @@ pub fn Count.customers_given(self, band: Int, audience: [Int]) -> Int {
 
 pub type Trial = counted(Count) | refused(List<Problem>)
 
-// `draws` are the template's, in order of their numbers.
-pub fn conclude(template: Template, draws: [Draw]) -> Trial {
-  require draws.size == per_length
-  spec are_its_own = every at, draw in draws { draw.is_of(template, at + 1) }
+// `sets` are the template's, in order of their numbers.
+pub fn conclude(template: Template, sets: [SetResult]) -> Trial {
+  require sets.size == per_length
+  spec are_its_own = every at, set in sets { set.is_of(template, at + 1) }
 
   // Nothing is counted until every sample has passed, and then each has its own sheets.
-  claim (result is :counted(_)) == every draw in draws { draw is :passed(_) }
+  claim (result is :counted(_)) == every set in sets { set is :passed(_) }
   claim if are_its_own and result is :counted(count) {
     count.template == template
       and count.samples.size == sample_count
@@ -91,31 +92,31 @@ pub fn conclude(template: Template, draws: [Draw]) -> Trial {
 
   claim if are_its_own and result is :refused(problems) { not problems.is_empty() }
 
-  if refusal_in(draws) is some(refusal) { return :refused(refusal.problems()) }
+  if refusal_in(sets) is some(refusal) { return :refused(refusal.problems()) }
   samples = List.filled_by(sample_count, position => {
     sample = sample_at(position)
-    :passed(lengths) = draws[sample.number - 1] else panic("no draw was refused")
+    :passed(lengths) = sets[sample.number - 1] else panic("no set was refused")
     lengths[sample.rows]
   })
 
   :counted(Count { template, samples })
 }
 
-// As within one draw, a statement that's too long is reported before any figure is.
-fn refusal_in(draws: [Draw]) -> Refusal? {
-  claim (result is none) == every draw in draws { draw is :passed(_) }
+// As within one set, a statement that's too long is reported before any figure is.
+fn refusal_in(sets: [SetResult]) -> Refusal? {
+  claim (result is none) == every set in sets { set is :passed(_) }
   claim if result is some(found) and not found.has_reason() {
-    any draw in draws { draw is :refused(refusal) and not refusal.has_reason() }
+    any set in sets { set is :refused(refusal) and not refusal.has_reason() }
   }
 
   var misfits = List<Misfit>()
-  for draw in draws {
-    :refused(refusal) = draw else continue
+  for set in sets {
+    :refused(refusal) = set else continue
     :too_narrow(found) = refusal else return refusal
     misfits += found
   }
 
-  if draws.all(draw => draw is :passed(_)) { return none }
+  if sets.all(set => set is :passed(_)) { return none }
   worst = worst_on_each_line(misfits)
   prove misfits.is_empty() or worst.has(misfits[0].line)
   Refusal.too_narrow(worst.values())

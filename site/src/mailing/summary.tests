@@ -1,11 +1,11 @@
 import ../template/template { Template }
-import ./count { Counted }
+import ./count { SampleResult }
 import ./samples { sample_at, sample_count }
 
 // Every length has the same twenty samples, which take these sheets and then 1 each.
 fn count_of(sheets: [Size]) -> Count {
   samples = List.filled_by(sample_count, position => {
-    Counted { sheets: sheets.get(sample_at(position).number - 1) else 1, cases: [] }
+    SampleResult { sheets: sheets.get(sample_at(position).number - 1) else 1, cases: [] }
   })
 
   Count { template: Template {}, samples }

@@ -69,13 +69,13 @@ view Change(change: Difference) {
     if change.cost != 0 {
       <li>"Paper and postage " <b>{signed_pounds(change.cost)}</b></li>
     }
-    <Count label="Statements with more sheets" count={change.gaining}/>
-    <Count label="In a larger envelope" count={change.outgrowing}/>
-    <Count label="Statements with fewer sheets" count={change.losing}/>
+    <Statements label="Statements with more sheets" count={change.gaining}/>
+    <Statements label="In a larger envelope" count={change.outgrowing}/>
+    <Statements label="Statements with fewer sheets" count={change.losing}/>
   </ul>
 }
 
-view Count(label: Str, count: Int) {
+view Statements(label: Str, count: Int) {
   if count > 0 { <li>"{label} " <b>{count.with_commas()}</b></li> }
 }
 
