@@ -13,9 +13,13 @@ pub live assumed = @saved_plan.value
 // The settings have no part in a count, so these follow them at once.
 pub live customers = customers_by_sample(@assumed.customers, @assumed.commonest)
 
-pub live draft = versions.counts.map(both => tally_of(both.draft))
-pub live approved = versions.counts.map(both => tally_of(both.approved))
-pub live difference = versions.counts.map(both => difference_between(both.approved, both.draft))
+pub live draft = versions.draft_count.map(count => tally_of(count))
+pub live approved = versions.approved_count.map(count => tally_of(count))
+
+pub live difference: Difference? = match (versions.approved_count, versions.draft_count) {
+  (some(before), some(after)) => difference_between(before, after)
+  else => none
+}
 
 fn tally_of(count: Count) -> Tally { tally(batches_of(count, @customers), @assumed.rates) }
 

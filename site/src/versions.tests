@@ -4,7 +4,7 @@ import ./page_helpers { open_page, texts, wait_for_counts, write }
 
 with test_tabs
 
-const mended = starter.replace("Harrow & Finch", "Acme")
+const mended = example_source.replace("Harrow & Finch", "Acme")
 const too_narrow = mended.replace(">9 >10", ">8 >10")
 
 fn open_saved(draft: Str, approved: Str) -> BrowserTab {

@@ -1,12 +1,15 @@
 // The version, the sample and the band that are being looked at.
 import ./estimate
 import ./mailing/awkward { Case, find_awkward }
+import ./mailing/count { Count }
+import ./mailing/envelopes { Tally }
 import ./mailing/run { Run, run_samples }
 import ./mailing/samples { Sample, sample_at }
 import ./mailing/summary { Summary, summarize }
 import ./rules/printing { print_pages }
+import ./saved
 import ./template/counterpart { counterpart }
-import ./template/parse { as_read }
+import ./template/parse { Parsed, as_read }
 import ./template/template { BandName, Template }
 import ./versions
 
@@ -16,22 +19,44 @@ pub table Version | label: Str {
 }
 
 pub var version = Version.draft
-pub live source = if @version == :draft { versions.draft } else { versions.approved }
-live parsed = if @version == :draft { versions.parsed_draft } else { versions.parsed_approved }
 
-pub live count =
-  versions.counts.map(both => if @version == :draft { both.draft } else { both.approved })
-
-live is_counted = if @version == :draft {
-  versions.is_draft_counted
-} else {
-  versions.is_approved_counted
+// All that differs between the two versions, so that the rest of the page needn't ask which it is.
+data Viewed {
+  source: Text,
+  parsed: Parsed,
+  run: Run,
+  count: Count?,
+  tally: Tally?,
+  is_counted: Bool,
 }
 
-pub live is_count_stale = @count is not none and not @is_counted
+live viewed = match @version {
+  :draft => Viewed {
+    source: saved.draft,
+    parsed: versions.parsed_draft,
+    run: @draft_run,
+    count: versions.draft_count,
+    tally: estimate.draft,
+    is_counted: versions.is_draft_counted,
+  }
+  :approved => Viewed {
+    source: saved.approved,
+    parsed: versions.parsed_approved,
+    run: @approved_run,
+    count: versions.approved_count,
+    tally: estimate.approved,
+    is_counted: versions.is_approved_counted,
+  }
+}
 
-pub live summaries: List<Summary> = if @count is some(own) and versions.counts is some(both) {
-  summarize(own, both.approved, estimate.customers, estimate.assumed.rates)
+pub live source = @viewed.source
+pub live count = @viewed.count
+pub live tally = @viewed.tally
+pub live is_count_stale = @count is not none and not @viewed.is_counted
+
+pub live summaries: List<Summary> = if @count is some(own)
+    and versions.approved_count is some(approved) {
+  summarize(own, approved, estimate.customers, estimate.assumed.rates)
 } else {
   []
 }
@@ -48,19 +73,19 @@ live approved_run =
   run_with(versions.baseline) else run_with(versions.example) else panic("the starter runs")
 
 live draft_run =
-  run_with(versions.newest_draft) else run_with(versions.passed_draft) else @approved_run
+  run_with(versions.draft_to_show) else run_with(versions.counted_draft) else @approved_run
 
 fn run_with(template: Template) -> Run? {
   run_samples(template, [@statement]) catch _ { return none }
 }
 
-pub live shown = if @version == :draft { @draft_run } else { @approved_run }
+pub live shown = @viewed.run
 pub live outcome = @shown.outcomes[0]
 pub live approved_sheets = @approved_run.outcomes[0].sheets.size
 pub live pages = print_pages(@shown.template, @statement, @outcome.layout)
 
 pub live are_pages_current =
-  @parsed.is_text_of(@shown.template) and @approved_run.template == versions.baseline
+  @viewed.parsed.is_text_of(@shown.template) and @approved_run.template == versions.baseline
 
 pub fn show_length(length: Int) {
   rows = length.clamp(0, samples.longest)
@@ -77,8 +102,8 @@ pub live findings = find_awkward(@outcome, @shown.template.paper.sides, @approve
 
 // The positions of the samples that have this case, in order.
 pub fn samples_with(case: Case) -> List<Int> {
-  (some(own), some(both)) = (@count, versions.counts) else return []
-  own.samples_with(case, both.approved)
+  (some(own), some(approved)) = (@count, versions.approved_count) else return []
+  own.samples_with(case, approved)
 }
 
 // Shows the next sample that has this case. After the last, it goes back to the first.
@@ -99,7 +124,7 @@ pub fn counted_position(name: BandName) -> Int? {
 }
 
 // This is read from the text as it is now, which may be newer than the pages.
-live outline = @parsed.template
+live outline = @viewed.parsed.template
 
 // The selected band, by its name in the text and by its name on the pages.
 var selected: BandName? = BandName { kind: :notice }
@@ -139,7 +164,7 @@ pub fn find_definition(name: BandName) {
 }
 
 pub fn put_caret_on(line: Int) {
-  lines = versions.draft.lines()
+  lines = saved.draft.lines()
   Window.place_caret("source", lines[..min(line, lines.size)].join("\n"))
   Window.focus("source")
 }

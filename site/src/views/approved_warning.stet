@@ -1,4 +1,5 @@
 // Says that the saved approved template can't be used, and offers its text for mending.
+import ../saved
 import ../versions
 import ./file_buttons { replace_draft }
 
@@ -14,10 +15,10 @@ pub view ApprovedWarning() {
         "Its text is kept until you approve another. Meanwhile the draft is compared with the example, whose pages and counts are shown in its place."
       </p>
     </div>
-    if versions.draft == versions.approved {
+    if saved.draft == saved.approved {
       <p>"The draft has the same text, so mend it there."</p>
     } else {
-      <button class="small" on.click={await replace_draft(versions.approved)}>
+      <button class="small" on.click={await replace_draft(saved.approved)}>
         "Mend it as the draft"
       </button>
     }

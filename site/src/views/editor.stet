@@ -3,21 +3,22 @@ import browser
 import extra/code_view { CodeField, Mark }
 import widgets/shortcuts
 import ../history { History }
+import ../saved
 import ../template/parse { as_read }
 import ../template/template { Problem }
 import ../versions
 import ../workspace
 
-var typed = versions.draft
-var edits = History(versions.draft)
+var typed = saved.draft
+var edits = History(saved.draft)
 
 // The draft can also be replaced from elsewhere, such as another tab, and that can't be undone.
 task follow_draft {
-  restart on versions.draft
+  restart on saved.draft
 
-  if versions.draft == @typed { return }
-  @typed = versions.draft
-  @edits = History(versions.draft)
+  if saved.draft == @typed { return }
+  @typed = saved.draft
+  @edits = History(saved.draft)
 }
 
 pub view Editor() {
@@ -38,17 +39,17 @@ pub view Editor() {
       if workspace.selected_lines is some((first, last)) {
         <Stripe id="selected-band" first={first} last={last}/>
       }
-      for at, problem in versions.problems key at {
+      for at, problem in versions.draft_problems key at {
         if problem.line is some(line) {
           <Stripe id="problem-{line}" first={line} last={line} is_wrong={true}/>
         }
       }
     </div>
   </div>
-  if not versions.problems.is_empty() {
+  if not versions.draft_problems.is_empty() {
     <div class="problems" role="alert">
       <ul>
-        for at, problem in versions.problems key at { <ProblemItem problem={problem}/> }
+        for at, problem in versions.draft_problems key at { <ProblemItem problem={problem}/> }
       </ul>
       <small>"The pages and the counts are from the last template that worked."</small>
     </div>
@@ -113,7 +114,7 @@ fn hear_input(input: InputEvent?) {
     record_edit(is_typing: kind is "insertText" | "insertLineBreak")
   }
 
-  versions.set_draft(@typed)
+  saved.set_draft(@typed)
   follow_caret()
 }
 
@@ -128,7 +129,7 @@ fn take_step(is_undo: Bool) {
   if workspace.version != :draft or document.query_selector(":modal") is not none { return }
   before_caret = (if is_undo { @edits.undo() } else { @edits.redo() }) else return
   @typed = @edits.text()
-  versions.set_draft(@typed)
+  saved.set_draft(@typed)
   show_caret_after(before_caret)
 }
 

@@ -4,6 +4,7 @@ import icons { Icon }
 import uploads
 import widgets/dialog
 import widgets/toasts
+import ../saved
 import ../versions
 import ../workspace
 
@@ -42,7 +43,7 @@ action open(file: File) {
 
 // Asks first, if that would lose any changes.
 pub fn replace_draft(source: Text) {
-  if versions.draft != versions.approved {
+  if saved.draft != saved.approved {
     detail = "Its changes haven't been approved, and will be lost."
     if not await dialog.confirm(
       "Replace the draft?",
@@ -54,7 +55,7 @@ pub fn replace_draft(source: Text) {
     }
   }
 
-  versions.set_draft(source)
+  saved.set_draft(source)
   workspace.show_version(:draft)
 }
 

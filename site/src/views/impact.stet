@@ -6,6 +6,7 @@ import ../counter
 import ../estimate
 import ../mailing/comparison { Difference }
 import ../mailing/samples { sample_count }
+import ../saved
 import ../versions
 import ./out_of_date { OutOfDate }
 import ./signed { signed_pounds, signed_sheets }
@@ -16,10 +17,10 @@ pub view Impact() {
 
   <section class="impact" class.worse={@sheets > 0} class.better={@sheets < 0}>
     <div role="status">
-      if not versions.problems.is_empty() {
+      if not versions.draft_problems.is_empty() {
         <h2>"The draft can't be counted"</h2>
         <p>"Mend what's listed under it first."</p>
-      } else if versions.draft == versions.approved {
+      } else if saved.draft == saved.approved {
         <h2>"No changes yet"</h2>
         <p>"Edit the draft to see what it would do to the mailing."</p>
       } else {
@@ -33,7 +34,7 @@ pub view Impact() {
         </p>
       }
     </div>
-    if versions.draft != versions.approved {
+    if saved.draft != saved.approved {
       <button class="primary small" on.click={@is_reviewing = true}>"Review the change"</button>
     }
   </section>
@@ -44,7 +45,7 @@ view Summary() {
   live is_stale = not versions.is_draft_counted
 
   // While the last draft to be counted is the approved one, there's no old change to show.
-  live is_worth_showing = not @is_stale or versions.passed_draft != versions.baseline
+  live is_worth_showing = not @is_stale or versions.counted_draft != versions.baseline
 
   if @is_worth_showing and estimate.difference is some(change) {
     <div class.stale={@is_stale}><Change change={change}/></div>
@@ -93,18 +94,13 @@ view ReviewDialog(on.close) {
 
   <dialog.Dialog class="review" aria-label="Review" on.close={on.close()}>
     <h2>"Review the change"</h2>
-    <diff_view.Diff
-      path="Template"
-      before={versions.approved}
-      after={versions.draft}
-      layout={:inline}
-    />
+    <diff_view.Diff path="Template" before={saved.approved} after={saved.draft} layout={:inline}/>
     if versions.is_example_standing_in {
       <p class="alert warning">
         "The approved template has a mistake, so the draft is counted against the example. Approving replaces the approved text."
       </p>
     }
-    if versions.problems.is_empty() {
+    if versions.draft_problems.is_empty() {
       <Summary/>
     } else {
       <p class="alert danger">"A draft that has mistakes can't be approved."</p>

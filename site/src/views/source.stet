@@ -1,6 +1,7 @@
 // The draft or the approved template. The pages on show are those of the same version.
 import extra/code_view
 import widgets/tabs
+import ../saved
 import ../versions
 import ../workspace { Version }
 import ./editor { Editor }
@@ -25,7 +26,7 @@ pub view Source() {
         <code_view.Lines
           id="approved-source"
           title="Approved template"
-          text={versions.approved}
+          text={saved.approved}
           marked={workspace.selected_lines}
         />
       </div>

@@ -13,11 +13,9 @@ import ./signed { signed_number }
 data EnvelopeRow { size: Text, statements: Int, change: Int, sheets: Int }
 EnvelopeRow is fields.Fields
 
-live shown = if workspace.version == :draft { estimate.draft } else { estimate.approved }
-
 pub view MailingTotals() {
   var is_planning = false
-  live overall = @shown?.overall()
+  live overall = workspace.tally?.overall()
 
   <section class="totals" class.stale={workspace.is_count_stale}>
     <header>
@@ -43,7 +41,7 @@ pub view MailingTotals() {
 
 view EnvelopeTable() {
   live rows = Envelope.all.map(envelope => {
-    counted = (@shown else Tally {}).of(envelope)
+    counted = (workspace.tally else Tally {}).of(envelope)
     EnvelopeRow {
       size: envelope.label,
       statements: counted.statements,
@@ -63,7 +61,7 @@ view EnvelopeTable() {
     view cell(row, field) {
       match field {
         "size" => <b>{row.size}</b>
-        _ if @shown is none => "…"
+        _ if workspace.tally is none => "…"
         "statements" => "{row.statements.with_commas()}"
         "change" => if row.change == 0 {
           <span class="muted">"–"</span>
