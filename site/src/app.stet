@@ -8,7 +8,6 @@ import widgets/tooltips
 import ./commands
 import ./views/approved_warning { ApprovedWarning }
 import ./views/cases { AwkwardCases }
-import ./views/editor
 import ./views/file_buttons { FileButtons }
 import ./views/guide { Guide }
 import ./views/impact { Impact }
@@ -32,7 +31,7 @@ view Page() {
   <div
     class="app"
     on.keydown={
-      editor.hear_key(event)
+      commands.hear_undo_key(event)
       if @listener.press(event, commands.all) is some(chosen) { commands.perform(chosen) }
     }
   >

@@ -1,5 +1,6 @@
 // The keyboard's shortcuts.
 import widgets/shortcuts { Command }
+import ./views/draft_field
 import ./workspace
 
 pub type Action = shorter | longer | other_version | enlarge | guide
@@ -25,4 +26,12 @@ pub fn perform(chosen: Action) {
     :enlarge => workspace.toggle_enlarged()
     :guide => @is_guide_open = true
   }
+}
+
+// As in a browser, the keys for Undo and Redo work even when the editor doesn't have the focus.
+pub fn hear_undo_key(key: KeyEvent) {
+  keys = shortcuts.keys_of(key) else return
+  if keys is not ("mod+z" | "mod+shift+z" | "mod+y") { return }
+  key.prevent_default()
+  draft_field.take_step(is_undo: keys == "mod+z")
 }

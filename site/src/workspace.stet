@@ -1,4 +1,5 @@
 // The version, the sample and the band that are being looked at.
+import ./caret
 import ./estimate
 import ./mailing/awkward { Case, find_awkward }
 import ./mailing/count { Count }
@@ -151,6 +152,8 @@ pub fn select_line(line: Int) {
   @selected = @outline.band_at_line(written + 1)
 }
 
+pub fn select_band_at_caret() { select_line(caret.current_line() else return) }
+
 pub fn find_definition(name: BandName) {
   @selected = counterpart(name, @shown.template, @outline)
   (first_line, last_line) = @selected_lines else return
@@ -158,13 +161,7 @@ pub fn find_definition(name: BandName) {
     Window.scroll_to_row("approved-source", "{first_line}", -80.0)
     Window.scroll_into_view("approved-frame")
   } else {
-    put_caret_on(last_line)
+    caret.put_at_end_of(last_line)
     Window.scroll_into_view("selected-band")
   }
-}
-
-pub fn put_caret_on(line: Int) {
-  lines = saved.draft.lines()
-  Window.place_caret("source", lines[..min(line, lines.size)].join("\n"))
-  Window.focus("source")
 }

@@ -48,12 +48,15 @@ pub fn as_read(written: Str) -> Text? {
   if text == "#" or text.starts_with("# ") { none } else { Text(text) }
 }
 
+// What's between the brackets, if a line that's been read starts a band or [page].
+pub fn section_name(text: Str) -> Str? { text.strip_prefix("[")?.strip_suffix("]") }
+
 fn split_sections(source: Str, edit problems: List<Problem>) -> List<Section> {
   var sections = List<Section>()
   for index, written in source.lines() {
     line = index + 1
     text = as_read(written) else continue
-    if text.strip_prefix("[")?.strip_suffix("]") is some(name) {
+    if section_name(text) is some(name) {
       sections.push(Section { name: name.trim().lower_ascii(), line })
     } else if mistyped_name(text) is some(name) {
       message = "Write [{name}] on a line of its own, with nothing before or after it."

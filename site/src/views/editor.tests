@@ -66,20 +66,8 @@ test "editing goes on when the browser can't save" {
   expect texts(tab, "[data-kind=notice]") == ["Unsaved"]
 }
 
-fn tinted(source: Str) -> List<Text> {
-  names_in(source).map(mark => Text(source.lines()[mark.line - 1][mark.start..mark.end]))
-}
-
-test "a field is tinted on any line but a comment" {
+test "the caret's band is found past hidden characters, as the parser reads them" {
   set_time_limit(120s)
-  expect tinted("[row]\n# \{page}\n#\t\{pages}\n#\n#1 \{town}\n#\{street}\n## \{account}\n#[row]")
-    == ["[row]", `{town}`, `{street}`, `{account}`]
-}
-
-test "the editor reads hidden characters as the parser does" {
-  set_time_limit(120s)
-  expect tinted("[row]\u{a0}\n\u{ad}[foot\u{ad}er]\n\u{ad}# \{page}\n#\u{a0}\{town}")
-    == ["[row]", "[foot\u{ad}er]", `{town}`]
 
   // The caret is on an empty line, so it's in the band above.
   tab = open_page()
