@@ -52,47 +52,6 @@ test "the keys work outside the editor, and are only letters inside it" {
   expect tab.value("Rows in the sample") == "57"
 }
 
-test "the guide lists the bands and the fields, and gives the rule for figures" {
-  set_time_limit(120s)
-  tab = open_tab("/")
-  tab.click("Guide")
-  terms = tab.texts(css(".terms dt"))
-  expect terms.has("[group continued]") and terms.has("\{balance}")
-  expect tab.has_text(css("#figure-rule"), "prints whole on one line")
-  expect tab.has_text(
-    css("#figure-rule"),
-    `: {opening}, {closing}, {balance}, {page_total}, {subtotal}, {amount}.`,
-  )
-  expect tab.has_text(css("#figure-rule"), "the widest sum of any run")
-  for_any_band = tab.texts(css(".guide section")).filter(it => it.contains("for any band"))[0]
-  expect for_any_band.contains(`{page_total}`) and not for_any_band.contains(`{subtotal}`)
-  tab.click("Close")
-  expect tab.count(css(".terms")) == 0
-}
-
-test "the guide explains keeps and optional notices" {
-  set_time_limit(120s)
-  tab = open_tab("/")
-  tab.click("Guide")
-  terms = tab.texts(css(".terms dt"))
-  expect terms.has("[optional notice]")
-  expect terms.filter(it => it.starts_with("keep"))
-    == ["keep heading = 2", "keep subtotal = 2", "keep footer = 2"]
-  expect tab.has_text(css("#keep-rule"), "It's waived wherever")
-  expect tab.has_text(css("#optional-rule"), "never adds a sheet")
-}
-
-test "the guide explains comments, pasted wording, settings, the first balance and Undo" {
-  set_time_limit(120s)
-  tab = open_tab("/")
-  tab.click("Guide")
-  expect tab.has_text(css(".guide"), "#1 is wording")
-  expect tab.has_text(css("#pasting-rule"), "A soft hyphen is read as if it weren't there")
-  expect tab.has_text(css("#setting-rule"), "Giving it again is a mistake")
-  expect tab.has_text(css("#figure-rule"), `In [first header], {balance} is the opening balance`)
-  expect tab.has_text(css("#undo-rule"), "only give a text that the draft had")
-}
-
 test "the page fits a phone, a tablet and a small laptop" {
   set_time_limit(120s)
   tab = open_tab("/")

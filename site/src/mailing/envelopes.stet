@@ -8,8 +8,15 @@ pub table Envelope | label: Str {
   c4               | "C4"
 }
 
-pub type Capacity = Int where 1 <= it <= 99, "Give a number of sheets from 1 to 99."
-pub type Price = Money where 0 <= it <= 100, "Give a price from 0 to 100."
+// Like the ranges in plan.stet, these are repeated only in their types' messages.
+pub const capacity_range = (1, 99)
+pub const price_range = (0, 100)
+
+pub type Capacity = Int
+  where capacity_range.0 <= it <= capacity_range.1, "Give a number of sheets from 1 to 99."
+
+pub type Price = Money
+  where Money(price_range.0) <= it <= Money(price_range.1), "Give a price from 0 to 100."
 
 // C4 is the largest envelope, so it takes whatever the others can't.
 pub data Rates {

@@ -4,8 +4,16 @@ import ./count { Count }
 import ./envelopes { Batch, Rates }
 import ./samples { longest }
 
-pub type Customers = Int where 1 <= it <= 10_000_000, "Give a number from 1 to 10,000,000."
-pub type Length = Int where 0 <= it <= longest, "Give a number of rows from 0 to 180."
+// The lowest and the highest that Settings accepts. A type's message can't be built from these, so
+// a test of the dialog checks that they agree.
+pub const customers_range = (1, 10_000_000)
+pub const length_range = (0, longest)
+
+pub type Customers = Int
+  where customers_range.0 <= it <= customers_range.1, "Give a number from 1 to 10,000,000."
+
+pub type Length = Int
+  where length_range.0 <= it <= length_range.1, "Give a number of rows from 0 to 180."
 
 pub data Plan { customers: Customers = 250_000, commonest: Length = 30, rates: Rates = Rates {} }
 pub Plan is Json

@@ -4,14 +4,15 @@ import ./template { Column, Paper, Problem }
 
 pub data Setting { line: Size, name: Text, value: Text }
 
-table Name      | label: Str {
-  lines         | "lines"
-  width         | "width"
-  sides         | "sides"
-  columns       | "columns"
-  keep_heading  | "keep heading"
-  keep_subtotal | "keep subtotal"
-  keep_footer   | "keep footer"
+// Every setting but the columns is a whole number in its range.
+pub table SettingName | label: Str      | range: (Int, Int)? {
+  lines               | "lines"         | (10, 120)
+  width               | "width"         | (30, 132)
+  sides               | "sides"         | (1, 2)
+  columns             | "columns"       | none
+  keep_heading        | "keep heading"  | (1, 9)
+  keep_subtotal       | "keep subtotal" | (0, 9)
+  keep_footer         | "keep footer"   | (0, 9)
 }
 
 // The widest characters take two places.
@@ -27,7 +28,7 @@ pub fn parse_paper(settings: [Setting], edit problems: List<Problem>) -> (Paper,
   var paper = Paper {}, are_columns_known = true, first_lines = Map<Text, Size>()
 
   // The columns share out the width, so they're read after it.
-  ordered = settings.sorted_by(setting => setting.name == "columns")
+  ordered = settings.sorted_by(setting => setting.name == SettingName.columns.label)
   for at, setting in ordered {
     invariant every it in ordered[..at] {
       (first_lines.has(it.name) and is_in_force(it, paper))
@@ -59,10 +60,15 @@ spec fn is_in_force(setting: Setting, paper: Paper) -> Bool {
   }
 }
 
-// The mistake may be in the setting's name, or in the = after it.
+// Five of the seven letters of "columns" allows for a slip or two, as in "colums" or "cloumns". Any
+// fewer would take in other words, such as "colour".
+const letters_like_columns = 5
+
+// Whether a setting that has a mistake was meant to be the columns. The mistake may be in its name,
+// or in the = after it.
 fn is_like_columns(name: Str) -> Bool {
   word = name.cut(' ').0.lower_ascii()
-  "columns".bytes.count(letter => word.bytes.has(letter)) >= 5
+  SettingName.columns.label.bytes.count(letter => word.bytes.has(letter)) >= letters_like_columns
 }
 
 // `first_lines` has the line on which each setting so far was first given.
@@ -80,9 +86,8 @@ fn apply(edit paper: Paper, edit first_lines: Map<Text, Size>, setting: Setting)
     }
   }
 
-  name = Name.all.first_where(it => it.label == setting.name) else fail Mistake {
-    message: "Set lines, width, sides, columns, keep heading, keep subtotal or keep footer here, as in lines = 54.",
-  }
+  name = SettingName.all.first_where(it => it.label == setting.name)
+    else fail Mistake { message: "Set {all_names()} here, as in lines = 54." }
 
   if first_lines.get(setting.name) is some(first) {
     fail Mistake {
@@ -92,19 +97,29 @@ fn apply(edit paper: Paper, edit first_lines: Map<Text, Size>, setting: Setting)
 
   first_lines[setting.name] = setting.line
   match name {
-    :lines => paper.lines = number_in(setting, 10, 120)
-    :width => paper.width = number_in(setting, 30, 132)
-    :sides => paper.sides = if number_in(setting, 1, 2) == 1 { :one } else { :both }
+    :lines => paper.lines = name.read_number(setting.value)
+    :width => paper.width = name.read_number(setting.value)
+    :sides => paper.sides = if name.read_number(setting.value) == 1 { :one } else { :both }
     :columns => paper.columns = parse_columns(setting.value, paper.width)
-    :keep_heading => paper.kept.heading = number_in(setting, 1, 9)
-    :keep_subtotal => paper.kept.subtotal = number_in(setting, 0, 9)
-    :keep_footer => paper.kept.footer = number_in(setting, 0, 9)
+    :keep_heading => paper.kept.heading = name.read_number(setting.value)
+    :keep_subtotal => paper.kept.subtotal = name.read_number(setting.value)
+    :keep_footer => paper.kept.footer = name.read_number(setting.value)
   }
 }
 
-fn number_in(setting: Setting, least: Int, most: Int) -> Int {
-  if setting.value.to_int() is some(number) and least <= number <= most { return number }
-  fail Mistake { message: "Set {setting.name} to a whole number from {least} to {most}." }
+fn all_names() -> Text {
+  labels = SettingName.all.map(name => name.label)
+  "{labels[..labels.size - 1].join(", ")} or {labels[labels.size - 1]}"
+}
+
+fn SettingName.read_number(self, value: Str) -> Int {
+  (least, most) = @number_range()
+  if value.to_int() is some(number) and least <= number <= most { return number }
+  fail Mistake { message: "Set {@label} to a whole number from {least} to {most}." }
+}
+
+pub fn SettingName.number_range(self) -> (Int, Int) {
+  @range else panic("the columns aren't one number")
 }
 
 // Reads widths such as "6 * >10". The * gets what's left, with a space between each two columns.

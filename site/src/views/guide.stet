@@ -1,28 +1,36 @@
-// How to write a template. The bands and fields are listed from the tables that the parser uses.
+// How to write a template. The bands, fields and settings are listed from the parser's tables.
 import icons { Icon }
 import widgets/dialog
 import widgets/shortcuts
 import ../commands
-import ../template/template { BandKind, Field, Scope }
+import ../template/parse_paper { SettingName }
+import ../template/template { BandKind, Field, KeptRows, Scope }
 
-const settings = [
-  ("lines = 54", "The lines on a page"),
-  ("width = 64", "The characters on a line. Longer text wraps"),
-  ("sides = 2", "Print on 1 side of a sheet, or on 2"),
-  ("columns = 6 * >9", "The columns' widths. * takes what's left, and > aligns to the right"),
-  (
-    "keep heading = 2",
-    "Holds a group's heading with its first rows: from 1 to 9, and 1 unless it's set. It doesn't apply to a repeated heading",
-  ),
-  (
-    "keep subtotal = 2",
-    "Holds a subtotal with its group's last rows: from 0 to 9, and 0 unless it's set",
-  ),
-  (
-    "keep footer = 2",
-    "Holds the footer with the statement's last rows and everything between: from 0 to 9, and 0 unless it's set",
-  ),
-]
+// An example of a setting's value, and what the setting means.
+fn about(name: SettingName) -> (Str, Text) {
+  unset = KeptRows {}
+  match name {
+    :lines => ("54", "The lines on a page")
+    :width => ("64", "The characters on a line. Longer text wraps")
+    :sides => ("2", "Print on 1 side of a sheet, or on 2")
+    :columns => ("6 * >9", "The columns' widths. * takes what's left, and > aligns to the right")
+    :keep_heading => (
+      "2",
+      "Holds a group's heading with its first rows: {keep_range(name, unset.heading)}. It doesn't apply to a repeated heading",
+    )
+    :keep_subtotal =>
+      ("2", "Holds a subtotal with its group's last rows: {keep_range(name, unset.subtotal)}")
+    :keep_footer => (
+      "2",
+      "Holds the footer with the statement's last rows and everything between: {keep_range(name, unset.footer)}",
+    )
+  }
+}
+
+fn keep_range(name: SettingName, unset: Int) -> Text {
+  (least, most) = name.number_range()
+  "from {least} to {most}, and {unset} unless it's set"
+}
 
 const line_forms = [
   ("left >> right", "Text at each end of the line"),
@@ -74,7 +82,10 @@ pub view Guide(on.close) {
     }
     <FigureRule/>
     <Terms title="Settings, under [page]">
-      for (setting, meaning) in settings key setting { <Term name={setting} meaning={meaning}/> }
+      for name in SettingName.all {
+        (value, meaning) = about(name)
+        <Term name="{name.label} = {value}" meaning={meaning}/>
+      }
     </Terms>
     <p id="setting-rule">
       "Give each setting once. Giving it again is a mistake, even with the same value or under a second [page]."

@@ -1,15 +1,16 @@
 // The form for the size of the mailing, its envelopes and its prices.
 import widgets/dialog
 import ../estimate
-import ../mailing/plan { Plan }
+import ../mailing/envelopes { capacity_range, price_range }
+import ../mailing/plan { Plan, customers_range, length_range }
 
 // A type's own message is only shown for a number that's out of range, and not for a blank or a
 // word.
-table Entry | keyboard: Literal | accepts: Str {
-  customers | "numeric"         | "From 1 to 10,000,000"
-  rows      | "numeric"         | "From 0 to 180"
-  sheets    | "numeric"         | "From 1 to 99"
-  price     | "decimal"         | "From 0 to 100"
+table Entry | keyboard: Literal | range: (Int, Int) {
+  customers | "numeric"         | customers_range
+  rows      | "numeric"         | length_range
+  sheets    | "numeric"         | capacity_range
+  price     | "decimal"         | price_range
 }
 
 pub view PlanDialog(on.close) {
@@ -81,6 +82,8 @@ view PlanFields(plan: Plan) {
 }
 
 view Field(label: Str, name: HtmlName, entry: Entry, value: Str) {
+  (least, most) = entry.range
+
   <div class="setting">
     <label>
       {label}
@@ -92,6 +95,8 @@ view Field(label: Str, name: HtmlName, entry: Entry, value: Str) {
         value={value}
       />
     </label>
-    <small id="accepts-{name}" class="muted">{entry.accepts}</small>
+    <small id="accepts-{name}" class="muted">
+      "From {least.with_commas()} to {most.with_commas()}"
+    </small>
   </div>
 }

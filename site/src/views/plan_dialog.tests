@@ -49,6 +49,10 @@ test "every field that refuses a value says what it accepts" {
     for field in limited {
       expect said_of(tab, field.label).contains(field.range)
       expect tab.attribute(field.label, "aria-invalid") == "true"
+
+      // A number that's out of range gets its type's message too, which has to agree with the hint.
+      shown = texts(tab, ".setting").first_where(it => it.starts_with(field.label)) else ""
+      if wrong < 2 { expect shown.contains("{field.range}.") }
     }
   }
 
