@@ -3,7 +3,7 @@ import ./mailing/run { Run, run_samples }
 import ./rules/money { Money }
 import ./rules/statement { Customer, Row, Statement }
 import ./template/parse { parse }
-import ./template/template { Template }
+import ./template/template { BandKind, Problem, Template }
 
 // The rows are described as "Item 1", "Item 2" and so on.
 pub fn statement_of(opening: Money, rows: [(Str, Money)]) -> Statement {
@@ -26,6 +26,25 @@ pub fn template_of(lines: [Str]) -> Template {
   parsed.template
 }
 
+// Each mistake as "line: message". One that has no line is on line 0.
+pub fn listed(problems: [Problem]) -> List<Text> {
+  problems.map(problem => "{problem.line else 0}: {problem.message}")
+}
+
+// The same, with just the first sentence of each.
+pub fn listed_briefly(problems: [Problem]) -> List<Text> {
+  listed(problems).map(mistake => Text(mistake.cut('.').0))
+}
+
+// The least that a template can have.
+pub const smallest_source =
+  "[row]\n\{amount}\n[brought forward]\n\{balance}\n[carried forward]\n\{balance}"
+
+// A band that has `first`, and then this many lines of wording.
+pub fn plain_band(kind: BandKind, lines: Int, first: Str = "") -> Text {
+  "[{kind.label}]\n{first}{"x\n".repeat(lines)}"
+}
+
 // A page of ten lines, with a one-line header and foot. That leaves eight lines on the first page
 // and seven on the others, less one if a total is carried forward.
 pub const small_source = [
@@ -44,22 +63,6 @@ pub const small_source = [
 // A statement with one group, in which each row is for £1.
 pub fn plain_statement(rows: Size) -> Statement {
   statement_of(0, List.filled(rows, ("Flour", Money.units(100))))
-}
-
-// Where some wording stands on a line of a template.
-pub type Place = running | cell | left | right | title | title_left | title_right
-
-// `other` goes in the cell before it, or on the other side of the >>.
-pub fn Place.line(self, own: Str, other: Str) -> Text {
-  match self {
-    :running => own
-    :cell => "| {other} | {own}"
-    :left => "{own} >> {other}"
-    :right => "{other} >> {own}"
-    :title => "^ {own}"
-    :title_left => "^ {own} >> {other}"
-    :title_right => "^ {other} >> {own}"
-  }
 }
 
 // The balance before each row, and then after the last.

@@ -46,6 +46,12 @@ pub fn without_band(source: Str, kind: BandKind) -> Text {
   before + (rest.cut_text("\n\n").1 else panic("an empty line follows"))
 }
 
+// `decision` is one of the review's buttons.
+pub fn review(tab: BrowserTab, decision: Str) {
+  tab.click("Review the change")
+  tab.click(decision)
+}
+
 // Gives Open a file, which may then ask whether to replace the draft.
 pub fn choose_file(tab: BrowserTab, contents: [u8]) {
   tab.add_file("mine.txt", "text/plain", contents)

@@ -1,6 +1,6 @@
 import json
 import test_tabs { BrowserTab, css, wait }
-import ./page_helpers { open_page, texts, wait_for_counts, write }
+import ./page_helpers { open_page, review, texts, wait_for_counts, write }
 
 with test_tabs
 
@@ -46,8 +46,7 @@ test "whatever its mistake, each way to the approved text gives what was saved" 
   expect tab.downloads().map(file => file.body.utf8_lossy()) == [saved]
 
   tab.click("Draft")
-  tab.click("Review the change")
-  tab.click("Discard the draft")
+  review(tab, "Discard the draft")
   tab.reload()
   wait_for_counts()
   expect tab.value("Template") == saved and is_warned(tab)
@@ -72,8 +71,7 @@ test "the warning goes when another tab approves a mended template" {
   set_time_limit(120s)
   (first, second) = (open_saved(mended, too_narrow), open_page())
   expect is_warned(second)
-  first.click("Review the change")
-  first.click("Approve")
+  review(first, "Approve")
   expect not is_warned(second)
 }
 

@@ -1,5 +1,5 @@
 // The owner's small examples of where pages break, each on sample 1 of its length.
-import ../helpers { template_of }
+import ../helpers { plain_band, smallest_source, template_of }
 import ../rules/money { pounds }
 import ../rules/printing { PrintedPage, print_pages }
 import ../template/template { BandKind }
@@ -7,17 +7,14 @@ import ./awkward { Case, find_awkward }
 import ./run { run_samples }
 import ./samples { Sample }
 
-const bare = "[page]\nlines = 10\nwidth = 30\n[row]\n\{amount}\n[brought forward]\n\{balance}\n[carried forward]\n\{balance}"
-
 const keep = "[page]\nkeep footer = 3"
 const footer = "[footer]\nPay \{closing}"
-
-fn band(kind: BandKind, lines: Size) -> Text { "[{kind.label}]{"\nx".repeat(lines)}" }
 
 data Seen { pages: List<PrintedPage>, findings: List<(Case, Int)> }
 
 fn seen(rows: Int, more: [Str]) -> Seen {
-  (template, statement) = (template_of([bare, more.join("\n")]), Sample { rows }.statement())
+  template = template_of(["[page]\nlines = 10\nwidth = 30", smallest_source, more.join("\n")])
+  statement = Sample { rows }.statement()
   outcome = run_samples(template, [statement]).outcomes[0]
   Seen {
     pages: print_pages(template, statement, outcome.layout),
@@ -46,23 +43,23 @@ test "the footer takes the last three rows with it" {
 }
 
 test "a notice between the rows and the footer goes with them" {
-  found = seen(5, [keep, footer, band(:notice, 5)])
+  found = seen(5, [keep, footer, plain_band(:notice, 5)])
   expect found.count(:row) == [2, 3] and found.pages_with(:parted_keep) == []
 }
 
 test "a keep that fits on no later page is waived, and the page before the break is flagged" {
-  found = seen(5, [keep, footer, band(:notice, 6)])
+  found = seen(5, [keep, footer, plain_band(:notice, 6)])
   expect found.count(:row) == [5, 0] and found.pages_with(:parted_keep) == [1]
   expect found.count(:notice) == [0, 1] and found.count(:footer) == [0, 1]
 }
 
 test "a keep is parted sooner than leave the first page empty" {
-  found = seen(3, [keep, footer, band(:first_header, 7)])
+  found = seen(3, [keep, footer, plain_band(:first_header, 7)])
   expect found.count(:row) == [2, 1] and found.pages_with(:parted_keep) == [1]
 }
 
 test "an optional notice gets in unless it would part a keep" {
-  optional = band(:optional_notice, 6)
+  optional = plain_band(:optional_notice, 6)
   expect seen(3, [keep, footer, optional]).count(:optional_notice) == [1]
 
   refused = seen(5, [keep, footer, optional])
@@ -77,7 +74,7 @@ test "an optional notice is tried with the page numbers that it would need" {
   more: List<Text> = [
     "[page footer]",
     `Harrow & Finch Ltd >> Page {page} of {pages}`,
-    band(:optional_notice, 1),
+    plain_band(:optional_notice, 1),
   ]
   for (rows, pages, notices) in [(64, 9, 1), (65, 9, 0), (66, 11, 1)] {
     found = seen(rows, more)
@@ -91,7 +88,8 @@ test "an optional notice is tried with the page numbers that it would need" {
 
 test "a short optional notice gets in after a tall one, and in the template's order" {
   notices = [
-    band(:optional_notice, 60), band(:notice, 1), band(:optional_notice, 1), band(:notice, 1),
+    plain_band(:optional_notice, 60), plain_band(:notice, 1), plain_band(:optional_notice, 1),
+    plain_band(:notice, 1),
   ]
   found = seen(1, notices)
   expect found.pages[0].bands.map(it => it.position) == [0, 4, 5, 6]
@@ -103,14 +101,14 @@ test "a page's total goes by the pages that an optional notice makes" {
   foot = "[page footer]\n\{page_total}"
   rows = Sample { rows: 8 }.statement().rows
   expect seen(8, [keep, footer, foot]).last_lines() == [pounds(rows.sum(it => it.amount))]
-  expect seen(8, [keep, footer, foot, band(:optional_notice, 2)]).last_lines()
+  expect seen(8, [keep, footer, foot, plain_band(:optional_notice, 2)]).last_lines()
     == [pounds(rows[..5].sum(it => it.amount)), pounds(rows[5..].sum(it => it.amount))]
 }
 
 // With a second digit, the page footer's right side leaves its figure too little room.
 test "an optional notice that would bring on a mistake elsewhere is left out" {
   foot = "[page footer]\n^ \{closing} >> xxxx\{pages}"
-  optional = band(:optional_notice, 1)
+  optional = plain_band(:optional_notice, 1)
   expect seen(56, [foot, optional]).count(:optional_notice) == List.filled(9, 0)
   expect seen(56, [foot.replace("xxxx", "xxx"), optional]).count(:optional_notice)
     == List.filled(9, 0) + [1]

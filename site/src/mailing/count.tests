@@ -1,6 +1,5 @@
-import ../helpers { template_of }
-
-const example: Str = embed "../starter.txt"
+import ../helpers { listed_briefly, template_of }
+import ../starter { first_draft }
 
 fn trial_of(source: Str) -> Trial {
   template = template_of([source])
@@ -9,13 +8,12 @@ fn trial_of(source: Str) -> Trial {
 
 fn mistakes_in(trial: Trial) -> List<Text> {
   :refused(problems) = trial else return []
-  problems.map(problem => "{problem.line else 0}: {problem.message.cut('.').0}")
+  listed_briefly(problems)
 }
 
 test "each sample is counted with its own sheets and cases" {
   set_time_limit(120s)
-  source = example.replace("the day before.\n", "the day before.\nThank you.\n")
-  :counted(count) = trial_of(source) else panic("the example runs")
+  :counted(count) = trial_of(first_draft) else panic("the example runs")
   first = Sample { rows: 56 }.position()
   expect count.samples[first] == SampleResult { sheets: 2, cases: [:footer_alone] }
   expect count.samples[first + 1].sheets == 1

@@ -1,4 +1,4 @@
-import ../helpers { plain_statement, small_source, template_of }
+import ../helpers { listed_briefly, plain_statement, small_source, template_of }
 
 fn sheet_counts(more: Str) -> List<Int> {
   samples = [0, 6, 12, 5].map(rows => plain_statement(rows))
@@ -7,8 +7,9 @@ fn sheet_counts(more: Str) -> List<Int> {
 
 fn problem_with(source: Str) -> Text {
   _ = run_samples(template_of([source]), [plain_statement(1)]) catch refusal {
-    [problem] = refusal.problems() else panic("a band that doesn't fit is reported alone")
-    return "{problem.line else 0}: {problem.message.cut('.').0}"
+    [problem] =
+      listed_briefly(refusal.problems()) else panic("a band that doesn't fit is reported alone")
+    return problem
   }
 
   "none"

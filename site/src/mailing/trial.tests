@@ -1,10 +1,13 @@
 import unicode { display_width }
 import ../helpers {
-  Place, balances_of, groups_of, run_on_tall_enough_pages, small_source, statement_of, template_of,
+  balances_of, groups_of, listed, listed_briefly, smallest_source, run_on_tall_enough_pages,
+  small_source, statement_of, template_of,
 }
+import ../line_helpers { Place, Wording, field_in, source_with_line, written }
 import ../rules/money { Money, pounds }
 import ../rules/printing { print_pages }
 import ../rules/statement { Statement }
+import ../starter { example_source }
 import ../template/parse { parse }
 import ../template/template { BandKind, Field, Problem }
 import ./run { Run, run_samples }
@@ -29,8 +32,9 @@ fn varied_samples() -> List<Statement> {
   })
 }
 
-type Sum = amount | balance | page_total | subtotal | opening | closing
-type Wording = letters(u8) | wide_letter | space | figure(Sum)
+const figure_fields: List<Field> = [:amount, :balance, :page_total, :subtotal, :opening, :closing]
+
+type Figure = Field where figure_fields.has(it)
 type Wordings = List<Wording> where it.size <= 3
 
 // A line that prints a figure. The wording may touch it, and `beside` goes in the other cell or
@@ -39,44 +43,29 @@ data FigureLine {
   kind: BandKind,
   place: Place,
   before: Wordings,
-  sum: Sum,
+  sum: Figure,
   after: Wordings,
   beside: Wordings,
 }
 
-fn written(wordings: [Wording], kind: BandKind) -> Text {
-  wordings
-    .map(wording => match wording {
-      :letters(count) => "x".repeat(count % 32)
-      :wide_letter => "円"
-      :space => " "
-      :figure(sum) => {
-        field = Field.from_name(sum.name) else panic("each sum is a field")
-        "\{{if kind.can_use(field) { sum.name } else { "balance" }}}"
-      }
-    })
-    .join("")
+fn FigureLine.own(self) -> Text {
+  written(@before, @kind, figure_fields)
+    + field_in(@kind, @sum)
+    + written(@after, @kind, figure_fields)
 }
 
-fn FigureLine.own(self) -> Text { written(@before + [:figure(@sum)] + @after, @kind) }
+fn FigureLine.other(self) -> Text { written(@beside, @kind, figure_fields) }
 
-fn FigureLine.text(self) -> Text { @place.line(@own(), written(@beside, @kind)) }
+fn FigureLine.text(self) -> Text { @place.line(@own(), @other()) }
 
-fn source_with(line: FigureLine, width: Int, column: Int) -> Text {
-  var source = "[page]\nlines = 40\nwidth = {width}\ncolumns = * >{column}\n"
-  for kind in BandKind.all {
-    source.add("[{kind.label}]\n")
-    if kind == line.kind { source.add("{line.text()}\n") }
-    if kind == :row { source.add("\{amount}\n") }
-    if kind is :brought | :carried { source.add("\{balance}\n") }
-  }
-
-  source
+fn FigureLine.source(self, width: Int, column: Int) -> Text {
+  source_with_line("lines = 40\nwidth = {width}\ncolumns = * >{column}", @kind, @text())
 }
 
 // Each figure, or piece of one, on a printed line.
 fn figures_in(text: Str) -> List<Text> {
-  spaced = text.replace("x", " ").replace("円", " ").replace("£", " £").replace("- £", " -£")
+  unworded = text.replace("x", " ").replace("円", " ").replace("❤\u{fe0f}", " ")
+  spaced = unworded.replace("£", " £").replace("- £", " -£")
   spaced.words().list().map(word => Text(word))
 }
 
@@ -184,7 +173,7 @@ fn shares(left: Int, right: Int, width: Int) -> (Int, Int) {
 
 // What the widest figure in each cell or side needs, and what it has.
 fn FigureLine.rooms(self, sums: Sums, width: Int, column: Int) -> List<(Int, Int)> {
-  (own, other) = (@own(), written(@beside, @kind))
+  (own, other) = (@own(), @other())
   across = if @place is :title | :title_left | :title_right { width / 2 } else { width }
   if @place is :running | :title { return [(sums.needs(own), across)] }
   if @place == :cell {
@@ -209,7 +198,7 @@ test "a figure prints whole if it has room, and is refused if not" (
   size: u8,
 ) {
   (samples, width, column) = (varied_samples(), 30 + Int(spare) % 30, 2 + Int(size) % 15)
-  source = source_with(line, width, column)
+  source = line.source(width, column)
   expected = line.mistake(samples, width, column)
   run = run_on_tall_enough_pages(template_of([source]), samples) catch refusal {
     [problem] = refusal.problems() else panic("only one line can be too narrow")
@@ -228,8 +217,8 @@ test "a figure that has just enough room is accepted, and one with less isn't" {
   (kind, place) = (each(BandKind.all), each(Place.cell, :title_left, :title_right))
   line = FigureLine { kind, place, before: [], sum: :closing, after: [], beside: [:letters(3)] }
   samples = varied_samples()
-  expect try_source(source_with(line, 32, 12), samples) is :ran(_)
-  expect try_source(source_with(line, 31, 11), samples) is :refused([problem])
+  expect try_source(line.source(32, 12), samples) is :ran(_)
+  expect try_source(line.source(31, 11), samples) is :refused([problem])
     and problem.message.starts_with(`{closing} needs 12 characters and has 11.`)
 }
 
@@ -239,17 +228,14 @@ test "in every band, a page's total needs the room of the widest run of rows" {
   line = FigureLine { kind, place: :cell, before: [], sum: :page_total, after: [], beside: [] }
   rows: List<(Str, Money)> = [("Flour", 900), ("Flour", -900), ("Flour", -900), ("Flour", 900)]
   samples = [Statement { ..statement_of(0, rows), is_overdue: true }]
-  expect try_source(source_with(line, 30, 10), samples) is :ran(_)
-  expect try_source(source_with(line, 30, 9), samples) is :refused([problem])
+  expect try_source(line.source(30, 10), samples) is :ran(_)
+  expect try_source(line.source(30, 9), samples) is :refused([problem])
     and problem.message.starts_with(`{page_total} needs 10 characters and has 9.`)
 }
 
-const example: Str = embed "../starter.txt"
-const least = "[row]\n\{amount}\n[brought forward]\n\{balance}\n[carried forward]\n\{balance}"
-
 fn mistakes_in(source: Str) -> List<Text> {
   :refused(problems) = try_source(source, make_samples(1)) else return []
-  problems.map(problem => "{problem.line else 0}: {problem.message.cut('.').0}")
+  listed_briefly(problems)
 }
 
 // What the sample of `rows` rows prints for the bands of one kind.
@@ -262,8 +248,8 @@ fn printed_lines(source: Str, rows: Int, kind: BandKind) -> List<Text> {
 }
 
 test "each line that's too narrow is listed once, in order, with its widest figure" {
-  expect mistakes_in(example) == []
-  expect mistakes_in(example.replace(">9 >10", ">5 >5")) == [
+  expect mistakes_in(example_source) == []
+  expect mistakes_in(example_source.replace(">9 >10", ">5 >5")) == [
     `30: {opening} needs 9 characters and has 5`,
     `38: {balance} needs 10 characters and has 5`,
     `49: {balance} needs 10 characters and has 5`,
@@ -273,19 +259,19 @@ test "each line that's too narrow is listed once, in order, with its widest figu
 }
 
 test "a title's figure needs room on every sample" {
-  source = "[page]\nwidth = 33\n{least}\n[footer]\n# The slip\n^ To pay >> \{closing}"
+  source = "[page]\nwidth = 33\n{smallest_source}\n[footer]\n# The slip\n^ To pay >> \{closing}"
   expect mistakes_in(source) == [`11: {closing} needs 10 characters and has 9`]
   expect printed_lines(source.replace("33", "34"), 167, :footer) == ["To pay £11,348.45"]
 }
 
 // Of the title's 15 characters, "Bakery" leaves 8, and a longer name leaves 7.
 test "a figure to the left of >> is reported with the least room that it gets" {
-  expect mistakes_in("[subtotal]\n^ \{closing} >> \{group}\n[page]\nwidth = 30\n{least}")
+  expect mistakes_in("[subtotal]\n^ \{closing} >> \{group}\n[page]\nwidth = 30\n{smallest_source}")
     == [`2: {closing} needs 10 characters and has 7`]
 }
 
 test "a narrow column isn't mistaken for a band that's too tall" {
-  source = "[page]\nlines = 10\ncolumns = 2\n{least.replace("\{", "| \{")}"
+  source = "[page]\nlines = 10\ncolumns = 2\n{smallest_source.replace("\{", "| \{")}"
   expect mistakes_in(source) == [
     `5: {amount} needs 7 characters and has 2`,
     `7: {balance} needs 10 characters and has 2`,
@@ -295,7 +281,7 @@ test "a narrow column isn't mistaken for a band that's too tall" {
 
 test "whichever band is made too tall is the one that's pointed to" {
   heading = "[{each(BandKind.all.filter(it => it != :optional_notice)).label}]"
-  source = example.replace(heading, heading + "\n.".repeat(each(48, 54, 200)))
+  source = example_source.replace(heading, heading + "\n.".repeat(each(48, 54, 200)))
   expect try_source(source, make_samples(1)) is :refused([problem])
     and problem.line is some(line)
     and source.lines()[line - 1] == heading
@@ -303,7 +289,7 @@ test "whichever band is made too tall is the one that's pointed to" {
 
 test "an optional notice that's too tall is no mistake, but its figures are still judged" {
   tall = "[optional notice]\nOrder online.{"\nOrder online.".repeat(59)}\n[overdue notice]"
-  source = example.replace("[overdue notice]", tall)
+  source = example_source.replace("[overdue notice]", tall)
   expect mistakes_in(source) == [] and printed_lines(source, 0, :optional_notice) == []
 
   narrow = source.replace("notice]\nOrder online.", "notice]\n| \{closing}")
@@ -316,7 +302,7 @@ test "an optional notice that's too tall is no mistake, but its figures are stil
 
 test "a figure moves whole to the next line, and other words still split" {
   added = "{"x".repeat(60)} \{closing}\n{"x".repeat(70)}\n"
-  source = example.replace("the day before.\n", "the day before.\n{added}")
+  source = example_source.replace("the day before.\n", "the day before.\n{added}")
   expect printed_lines(source, 56, :notice)[4..]
     == ["x".repeat(60), "£2,126.31", "x".repeat(64), "x".repeat(6)]
 }
@@ -331,7 +317,7 @@ test "a skin tone straight after a carried total can't overfill a page" {
 }
 
 const narrow_header =
-  "[page]\ncolumns = 9 12\n[first header]\n| \{balance} | b/f\{balance}\n{least}"
+  "[page]\ncolumns = 9 12\n[first header]\n| \{balance} | b/f\{balance}\n{smallest_source}"
 
 test "the first header's balance only has to fit as the opening one, and leaves no blank line" {
   opening = pounds(make_samples(1)[167].opening)
@@ -348,7 +334,7 @@ test "a header that stands in on the first page keeps room for the widest balanc
 // Every line that's printed, and each page's spare lines, or else the mistakes.
 fn outcome_of(source: Str, samples: [Statement]) -> List<Text> {
   match try_source(source, samples) {
-    :refused(problems) => problems.map(problem => "{problem.line else 0}: {problem.message}")
+    :refused(problems) => listed(problems)
     :ran(run) => List.filled_by(samples.size, at => {
       print_pages(run.template, samples[at], run.outcomes[at].layout)
         .map(page => {
@@ -376,26 +362,26 @@ test "anywhere in the first header, the balance gives what the opening balance d
 ) {
   header = FigureLine { ..line, kind: :first_header, sum: :balance }.text()
   page = "[page]\nlines = 20\nwidth = {30 + Int(spare) % 30}\ncolumns = * >{2 + Int(size) % 15}"
-  expect_same_as_opening(header, "{page}\n{least}", varied_samples())
+  expect_same_as_opening(header, "{page}\n{smallest_source}", varied_samples())
 }
 
 // With room for the widest balance, the header's four lines would be eight, and so the tallest.
 test "and the same band is pointed to when the first page is too full" {
   header = List.filled(4, "{"x".repeat(18)} \{balance}").join("\n")
-  rest = "[page]\nlines = 10\nwidth = 30\n[page footer]{"\n.".repeat(6)}\n{least}"
+  rest = "[page]\nlines = 10\nwidth = 30\n[page footer]{"\n.".repeat(6)}\n{smallest_source}"
   expect_same_as_opening(header, rest, varied_samples()[4..])
 }
 
 test "a page footer of 63 characters fits on a line of 64" {
   wording = "Harrow & Finch Ltd, registered in England, 01234567"
-  source = example.replace("Harrow & Finch Ltd", wording)
+  source = example_source.replace("Harrow & Finch Ltd", wording)
   expect printed_lines(source, 56, :page_footer)
     == ["", "{wording}  Page 1 of 2", "", "{wording}  Page 2 of 2"]
 }
 
 test "page numbers take a second digit's room only in a statement of over nine pages" {
   foot = `Harrow & Finch Ltd >> Page {page} of {pages}`
-  source = "[page]\nlines = 10\nwidth = 30\n{least}\n[page footer]\n{foot}"
+  source = "[page]\nlines = 10\nwidth = 30\n{smallest_source}\n[page footer]\n{foot}"
   expect printed_lines(source, 65, :page_footer)
     == List.filled_by(9, at => "Harrow & Finch Ltd Page {at + 1} of 9")
 

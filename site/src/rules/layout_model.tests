@@ -1,7 +1,6 @@
 // Compares the layout with a slow model of README.md's rules for keeps and optional notices. The
 // model knows only the bands that print, and how many lines each has.
-import ../helpers { statement_of, template_of }
-import ../template/template { BandKind }
+import ../helpers { plain_band, statement_of, template_of }
 import ./flow { Part }
 import ./layout { lay_out }
 import ./money { Money }
@@ -37,28 +36,25 @@ fn Design.row_lines(self) -> Int {
   if @is_row_tall { 2 } else { 1 }
 }
 
-fn band(kind: BandKind, lines: Int, first: Str = "") -> Text {
-  "[{kind.label}]\n{first}{"x\n".repeat(lines)}"
-}
-
 // The notices come first, so that each one's position is its position among the notices.
 fn Design.source(self) -> Text {
-  notices =
-    @notices.map(it => band(if it.is_optional { :optional_notice } else { :notice }, it.lines))
+  notices = @notices.map(
+    it => plain_band(if it.is_optional { :optional_notice } else { :notice }, it.lines)
+  )
   notices.join("")
     + [
       "[page]\nlines = {@lines()}\nsides = {if @is_two_sided { 2 } else { 1 }}",
       "keep heading = {max(1, @keep_heading)}",
       "keep subtotal = {@keep_subtotal}\nkeep footer = {@keep_footer}",
-      band(:first_header, @first_header),
-      band(:header, @header),
-      band(:brought, 0, first: "\{balance}"),
-      band(:group, @heading),
-      band(:continued, @continued),
-      band(:row, @row_lines() - 1, first: "\{amount}\n"),
-      band(:subtotal, @subtotal),
-      band(:carried, @carried, first: "\{balance}\n"),
-      band(:footer, @footer),
+      plain_band(:first_header, @first_header),
+      plain_band(:header, @header),
+      plain_band(:brought, 0, first: "\{balance}"),
+      plain_band(:group, @heading),
+      plain_band(:continued, @continued),
+      plain_band(:row, @row_lines() - 1, first: "\{amount}\n"),
+      plain_band(:subtotal, @subtotal),
+      plain_band(:carried, @carried, first: "\{balance}\n"),
+      plain_band(:footer, @footer),
     ].join("\n")
 }
 

@@ -1,4 +1,5 @@
-import ../helpers { Place, plain_statement, template_of }
+import ../helpers { plain_statement, template_of }
+import ../line_helpers { Place, source_with_line }
 import ../template/template { BandKind }
 import ./layout { lay_out }
 import ./printing { print_pages }
@@ -9,18 +10,8 @@ data NumberedLine { kind: BandKind, place: Place, own: u8, other: u8, is_figure_
 fn NumberedLine.source(self) -> Text {
   figure = if @is_figure_beside { `{closing}` } else { "" }
   own = "{"x".repeat(@own % 28)} \{page}/\{pages}"
-  var source = "[page]\nlines = 20\nwidth = 30\ncolumns = * 12\n"
-  for kind in BandKind.all {
-    source.add("[{kind.label}]\n")
-    if kind == @kind {
-      source.add("{@place.line(own, "x".repeat(@other % 12) + figure)}\n")
-    }
-
-    if kind == :row { source.add("\{amount}\n.\n.\n.\n.\n.\n") }
-    if kind is :brought | :carried { source.add("\{balance}\n") }
-  }
-
-  source
+  line = @place.line(own, "x".repeat(@other % 12) + figure)
+  source_with_line("lines = 20\nwidth = 30\ncolumns = * 12", @kind, line, row_gap: 5)
 }
 
 // The same template, with that many digits typed in place of each page number.

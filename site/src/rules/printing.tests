@@ -1,8 +1,9 @@
 import unicode { display_width }
 import ../helpers {
-  Place, balances_of, groups_of, plain_statement, run_on_tall_enough_pages, small_source,
-  statement_of, template_of,
+  balances_of, groups_of, plain_statement, run_on_tall_enough_pages, small_source, statement_of,
+  template_of,
 }
+import ../line_helpers { Place, Wording, written }
 import ../template/template { BandKind, Field }
 import ./money { Money, pounds }
 
@@ -89,26 +90,13 @@ test "what's printed keeps the rules" (rows: List<(Group, i32)>, lines: u8, padd
   expect seen == rows.size
 }
 
-type Wording = letters(u8) | space | wide_letter | heart | field(Field)
 type Wordings = List<Wording> where it.size <= 4
 
 // A band's first line lists its fields, and this is its second.
 data Design { place: Place, own: Wordings, other: Wordings }
 
-fn written(wordings: [Wording], kind: BandKind) -> Text {
-  wordings
-    .map(wording => match wording {
-      :letters(count) => "x".repeat(count % 32)
-      :space => " "
-      :wide_letter => "円"
-      :heart => "❤\u{fe0f}"
-      :field(field) => "\{{if kind.can_use(field) { field.name } else { "balance" }}}"
-    })
-    .join("")
-}
-
 fn Design.line(self, kind: BandKind) -> Text {
-  @place.line("o{written(@own, kind)}", written(@other, kind))
+  @place.line("o{written(@own, kind, Field.all)}", written(@other, kind, Field.all))
 }
 
 fn listed_fields(kind: BandKind) -> Text {

@@ -1,11 +1,10 @@
-const least = "[row]\n\{amount}\n[brought forward]\n\{balance}\n[carried forward]\n\{balance}\n"
+import ../helpers { listed, smallest_source }
+import ../starter { example_source }
 
-fn problems_in(source: Str) -> List<Text> {
-  parse(source).problems.map(problem => "{problem.line else 0}: {problem.message}")
-}
+fn problems_in(source: Str) -> List<Text> { listed(parse(source).problems) }
 
 test "a band keeps its inner blank lines, and knows where it's defined" {
-  parsed = parse("# A comment\n[Notice]\nOne\n\n# Another\nTwo\n.\n\n\n{least}")
+  parsed = parse("# A comment\n[Notice]\nOne\n\n# Another\nTwo\n.\n\n\n{smallest_source}")
   expect parsed.problems == []
   notice = parsed.template.bands[0]
   expect (notice.kind, notice.first_line, notice.last_line) == (:notice, 2, 7)
@@ -20,31 +19,33 @@ test "a band's first words come from its first line that has any" {
     (">> 1 2 3 4 5 6 7", some("1 2 3 4 5 6…")),
     (".\n~~~", none),
   )
-  parsed = parse("[optional notice]\n{body}\n[page]\ncolumns = 9 9 9\n{least}")
+  parsed = parse("[optional notice]\n{body}\n[page]\ncolumns = 9 9 9\n{smallest_source}")
   expect parsed.problems == [] and parsed.template.bands[0].first_words() == words
 }
 
 test "the page's settings can come in any order" {
-  paper =
-    parse("[page]\ncolumns = 6 * >9\n\nwidth=40\nlines = 20\nsides = 1\n{least}").template.paper
+  paper = parse(
+    "[page]\ncolumns = 6 * >9\n\nwidth=40\nlines = 20\nsides = 1\n{smallest_source}"
+  ).template.paper
   expect (paper.lines, paper.width, paper.sides) == (20, 40, :one)
   expect paper.columns.map(it => (it.width, it.is_right_aligned))
     == [(6, false), (23, false), (9, true)]
 }
 
 test "a bad setting is explained" {
-  expect problems_in("[page]\nlines = 9\nsides = two\nheight = 3\ncolumns = * *\n{least}") == [
-    "2: Set lines to a whole number from 10 to 120.",
-    "3: Set sides to a whole number from 1 to 2.",
-    "4: Set lines, width, sides, columns, keep heading, keep subtotal or keep footer here, as in lines = 54.",
-    "5: Give each column a width from 2 to 64, or * for just one of them.",
-  ]
+  expect problems_in("[page]\nlines = 9\nsides = two\nheight = 3\ncolumns = * *\n{smallest_source}")
+    == [
+      "2: Set lines to a whole number from 10 to 120.",
+      "3: Set sides to a whole number from 1 to 2.",
+      "4: Set lines, width, sides, columns, keep heading, keep subtotal or keep footer here, as in lines = 54.",
+      "5: Give each column a width from 2 to 64, or * for just one of them.",
+    ]
 }
 
 test "each keep is read, up to either end of its range" {
   for (heading, subtotal, footer) in [(1, 0, 9), (9, 4, 0), (2, 9, 3)] {
     keeps = "keep heading = {heading}\nkeep subtotal={subtotal}\nkeep footer = {footer}"
-    parsed = parse("[page]\n{keeps}\n{least}")
+    parsed = parse("[page]\n{keeps}\n{smallest_source}")
     kept = parsed.template.paper.kept
     expect parsed.problems == []
     expect (kept.heading, kept.subtotal, kept.footer) == (heading, subtotal, footer)
@@ -54,7 +55,7 @@ test "each keep is read, up to either end of its range" {
 test "any other value of a keep is a mistake that gives the range" {
   (heading, subtotal, footer) = each(("0", "two", "10"), ("10", "-1", ""), ("1.5", "10", "-1"))
   keeps = "keep heading = {heading}\nkeep subtotal = {subtotal}\nkeep footer = {footer}"
-  expect problems_in("[page]\n{keeps}\n{least}") == [
+  expect problems_in("[page]\n{keeps}\n{smallest_source}") == [
     "2: Set keep heading to a whole number from 1 to 9.",
     "3: Set keep subtotal to a whole number from 0 to 9.",
     "4: Set keep footer to a whole number from 0 to 9.",
@@ -62,13 +63,15 @@ test "any other value of a keep is a mistake that gives the range" {
 }
 
 test "columns may fill the width, but not pass it" {
-  expect problems_in("[page]\ncolumns = 31 32\n{least}") == []
-  expect problems_in("[page]\ncolumns = {each("32 32", "62 *")}\n{least}")
+  expect problems_in("[page]\ncolumns = 31 32\n{smallest_source}") == []
+  expect problems_in("[page]\ncolumns = {each("32 32", "62 *")}\n{smallest_source}")
     == ["2: These columns don't fit in a width of 64."]
 }
 
 test "every mistake is reported, in the order of its line" {
-  expect problems_in("Hello\n[heder]\n[footer]\n\{oops}\n[footer]\n[notice]\n[notice]\n{least}")
+  expect problems_in(
+    "Hello\n[heder]\n[footer]\n\{oops}\n[footer]\n[notice]\n[notice]\n{smallest_source}"
+  )
     == [
       "1: Put this under a band, such as [header].",
       "2: There's no band called [heder].",
@@ -99,7 +102,7 @@ test "any text can be read" (before: Text, within: Text) {
 }
 
 test "an indented [overdue notice] doesn't join the notice that everyone gets" {
-  expect problems_in("[notice]\n  Thank you\n  [overdue notice]\n  Pay up\n{least}")
+  expect problems_in("[notice]\n  Thank you\n  [overdue notice]\n  Pay up\n{smallest_source}")
     == ["3: Write [overdue notice] on a line of its own, with nothing before or after it."]
 }
 
@@ -109,17 +112,15 @@ test "a slip around a band's name never gives its lines to the band above" {
   closing = each("]", " ]", "] ", "]\u{a0}", "]\u{200b}", "] # late", "]:", "] Pay up", "}", "")
   if opening == "" and closing == "" { return }  // That's only wording.
 
-  parsed = parse("[notice]\nThank you\n{opening}{name}{closing}\nlines = 20\n{least}")
+  parsed = parse("[notice]\nThank you\n{opening}{name}{closing}\nlines = 20\n{smallest_source}")
   expect parsed.template.bands[0].lines.size == 1
 }
 
 test "other wording in brackets is printed" {
   wording = each(` [Page {page}]`, "[See over] for more", "See [notice]", "* [Notice]", "Notice")
-  parsed = parse("[notice]\n{wording}\n{least}")
+  parsed = parse("[notice]\n{wording}\n{smallest_source}")
   expect parsed.problems == [] and parsed.template.bands[0].lines.size == 1
 }
-
-const example: Str = embed "../starter.txt"
 
 // The first visit's draft has one more line than the example, above its settings.
 fn lines_blamed(source: Str) -> List<Int> {
@@ -127,10 +128,10 @@ fn lines_blamed(source: Str) -> List<Int> {
 }
 
 test "a typo in the columns is one mistake, and not one for each line that has cells" {
-  typo = example.replace(">9 >10", ">9 >1o")
+  typo = example_source.replace(">9 >10", ">9 >1o")
   expect lines_blamed(typo) == [20]
   expect lines_blamed(typo.replace(`{date}`, `{dat}`)) == [20, 50]
-  expect lines_blamed(example.replace("columns = 6 5 * >9 >10\n", ""))
+  expect lines_blamed(example_source.replace("columns = 6 5 * >9 >10\n", ""))
     == [29, 30, 35, 38, 49, 52, 56]
 }
 
@@ -160,10 +161,10 @@ test "while the columns have a mistake, other lines have just those that they'd 
       ((cells, is_title)) => "{if is_title { "^ " } else { "" }}| {cells.map(written).join(" | ")}"
     )
     .join("\n")
-  with_room = problems_in("[page]\n\ncolumns = 2 2 2 2 2 2\n[notice]\n{notice}\n{least}")
+  with_room = problems_in("[page]\n\ncolumns = 2 2 2 2 2 2\n[notice]\n{notice}\n{smallest_source}")
   for earlier in ["", "columns = 6"] {
     for setting in bad_columns {
-      found = problems_in("[page]\n{earlier}\n{setting}\n[notice]\n{notice}\n{least}")
+      found = problems_in("[page]\n{earlier}\n{setting}\n[notice]\n{notice}\n{smallest_source}")
       expect found[0].starts_with("3: ") and found[1..] == with_room
     }
   }
@@ -173,7 +174,7 @@ test "a mistake in another setting doesn't excuse a line with too many cells" {
   setting =
     each("lines = 9", "width = 6o", "sides = 3", "height = 3", "colour = red", "keep subtotal 2")
   columns = each("", "columns = 6")
-  found = problems_in("[page]\n{setting}\n{columns}\n[notice]\n| a | b\n{least}")
+  found = problems_in("[page]\n{setting}\n{columns}\n[notice]\n| a | b\n{smallest_source}")
   expect found.size == 2 and found[1].starts_with("5: This line has 2 cells")
 }
 
@@ -187,11 +188,12 @@ test "only a comment is skipped, and any other line is used or is a mistake" {
 
   // Outside a band, nothing but a setting can be used, and none of these is one.
   for above in ["", "[page]"] {
-    is_blamed = parse("{above}\n{line}\n{least}").problems.any(problem => problem.line == 2)
+    is_blamed =
+      parse("{above}\n{line}\n{smallest_source}").problems.any(problem => problem.line == 2)
     expect is_blamed == not (is_comment or line.is_blank())
   }
 
-  parsed = parse("[notice]\n{line}\nLast\n{least}")
+  parsed = parse("[notice]\n{line}\nLast\n{smallest_source}")
   is_used = parsed.template.bands[0].lines.any(it => it.number == 2)
   expect (is_used or parsed.problems.any(problem => problem.line == 2)) == not is_comment
 }
@@ -225,7 +227,7 @@ test "a setting is a mistake on each line that gives it again, whatever its valu
     }
   }
 
-  found = problems_in("{source.join("\n")}\n{least}")
+  found = problems_in("{source.join("\n")}\n{smallest_source}")
   expect found.size == expected.size
   for at, start in expected { expect found[at].starts_with(start) }
 }
@@ -255,15 +257,15 @@ test "a soft hyphen anywhere, or a no-break space at a line's end, changes nothi
   lines: List<Pasted>,
 ) {
   for above in ["", "[page]", "[notice]"] {
-    expect parse("{above}\n{lines.map(line => line.text()).join("\n")}\n{least}")
-      == parse("{above}\n{lines.map(line => line.plain()).join("\n")}\n{least}")
+    expect parse("{above}\n{lines.map(line => line.text()).join("\n")}\n{smallest_source}")
+      == parse("{above}\n{lines.map(line => line.plain()).join("\n")}\n{smallest_source}")
   }
 }
 
 test "a no-break space stays wherever else it is" {
   line = each("\u{a0}a", "1\u{a0}May", "#\u{a0}1", "*\u{a0}a", "a\u{a0}\u{a0}.")
-  expect parse("[notice]\n{line}\n{least}").template.bands[0].lines.map(it => it.content)
+  expect parse("[notice]\n{line}\n{smallest_source}").template.bands[0].lines.map(it => it.content)
     == [:across([:words(line)], [])]
-  expect parse("[notice]\na\u{a0}>>\u{a0}b\n{least}").template.bands[0].lines[0].content
+  expect parse("[notice]\na\u{a0}>>\u{a0}b\n{smallest_source}").template.bands[0].lines[0].content
     == :across([:words("a\u{a0}")], [:words("\u{a0}b")])
 }

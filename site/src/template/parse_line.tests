@@ -1,4 +1,5 @@
-import ../helpers { Place, characters_of }
+import ../helpers { characters_of }
+import ../line_helpers { Place }
 
 fn mistake_in(text: Str, kind: BandKind) -> Text {
   _ = parse_line(text, kind, 2) catch mistake { return mistake.message }

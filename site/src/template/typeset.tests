@@ -1,5 +1,6 @@
 import unicode
-import ../helpers { Place, characters_of, statement_of }
+import ../helpers { characters_of, statement_of }
+import ../line_helpers { Place }
 import ../rules/spots { BalanceRoom }
 import ./parse { parse }
 import ./parse_line { parse_line }

@@ -1,13 +1,12 @@
 import test_tabs { BrowserTab, css }
-import ../page_helpers { flat_source, open_page, open_small_mailing, texts, write }
+import ../page_helpers { flat_source, open_page, open_small_mailing, review, texts, write }
 
 with test_tabs
 
 test "the bars show who gets which envelope, and who gains a sheet" {
   set_time_limit(120s)
   tab = open_small_mailing()
-  tab.click("Review the change")
-  tab.click("Approve")
+  review(tab, "Approve")
 
   // Four pages hold up to 20 rows, and eight hold up to 40.
   expect ["dl", "c5", "c4"].map(size => tab.count(css(".bar.in-{size}"))) == [21, 20, 140]
@@ -71,8 +70,7 @@ test "a bar is coloured in proportion to its customers" {
 
   // Taking the line out again saves the same customers a sheet.
   approved = tab.value("Template").replace("Thank you for your continued custom.\n", "")
-  tab.click("Review the change")
-  tab.click("Approve")
+  review(tab, "Approve")
   write(tab, approved)
   expect parts_of(tab, 56, 2_538) == [("in-dl", 1_523), ("in-c5", 761), ("loses", 254)]
   expect texts(tab, ".chart li") == ["DL", "C5", "C4", "Fewer sheets"]

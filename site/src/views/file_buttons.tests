@@ -1,5 +1,5 @@
 import test_tabs { css, wait }
-import ../page_helpers { choose_file, flat_source, open_page, texts }
+import ../page_helpers { choose_file, flat_source, open_page, review, texts }
 
 with test_tabs
 
@@ -65,8 +65,7 @@ test "starting over brings back both versions of the example" {
   set_time_limit(120s)
   tab = open_page()
   headline = texts(tab, ".headline")
-  tab.click("Review the change")
-  tab.click("Approve")
+  review(tab, "Approve")
   tab.type("Template", "oops")
   tab.click("Start over")
   tab.click("Go back")

@@ -1,14 +1,9 @@
-import test_tabs { BrowserTab, css }
-import ../page_helpers { flat_source, open_page, open_small_mailing, texts, write }
+import test_tabs { css }
+import ../page_helpers { flat_source, open_page, open_small_mailing, review, texts, write }
 
 with test_tabs
 
 const with_notice = "{flat_source}\n[notice]\nOne\nTwo\nThree\nFour"
-
-fn review(tab: BrowserTab, decision: Str) {
-  tab.click("Review the change")
-  tab.click(decision)
-}
 
 // The statements of 30, 37 and 77 rows gain a sheet. Those with a blank side just fill it.
 test "a notice adds sheets, and taking it out again saves them" {

@@ -2,7 +2,7 @@
 import json
 import random
 import test_tabs { BrowserTab, css, wait }
-import ../page_helpers { choose_file, flat_source, open_page, texts }
+import ../page_helpers { choose_file, flat_source, open_page, review, texts }
 
 with test_tabs
 
@@ -13,11 +13,6 @@ fn delete_last_line(tab: BrowserTab) {
 fn paste_over(tab: BrowserTab, source: Str) {
   tab.press_in("Template", "ctrl+a")
   tab.paste("Template", source)
-}
-
-fn discard(tab: BrowserTab) {
-  tab.click("Review the change")
-  tab.click("Discard the draft")
 }
 
 fn start_over(tab: BrowserTab) {
@@ -34,7 +29,7 @@ test "Undo after discarding doesn't add a deleted line to the approved text" {
   set_time_limit(120s)
   tab = open_page()
   delete_last_line(tab)
-  discard(tab)
+  review(tab, "Discard the draft")
   undo_and_count(tab)
   expect tab.value("Template").count("Harrow & Finch Ltd >>") == 1
   expect tab.is_visible("No changes yet")
@@ -63,7 +58,7 @@ test "Undo after discarding a pasted template doesn't put one template under ano
   set_time_limit(120s)
   tab = open_page()
   paste_over(tab, flat_source)
-  discard(tab)
+  review(tab, "Discard the draft")
   undo_and_count(tab)
   expect texts(tab, ".problems li") == [] and tab.is_visible("No changes yet")
 }
@@ -84,7 +79,7 @@ type Replacement = discarded | started_over | opened | mended | from_another_tab
 
 fn Replacement.make(self, tab: BrowserTab) {
   match self {
-    :discarded => discard(tab)
+    :discarded => review(tab, "Discard the draft")
     :started_over => start_over(tab)
     :opened => choose_file(tab, "# Opened\n{flat_source}\n")
     :mended => tab.click("Mend it as the draft")
@@ -132,7 +127,7 @@ test "however the draft is replaced, Undo and Redo only give a text that it had"
 test "typing can be undone and redone, even after a look at the approved template" {
   set_time_limit(300s)
   tab = open_page()
-  discard(tab)
+  review(tab, "Discard the draft")
   for change in Edit.all {
     before = tab.value("Template")
     change.make(tab)
@@ -247,8 +242,7 @@ test "an edit can still be undone and redone once it's been approved" {
   example = tab.value("Template")
   delete_last_line(tab)
   wait(1s)
-  tab.click("Review the change")
-  tab.click("Approve")
+  review(tab, "Approve")
   undo_and_count(tab)
   expect tab.value("Template") == example and texts(tab, ".headline") == ["+6,580 sheets"]
   tab.press("ctrl+y")
