@@ -36,6 +36,8 @@ pub fn listed_briefly(problems: [Problem]) -> List<Text> {
   listed(problems).map(mistake => Text(mistake.cut('.').0))
 }
 
+pub fn problems_in(source: Str) -> List<Text> { listed(parse(source).problems) }
+
 // The least that a template can have.
 pub const smallest_source =
   "[row]\n\{amount}\n[brought forward]\n\{balance}\n[carried forward]\n\{balance}"
@@ -63,6 +65,17 @@ pub const small_source = [
 // A statement with one group, in which each row is for £1.
 pub fn plain_statement(rows: Size) -> Statement {
   statement_of(0, List.filled(rows, ("Flour", Money.units(100))))
+}
+
+// Their figures are from 5 to 13 characters wide, and all but the first run over a page break.
+pub fn varied_samples() -> List<Statement> {
+  [0, 7, -4_321, 54_321, -654_321].map(pence => {
+    rows = List.filled_by(if pence == 0 { 0 } else { 45 }, at => {
+      (if at < 2 { "Flour" } else { "Dairy" }, Money.units(pence))
+    })
+
+    Statement { ..statement_of(Money.units(3 * pence), rows), is_overdue: true }
+  })
 }
 
 // The balance before each row, and then after the last.

@@ -49,3 +49,34 @@ pub fn source_with_line(settings: Str, kind: BandKind, line: Str, row_gap: Size 
 
   source
 }
+
+const figure_fields: List<Field> = [:amount, :balance, :page_total, :subtotal, :opening, :closing]
+
+pub type Figure = Field where figure_fields.has(it)
+
+pub type FewWordings = List<Wording> where it.size <= 3
+
+// A line that prints a figure. The wording may touch it, and `beside` goes in the other cell or
+// side.
+pub data FigureLine {
+  kind: BandKind,
+  place: Place,
+  before: FewWordings,
+  sum: Figure,
+  after: FewWordings,
+  beside: FewWordings,
+}
+
+pub fn FigureLine.own(self) -> Text {
+  written(@before, @kind, figure_fields)
+    + field_in(@kind, @sum)
+    + written(@after, @kind, figure_fields)
+}
+
+pub fn FigureLine.other(self) -> Text { written(@beside, @kind, figure_fields) }
+
+pub fn FigureLine.text(self) -> Text { @place.line(@own(), @other()) }
+
+pub fn FigureLine.source(self, width: Int, column: Int) -> Text {
+  source_with_line("lines = 40\nwidth = {width}\ncolumns = * >{column}", @kind, @text())
+}

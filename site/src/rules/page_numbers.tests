@@ -1,5 +1,7 @@
-import ../helpers { plain_statement, template_of }
+import ../helpers { plain_statement, small_source, smallest_source, template_of }
 import ../line_helpers { Place, source_with_line }
+import ../mailing/run_helpers { printed_lines, problem_with }
+import ../starter { example_source }
 import ../template/template { BandKind }
 import ./layout { lay_out }
 import ./printing { print_pages }
@@ -60,4 +62,30 @@ test "page numbers take just the room of the digits that their statement needs" 
       expect page.spare_lines >= 0 and used + page.spare_lines == 20
     }
   }
+}
+
+test "a page footer of 63 characters fits on a line of 64" {
+  wording = "Harrow & Finch Ltd, registered in England, 01234567"
+  source = example_source.replace("Harrow & Finch Ltd", wording)
+  expect printed_lines(source, 56, :page_footer)
+    == ["", "{wording}  Page 1 of 2", "", "{wording}  Page 2 of 2"]
+}
+
+test "page numbers take a second digit's room only in a statement of over nine pages" {
+  foot = `Harrow & Finch Ltd >> Page {page} of {pages}`
+  source = "[page]\nlines = 10\nwidth = 30\n{smallest_source}\n[page footer]\n{foot}"
+  expect printed_lines(source, 65, :page_footer)
+    == List.filled_by(9, at => "Harrow & Finch Ltd Page {at + 1} of 9")
+
+  wrapped = printed_lines(source, 66, :page_footer)
+  expect wrapped.size == 22 and wrapped.chunks(2).all(lines => lines[1] == "Ltd")
+}
+
+// A fourth digit would wrap the page's foot, and push it off the paper.
+test "a statement can have 999 pages, and no more" {
+  source = small_source.replace(`Page {page} of {pages}`, "{"x".repeat(26)} \{pages}")
+  full_page = "\n[notice]\n.\n.\n.\n."
+  expect problem_with(source + full_page.repeat(999)) == "none"
+  expect problem_with(source + full_page.repeat(1000))
+    == "0: A statement would have more than 999 pages"
 }

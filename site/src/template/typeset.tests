@@ -55,7 +55,7 @@ test "page numbers and a carried total can't change a band's height" {
   expect set(line, spot: short).size == set(line, spot: long).size
 }
 
-test "nor can a carried total that's part of a longer word" {
+test "a carried total that's part of a longer word can't change a band's height" {
   line = "{"x".repeat(each(15..35))}\{balance} {"x".repeat(each(15..31))}"
   short = Spot { balance: 0, balance_room: :widest, widest_balance: 10 }
   long = Spot { balance: -3669, balance_room: :widest, widest_balance: 10 }
@@ -63,7 +63,7 @@ test "nor can a carried total that's part of a longer word" {
 }
 
 // The proof that no printed page overflows stops at this.
-test "nor can either of them, or a page's total, in any other place on a line" {
+test "no page number, carried total or page's total changes a height, in any place on a line" {
   (field, gap) = (each(`{page}`, `{pages}`, `{balance}`, `{page_total}`), each("", " ", "円"))
   own = "{"x".repeat(each(0..31))}{gap}{field}{gap}x"
   line = each(Place.all).line(own, each("", "x x x x x"))
@@ -81,14 +81,14 @@ test "nor can either of them, or a page's total, in any other place on a line" {
 }
 
 // Only its balance may be split from the room that's kept for it.
-test "nor can a page's total in the first header" {
+test "a page's total can't change the height of the first page's header" {
   own = "{"x".repeat(each(0..31))}{each("", " ")}\{page_total}{each("", " ")}x"
   line = each(Place.all).line(own, each("", "x x x x x"))
   short = Spot { balance: 0, balance_room: each(BalanceRoom.exact, :spare), page_total_width: 10 }
   expect set(line, spot: short).size == set(line, spot: Spot { ..short, page_total: -3669 }).size
 }
 
-test "nor can they beside any character that's accepted there" {
+test "a page number or a carried total keeps its width beside any character that's accepted" {
   set_time_limit(120s)
   short = Spot { balance: 0, balance_room: :widest, widest_balance: 10, page_digits: 3 }
   long = Spot { ..short, balance: -3669, page: 999 }

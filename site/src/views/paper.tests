@@ -44,7 +44,7 @@ test "the right notice is found, even while the pages are out of date" {
   expect is_stripe_at(tab, "[NOTICE]")
 }
 
-test "and even if the draft with the mistake has a new notice before it" {
+test "the right notice is found, even if a draft with a mistake has a new one before it" {
   set_time_limit(120s)
   tab = open_page()
   notices = "[notice]\nFirst\n[NOTICE]\nSecond"

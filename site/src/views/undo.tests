@@ -35,7 +35,7 @@ test "Undo after discarding doesn't add a deleted line to the approved text" {
   expect tab.is_visible("No changes yet")
 }
 
-test "nor does it after starting over" {
+test "Undo after starting over doesn't add a deleted line to the example" {
   set_time_limit(120s)
   tab = open_page()
   delete_last_line(tab)
@@ -44,7 +44,7 @@ test "nor does it after starting over" {
   expect texts(tab, ".headline") == ["+3,087 sheets"]
 }
 
-test "nor does it add one to a file that's been opened" {
+test "Undo after opening a file doesn't add a deleted line to it" {
   set_time_limit(120s)
   tab = open_page()
   delete_last_line(tab)

@@ -1,66 +1,17 @@
+// A figure prints whole, or its line is a mistake.
 import unicode { display_width }
 import ../helpers {
-  balances_of, groups_of, listed, listed_briefly, smallest_source, run_on_tall_enough_pages,
-  small_source, statement_of, template_of,
+  balances_of, groups_of, run_on_tall_enough_pages, small_source, smallest_source, statement_of,
+  template_of, varied_samples,
 }
-import ../line_helpers { Place, Wording, field_in, source_with_line, written }
+import ../line_helpers { FigureLine, Place }
 import ../rules/money { Money, pounds }
 import ../rules/printing { print_pages }
 import ../rules/statement { Statement }
 import ../starter { example_source }
-import ../template/parse { parse }
-import ../template/template { BandKind, Field, Problem }
-import ./run { Run, run_samples }
-import ./samples { make_samples }
-
-type Tried = ran(Run) | refused(List<Problem>)
-
-fn try_source(source: Str, samples: [Statement]) -> Tried {
-  parsed = parse(source)
-  if not parsed.problems.is_empty() { return :refused(parsed.problems) }
-  :ran(run_samples(parsed.template, samples) catch refusal { return :refused(refusal.problems()) })
-}
-
-// Their figures are from 5 to 13 characters wide, and all but the first run over a page break.
-fn varied_samples() -> List<Statement> {
-  [0, 7, -4_321, 54_321, -654_321].map(pence => {
-    rows = List.filled_by(if pence == 0 { 0 } else { 45 }, at => {
-      (if at < 2 { "Flour" } else { "Dairy" }, Money.units(pence))
-    })
-
-    Statement { ..statement_of(Money.units(3 * pence), rows), is_overdue: true }
-  })
-}
-
-const figure_fields: List<Field> = [:amount, :balance, :page_total, :subtotal, :opening, :closing]
-
-type Figure = Field where figure_fields.has(it)
-type Wordings = List<Wording> where it.size <= 3
-
-// A line that prints a figure. The wording may touch it, and `beside` goes in the other cell or
-// side.
-data FigureLine {
-  kind: BandKind,
-  place: Place,
-  before: Wordings,
-  sum: Figure,
-  after: Wordings,
-  beside: Wordings,
-}
-
-fn FigureLine.own(self) -> Text {
-  written(@before, @kind, figure_fields)
-    + field_in(@kind, @sum)
-    + written(@after, @kind, figure_fields)
-}
-
-fn FigureLine.other(self) -> Text { written(@beside, @kind, figure_fields) }
-
-fn FigureLine.text(self) -> Text { @place.line(@own(), @other()) }
-
-fn FigureLine.source(self, width: Int, column: Int) -> Text {
-  source_with_line("lines = 40\nwidth = {width}\ncolumns = * >{column}", @kind, @text())
-}
+import ../template/template { BandKind }
+import ./run { Run }
+import ./run_helpers { mistakes_in, printed_lines, try_source }
 
 // Each figure, or piece of one, on a printed line.
 fn figures_in(text: Str) -> List<Text> {
@@ -172,22 +123,24 @@ fn shares(left: Int, right: Int, width: Int) -> (Int, Int) {
 }
 
 // What the widest figure in each cell or side needs, and what it has.
-fn FigureLine.rooms(self, sums: Sums, width: Int, column: Int) -> List<(Int, Int)> {
-  (own, other) = (@own(), @other())
-  across = if @place is :title | :title_left | :title_right { width / 2 } else { width }
-  if @place is :running | :title { return [(sums.needs(own), across)] }
-  if @place == :cell {
+fn rooms_on(line: FigureLine, sums: Sums, width: Int, column: Int) -> List<(Int, Int)> {
+  (own, other) = (line.own(), line.other())
+  across = if line.place is :title | :title_left | :title_right { width / 2 } else { width }
+  if line.place is :running | :title { return [(sums.needs(own), across)] }
+  if line.place == :cell {
     return [(sums.needs(other), width - 1 - column), (sums.needs(own), column)]
   }
 
-  (left, right) = if @place is :left | :title_left { (own, other) } else { (other, own) }
+  (left, right) = if line.place is :left | :title_left { (own, other) } else { (other, own) }
   has = shares(sums.length(left.trim_end()), sums.length(right.trim()), across)
   [(sums.needs(left), has.0), (sums.needs(right), has.1)]
 }
 
 // How the line's mistake should be worded, if it has one.
-fn FigureLine.mistake(self, samples: [Statement], width: Int, column: Int) -> Text? {
-  rooms = samples.flat_map(it => judged_sums(@kind, it)).flat_map(it => @rooms(it, width, column))
+fn mistake_on(line: FigureLine, samples: [Statement], width: Int, column: Int) -> Text? {
+  rooms = samples
+    .flat_map(it => judged_sums(line.kind, it))
+    .flat_map(it => rooms_on(line, it, width, column))
   (needs, has) = try rooms.filter(it => it.0 > it.1).max_by(it => (it.0, -it.1))
   "needs {needs} characters and has {has}."
 }
@@ -199,7 +152,7 @@ test "a figure prints whole if it has room, and is refused if not" (
 ) {
   (samples, width, column) = (varied_samples(), 30 + Int(spare) % 30, 2 + Int(size) % 15)
   source = line.source(width, column)
-  expected = line.mistake(samples, width, column)
+  expected = mistake_on(line, samples, width, column)
   run = run_on_tall_enough_pages(template_of([source]), samples) catch refusal {
     [problem] = refusal.problems() else panic("only one line can be too narrow")
     expect expected is some(mistake) and problem.message.contains(mistake)
@@ -231,20 +184,6 @@ test "in every band, a page's total needs the room of the widest run of rows" {
   expect try_source(line.source(30, 10), samples) is :ran(_)
   expect try_source(line.source(30, 9), samples) is :refused([problem])
     and problem.message.starts_with(`{page_total} needs 10 characters and has 9.`)
-}
-
-fn mistakes_in(source: Str) -> List<Text> {
-  :refused(problems) = try_source(source, make_samples(1)) else return []
-  listed_briefly(problems)
-}
-
-// What the sample of `rows` rows prints for the bands of one kind.
-fn printed_lines(source: Str, rows: Int, kind: BandKind) -> List<Text> {
-  samples = make_samples(1)
-  :ran(run) = try_source(source, samples) else panic("the template has a mistake")
-  print_pages(run.template, samples[rows], run.outcomes[rows].layout)
-    .flat_map(page => page.bands.filter(band => band.name.kind == kind))
-    .flat_map(band => band.lines.map(line => line.text))
 }
 
 test "each line that's too narrow is listed once, in order, with its widest figure" {
@@ -279,14 +218,6 @@ test "a narrow column isn't mistaken for a band that's too tall" {
   ]
 }
 
-test "whichever band is made too tall is the one that's pointed to" {
-  heading = "[{each(BandKind.all.filter(it => it != :optional_notice)).label}]"
-  source = example_source.replace(heading, heading + "\n.".repeat(each(48, 54, 200)))
-  expect try_source(source, make_samples(1)) is :refused([problem])
-    and problem.line is some(line)
-    and source.lines()[line - 1] == heading
-}
-
 test "an optional notice that's too tall is no mistake, but its figures are still judged" {
   tall = "[optional notice]\nOrder online.{"\nOrder online.".repeat(59)}\n[overdue notice]"
   source = example_source.replace("[overdue notice]", tall)
@@ -314,77 +245,4 @@ test "a skin tone straight after a carried total can't overfill a page" {
   expect try_source(source, [falling]) is :refused([problem])
     and problem.line == 17
     and problem.message.contains("U+1F3FD")
-}
-
-const narrow_header =
-  "[page]\ncolumns = 9 12\n[first header]\n| \{balance} | b/f\{balance}\n{smallest_source}"
-
-test "the first header's balance only has to fit as the opening one, and leaves no blank line" {
-  opening = pounds(make_samples(1)[167].opening)
-  expect printed_lines(narrow_header, 167, :first_header) == ["{opening} b/f{opening}"]
-}
-
-// The room that's kept for the widest balance runs on to a blank line.
-test "a header that stands in on the first page keeps room for the widest balance" {
-  source = narrow_header.replace("[first header]", "[header]").replace("9 12", "10 12")
-  opening = pounds(make_samples(1)[167].opening)
-  expect printed_lines(source, 167, :header)[..2] == ["{opening}  b/f{opening}", ""]
-}
-
-// Every line that's printed, and each page's spare lines, or else the mistakes.
-fn outcome_of(source: Str, samples: [Statement]) -> List<Text> {
-  match try_source(source, samples) {
-    :refused(problems) => listed(problems)
-    :ran(run) => List.filled_by(samples.size, at => {
-      print_pages(run.template, samples[at], run.outcomes[at].layout)
-        .map(page => {
-          lines = page.bands.flat_map(band => band.lines.map(line => line.text))
-          "{lines.join("\n")}\n{page.spare_lines} spare"
-        })
-        .join("\n")
-    })
-  }
-}
-
-// A mistake names the field as it was written, and that's all that may differ.
-fn expect_same_as_opening(header: Str, rest: Str, samples: [Statement]) {
-  (with_balance, with_opening) = (
-    outcome_of("[first header]\n{header}\n{rest}", samples),
-    outcome_of("[first header]\n{header.replace(`{balance}`, `{opening}`)}\n{rest}", samples),
-  )
-  expect with_balance.map(it => it.replace(`{balance}`, `{opening}`)) == with_opening
-}
-
-test "anywhere in the first header, the balance gives what the opening balance does" (
-  line: FigureLine,
-  spare: u8,
-  size: u8,
-) {
-  header = FigureLine { ..line, kind: :first_header, sum: :balance }.text()
-  page = "[page]\nlines = 20\nwidth = {30 + Int(spare) % 30}\ncolumns = * >{2 + Int(size) % 15}"
-  expect_same_as_opening(header, "{page}\n{smallest_source}", varied_samples())
-}
-
-// With room for the widest balance, the header's four lines would be eight, and so the tallest.
-test "and the same band is pointed to when the first page is too full" {
-  header = List.filled(4, "{"x".repeat(18)} \{balance}").join("\n")
-  rest = "[page]\nlines = 10\nwidth = 30\n[page footer]{"\n.".repeat(6)}\n{smallest_source}"
-  expect_same_as_opening(header, rest, varied_samples()[4..])
-}
-
-test "a page footer of 63 characters fits on a line of 64" {
-  wording = "Harrow & Finch Ltd, registered in England, 01234567"
-  source = example_source.replace("Harrow & Finch Ltd", wording)
-  expect printed_lines(source, 56, :page_footer)
-    == ["", "{wording}  Page 1 of 2", "", "{wording}  Page 2 of 2"]
-}
-
-test "page numbers take a second digit's room only in a statement of over nine pages" {
-  foot = `Harrow & Finch Ltd >> Page {page} of {pages}`
-  source = "[page]\nlines = 10\nwidth = 30\n{smallest_source}\n[page footer]\n{foot}"
-  expect printed_lines(source, 65, :page_footer)
-    == List.filled_by(9, at => "Harrow & Finch Ltd Page {at + 1} of 9")
-
-  wrapped = printed_lines(source, 66, :page_footer)
-  expect wrapped.size == 22 and wrapped.chunks(2).all(lines => lines[1] == "Ltd")
 }
