@@ -21,39 +21,37 @@ pub table Version | label: Str {
 
 pub var version = Version.draft
 
-// All that differs between the two versions, so that the rest of the page needn't ask which it is.
-data Viewed {
-  source: Text,
-  parsed: Parsed,
-  run: Run,
-  count: Count?,
-  tally: Tally?,
-  is_counted: Bool,
-}
+// `text` and `results` choose between the versions, so that the rest of the page needn't. They're
+// apart because the text changes at every key, and typing would be slower if the results did too.
+data VersionText { source: Text, parsed: read Parsed, is_counted: Bool }
+data Results { run: Run, count: Count?, tally: Tally? }
 
-live viewed = match @version {
-  :draft => Viewed {
+live text = match @version {
+  :draft => VersionText {
     source: saved.draft,
     parsed: versions.parsed_draft,
-    run: @draft_run,
-    count: versions.draft_count,
-    tally: estimate.draft,
     is_counted: versions.is_draft_counted,
   }
-  :approved => Viewed {
+  :approved => VersionText {
     source: saved.approved,
     parsed: versions.parsed_approved,
-    run: @approved_run,
-    count: versions.approved_count,
-    tally: estimate.approved,
     is_counted: versions.is_approved_counted,
   }
 }
 
-pub live source = @viewed.source
-pub live count = @viewed.count
-pub live tally = @viewed.tally
-pub live is_count_stale = @count is not none and not @viewed.is_counted
+live results = match @version {
+  :draft => Results { run: @draft_run, count: versions.draft_count, tally: estimate.draft }
+  :approved => Results {
+    run: @approved_run,
+    count: versions.approved_count,
+    tally: estimate.approved,
+  }
+}
+
+pub live source = @text.source
+pub live count = @results.count
+pub live tally = @results.tally
+pub live is_count_stale = @count is not none and not @text.is_counted
 
 pub live summaries: List<Summary> = if @count is some(own)
     and versions.approved_count is some(approved) {
@@ -80,13 +78,13 @@ fn run_with(template: Template) -> Run? {
   run_samples(template, [@statement]) catch _ { return none }
 }
 
-pub live shown = @viewed.run
+pub live shown = @results.run
 pub live outcome = @shown.outcomes[0]
 pub live approved_sheets = @approved_run.outcomes[0].sheets.size
 pub live pages = print_pages(@shown.template, @statement, @outcome.layout)
 
 pub live are_pages_current =
-  @viewed.parsed.is_text_of(@shown.template) and @approved_run.template == versions.baseline
+  @text.parsed.is_text_of(@shown.template) and @approved_run.template == versions.baseline
 
 pub fn show_length(length: Int) {
   rows = length.clamp(0, samples.longest)
@@ -124,20 +122,17 @@ pub fn counted_position(name: BandName) -> Int? {
   own.template.position_of(try counterpart(name, @shown.template, own.template))
 }
 
-// This is read from the text as it is now, which may be newer than the pages.
-live outline = @viewed.parsed.template
-
-// The selected band, by its name in the text and by its name on the pages.
+// The selected band, by its name in the text and by its name on the pages, which may be older.
 var selected: BandName? = BandName { kind: :notice }
 
 pub live selected_on_paper: BandName? = if @selected is some(name) {
-  counterpart(name, @outline, @shown.template)
+  counterpart(name, @text.parsed.template, @shown.template)
 } else {
   none
 }
 
 // The first and last lines of the selected band's definition.
-pub live selected_lines = lines_of(@outline, @selected)
+pub live selected_lines = lines_of(@text.parsed.template, @selected)
 
 fn lines_of(template: Template, name: BandName?) -> (Int, Int)? {
   band = template.bands[try template.position_of(try name)]
@@ -148,14 +143,14 @@ fn lines_of(template: Template, name: BandName?) -> (Int, Int)? {
 pub fn select_line(line: Int) {
   lines = @source.lines()
   written =
-    lines[..min(line, lines.size)].find_last_where(text => as_read(text)?.is_blank() != true) else 0
-  @selected = @outline.band_at_line(written + 1)
+    lines[..min(line, lines.size)].find_last_where(it => as_read(it)?.is_blank() != true) else 0
+  @selected = @text.parsed.template.band_at_line(written + 1)
 }
 
 pub fn select_band_at_caret() { select_line(caret.current_line() else return) }
 
 pub fn find_definition(name: BandName) {
-  @selected = counterpart(name, @shown.template, @outline)
+  @selected = counterpart(name, @shown.template, @text.parsed.template)
   (first_line, last_line) = @selected_lines else return
   if @version == :approved {
     Window.scroll_to_row("approved-source", "{first_line}", -80.0)

@@ -48,16 +48,16 @@ pub fn as_read(written: Str) -> Text? {
   if text == "#" or text.starts_with("# ") { none } else { Text(text) }
 }
 
-// What's between the brackets, if a line that's been read starts a band or [page].
-pub fn section_name(text: Str) -> Str? { text.strip_prefix("[")?.strip_suffix("]") }
+// Whether a line that's been read is the name of a band, or [page].
+pub fn starts_section(text: Str) -> Bool { text.starts_with("[") and text.ends_with("]") }
 
 fn split_sections(source: Str, edit problems: List<Problem>) -> List<Section> {
   var sections = List<Section>()
   for index, written in source.lines() {
     line = index + 1
     text = as_read(written) else continue
-    if section_name(text) is some(name) {
-      sections.push(Section { name: name.trim().lower_ascii(), line })
+    if starts_section(text) {
+      sections.push(Section { name: text[1..text.size - 1].trim().lower_ascii(), line })
     } else if mistyped_name(text) is some(name) {
       message = "Write [{name}] on a line of its own, with nothing before or after it."
       problems.push(Problem { line, message })
